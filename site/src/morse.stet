@@ -95,6 +95,7 @@ pub fn Word.pauses(self) -> List<Pause> {
   var pauses = List<Pause>()
   for at, letter in @letters {
     invariant pauses.size == @letters[..at].flat_map(done => done.steps.list()).size
+
     pauses.grow_by(letter.steps.size - 1, :no_break)
     pauses.push(:letter_break)
   }

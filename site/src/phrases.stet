@@ -1,0 +1,69 @@
+// Finds every way to read a run of steps as words.
+import ./morse { Letter, Pause, Step, Word }
+
+pub type Phrase = List<Word>
+
+pub spec fn steps_of(phrase: [Word]) -> [Step] { phrase.flat_map(word => word.steps) }
+
+// Whether the phrase is short enough, uses only these words, and is danced with exactly these
+// steps.
+pub spec fn is_reading(phrase: [Word], steps: [Step], vocabulary: [Word], max_words: Int) -> Bool {
+  phrase.size <= max_words
+    and (every word in phrase { vocabulary.has(word) })
+    and steps_of(phrase) == steps
+}
+
+pub fn readings(steps: [Step], vocabulary: [Word], max_words: Size) -> List<Phrase> {
+  claim every phrase in result { is_reading(phrase, steps, vocabulary, max_words) }
+  claim every phrase: Phrase {
+    if is_reading(phrase, steps, vocabulary, max_words) { result.has(phrase) }
+  }
+
+  if steps.is_empty() { return [[]] }
+  if max_words == 0 { return [] }
+
+  var found = List<Phrase>()
+  for at, first in vocabulary {
+    invariant every phrase in found { is_reading(phrase, steps, vocabulary, max_words) }
+    invariant every phrase: Phrase {
+      if is_reading(phrase, steps, vocabulary, max_words) and vocabulary[..at].has(phrase[0]) {
+        found.has(phrase)
+      }
+    }
+
+    prove every phrase: Phrase {
+      if phrase.size > 0 { steps_of(phrase) == phrase[0].steps + steps_of(phrase[1..]) }
+    } by {
+      splits_after_first(phrase)
+    }
+
+    if not steps.starts_with(first.steps) { continue }
+    endings = readings(steps[first.steps.size..], vocabulary, max_words - 1)
+    prove every phrase: Phrase {
+      if is_reading(phrase, steps, vocabulary, max_words) and phrase[0] == first {
+        is_reading(phrase[1..], steps[first.steps.size..], vocabulary, max_words - 1)
+          and endings.has(phrase[1..])
+          and phrase == [first] + phrase[1..]
+      }
+    }
+
+    found.append(endings.map(ending => [first] + ending))
+  }
+
+  found
+}
+
+proof fn splits_after_first(phrase: [Word]) {
+  claim if phrase.size > 0 { steps_of(phrase) == phrase[0].steps + steps_of(phrase[1..]) }
+}
+
+pub fn letters_of(phrase: [Word]) -> List<Letter> { phrase.flat_map(word => word.letters) }
+
+// The pause after each of the phrase's steps.
+pub fn pauses_of(phrase: [Word]) -> List<Pause> {
+  claim result.size == steps_of(phrase).size
+
+  phrase.flat_map(word => word.pauses())
+}
+
+pub fn text_of(phrase: [Word]) -> Text { phrase.map(word => word.text()).join(" ") }

@@ -1,0 +1,24 @@
+// The words that an answer may use. To add one, put it in vocabulary.txt, in alphabetical order.
+import ./morse { Word }
+
+const listing: Str = embed "vocabulary.txt"
+
+// The page ships the text and reads it once, since the text is far smaller than the words' steps.
+pub fn load() -> List<Word> {
+  var words = List<Word>()
+  for text in listing.words() {
+    words.push(Word.parse(text) else panic("vocabulary.txt has a word that can't be danced"))
+  }
+
+  words
+}
+
+test "the vocabulary is in alphabetical order, and has no word twice" {
+  texts = load().map(word => word.text())
+  expect texts.size > 9000
+  for at in 1..texts.size { expect texts[at - 1] < texts[at] }
+}
+
+test "the only words of one letter are A and I" {
+  expect load().filter(word => word.letters.size == 1).map(word => word.text()) == ["A", "I"]
+}
