@@ -1,0 +1,105 @@
+// The board holds the player's breaks. It has no steps of its own, so no move can change them.
+import ./morse { Letter, Pause, Step, Word }
+import ./phrases { Phrase, letters_of, pauses_of, steps_of }
+import ./reading { Group, Reading }
+import ./routine { Routine }
+
+pub type Board { pub readonly routine: Routine, pub readonly pauses: List<Pause> }
+  claim @pauses.size == @routine.word.steps.size
+  claim every method { @routine == old @routine }
+
+pub type Verdict =
+  | answer(Phrase)
+  | blank
+  | not_a_letter(Group)
+  | same_letters
+  | too_many_words
+  | unknown_word(Text)
+
+pub fn Board.new(take routine: Routine) -> Board {
+  var pauses = List.filled(routine.word.steps.size, Pause.no_break)
+  pauses[pauses.size - 1] = :word_break
+  Board { routine, pauses }
+}
+
+// A gap lies between two steps, and has the position of the first.
+pub fn Board.gap_count(self) -> Int { @pauses.size - 1 }
+
+pub fn Board.reading(self) -> Reading {
+  claim result.steps == @routine.word.steps and result.pauses == @pauses
+
+  Reading { steps: @routine.word.steps, pauses: @pauses }
+}
+
+pub fn Board.answer(self) -> Phrase? {
+  claim if result is some(phrase) {
+    steps_of(phrase) == @routine.word.steps
+      and letters_of(phrase) != @routine.word.letters
+      and pauses_of(phrase) == @pauses
+  }
+
+  claim (result is not none) == any phrase in @routine.answers { pauses_of(phrase) == @pauses }
+
+  @routine.answers.first_where(phrase => pauses_of(phrase) == @pauses)
+}
+
+// Says whether the breaks make an answer, and if they don't, the first thing that's wrong.
+pub fn Board.judge(self, vocabulary: [Word]) -> Verdict {
+  claim (if result is :answer(phrase) { some(phrase) } else { none }) == @answer()
+
+  if @answer() is some(phrase) { return :answer(phrase) }
+  if @is_blank() { return :blank }
+  reading = @reading()
+  if reading.groups().first_where(group => group.letter() is none) is some(group) {
+    return :not_a_letter(group)
+  }
+
+  text = reading.text()
+  if text.replace(" ", "") == @routine.word.text() { return :same_letters }
+  for part in text.words() {
+    word = Word.parse(part)
+    if not vocabulary.any(known => known == word) { return :unknown_word(part) }
+  }
+
+  :too_many_words
+}
+
+pub fn Board.is_blank(self) -> Bool { @last_break() is none }
+
+fn Board.last_break(self) -> Int? {
+  @pauses[..@gap_count()].find_last_where(pause => pause != :no_break)
+}
+
+// Goes from no break to a letter break, then to a word break, and back to none.
+pub fn Board.cycle(edit self, gap: Int) {
+  require 0 <= gap < @gap_count()
+
+  @pauses[gap] = match @pauses[gap] {
+    :no_break => :letter_break
+    :letter_break => :word_break
+    :word_break => :no_break
+  }
+}
+
+// Moves a break as near to `to` as it can go without meeting another, and returns where that is.
+pub fn Board.slide(edit self, from: Int, to: Int) -> ignorable Int {
+  require 0 <= from < @gap_count()
+
+  var at = from
+  while at != to {
+    next = if to > at { at + 1 } else { at - 1 }
+    if not (0 <= next < @gap_count()) or @pauses[next] != :no_break { break }
+    @pauses.swap(at, next)
+    at = next
+  }
+
+  at
+}
+
+pub fn Board.remove_last_break(edit self) {
+  if @last_break() is some(gap) { @pauses[gap] = :no_break }
+}
+
+pub fn Board.clear(edit self) {
+  for gap in 0..@gap_count() { @pauses[gap] = :no_break }
+}

@@ -1,0 +1,59 @@
+import ./helpers { board_count, few_words, numbered_board, sketch_of, step_board, words }
+
+fn judged(sketch: Str) -> Verdict { step_board(sketch).judge(few_words()) }
+
+test "a word or a phrase with other letters is an answer" {
+  expect judged("...|-|..-|-.") == :answer(words("stun"))
+  expect judged("../.-.|.-|-.") == :answer(words("i ran"))
+}
+
+test "the verdict says what's wrong" {
+  expect judged("...-..--.") == :blank
+  expect judged("...|-..--.") is :not_a_letter(Group { start: 3, .. })
+  expect judged("...|-|.|.--.") == :same_letters
+  expect judged("...|-/.|.--.") == :same_letters
+  expect judged("../.-|..|--.") == :unknown_word("AIG")
+  expect judged("../.-/../--|.") == :too_many_words
+}
+
+// This goes by the letters that the player sees, and knows nothing of the search.
+test "of all the ways to break STEP, just those that spell known words are answers" {
+  known = few_words().map(word => word.text())
+  var answers = 0
+  for number in 0..board_count {
+    board = numbered_board(number)
+    text = board.reading().text()
+    parts = text.words().list()
+    is_answer = text != "STEP" and parts.size <= 3 and parts.all(part => known.has(part))
+    expect board.answer().map(phrase => phrases.text_of(phrase))
+      == if is_answer { some(text) } else { none }
+    if is_answer { answers += 1 }
+  }
+
+  expect answers == 5
+}
+
+test "a gap goes from a letter break to a word break, and back to nothing" {
+  var board = step_board("")
+  for expected in ["...|-..--.", ".../-..--.", "...-..--."] {
+    board.cycle(2)
+    expect sketch_of(board) == expected
+  }
+}
+
+test "a break slides until it meets another break, or the end" {
+  var board = step_board("../.-..|--.")
+  expect board.slide(1, 3) == 3 and sketch_of(board) == "...-/..|--."
+  expect board.slide(3, 7) == 4 and sketch_of(board) == "...-./.|--."
+  expect board.slide(5, 99) == 7 and sketch_of(board) == "...-./.--|."
+  expect board.slide(4, -5) == 0 and sketch_of(board) == "./..-..--|."
+}
+
+test "breaks are taken back from the right, or all at once" {
+  var board = step_board("../.-.|.-|-.")
+  board.remove_last_break()
+  expect sketch_of(board) == "../.-.|.--."
+  board.clear()
+  board.remove_last_break()
+  expect board == step_board("")
+}

@@ -1,0 +1,35 @@
+// A routine is a word that the lead dances, together with every answer to it.
+import ./morse { Word }
+import ./phrases { Phrase, is_reading, letters_of, steps_of }
+
+pub const max_words = 3
+
+pub type Routine { pub readonly word: Word, pub readonly answers: List<Phrase> }
+  // A routine is set only if it has another reading.
+  claim @answers.size > 0
+  // An answer has the same dots and dashes in the same order, and spells other letters with them.
+  claim every answer in @answers { steps_of(answer) == @word.steps }
+  claim every answer in @answers { letters_of(answer) != @word.letters }
+
+// Spaces alone don't make an answer, so AT ONE isn't one for ATONE.
+pub spec fn is_answer(phrase: [Word], word: Word, vocabulary: [Word]) -> Bool {
+  is_reading(phrase, word.steps, vocabulary, 3) and letters_of(phrase) != word.letters
+}
+
+pub fn Routine.set(word: Word, vocabulary: [Word]) -> Routine? {
+  claim if result is some(routine) {
+    routine.word == word and every answer in routine.answers { is_answer(answer, word, vocabulary) }
+  }
+
+  // No answer is left out, and no word is refused if it has one.
+  claim every phrase: Phrase {
+    if is_answer(phrase, word, vocabulary) {
+      result is some(routine) and routine.answers.has(phrase)
+    }
+  }
+
+  answers = phrases.readings(word.steps, vocabulary, max_words)
+    .filter(phrase => letters_of(phrase) != word.letters)
+  if answers.is_empty() { return none }
+  Routine { word, answers }
+}
