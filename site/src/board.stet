@@ -70,6 +70,12 @@ fn Board.last_break(self) -> Int? {
   @pauses[..@gap_count()].find_last_where(pause => pause != :no_break)
 }
 
+pub fn Board.set_pause(edit self, gap: Int, pause: Pause) {
+  require 0 <= gap < @pauses.size
+
+  @pauses[gap] = pause
+}
+
 // Goes from no break to a letter break, then to a word break, and back to none.
 pub fn Board.cycle(edit self, gap: Int) {
   require 0 <= gap < @gap_count()

@@ -1,0 +1,47 @@
+import ./helpers { board_count, numbered_board, sketch_of, step_board }
+
+// Takes hints until there are no more, and returns the board after each.
+fn hints_from(sketch: Str, clued: Str = "STUN", found: List<Text> = []) -> List<Text> {
+  var board = step_board(sketch), sketches = List<Text>()
+  while take_hint(edit board, clued, found) is not none { sketches.push(sketch_of(board)) }
+
+  sketches
+}
+
+test "on a blank board, hints spell the clued answer from the left" {
+  expect hints_from("") == ["...|-..--.", "...|-|..--.", "...|-|..-|-."]
+  expect hints_from("", clued: "I RAN").last() == "../.-.|.-|-."
+}
+
+test "hints go on to an answer that hasn't been found, and a single word before a phrase" {
+  expect hints_from("", found: ["STUN"]).last() == "..|.-.|.-|-|."
+}
+
+test "hints keep a break that the clued answer hasn't got" {
+  expect hints_from(".|..-..--.").last() == ".|.|.-../--|."
+}
+
+test "hints keep a break even if it leads only to an answer that has been found" {
+  expect hints_from("...|-..--.", found: ["STUN"]).last() == "...|-|..-|-."
+}
+
+test "a letter break may grow into a word break, but a word break is kept as it is" {
+  expect hints_from("..|.-.|.-|-.", found: ["IRATE"]) == ["../.-.|.-|-."]
+  expect hints_from("../.-..--.", clued: "IRATE").last() == "../.-.|.-|-."
+}
+
+test "if no answer has all the breaks, hints first take away as few as they can" {
+  expect hints_from("...|-|.|.--.") == ["...|-|..--.", "...|-|..-|-."]
+}
+
+test "from any board, hints reach an answer without going round in circles" {
+  for number in 0..board_count {
+    var board = numbered_board(number), changed = List<Int>()
+    while take_hint(edit board, "STUN", ["IRATE"]) is some(hint) {
+      expect not changed.has(hint.gap)
+      changed.push(hint.gap)
+    }
+
+    expect board.answer() is not none
+  }
+}
