@@ -1,0 +1,27 @@
+// What the page's tests do and look at.
+import test_tabs { BrowserTab, css, open_tab, role }
+
+pub fn open_first_routine() -> BrowserTab { open_tab("/") }
+
+// Gaps are counted from 1 here, as their labels count them.
+pub fn gap(after_step: Int) -> Text { css(".gap[aria-label^='After step {after_step}:']") }
+
+pub fn tap_gaps(tab: BrowserTab, after_steps: [Int]) {
+  for after_step in after_steps { tab.click(gap(after_step)) }
+}
+
+pub fn lead_letters(tab: BrowserTab) -> Text { tab.texts(css(".rhythm .lead .letter")).join("") }
+
+pub fn own_letters(tab: BrowserTab) -> Text { tab.texts(css(".rhythm .partner .letter")).join("") }
+
+pub fn verdict(tab: BrowserTab) -> Text { tab.texts(css(".verdict")).join("") }
+
+pub fn steps_shown(tab: BrowserTab) -> Text {
+  var steps = ""
+  for at in 0..tab.count(css(".rhythm .step")) {
+    is_dot = tab.count(css(".rhythm .step:nth-of-type({at + 1}) .dot")) == 1
+    steps.add(if is_dot { "." } else { "-" })
+  }
+
+  steps
+}

@@ -1,0 +1,48 @@
+// The routine's steps in a row, with Ruby's letters above them and the player's below.
+//
+// Each step is two columns of a grid, so that a gap's button can reach from the middle of one step
+// to the middle of the next.
+import ./game
+import ./morse { Pause }
+import ./reading { Reading }
+import ./wording
+
+pub view Rhythm() {
+  live steps = game.word.steps
+
+  <div class="rhythm" role="group" aria-label="The routine" style.--steps={@steps.size}>
+    <Letters reading={Reading.of([game.word])} class="lead"/>
+    for at, step in @steps key at {
+      <span class="step" style.grid-column-start={2 * at + 1} role="img" aria-label={step.name}>
+        <i class="{step.name}"></i>
+      </span>
+      if at < game.board.gap_count() { <Gap gap={at} pause={game.board.pauses[at]}/> }
+    }
+    <Letters reading={game.reading} class="partner"/>
+  </div>
+}
+
+view Letters(reading: Reading, ...div) {
+  <div ...>
+    for group in reading.groups() {
+      <span
+        class="letter"
+        class.unreadable={group.letter() is none}
+        class.ends-word={group.ends_word and group.end() < reading.steps.size}
+        style.grid-column="{2 * group.start + 1} / {2 * group.end() + 1}"
+      >
+        {group.text()}
+      </span>
+    }
+  </div>
+}
+
+view Gap(gap: Int, pause: Pause) {
+  <button
+    class="gap plain"
+    data-pause={pause.name}
+    style.grid-column-start={2 * gap + 2}
+    aria-label="After step {gap + 1}: {wording.pause_name(pause)}"
+    on.click={game.cycle(gap)}
+  ></button>
+}
