@@ -15,7 +15,7 @@
   --font-heading: "Iowan Old Style", "Palatino Linotype", Palatino, Georgia, "Liberation Serif", serif;
 }
 
-body { background: var(--night); color: var(--cream); }
+body, .theater { background: var(--night); color: var(--cream); }
 
 .theater { position: relative; display: flex; flex-direction: column; min-height: 100dvh; }
 

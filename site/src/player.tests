@@ -25,3 +25,16 @@ pub fn steps_shown(tab: BrowserTab) -> Text {
 
   steps
 }
+
+// The characters on a line of the marquee that have this glow.
+pub fn marquee(tab: BrowserTab, line: Str, glow: Str) -> Text {
+  var text = ""
+  for at in 0..tab.count(css(".marquee .{line} .sign")) {
+    sign = ".marquee .{line} .sign:nth-child({at + 1})"
+    if tab.count(css("{sign}.{glow}")) == 1 {
+      text.add(tab.attribute(css(sign), "data-char") else "")
+    }
+  }
+
+  text
+}

@@ -1,0 +1,28 @@
+.stage {
+  position: relative;
+  height: max(200px, min(100dvh - 392px, 58dvh, 69vw));
+  overflow: hidden;
+}
+
+svg { position: absolute; inset: 0; width: 100%; max-width: none; height: 100%; will-change: transform; }
+
+.rain {
+  --tile: 240px;
+  position: absolute;
+  inset: calc(-1 * var(--tile)) -10% 0;
+  background: url(./rain.svg) 0 0 / var(--tile);
+  transform: skewX(-9deg);
+  animation: fall 0.5s linear infinite;
+  pointer-events: none;
+}
+
+.near { opacity: 0.3; }
+.far { --tile: 150px; opacity: 0.2; animation-duration: 0.55s; }
+
+@keyframes fall {
+  to { transform: skewX(-9deg) translateY(var(--tile)); }
+}
+
+@media (prefers-reduced-motion: reduce) {
+  .rain { animation: none; }
+}
