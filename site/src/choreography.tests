@@ -1,0 +1,37 @@
+import ./helpers { board_count, numbered_board, words }
+import ./reading { Reading }
+
+fn duet() -> Score {
+  Score.duet(Reading.of(words("tea")), Reading.of(words("net")))
+}
+
+fn pose_of(dancer: Dancer, beat: F64) -> Pose { pose_at(key_poses(duet(), dancer), beat) }
+
+test "on its beat, a dash is a heel splash and a dot is a toe click, on alternate feet" {
+  dancer = each(Dancer.lead, Dancer.partner)
+  expect pose_of(dancer, 4.0) == poses.heel_splash
+  expect pose_of(dancer, 8.0) == poses.toe_click.on_other_foot()
+  expect pose_of(dancer, 11.0) == poses.toe_click
+  expect pose_of(dancer, 14.0) == poses.heel_splash.on_other_foot()
+}
+
+test "in a duet, each dancer marks only their own breaks" {
+  expect pose_of(:lead, 6.5) == poses.letter_end and pose_of(:partner, 6.5) == poses.heel_splash
+  expect pose_of(:lead, 12.5) == poses.toe_click and pose_of(:partner, 12.5) == poses.letter_end
+}
+
+test "a dancer is at ease before and after, and during the other's solo" {
+  expect pose_of(:lead, 0.0) == poses.at_ease and pose_of(:lead, 30.0) == poses.at_ease
+  expect pose_at(key_poses(Score.aside(:lead, [:dash]), :partner), 0.0) == poses.at_ease
+}
+
+test "key poses come in order, wherever the breaks are" {
+  for number in 0..board_count by 7 {
+    reading = numbered_board(number).reading()
+    scores = [Score.duet(Reading.of(words("step")), reading), Score.alone(:flop, :partner, reading)]
+    for score in scores {
+      keys = key_poses(score, :partner)
+      for at in 1..keys.size { expect keys[at - 1].beat < keys[at].beat }
+    }
+  }
+}
