@@ -2,14 +2,21 @@
 import ./board { Board }
 import ./morse { Word }
 import ./playbill { Number }
+import ./reading { Reading }
 import ./routine { Routine }
+import ./score { Score }
+import ./show
 import ./vocabulary
 
 pub var known_words = vocabulary.load()
 pub var board = Board(routine_for(playbill.numbers[0], @known_words))
 
+// Whether the answer on the board has been danced as a duet.
+pub var is_in_lights = false
+
 pub live word = @board.routine.word
 pub live number = playbill.find(@word.text())
+pub live lead_reading = Reading.of([@word])
 pub live reading = @board.reading()
 pub live verdict = @board.judge(@known_words)
 pub live is_answer = @verdict is :answer(_)
@@ -19,7 +26,11 @@ fn routine_for(number: Number, known_words: [Word]) -> Routine {
   Routine.set(lead, known_words) else panic("every number has an answer")
 }
 
-pub fn start(routine: Routine) { @board = Board(routine) }
+pub fn start(routine: Routine) {
+  @board = Board(routine)
+  after_move()
+  dance_lead()
+}
 
 pub fn start_number(number: Number) { start(routine_for(number, @known_words)) }
 
@@ -27,8 +38,41 @@ pub fn start_next() {
   start_number(playbill.numbers[(@number?.position() else 0) % playbill.numbers.size])
 }
 
-pub fn cycle(gap: Int) { @board.cycle(gap) }
+pub fn cycle(gap: Int) {
+  @board.cycle(gap)
+  after_move()
+  if @board.pauses[gap] == :letter_break { dance_letter_ending(gap + 1) }
+}
 
-pub fn take_back() { @board.remove_last_break() }
+pub fn take_back() {
+  @board.remove_last_break()
+  after_move()
+}
 
-pub fn clear() { @board.clear() }
+pub fn clear() {
+  @board.clear()
+  after_move()
+}
+
+// Whatever was being danced or shown was for the breaks as they were.
+fn after_move() {
+  @is_in_lights = false
+  show.stop()
+}
+
+fn dance_letter_ending(end: Int) {
+  group = @reading.groups().first_where(group => group.end() == end) else return
+  if group.letter() is not none { show.perform(Score.aside(:partner, group.steps)) }
+}
+
+pub fn dance_lead() { show.perform(Score.alone(:solo, :lead, @lead_reading)) }
+
+pub fn dance_own() {
+  show.perform(Score.alone(if @is_answer { :solo } else { :flop }, :partner, @reading))
+}
+
+pub fn put_in_lights() {
+  if not @is_answer { return }
+  @is_in_lights = true
+  show.perform(Score.duet(@lead_reading, @reading))
+}

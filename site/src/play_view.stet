@@ -9,7 +9,15 @@ import ./wording
 pub view Play() {
   <section class="play panel" aria-label="Your answer">
     <Heading/>
-    <div class="floor"><Rhythm/></div>
+    <div class="floor">
+      <button class="dance lead" aria-label="Watch Ruby dance" on.click={game.dance_lead()}>
+        <Icon name={icons.play}/>"Ruby"
+      </button>
+      <div class="track"><Rhythm/></div>
+      <button class="dance partner" aria-label="Dance your breaks" on.click={game.dance_own()}>
+        <Icon name={icons.play}/>"You"
+      </button>
+    </div>
     <p class="verdict" class.is-answer={game.is_answer} role="status">
       {wording.verdict_line(game.verdict)}
     </p>
@@ -36,8 +44,17 @@ view Controls() {
     <button disabled={game.board.is_blank()} on.click={game.clear()}>
       <Icon name={icons.eraser}/>"Clear"
     </button>
-    <button class="primary" disabled={not game.is_answer} on.click={game.start_next()}>
-      "Next routine"<Icon name={icons.arrow_right}/>
-    </button>
+    if game.is_in_lights {
+      <button class="last" on.click={game.put_in_lights()}>
+        <Icon name={icons.repeat}/>"Encore"
+      </button>
+      <button class="primary" on.click={game.start_next()}>
+        "Next routine"<Icon name={icons.arrow_right}/>
+      </button>
+    } else {
+      <button class="primary last" disabled={not game.is_answer} on.click={game.put_in_lights()}>
+        <Icon name={icons.sparkles}/>"Put it in lights"
+      </button>
+    }
   </div>
 }

@@ -95,3 +95,6 @@
   box-shadow: none;
   filter: drop-shadow(0 0 5px var(--gold));
 }
+
+.step i { transition: scale 200ms, box-shadow 200ms; }
+.step.landing i { scale: 1.35; background: var(--gold); box-shadow: 0 0 14px var(--gold); transition-duration: 30ms; }

@@ -5,15 +5,23 @@
 import ./game
 import ./morse { Pause }
 import ./reading { Reading }
+import ./show
 import ./wording
 
 pub view Rhythm() {
   live steps = game.word.steps
+  live is_performing = show.is_performing(:lead) or show.is_performing(:partner)
 
   <div class="rhythm" role="group" aria-label="The routine" style.--steps={@steps.size}>
-    <Letters reading={Reading.of([game.word])} class="lead"/>
+    <Letters reading={game.lead_reading} class="lead"/>
     for at, step in @steps key at {
-      <span class="step" style.grid-column-start={2 * at + 1} role="img" aria-label={step.name}>
+      <span
+        class="step"
+        class.landing={@is_performing and at == show.landed - 1}
+        style.grid-column-start={2 * at + 1}
+        role="img"
+        aria-label={step.name}
+      >
         <i class="{step.name}"></i>
       </span>
       if at < game.board.gap_count() { <Gap gap={at} pause={game.board.pauses[at]}/> }

@@ -1,7 +1,7 @@
 // A score says who dances which steps, and on which beats. The picture and the sound both follow
 // it.
 import ./morse { Pause, Step }
-import ./reading { Group, Reading }
+import ./reading { Reading }
 
 pub const seconds_per_beat = 0.2
 
@@ -80,6 +80,3 @@ pub fn Score.reading_of(self, dancer: Dancer) -> Reading? {
 
 // How many steps have landed by this beat.
 pub fn Score.landed(self, beat: F64) -> Int { @beats.count(start => F64(start) <= beat) }
-
-// The beat on which a group's last step lands.
-pub fn Score.beat_of(self, group: Group) -> Int { @beats[group.end() - 1] }

@@ -1,4 +1,4 @@
-import test_tabs
+import test_tabs { css, wait }
 
 import ./player { marquee, open_first_routine, tap_gaps }
 
@@ -9,4 +9,58 @@ test "the marquee has Ruby's word, and a draft of the player's" {
   expect marquee(tab, "lead", "lit") == "TEA" and marquee(tab, "partner", "dim") == ""
   tap_gaps(tab, [2, 2])
   expect marquee(tab, "partner", "dim") == "N A" and marquee(tab, "partner", "lit") == ""
+}
+
+// TEA's steps land at 0.6, 1.4, 2.0 and 2.2 seconds.
+test "Ruby's letters light up as she finishes each, and her steps splash and click" {
+  tab = open_first_routine()
+  tab.click("Watch Ruby dance")
+  expect marquee(tab, "lead", "dark") == "TEA"
+  wait(700ms)
+  expect marquee(tab, "lead", "lit") == "T"
+  expect (tab.count(css(".lead .splash")), tab.count(css(".click"))) == (1, 0)
+  expect tab.count(css(".partner .splash")) == 0
+  wait(1400ms)
+  expect marquee(tab, "lead", "lit") == "TE"
+  expect (tab.count(css(".splash")), tab.count(css(".lead .click"))) == (0, 1)
+  expect tab.count(css(".step.landing")) == 1
+    and tab.count(css(".step:nth-of-type(3).landing")) == 1
+  wait(2s)
+  expect marquee(tab, "lead", "lit") == "TEA" and tab.count(css(".resting")) == 2
+}
+
+// The duet's steps land at 0.8, 1.6, 2.2 and 2.8 seconds.
+test "both readings go up in lights as the dancers perform together" {
+  tab = open_first_routine()
+  tap_gaps(tab, [2, 3])
+  expect marquee(tab, "partner", "dim") == "NET"
+  tab.click("Put it in lights")
+  wait(900ms)
+  expect (marquee(tab, "lead", "lit"), marquee(tab, "partner", "lit")) == ("T", "")
+  expect (tab.count(css(".lead .splash")), tab.count(css(".partner .splash"))) == (1, 1)
+  wait(1400ms)
+  expect (marquee(tab, "lead", "lit"), marquee(tab, "partner", "lit")) == ("TE", "NE")
+  wait(5s)
+  expect (marquee(tab, "lead", "lit"), marquee(tab, "partner", "lit")) == ("TEA", "NET")
+}
+
+test "a move during the duet stops it, and takes the answer out of lights" {
+  tab = open_first_routine()
+  tap_gaps(tab, [2, 3])
+  tab.click("Put it in lights")
+  wait(2s)
+  tab.click("Take back")
+  expect tab.count(css(".resting")) == 2 and tab.is_disabled("Put it in lights")
+  wait(5s)
+  expect marquee(tab, "lead", "lit") == "TEA" and marquee(tab, "partner", "dim") == "NA"
+}
+
+test "nonsense can be danced, but doesn't stay in lights" {
+  tab = open_first_routine()
+  tap_gaps(tab, [1])
+  tab.click("Dance your breaks")
+  wait(2s)
+  expect marquee(tab, "partner", "lit") == "TU"
+  wait(2s)
+  expect marquee(tab, "partner", "dim") == "TU"
 }

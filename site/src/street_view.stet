@@ -28,8 +28,8 @@ view Paints() {
       <stop offset="1" stop-color="#0d0b1e"/>
     </linearGradient>
     <linearGradient id="lobby" x2="0" y2="1">
-      <stop stop-color="#b9702f"/>
-      <stop offset="1" stop-color="#4a2230"/>
+      <stop stop-color="#5a2050"/>
+      <stop offset="1" stop-color="#2a1234"/>
     </linearGradient>
     <linearGradient id="spill" x2="0" y2="1">
       <stop stop-color="#ffcf7d" stop-opacity="0.42"/>
@@ -91,7 +91,7 @@ view Facade() {
   <Poster x={330} title="HEEL" class="heel">
     <rect x="-29" y="-11" width="58" height="22" rx="11"/>
   </Poster>
-  <path fill="url(#spill)" opacity="0.6" d="M-330 222 H330 L400 {curb} H-400 Z"/>
+  <path fill="url(#spill)" opacity="0.4" d="M-330 222 H330 L400 {curb} H-400 Z"/>
 }
 
 view Doors(x: Int) {

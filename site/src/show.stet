@@ -1,0 +1,34 @@
+// The dance that's under way, if there is one.
+import ./score { Dancer, Score, seconds_per_beat }
+
+pub var playing: Score? = none
+pub var beat = 0.0
+
+// Most of the page follows whole steps, and needn't be drawn again on every frame.
+pub live landed = @playing?.landed(@beat) else 0
+
+// Whether this dancer is going through the whole routine.
+pub fn is_performing(dancer: Dancer) -> Bool {
+  @playing is some(score) and score.kind != :aside and score.reading_of(dancer) is not none
+}
+
+pub action perform(score: Score) {
+  restart if running
+
+  @playing = score
+  @beat = 0.0
+
+  // Going by the clock, and not by counting frames, keeps a slow screen in time with the sound.
+  start = await Window.next_frame()
+  while @beat < F64(score.length()) {
+    now = await Window.next_frame()
+    @beat = (now - start) / 1000.0 / seconds_per_beat
+  }
+
+  @playing = none
+}
+
+pub fn stop() {
+  perform.stop()
+  @playing = none
+}
