@@ -22,6 +22,9 @@ body, .theater { background: var(--night); color: var(--cream); }
 .bar { display: flex; align-items: center; justify-content: space-between; gap: 8px; padding: 8px 16px; }
 .bar h1 { color: var(--gold); font: italic 700 1.15rem/1.1 var(--font-heading); letter-spacing: 0; }
 
+.bar h1 span { white-space: nowrap; }
+.bar nav { display: flex; gap: 6px; }
+
 .house { flex: 1; display: grid; gap: 14px; width: min(100%, 1360px); margin-inline: auto; padding: 14px 16px; }
 
 .panel { min-width: 0; padding: 14px 18px; border: 1px solid var(--line); border-radius: 12px; background: var(--panel); }

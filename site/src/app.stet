@@ -1,10 +1,32 @@
+import icons { Icon }
+
 import ./play_view { Play }
+import ./show
+import ./speakers { Speakers, WebAudio }
 import ./stage_view { Stage }
+
+with Speakers = WebAudio {}
 
 view Page() {
   <div class="theater dark">
-    <header class="bar"><h1>"Same Steps, Different Word"</h1></header>
+    <Bar/>
     <Stage/>
     <main class="house"><Play/></main>
   </div>
+}
+
+view Bar() {
+  <header class="bar">
+    <h1>"Same Steps, " <span>"Different Word"</span></h1>
+    <nav aria-label="Show">
+      <button
+        class="icon"
+        aria-label="Mute"
+        aria-pressed={show.is_muted}
+        on.click={show.toggle_sound()}
+      >
+        <Icon name={if show.is_muted { icons.volume_x } else { icons.volume_2 }}/>
+      </button>
+    </nav>
+  </header>
 }

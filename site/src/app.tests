@@ -1,10 +1,10 @@
 import test_tabs { css }
 
 import ./player {
-  gap, lead_letters, open_first_routine, own_letters, steps_shown, tap_gaps, verdict,
+  Ears, gap, lead_letters, open_first_routine, own_letters, steps_shown, tap_gaps, verdict,
 }
 
-with test_tabs
+with test_tabs, Speakers = Ears {}
 
 test "new breaks in TEA's steps spell NET" {
   tab = open_first_routine()

@@ -1,6 +1,17 @@
 // What the page's tests do and look at.
 import test_tabs { BrowserTab, css, open_tab, role }
 
+import ./soundtrack { Cue }
+import ./speakers { Speakers }
+
+// Stands in for Web Audio, so that a test needn't run in Chromium.
+pub data Ears {}
+
+pub Ears is Speakers {
+  fn play(self, _cues: [Cue]) {}
+  fn hush(self) {}
+}
+
 pub fn open_first_routine() -> BrowserTab { open_tab("/") }
 
 // Gaps are counted from 1 here, as their labels count them.

@@ -1,5 +1,12 @@
 // The dance that's under way, if there is one.
+import storage
+
 import ./score { Dancer, Score, seconds_per_beat }
+import ./soundtrack
+import ./speakers { Speakers }
+
+live muting = storage.slot("muted", false)
+pub live is_muted = @muting.value
 
 pub var playing: Score? = none
 pub var beat = 0.0
@@ -17,6 +24,7 @@ pub action perform(score: Score) {
 
   @playing = score
   @beat = 0.0
+  if not @is_muted { Speakers.play(soundtrack.cues(score)) }
 
   // Going by the clock, and not by counting frames, keeps a slow screen in time with the sound.
   start = await Window.next_frame()
@@ -31,4 +39,10 @@ pub action perform(score: Score) {
 pub fn stop() {
   perform.stop()
   @playing = none
+  Speakers.hush()
+}
+
+pub fn toggle_sound() {
+  @muting.set(not @is_muted)
+  Speakers.hush()
 }

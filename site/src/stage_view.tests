@@ -1,8 +1,9 @@
 import test_tabs { css, wait }
 
-import ./player { marquee, open_first_routine, tap_gaps }
+import ./player { Ears, marquee, open_first_routine, tap_gaps }
+import ./speakers { Speakers }
 
-with test_tabs
+with test_tabs, Speakers = Ears {}
 
 test "the marquee has Ruby's word, and a draft of the player's" {
   tab = open_first_routine()

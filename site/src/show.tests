@@ -1,0 +1,39 @@
+import test_tabs { wait }
+
+import ./player { Ears, open_first_routine, tap_gaps }
+
+with test_tabs, Speakers = Ears {}
+
+fn last_steps_heard() -> Text {
+  cues = Speakers.play.calls.last()?.args.cues else []
+  cues
+    .map(cue => match cue.sound {
+      :toe => "."
+      :heel => "-"
+      else => ""
+    })
+    .join("")
+}
+
+test "Ruby's routine is heard, and so is each letter that the player closes" {
+  tab = open_first_routine()
+  tab.click("Watch Ruby dance")
+  expect last_steps_heard() == "-..-"
+  tap_gaps(tab, [2])
+  expect last_steps_heard() == "-."
+}
+
+test "muting stops the sound at once, and lasts after a reload" {
+  tab = open_first_routine()
+  tab.click("Watch Ruby dance")
+  wait(1s)
+  (plays, hushes) = (Speakers.play.calls.size, Speakers.hush.calls.size)
+  tab.click("Mute")
+  expect Speakers.hush.calls.size == hushes + 1
+  tab.reload()
+  tab.click("Watch Ruby dance")
+  expect Speakers.play.calls.size == plays
+  tab.click("Mute")
+  tab.click("Watch Ruby dance")
+  expect Speakers.play.calls.size == plays + 1
+}

@@ -1,0 +1,31 @@
+import ./helpers { words }
+
+fn reading(text: Str) -> Reading { Reading.of(words(text)) }
+
+fn feet(score: Score, pan: F64) -> List<(Int, Sound)> {
+  cues(score)
+    .filter(cue => cue.pan == pan and cue.sound is :toe | :heel)
+    .map(cue => (cue.beat, cue.sound))
+}
+
+test "a dot is a toe and a dash is a heel, and in a duet both dancers make the same sounds" {
+  duet = Score.duet(reading("tea"), reading("net"))
+  expect feet(duet, each(-0.4, 0.4)) == [(4, :heel), (8, :toe), (11, :toe), (14, :heel)]
+}
+
+test "each dancer's notes fall where that dancer's letters end" {
+  all = cues(Score.duet(reading("tea"), reading("net")))
+  expect all.filter(cue => cue.sound is :piano(_)).map(cue => cue.beat) == [4, 8, 14]
+  expect all.filter(cue => cue.sound is :vibes(_)).map(cue => cue.beat) == [8, 11, 14]
+}
+
+test "only a duet is applauded" {
+  duet = Score.duet(reading("tea"), reading("net"))
+  alone = Score.alone(each(:solo, :flop), :partner, reading("net"))
+  expect cues(duet).any(cue => cue.sound == :applause)
+  expect not cues(alone).any(cue => cue.sound == :applause)
+}
+
+test "an aside is only its steps, and starts at once" {
+  expect cues(Score.aside(:lead, [:dot])) == [Cue { beat: 0, sound: :toe, pan: -0.4 }]
+}

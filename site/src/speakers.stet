@@ -1,0 +1,88 @@
+// Sound is behind a port, so that a test can hear what the page asks for.
+import browser
+import random
+
+import ./instruments { Voice }
+import ./score { seconds_per_beat }
+import ./soundtrack { Cue }
+
+pub port Speakers {
+  // Starts these cues now, in place of any that are playing.
+  play(cues: [Cue])
+  hush()
+}
+
+// The picture starts on the next frame, which is about this many seconds away.
+const head_start = 0.02
+
+// `hall` mixes in the echo from the buildings, and keeps loud moments from clipping.
+data Studio { context: AudioContext, noise: AudioBuffer, hall: AudioNode }
+
+// A browser allows sound only after a press, so the studio is built for the first cue.
+var opened: Studio? = none
+
+// All the cues of one dance go through this, so that they can be cut off together.
+var last_fader: GainNode? = none
+
+pub data WebAudio {}
+
+pub WebAudio is Speakers {
+  fn play(self, cues: [Cue]) { schedule(cues) }
+  fn hush(self) { fade_out() }
+}
+
+fn schedule(cues: [Cue]) {
+  fade_out()
+  if @opened is none and window.supports("AudioContext") { @opened = open_studio() }
+  studio = @opened else return
+  context = studio.context
+  if context.state != :running { wake(context) }
+
+  fader = GainNode(context)
+  fader.connect(studio.hall)
+  now = context.current_time + head_start
+  for cue in cues {
+    output = StereoPannerNode(context, pan: cue.pan)
+    output.connect(fader)
+    start = now + F64(cue.beat) * seconds_per_beat
+    Voice { context, noise: studio.noise, output, start }.play(cue.sound)
+  }
+
+  @last_fader = fader
+}
+
+fn fade_out() {
+  fader = @last_fader else return
+  fader.gain.set_target_at_time(0.0, fader.context.current_time, 0.02)
+}
+
+// A phone suspends its audio for a call. If it won't resume, the dance goes on in silence.
+action wake(context: AudioContext) {
+  restart if running
+
+  await context.resume() catch _ {}
+}
+
+fn open_studio() -> Studio {
+  context = AudioContext()
+  hall = GainNode(context, gain: 0.7)
+  echo = ConvolverNode(context, buffer: noise(context, 0.7, decay: 7.0))
+  echo_level = GainNode(context, gain: 0.3)
+  limiter = DynamicsCompressorNode(context, threshold: -12.0, knee: 6.0, ratio: 12.0, attack: 0.001)
+  hall.connect(limiter)
+  hall.connect(echo).connect(echo_level).connect(limiter)
+  limiter.connect(context.destination)
+  Studio { context, noise: noise(context, 2.0, decay: 0.0), hall }
+}
+
+fn noise(context: AudioContext, seconds: F64, decay: F64) -> AudioBuffer {
+  length = (seconds * context.sample_rate).to_int_clamped(1, Int.max_value())
+  var rng = random.new(length)
+  samples = List.filled_by(
+    length,
+    at => F32((rng.float() * 2.0 - 1.0) * (-decay * F64(at) / F64(length)).exp()),
+  )
+  buffer = context.create_buffer(1, length, context.sample_rate)
+  buffer.copy_to_channel(samples, 0)
+  buffer
+}
