@@ -34,7 +34,7 @@ body, .theater { background: var(--night); color: var(--cream); }
 .verdict { min-height: 1.5em; color: #d5d0f0; text-align: center; }
 
 .controls { display: flex; flex-wrap: wrap; gap: 8px; }
-.controls .last { margin-left: auto; }
+.onward { display: flex; gap: 8px; margin-left: auto; }
 
 button:not(.plain, .primary, .ghost) { border-color: var(--line); background: #221e42; color: var(--cream); }
 button:not(.plain, .primary, .ghost, :disabled):hover { background: #2e2957; }

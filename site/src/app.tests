@@ -37,3 +37,33 @@ test "breaks can be taken back, or cleared" {
   tab.click("Clear")
   expect own_letters(tab) == "X"
 }
+
+test "hints fill in the clued answer a break at a time, and then stop" {
+  tab = open_first_routine()
+  tab.click("Hint")
+  expect verdict(tab) == "Ruby winks, and puts a letter break after step 2."
+  expect tab.name_of(css(".hinted")) == "After step 2: letter break"
+  tab.click("Hint")
+  expect verdict(tab) == "NET! Same steps, different word." and tab.is_disabled("Hint")
+}
+
+test "a hint keeps a break that an answer has, and says so when it has to take one away" {
+  tab = open_first_routine()
+  tap_gaps(tab, [3, 1])
+  tab.click("Hint")
+  expect verdict(tab) == "No answer has all those breaks, so the one after step 1 is gone."
+  expect own_letters(tab) == "DT"
+  tap_gaps(tab, [3])
+  tab.click("Hint")
+  expect verdict(tab)
+    == "No answer has all those breaks, so the one after step 3 is now a letter break."
+}
+
+test "a double click on Put it in lights doesn't skip the duet" {
+  tab = open_first_routine()
+  tap_gaps(tab, [2, 3])
+  tab.double_click("Put it in lights")
+  expect lead_letters(tab) == "TEA"
+  tab.click("Next routine")
+  expect (lead_letters(tab), steps_shown(tab), own_letters(tab)) == ("HAT", ".....--", "?")
+}

@@ -1,5 +1,6 @@
 // The routine that's being played, and the player's moves in it.
 import ./board { Board }
+import ./hints { Hint }
 import ./morse { Word }
 import ./playbill { Number }
 import ./reading { Reading }
@@ -13,6 +14,9 @@ pub var board = Board(routine_for(playbill.numbers[0], @known_words))
 
 // Whether the answer on the board has been danced as a duet.
 pub var is_in_lights = false
+
+// The hint that made the latest move, if one did.
+pub var hint: Hint? = none
 
 pub live word = @board.routine.word
 pub live number = playbill.find(@word.text())
@@ -54,9 +58,17 @@ pub fn clear() {
   after_move()
 }
 
+pub fn take_hint() {
+  taken = hints.take_hint(edit @board, @number?.answer else "", []) else return
+  after_move()
+  @hint = taken
+  if taken.now != :no_break { dance_letter_ending(taken.gap + 1) }
+}
+
 // Whatever was being danced or shown was for the breaks as they were.
 fn after_move() {
   @is_in_lights = false
+  @hint = none
   show.stop()
 }
 
@@ -75,4 +87,8 @@ pub fn put_in_lights() {
   if not @is_answer { return }
   @is_in_lights = true
   show.perform(Score.duet(@lead_reading, @reading))
+}
+
+pub fn go_on() {
+  if @is_in_lights { start_next() } else { put_in_lights() }
 }

@@ -18,9 +18,7 @@ pub view Play() {
         <Icon name={icons.play}/>"You"
       </button>
     </div>
-    <p class="verdict" class.is-answer={game.is_answer} role="status">
-      {wording.verdict_line(game.verdict)}
-    </p>
+    <p class="verdict" class.is-answer={game.is_answer} role="status">{status_line()}</p>
     <Controls/>
   </section>
 }
@@ -36,25 +34,38 @@ view Heading() {
   </hgroup>
 }
 
+fn status_line() -> Text {
+  if game.hint is some(hint) and not game.is_answer { return wording.hint_line(hint) }
+  wording.verdict_line(game.verdict)
+}
+
 view Controls() {
   <div class="controls">
+    <button disabled={game.is_answer} on.click={game.take_hint()}>
+      <Icon name={icons.lightbulb}/>"Hint"
+    </button>
     <button disabled={game.board.is_blank()} on.click={game.take_back()}>
       <Icon name={icons.delete}/>"Take back"
     </button>
     <button disabled={game.board.is_blank()} on.click={game.clear()}>
       <Icon name={icons.eraser}/>"Clear"
     </button>
-    if game.is_in_lights {
-      <button class="last" on.click={game.put_in_lights()}>
-        <Icon name={icons.repeat}/>"Encore"
+    <div class="onward">
+      if game.is_in_lights {
+        <button on.click={game.put_in_lights()}><Icon name={icons.repeat}/>"Encore"</button>
+      }
+      // The second half of a double click would skip the duet that the first half began.
+      <button
+        class="primary"
+        disabled={not game.is_answer}
+        on.click={if event.click_count < 2 { game.go_on() }}
+      >
+        if game.is_in_lights {
+          "Next routine"<Icon name={icons.arrow_right}/>
+        } else {
+          <Icon name={icons.sparkles}/>"Put it in lights"
+        }
       </button>
-      <button class="primary" on.click={game.start_next()}>
-        "Next routine"<Icon name={icons.arrow_right}/>
-      </button>
-    } else {
-      <button class="primary last" disabled={not game.is_answer} on.click={game.put_in_lights()}>
-        <Icon name={icons.sparkles}/>"Put it in lights"
-      </button>
-    }
+    </div>
   </div>
 }

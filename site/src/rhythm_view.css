@@ -98,3 +98,5 @@
 
 .step i { transition: scale 200ms, box-shadow 200ms; }
 .step.landing i { scale: 1.35; background: var(--gold); box-shadow: 0 0 14px var(--gold); transition-duration: 30ms; }
+
+.gap.hinted { background: radial-gradient(closest-side, #f5c15a55, transparent); }

@@ -48,6 +48,7 @@ view Letters(reading: Reading, ...div) {
 view Gap(gap: Int, pause: Pause) {
   <button
     class="gap plain"
+    class.hinted={game.hint?.gap == gap}
     data-pause={pause.name}
     style.grid-column-start={2 * gap + 2}
     aria-label="After step {gap + 1}: {wording.pause_name(pause)}"

@@ -1,5 +1,6 @@
 // What the page says about the board.
 import ./board { Verdict }
+import ./hints { Hint }
 import ./morse { Pause }
 import ./phrases
 import ./routine
@@ -19,4 +20,14 @@ pub fn verdict_line(verdict: Verdict) -> Text {
     :too_many_words => "All real words, but the marquee holds only {routine.max_words}."
     :unknown_word(word) => "{word} isn’t in the word book."
   }
+}
+
+pub fn hint_line(hint: Hint) -> Text {
+  place = "after step {hint.gap + 1}"
+  if Int(hint.now) > Int(hint.was) {
+    return "Ruby winks, and puts a {pause_name(hint.now)} {place}."
+  }
+
+  change = if hint.now == :no_break { "is gone" } else { "is now a letter break" }
+  "No answer has all those breaks, so the one {place} {change}."
 }
