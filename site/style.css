@@ -30,7 +30,11 @@ body, .theater { background: var(--night); color: var(--cream); }
 .panel { min-width: 0; padding: 14px 18px; border: 1px solid var(--line); border-radius: 12px; background: var(--panel); }
 .panel h2 { font: italic 500 1.4rem/1.25 var(--font-heading); letter-spacing: 0; }
 
-.eyebrow { margin: 0 0 2px; color: var(--faint); font-size: 0.74rem; font-weight: 700; letter-spacing: 0.12em; text-transform: uppercase; }
+.panel .eyebrow { margin: 0 0 2px; color: var(--faint); font: 700 0.74rem/1.4 var(--font-sans); letter-spacing: 0.12em; text-transform: uppercase; }
+.aids { --accent-light: var(--partner); display: flex; flex-direction: column; gap: 12px; }
+.aids header { display: flex; flex-wrap: wrap; align-items: baseline; justify-content: space-between; column-gap: 8px; margin-bottom: 6px; }
+.aids small { color: var(--faint); }
+
 .verdict { min-height: 1.5em; color: #d5d0f0; text-align: center; }
 
 .controls { display: flex; flex-wrap: wrap; gap: 8px; }
@@ -45,3 +49,7 @@ button.primary:not(:disabled):hover { background: #ffd884; }
 .steps i { height: 4px; border-radius: 2px; background: currentColor; }
 .steps .dot { width: 4px; }
 .steps .dash { width: 9px; }
+
+@media (min-width: 1000px) {
+  .house:has(.aids) { grid-template-columns: minmax(0, 1fr) 480px; }
+}

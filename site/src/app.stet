@@ -8,11 +8,16 @@ import ./stage_view { Stage }
 with Speakers = WebAudio {}
 
 view Page() {
-  <div class="theater dark">
+  <div class="theater dark" on.keydown={press_key(event)}>
     <Bar/>
     <Stage/>
     <main class="house"><Play/></main>
   </div>
+}
+
+fn press_key(event: KeyEvent) {
+  if event.in_text_field or event.ctrl or event.meta or event.alt { return }
+  play_view.press_key(event)
 }
 
 view Bar() {

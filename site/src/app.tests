@@ -1,7 +1,8 @@
 import test_tabs { css }
 
 import ./player {
-  Ears, gap, lead_letters, open_first_routine, own_letters, steps_shown, tap_gaps, verdict,
+  Ears, chart_key, gap, lead_letters, open_first_routine, own_letters, steps_shown, tap_gaps,
+  type_keys, verdict,
 }
 
 with test_tabs, Speakers = Ears {}
@@ -66,4 +67,31 @@ test "a double click on Put it in lights doesn't skip the duet" {
   expect lead_letters(tab) == "TEA"
   tab.click("Next routine")
   expect (lead_letters(tab), steps_shown(tab), own_letters(tab)) == ("HAT", ".....--", "?")
+}
+
+test "the chart gives each letter's steps, and lights those that fit next" {
+  tab = open_first_routine()
+  expect tab.count(css(".chart button")) == 26
+  expect tab.name_of(css(".chart [data-letter=q] .steps")) == "dash dash dot dash"
+  expect tab.texts(css(".chart button:enabled")) == ["D", "N", "T", "X"]
+  tab.click(chart_key("n"))
+  expect tab.texts(css(".chart button:enabled")) == ["A", "E"]
+  tab.click(chart_key("e"))
+  expect own_letters(tab) == "NET"
+}
+
+test "a routine can be played by typing, even after a button has had the focus" {
+  tab = open_first_routine()
+  tab.click("Hint")
+  type_keys(tab, "q")
+  expect verdict(tab) == "Q doesn’t fit the next steps. The letters that do are lit in the chart."
+  type_keys(tab, "e ")
+  expect verdict(tab) == "NE isn’t in the word book."
+  tab.press("backspace")
+  tab.press("ctrl+e")
+  expect own_letters(tab) == "NA"
+  type_keys(tab, "et")
+  tab.press("enter")
+  tab.press("enter")
+  expect lead_letters(tab) == "HAT"
 }

@@ -109,3 +109,22 @@ pub fn Board.remove_last_break(edit self) {
 pub fn Board.clear(edit self) {
   for gap in 0..@gap_count() { @pauses[gap] = :no_break }
 }
+
+// Whether the steps after the last break begin with this letter.
+pub fn Board.fits_letter(self, letter: Letter) -> Bool {
+  @routine.word.steps[@letter_start()..].starts_with(letter.steps)
+}
+
+// Puts a break after the letter, if it fits. The last letter needs none.
+pub fn Board.spell(edit self, letter: Letter) -> Bool {
+  if not @fits_letter(letter) { return false }
+  gap = @letter_start() + letter.steps.size - 1
+  if gap < @gap_count() { @pauses[gap] = :letter_break }
+  true
+}
+
+pub fn Board.end_word(edit self) {
+  if @last_break() is some(gap) { @pauses[gap] = :word_break }
+}
+
+fn Board.letter_start(self) -> Int { (@last_break() else -1) + 1 }

@@ -57,3 +57,12 @@ test "breaks are taken back from the right, or all at once" {
   board.remove_last_break()
   expect board == step_board("")
 }
+
+test "only the letters that come next in the steps can be spelled" {
+  var board = step_board("...|-..--.")
+  expect morse.spell(Letter.all.filter(letter => board.fits_letter(letter))) == "DNTX"
+  expect not board.spell(:e) and sketch_of(board) == "...|-..--."
+  expect board.spell(:d) and sketch_of(board) == "...|-..|--."
+  board.end_word()
+  expect board.spell(:g) and board == step_board("...|-../--.")
+}

@@ -1,7 +1,7 @@
 // The routine that's being played, and the player's moves in it.
 import ./board { Board }
 import ./hints { Hint }
-import ./morse { Word }
+import ./morse { Letter, Word }
 import ./playbill { Number }
 import ./reading { Reading }
 import ./routine { Routine }
@@ -17,6 +17,9 @@ pub var is_in_lights = false
 
 // The hint that made the latest move, if one did.
 pub var hint: Hint? = none
+
+// A letter that was typed, and that the next steps don't spell.
+pub var misfit: Letter? = none
 
 pub live word = @board.routine.word
 pub live number = playbill.find(@word.text())
@@ -48,6 +51,21 @@ pub fn cycle(gap: Int) {
   if @board.pauses[gap] == :letter_break { dance_letter_ending(gap + 1) }
 }
 
+pub fn spell(letter: Letter) {
+  if not @board.spell(letter) {
+    @misfit = letter
+    return
+  }
+
+  after_move()
+  show.perform(Score.aside(:partner, letter.steps))
+}
+
+pub fn end_word() {
+  @board.end_word()
+  after_move()
+}
+
 pub fn take_back() {
   @board.remove_last_break()
   after_move()
@@ -69,6 +87,7 @@ pub fn take_hint() {
 fn after_move() {
   @is_in_lights = false
   @hint = none
+  @misfit = none
   show.stop()
 }
 

@@ -1,7 +1,9 @@
 // The panel in which the player answers a routine.
 import icons { Icon }
 
+import ./chart_view { Chart }
 import ./game
+import ./morse { Letter }
 import ./playbill
 import ./rhythm_view { Rhythm }
 import ./wording
@@ -21,6 +23,28 @@ pub view Play() {
     <p class="verdict" class.is-answer={game.is_answer} role="status">{status_line()}</p>
     <Controls/>
   </section>
+  <aside class="aids panel">
+    <Chart
+      usable={Letter.all.filter(letter => game.board.fits_letter(letter))}
+      caption="The lit letters fit the next steps"
+      on.pick={game.spell(value)}
+    />
+  </aside>
+}
+
+// Typing spells from anywhere on the page. It moves the focus to the routine, so that Space and
+// Enter go on to work there, and don't press whichever button was used last.
+pub fn press_key(event: KeyEvent) {
+  if Letter.parse(event.key) is some(letter) {
+    game.spell(letter)
+  } else if event.key == "Backspace" {
+    game.take_back()
+  } else {
+    return
+  }
+
+  event.prevent_default()
+  Window.focus("rhythm")
 }
 
 view Heading() {
@@ -35,6 +59,7 @@ view Heading() {
 }
 
 fn status_line() -> Text {
+  if game.misfit is some(letter) { return wording.misfit_line(letter) }
   if game.hint is some(hint) and not game.is_answer { return wording.hint_line(hint) }
   wording.verdict_line(game.verdict)
 }

@@ -49,3 +49,11 @@ pub fn marquee(tab: BrowserTab, line: Str, glow: Str) -> Text {
 
   text
 }
+
+pub fn type_keys(tab: BrowserTab, text: Str) {
+  for char in text.chars {
+    tab.press(if char == ' ' { "space" } else { "{char}" })
+  }
+}
+
+pub fn chart_key(letter: Str) -> Text { css(".chart [data-letter={letter}]") }

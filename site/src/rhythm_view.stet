@@ -12,7 +12,15 @@ pub view Rhythm() {
   live steps = game.word.steps
   live is_performing = show.is_performing(:lead) or show.is_performing(:partner)
 
-  <div class="rhythm" role="group" aria-label="The routine" style.--steps={@steps.size}>
+  <div
+    id="rhythm"
+    class="rhythm"
+    tabindex="-1"
+    on.keydown={if event.target_is_self { press_key(event) }}
+    role="group"
+    aria-label="The routine"
+    style.--steps={@steps.size}
+  >
     <Letters reading={game.lead_reading} class="lead"/>
     for at, step in @steps key at {
       <span
@@ -28,6 +36,16 @@ pub view Rhythm() {
     }
     <Letters reading={game.reading} class="partner"/>
   </div>
+}
+
+fn press_key(event: KeyEvent) {
+  match event.key {
+    " " => game.end_word()
+    "Enter" => if not event.repeat { game.go_on() }
+    else => return
+  }
+
+  event.prevent_default()
 }
 
 view Letters(reading: Reading, ...div) {

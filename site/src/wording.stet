@@ -1,7 +1,7 @@
 // What the page says about the board.
 import ./board { Verdict }
 import ./hints { Hint }
-import ./morse { Pause }
+import ./morse { Letter, Pause }
 import ./phrases
 import ./routine
 
@@ -30,4 +30,8 @@ pub fn hint_line(hint: Hint) -> Text {
 
   change = if hint.now == :no_break { "is gone" } else { "is now a letter break" }
   "No answer has all those breaks, so the one {place} {change}."
+}
+
+pub fn misfit_line(letter: Letter) -> Text {
+  "{letter.text()} doesn’t fit the next steps. The letters that do are lit in the chart."
 }
