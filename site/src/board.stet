@@ -127,4 +127,23 @@ pub fn Board.end_word(edit self) {
   if @last_break() is some(gap) { @pauses[gap] = :word_break }
 }
 
+// The letters that have been closed since the last word break.
+pub fn Board.word_so_far(self) -> Text {
+  closed = @reading().groups().filter(group => @word_start() <= group.start < @letter_start())
+  closed.map(group => group.text()).join("")
+}
+
+// Whether the steps after the last word break begin with this word.
+pub fn Board.fits_word(self, word: Word) -> Bool {
+  @routine.word.steps[@word_start()..].starts_with(word.steps)
+}
+
+pub fn Board.place_word(edit self, word: Word) {
+  if not @fits_word(word) { return }
+  start = @word_start()
+  for offset, pause in word.pauses() { @pauses[start + offset] = pause }
+}
+
+fn Board.word_start(self) -> Int { (@pauses[..@gap_count()].find_last(:word_break) else -1) + 1 }
+
 fn Board.letter_start(self) -> Int { (@last_break() else -1) + 1 }

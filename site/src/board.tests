@@ -66,3 +66,11 @@ test "only the letters that come next in the steps can be spelled" {
   board.end_word()
   expect board.spell(:g) and board == step_board("...|-../--.")
 }
+
+test "words are placed one after another, if they fit" {
+  var board = step_board(".|..-..--.")
+  for word in words("tee i") { board.place_word(word) }
+  expect sketch_of(board) == "../.-..--."
+  for word in words("tee ran") { board.place_word(word) }
+  expect sketch_of(board) == "../.-.|.-|-." and board.word_so_far() == "RA"
+}

@@ -61,6 +61,11 @@ pub fn spell(letter: Letter) {
   show.perform(Score.aside(:partner, letter.steps))
 }
 
+pub fn place_word(placed: Word) {
+  @board.place_word(placed)
+  after_move()
+}
+
 pub fn end_word() {
   @board.end_word()
   after_move()

@@ -1,6 +1,7 @@
 // The panel in which the player answers a routine.
 import icons { Icon }
 
+import ./book_view { Book }
 import ./chart_view { Chart }
 import ./game
 import ./morse { Letter }
@@ -29,6 +30,7 @@ pub view Play() {
       caption="The lit letters fit the next steps"
       on.pick={game.spell(value)}
     />
+    <Book/>
   </aside>
 }
 

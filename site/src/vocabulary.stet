@@ -13,6 +13,12 @@ pub fn load() -> List<Word> {
   words
 }
 
+// The shortest words come first.
+pub fn starting_with(words: [Word], prefix: Str) -> List<Word> {
+  letters = morse.parse_letters(prefix) else return []
+  words.filter(word => word.letters.starts_with(letters)).sorted_by(word => word.letters.size)
+}
+
 test "the vocabulary is in alphabetical order, and has no word twice" {
   texts = load().map(word => word.text())
   expect texts.size > 9000

@@ -1,0 +1,39 @@
+import test_tabs { css }
+
+import ./player { Ears, open_first_routine, own_letters, tap_gaps, type_keys }
+import ./speakers { Speakers }
+
+with test_tabs, Speakers = Ears {}
+
+test "the book opens at the word that's being spelled, shortest first" {
+  tab = open_first_routine()
+  expect tab.count(css(".entry")) == 0
+  type_keys(tab, "ne")
+  expect tab.texts(css(".entry")).first_items(3) == ["NEE", "NET", "NEW"]
+  tab.press("space")
+  expect tab.count(css(".entry")) == 0
+}
+
+test "looking up a word shows its steps, and doesn't touch the board" {
+  tab = open_first_routine()
+  tab.type("Look up a word", "kitte")
+  expect tab.texts(css(".tally")) == ["2 words beginning with KITTE"]
+  expect tab.texts(css(".entry")) == ["KITTEN", "KITTENS"]
+  expect tab.name_of(css("li:first-child .entry .steps"))
+    == "dash dot dash dot dot dash dash dot dash dot"
+  expect own_letters(tab) == "X"
+  tab.type("Look up a word", "a?")
+  expect tab.texts(css(".tally")) == ["No words beginning with A?"]
+}
+
+test "a word that fits can be placed, over the breaks that were there" {
+  tab = open_first_routine()
+  tab.click("Only words that fit")
+  expect tab.texts(css(".tally")) == ["3 words to fit the steps here"]
+  expect tab.texts(css(".entry")) == ["NET", "TEA", "TEE"]
+  tap_gaps(tab, [1])
+  expect tab.texts(css(".entry")) == ["TEA", "TEE"]
+  tab.type("Look up a word", "n")
+  tab.click("Place NET")
+  expect own_letters(tab) == "NET" and tab.value("Look up a word") == ""
+}
