@@ -30,7 +30,7 @@ body, .theater { background: var(--night); color: var(--cream); }
 .panel { min-width: 0; padding: 14px 18px; border: 1px solid var(--line); border-radius: 12px; background: var(--panel); }
 .panel h2 { font: italic 500 1.4rem/1.25 var(--font-heading); letter-spacing: 0; }
 
-.panel .eyebrow { margin: 0 0 2px; color: var(--faint); font: 700 0.74rem/1.4 var(--font-sans); letter-spacing: 0.12em; text-transform: uppercase; }
+.theater .eyebrow { margin: 0 0 2px; color: var(--faint); font: 700 0.74rem/1.4 var(--font-sans); letter-spacing: 0.12em; text-transform: uppercase; }
 .aids { --accent-light: var(--partner); display: flex; flex-direction: column; gap: 12px; }
 .aids header { display: flex; flex-wrap: wrap; align-items: baseline; justify-content: space-between; column-gap: 8px; margin-bottom: 6px; }
 .aids small { color: var(--faint); }
@@ -44,6 +44,12 @@ button:not(.plain, .primary, .ghost) { border-color: var(--line); background: #2
 button:not(.plain, .primary, .ghost, :disabled):hover { background: #2e2957; }
 button.primary { border-color: var(--gold); background: var(--gold); color: #2a1600; font-weight: 700; }
 button.primary:not(:disabled):hover { background: #ffd884; }
+
+.star { display: inline-flex; margin-right: 5px; color: var(--faint); vertical-align: -0.25em; }
+.star svg { width: 16px; height: 16px; }
+.star.silver { color: #dfe6f5; }
+.star.gold { color: var(--gold); }
+.star:not(.unearned) svg { fill: currentColor; }
 
 .steps { display: inline-flex; align-items: center; gap: 2px; }
 .steps i { height: 4px; border-radius: 2px; background: currentColor; }

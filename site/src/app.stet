@@ -1,6 +1,7 @@
 import icons { Icon }
 
 import ./play_view { Play }
+import ./playbill_view { Playbill }
 import ./show
 import ./speakers { Speakers, WebAudio }
 import ./stage_view { Stage }
@@ -21,9 +22,14 @@ fn press_key(event: KeyEvent) {
 }
 
 view Bar() {
+  var shows_playbill = false
+
   <header class="bar">
     <h1>"Same Steps, " <span>"Different Word"</span></h1>
     <nav aria-label="Show">
+      <button aria-label="Playbill" on.click={@shows_playbill = true}>
+        <Icon name={icons.ticket}/><span class="wide-only">"Playbill"</span>
+      </button>
       <button
         class="icon"
         aria-label="Mute"
@@ -34,4 +40,5 @@ view Bar() {
       </button>
     </nav>
   </header>
+  if @shows_playbill { <Playbill on.close={@shows_playbill = false}/> }
 }

@@ -1,16 +1,23 @@
 // The routine that's being played, and the player's moves in it.
+import storage
+
 import ./board { Board }
 import ./hints { Hint }
 import ./morse { Letter, Word }
+import ./phrases
 import ./playbill { Number }
+import ./progress { Progress }
 import ./reading { Reading }
 import ./routine { Routine }
 import ./score { Score }
 import ./show
 import ./vocabulary
 
+live saved = storage.slot("progress", Progress {})
+pub live progress = @saved.value
+
 pub var known_words = vocabulary.load()
-pub var board = Board(routine_for(playbill.numbers[0], @known_words))
+pub var board = Board(routine_for(@progress.next_number(), @known_words))
 
 // Whether the answer on the board has been danced as a duet.
 pub var is_in_lights = false
@@ -23,10 +30,17 @@ pub var misfit: Letter? = none
 
 pub live word = @board.routine.word
 pub live number = playbill.find(@word.text())
+pub live clued = @number?.answer
 pub live lead_reading = Reading.of([@word])
 pub live reading = @board.reading()
 pub live verdict = @board.judge(@known_words)
 pub live is_answer = @verdict is :answer(_)
+
+// An answer that was saved with another vocabulary may no longer be one.
+pub live found = @progress.answers_to(@word.text())
+  .filter(text => @board.routine.answers.any(answer => phrases.text_of(answer) == text))
+
+pub live has_hint = hints.has_hint(@board, @clued else "", @found)
 
 fn routine_for(number: Number, known_words: [Word]) -> Routine {
   lead = Word.parse(number.word) else panic("a number's word has only letters")
@@ -82,7 +96,7 @@ pub fn clear() {
 }
 
 pub fn take_hint() {
-  taken = hints.take_hint(edit @board, @number?.answer else "", []) else return
+  taken = hints.take_hint(edit @board, @clued else "", @found) else return
   after_move()
   @hint = taken
   if taken.now != :no_break { dance_letter_ending(taken.gap + 1) }
@@ -109,6 +123,8 @@ pub fn dance_own() {
 
 pub fn put_in_lights() {
   if not @is_answer { return }
+  (lead, answer) = (@word.text(), @reading.text())
+  @saved.change(it => it.record(lead, answer))
   @is_in_lights = true
   show.perform(Score.duet(@lead_reading, @reading))
 }

@@ -26,8 +26,8 @@ pub fn take_hint(edit board: Board, clued: Str, found: [Text]) -> Hint? {
     keeps(board.pauses, old board.pauses) and can_be_finished(board)
   }
 
-  // There's a hint until the board is an answer, and it changes just the gap that it names.
-  claim (result is none) == ((old board).answer() is not none)
+  // There's a hint unless the board is an answer, and it changes just the gap that it names.
+  claim result is not none or (old board).answer() is not none
   claim if result is some(hint) {
     hint.was != hint.now
       and (old board).pauses.get(hint.gap) == hint.was
@@ -40,12 +40,17 @@ pub fn take_hint(edit board: Board, clued: Str, found: [Text]) -> Hint? {
 
   claim board.routine == old board.routine
 
-  if board.answer() is not none { return none }
   goal = pauses_of(nearest_answer(board, clued, found))
+  if goal == board.pauses { return none }
   gap = gap_to_change(board.pauses, goal)
   hint = Hint { gap, was: board.pauses[gap], now: goal[gap] }
   board.set_pause(gap, hint.now)
   hint
+}
+
+// One answer can lie on the way to a better one, as SEW does to SEAT, so hints may go on past it.
+pub fn has_hint(board: Board, clued: Str, found: [Text]) -> Bool {
+  pauses_of(nearest_answer(board, clued, found)) != board.pauses
 }
 
 fn nearest_answer(board: Board, clued: Str, found: [Text]) -> Phrase {
@@ -56,7 +61,13 @@ fn nearest_answer(board: Board, clued: Str, found: [Text]) -> Phrase {
 
   nearest: read Phrase? = board.routine.answers.min_by(answer => {
     (goal, text) = (pauses_of(answer), text_of(answer))
-    (lost_breaks(board.pauses, goal), found.has(text), text != clued, answer.size)
+    (
+      lost_breaks(board.pauses, goal),
+      found.has(text),
+      text != clued,
+      answer.size,
+      goal != board.pauses,
+    )
   })
 
   nearest else panic("a routine has an answer")

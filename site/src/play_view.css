@@ -14,3 +14,11 @@
 .floor .dance.partner { grid-area: partner; align-self: end; margin-bottom: 4px; color: var(--partner); }
 
 .verdict.is-answer { color: var(--partner); font-weight: 600; }
+
+header { display: flex; justify-content: space-between; gap: 16px; }
+hgroup { margin: 0; }
+
+.found { flex: 0 1 auto; max-width: 36%; text-align: right; }
+.found .eyebrow { white-space: nowrap; }
+.found ul { display: flex; flex-wrap: wrap; justify-content: end; gap: 3px; max-height: 3.2em; margin: 0; padding: 0; overflow-y: auto; list-style: none; }
+.found li { margin: 0; padding: 1px 7px; border-radius: 5px; background: #1c3247; color: var(--partner); font: 700 0.8rem/1.4 var(--font-heading); white-space: nowrap; }

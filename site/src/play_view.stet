@@ -7,11 +7,12 @@ import ./game
 import ./morse { Letter }
 import ./playbill
 import ./rhythm_view { Rhythm }
+import ./star_view { StarMark }
 import ./wording
 
 pub view Play() {
   <section class="play panel" aria-label="Your answer">
-    <Heading/>
+    <header><Heading/><Found/></header>
     <div class="floor">
       <button class="dance lead" aria-label="Watch Ruby dance" on.click={game.dance_lead()}>
         <Icon name={icons.play}/>"Ruby"
@@ -60,15 +61,29 @@ view Heading() {
   </hgroup>
 }
 
+view Found() {
+  live total = game.board.routine.answers.size
+
+  <div class="found">
+    <p class="eyebrow">
+      if game.number is some(number) { <StarMark star={game.progress.star(number)}/> }
+      "Found {game.found.size} of {@total.with_commas()}"
+    </p>
+    <ul aria-label="Answers found">
+      for answer in game.found.reversed() { <li>{answer}</li> }
+    </ul>
+  </div>
+}
+
 fn status_line() -> Text {
   if game.misfit is some(letter) { return wording.misfit_line(letter) }
   if game.hint is some(hint) and not game.is_answer { return wording.hint_line(hint) }
-  wording.verdict_line(game.verdict)
+  wording.verdict_line(game.verdict, game.clued)
 }
 
 view Controls() {
   <div class="controls">
-    <button disabled={game.is_answer} on.click={game.take_hint()}>
+    <button disabled={not game.has_hint} on.click={game.take_hint()}>
       <Icon name={icons.lightbulb}/>"Hint"
     </button>
     <button disabled={game.board.is_blank()} on.click={game.take_back()}>

@@ -57,3 +57,14 @@ pub fn type_keys(tab: BrowserTab, text: Str) {
 }
 
 pub fn chart_key(letter: Str) -> Text { css(".chart [data-letter={letter}]") }
+
+pub fn choose_number(tab: BrowserTab, word: Str) {
+  tab.click("Playbill")
+  tab.click(css(".billing b", text: word))
+}
+
+pub fn give_answer(tab: BrowserTab, answer: Str) {
+  if tab.is_enabled("Clear") { tab.click("Clear") }
+  type_keys(tab, answer.lower_ascii())
+  tab.click("Put it in lights")
+}

@@ -1,6 +1,5 @@
 // Everything that's heard during a score, as a list of cues. Pitches are MIDI note numbers.
 import ./morse { Letter }
-import ./reading { Reading }
 import ./score { Dancer, Score }
 
 pub type Sound =
@@ -26,7 +25,7 @@ pub fn cues(score: Score) -> List<Cue> {
   var all = List<Cue>()
   for part in score.parts {
     all.append(footwork(score, part.dancer))
-    all.append(melody(score, part.dancer, Reading { steps: score.steps, pauses: part.pauses }))
+    all.append(melody(score, part.dancer))
   }
 
   if score.kind != :aside { all.push(Cue { beat: 0, sound: :rain(score.length()) }) }
@@ -52,8 +51,9 @@ fn footwork(score: Score, dancer: Dancer) -> List<Cue> {
 }
 
 // Each letter rings a note as it lights up, so two readings of one rhythm make two tunes.
-fn melody(score: Score, dancer: Dancer, reading: Reading) -> List<Cue> {
+fn melody(score: Score, dancer: Dancer) -> List<Cue> {
   if score.kind == :aside { return [] }
+  reading = score.reading_of(dancer) else return []
   reading.groups().filter_map(group => {
     pitch = pitch_of(try group.letter())
     sound: Sound = if dancer == :lead { :piano(pitch - 12) } else { :vibes(pitch) }

@@ -1,4 +1,5 @@
 import ./helpers { words }
+import ./reading { Reading }
 
 fn reading(text: Str) -> Reading { Reading.of(words(text)) }
 

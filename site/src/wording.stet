@@ -11,15 +11,24 @@ pub table pause_name(pause: Pause) -> Str {
   :word_break   => "word break"
 }
 
-pub fn verdict_line(verdict: Verdict) -> Text {
+// `clued` is the answer that the clue describes, if there's a clue.
+pub fn verdict_line(verdict: Verdict, clued: Text?) -> Text {
   match verdict {
-    :answer(phrase) => "{phrases.text_of(phrase)}! Same steps, different word."
+    :answer(phrase) => answer_line(phrases.text_of(phrase), clued)
     :blank => "Tap between two steps to end a letter. Tap there again to end a word."
     :not_a_letter(group) => "Steps {group.start + 1} to {group.end()} aren’t a letter yet."
     :same_letters => "Those are Ruby’s own letters. Move a break to spell something else."
     :too_many_words => "All real words, but the marquee holds only {routine.max_words}."
     :unknown_word(word) => "{word} isn’t in the word book."
   }
+}
+
+fn answer_line(answer: Str, clued: Text?) -> Text {
+  if clued is some(best) and best != answer {
+    return "{answer} works! The clue is to a different answer."
+  }
+
+  "{answer}! Same steps, different {if answer.has(' ') { "words" } else { "word" }}."
 }
 
 pub fn hint_line(hint: Hint) -> Text {
