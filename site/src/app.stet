@@ -1,5 +1,7 @@
 import icons { Icon }
 
+import ./game
+import ./lobby_view { CurtainCall, Lobby }
 import ./play_view { Play }
 import ./playbill_view { Playbill }
 import ./show
@@ -12,13 +14,19 @@ view Page() {
   <div class="theater dark" on.keydown={press_key(event)}>
     <Bar/>
     <Stage/>
-    <main class="house"><Play/></main>
+    <main class="house">
+      match game.screen {
+        :lobby => <Lobby/>
+        :routine => <Play/>
+        :curtain_call => <CurtainCall/>
+      }
+    </main>
   </div>
 }
 
 fn press_key(event: KeyEvent) {
   if event.in_text_field or event.ctrl or event.meta or event.alt { return }
-  play_view.press_key(event)
+  if game.screen == :routine { play_view.press_key(event) }
 }
 
 view Bar() {
@@ -37,6 +45,9 @@ view Bar() {
         on.click={show.toggle_sound()}
       >
         <Icon name={if show.is_muted { icons.volume_x } else { icons.volume_2 }}/>
+      </button>
+      <button class="icon" aria-label="How to play" on.click={game.visit(:lobby)}>
+        <Icon name={icons.circle_question_mark}/>
       </button>
     </nav>
   </header>

@@ -13,6 +13,10 @@ import ./score { Score }
 import ./show
 import ./vocabulary
 
+pub type Screen = lobby | routine | curtain_call
+
+pub var screen = Screen.lobby
+
 live saved = storage.slot("progress", Progress {})
 pub live progress = @saved.value
 
@@ -50,13 +54,30 @@ fn routine_for(number: Number, known_words: [Word]) -> Routine {
 pub fn start(routine: Routine) {
   @board = Board(routine)
   after_move()
-  dance_lead()
+  resume()
 }
 
 pub fn start_number(number: Number) { start(routine_for(number, @known_words)) }
 
-pub fn start_next() {
-  start_number(playbill.numbers[(@number?.position() else 0) % playbill.numbers.size])
+// Goes back to the board as it was left.
+pub fn resume() {
+  @screen = :routine
+  dance_lead()
+  Window.focus("rhythm")
+}
+
+pub fn visit(place: Screen) {
+  @screen = place
+  show.stop()
+}
+
+fn start_next() {
+  position = @number?.position() else return start_number(@progress.next_number())
+  if playbill.numbers.get(position) is some(next) {
+    start_number(next)
+  } else {
+    visit(:curtain_call)
+  }
 }
 
 pub fn cycle(gap: Int) {

@@ -4,9 +4,9 @@ import icons { Icon }
 import ./book_view { Book }
 import ./chart_view { Chart }
 import ./game
+import ./gaps_view { Gaps }
 import ./morse { Letter }
 import ./playbill
-import ./rhythm_view { Rhythm }
 import ./star_view { StarMark }
 import ./wording
 
@@ -17,7 +17,7 @@ pub view Play() {
       <button class="dance lead" aria-label="Watch Ruby dance" on.click={game.dance_lead()}>
         <Icon name={icons.play}/>"Ruby"
       </button>
-      <div class="track"><Rhythm/></div>
+      <div class="track"><Gaps/></div>
       <button class="dance partner" aria-label="Dance your breaks" on.click={game.dance_own()}>
         <Icon name={icons.play}/>"You"
       </button>

@@ -1,5 +1,5 @@
 // What the page's tests do and look at.
-import test_tabs { BrowserTab, css, open_tab, role }
+import test_tabs { BrowserTab, css, open_tab, wait }
 
 import ./soundtrack { Cue }
 import ./speakers { Speakers }
@@ -12,7 +12,16 @@ pub Ears is Speakers {
   fn hush(self) {}
 }
 
-pub fn open_first_routine() -> BrowserTab { open_tab("/") }
+// Opens the page, and waits for Ruby to finish dancing the routine.
+pub fn open_first_routine() -> BrowserTab {
+  tab = open_tab("/")
+  tab.click(css(".lobby .primary"))
+  tab.set_frame_rate(1)
+  wait(10s)
+  tab.set_frame_rate(60)
+  wait(1s)
+  tab
+}
 
 // Gaps are counted from 1 here, as their labels count them.
 pub fn gap(after_step: Int) -> Text { css(".gap[aria-label^='After step {after_step}:']") }

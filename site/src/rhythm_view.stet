@@ -1,28 +1,15 @@
-// The routine's steps in a row, with Ruby's letters above them and the player's below.
-//
-// Each step is two columns of a grid, so that a gap's button can reach from the middle of one step
-// to the middle of the next.
-import ./game
-import ./morse { Pause }
+// A routine's steps in a row, with Ruby's letters above them and her partner's below.
 import ./reading { Reading }
 import ./show
-import ./wording
 
-pub view Rhythm() {
-  live steps = game.word.steps
-  live is_performing = show.is_performing(:lead) or show.is_performing(:partner)
+// Each step is two columns of a grid, so that a child can reach from the middle of one step to the
+// middle of the next.
+pub view Rhythm(lead: Reading, partner: Reading?, children: view(), ...div) {
+  live is_performing = show.playing is some(score) and score.kind != :aside
 
-  <div
-    id="rhythm"
-    class="rhythm"
-    tabindex="-1"
-    on.keydown={if event.target_is_self { press_key(event) }}
-    role="group"
-    aria-label="The routine"
-    style.--steps={@steps.size}
-  >
-    <Letters reading={game.lead_reading} class="lead"/>
-    for at, step in @steps key at {
+  <div ... class="rhythm" role="group" style.--steps={max(lead.steps.size, 1)}>
+    <Letters reading={lead} class="lead"/>
+    for at, step in lead.steps key at {
       <span
         class="step"
         class.landing={@is_performing and at == show.landed - 1}
@@ -32,20 +19,10 @@ pub view Rhythm() {
       >
         <i class="{step.name}"></i>
       </span>
-      if at < game.board.gap_count() { <Gap gap={at} pause={game.board.pauses[at]}/> }
     }
-    <Letters reading={game.reading} class="partner"/>
+    children()
+    if partner is some(reading) { <Letters reading={reading} class="partner"/> }
   </div>
-}
-
-fn press_key(event: KeyEvent) {
-  match event.key {
-    " " => game.end_word()
-    "Enter" => if not event.repeat { game.go_on() }
-    else => return
-  }
-
-  event.prevent_default()
 }
 
 view Letters(reading: Reading, ...div) {
@@ -61,15 +38,4 @@ view Letters(reading: Reading, ...div) {
       </span>
     }
   </div>
-}
-
-view Gap(gap: Int, pause: Pause) {
-  <button
-    class="gap plain"
-    class.hinted={game.hint?.gap == gap}
-    data-pause={pause.name}
-    style.grid-column-start={2 * gap + 2}
-    aria-label="After step {gap + 1}: {wording.pause_name(pause)}"
-    on.click={game.cycle(gap)}
-  ></button>
 }

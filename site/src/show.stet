@@ -1,6 +1,7 @@
 // The dance that's under way, if there is one.
 import storage
 
+import ./reading { Reading }
 import ./score { Dancer, Score, seconds_per_beat }
 import ./soundtrack
 import ./speakers { Speakers }
@@ -14,9 +15,10 @@ pub var beat = 0.0
 // Most of the page follows whole steps, and needn't be drawn again on every frame.
 pub live landed = @playing?.landed(@beat) else 0
 
-// Whether this dancer is going through the whole routine.
-pub fn is_performing(dancer: Dancer) -> Bool {
-  @playing is some(score) and score.kind != :aside and score.reading_of(dancer) is not none
+// The reading that this dancer is going through, if it's a whole routine.
+pub fn performed_by(dancer: Dancer) -> Reading? {
+  score = try @playing
+  if score.kind == :aside { none } else { score.reading_of(dancer) }
 }
 
 pub action perform(score: Score) {

@@ -31,7 +31,7 @@ test "muting stops the sound at once, and lasts after a reload" {
   tab.click("Mute")
   expect Speakers.hush.calls.size == hushes + 1
   tab.reload()
-  tab.click("Watch Ruby dance")
+  tab.click("Start the show")
   expect Speakers.play.calls.size == plays
   tab.click("Mute")
   tab.click("Watch Ruby dance")

@@ -1,8 +1,7 @@
 // The stage is a stack of drawings, so that what moves doesn't repaint what stands still.
 import ./dancers_view { Dancers }
-import ./game
+import ./game { Screen }
 import ./marquee_view { Glow, Marquee, Sign }
-import ./reading { Reading }
 import ./score { Dancer }
 import ./show
 import ./street_view { Street }
@@ -15,7 +14,7 @@ pub view Stage() {
   >
     <Layer><Street/></Layer>
     <Layer>
-      <Marquee top={lead_line()} bottom={partner_line()} is_celebrating={game.is_in_lights}/>
+      <Marquee top={line(:lead)} bottom={line(:partner)} is_celebrating={is_celebrating()}/>
     </Layer>
     <div class="rain far"></div>
     <Layer><Dancers/></Layer>
@@ -28,28 +27,40 @@ view Layer(children: view()) {
   <svg viewBox="-1600 0 3200 520" preserveAspectRatio="xMidYMid slice">children()</svg>
 }
 
-fn lead_line() -> List<Sign> { line(:lead, game.lead_reading, :lit) }
-
-fn partner_line() -> List<Sign> {
-  if game.board.is_blank() and not game.is_answer { return [] }
-  line(:partner, game.reading, if game.is_in_lights { :lit } else { :dim })
-}
-
-// While its dancer performs, each letter lights up as its last step lands.
-fn line(dancer: Dancer, reading: Reading, at_rest: Glow) -> List<Sign> {
-  var signs = List<Sign>()
+// While a dancer performs, each of their letters lights up as its last step lands.
+fn line(dancer: Dancer) -> List<Sign> {
+  reading = show.performed_by(dancer) else return line_at_rest(game.screen, dancer)
+  var line_so_far = List<Sign>()
   for group in reading.groups() {
-    glow: Glow = if not show.is_performing(dancer) {
-      at_rest
-    } else if group.end() <= show.landed {
-      :lit
-    } else {
-      :dark
-    }
-
-    for char in group.text().chars { signs.push(Sign { char, glow }) }
-    if group.ends_word and group.end() < reading.steps.size { signs.push(Sign { char: ' ', glow }) }
+    space = if group.ends_word and group.end() < reading.steps.size { " " } else { "" }
+    line_so_far.append(
+      signs(group.text() + space, if group.end() <= show.landed { :lit } else { :dark })
+    )
   }
 
-  signs
+  line_so_far
+}
+
+table line_at_rest(screen: Screen, dancer: Dancer) -> List<Sign> {
+  :lobby        | :lead    => signs("SAME STEPS", :lit)
+  :lobby        | :partner => signs("DIFFERENT WORD", :lit)
+  :routine      | :lead    => signs(game.word.text(), :lit)
+  :routine      | :partner => draft()
+  :curtain_call | :lead    => signs("THANK YOU", :lit)
+  :curtain_call | :partner => signs("GOOD NIGHT", :lit)
+}
+
+fn draft() -> List<Sign> {
+  if game.board.is_blank() and not game.is_answer { return [] }
+  signs(game.reading.text(), if game.is_in_lights { :lit } else { :dim })
+}
+
+fn signs(text: Str, glow: Glow) -> List<Sign> {
+  text.bytes.map(byte => Sign { char: Char(byte), glow })
+}
+
+fn is_celebrating() -> Bool {
+  show.playing?.kind == :duet
+    or game.screen == :curtain_call
+    or (game.screen == :routine and game.is_in_lights)
 }

@@ -1,0 +1,45 @@
+.gap {
+  grid-row: 2;
+  grid-column-end: span 2;
+  position: relative;
+  min-width: 0;
+  width: 100%;
+  height: 100%;
+  padding: 0;
+  border-radius: 8px;
+  background: none;
+  cursor: pointer;
+}
+
+.gap::before {
+  content: "";
+  position: absolute;
+  inset: 20px calc(50% - 1px);
+  border-radius: 3px;
+  background: var(--faint);
+  opacity: 0.5;
+  transition: inset 120ms, opacity 120ms;
+}
+
+@media (hover: hover) {
+  .gap[data-pause="no_break"]:hover::before { inset-block: 8px; background: var(--partner); }
+}
+
+.gap:not([data-pause="no_break"])::before {
+  inset: 6px calc(50% - 2px);
+  background: var(--partner);
+  box-shadow: 0 0 10px var(--partner);
+  opacity: 1;
+}
+
+/* A word break is a double bar, as at the end of a passage of music. */
+.gap.gap[data-pause="word_break"]::before {
+  inset: 0 calc(50% - 5px);
+  border-inline: 3px solid var(--gold);
+  border-radius: 0;
+  background: none;
+  box-shadow: none;
+  filter: drop-shadow(0 0 5px var(--gold));
+}
+
+.gap.hinted { background: radial-gradient(closest-side, #f5c15a55, transparent); }

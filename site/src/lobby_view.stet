@@ -1,0 +1,87 @@
+// The first screen, which shows how the game works, and the last, which counts the stars.
+import icons { Icon }
+
+import ./game
+import ./morse { Word }
+import ./playbill
+import ./reading { Reading }
+import ./rhythm_view { Rhythm }
+import ./score { Score }
+import ./show
+import ./star_view { StarMark }
+
+const example_lead = example("TAP")
+const example_partner = example("KEG")
+
+fn example(text: Str) -> Reading {
+  Reading.of([Word.parse(text) else panic("it has only letters")])
+}
+
+pub view Lobby() {
+  <section class="lobby panel">
+    <div class="pitch">
+      <h2>"Move the pauses, and the same steps spell something else."</h2>
+      <ol>
+        <li>
+          <b class="lead">"Ruby"</b>
+          " dances a word in Morse code: a toe click for a dot, and a heel splash for a dash."
+        </li>
+        <li>
+          <b class="partner">"You"</b>
+          " keep every step, and put in new breaks to make another word, or up to three."
+        </li>
+        <li>"Both readings go up in lights, and you dance them together."</li>
+      </ol>
+      <div class="controls">
+        <button class="primary" on.click={game.resume()}>
+          <Icon name={icons.play}/>{invitation()}
+        </button>
+      </div>
+    </div>
+    <figure>
+      <Rhythm lead={example_lead} partner={example_partner} aria-label="An example"></Rhythm>
+      <button on.click={show.perform(Score.duet(example_lead, example_partner))}>
+        <Icon name={icons.sparkles}/>"Watch TAP become KEG"
+      </button>
+    </figure>
+    <p class="keys wide-only">
+      "With a keyboard, type letters to spell them. " <kbd>"Space"</kbd> " ends a word, "
+      <kbd>"Backspace"</kbd> " takes back a break, and " <kbd>"Enter"</kbd> " puts it in lights."
+    </p>
+  </section>
+}
+
+fn invitation() -> Str {
+  if game.progress.found.is_empty() and game.board.is_blank() {
+    "Start the show"
+  } else {
+    "On with the show"
+  }
+}
+
+pub view CurtainCall() {
+  live gold = game.progress.count(:gold)
+  live is_complete = @gold == playbill.numbers.size
+
+  <section class="curtain-call panel">
+    <p class="eyebrow">"Curtain call"</p>
+    <h2>
+      if @is_complete {
+        "A standing ovation! Every clue is answered."
+      } else {
+        "That’s the last number. Take a bow!"
+      }
+    </h2>
+    <div class="stars">
+      for number in playbill.numbers { <StarMark star={game.progress.star(number)}/> }
+    </div>
+    <p class="takings">
+      "{@gold} gold and {game.progress.count(:silver)} silver, from {playbill.numbers.size} routines"
+    </p>
+    <div class="controls">
+      <button class="primary" on.click={game.start_number(game.progress.next_number())}>
+        if @is_complete { "From the top" } else { "Go back for gold" }
+      </button>
+    </div>
+  </section>
+}

@@ -1,0 +1,57 @@
+import test_tabs { css, open_tab, wait }
+
+import ./player {
+  Ears, choose_number, give_answer, lead_letters, marquee, open_first_routine, own_letters,
+  steps_shown, type_keys,
+}
+import ./speakers { Speakers }
+
+with test_tabs, Speakers = Ears {}
+
+test "the first screen is silent, and its example can be watched" {
+  tab = open_tab("/")
+  expect marquee(tab, "lead", "lit") == "SAME STEPS" and Speakers.play.calls.is_empty()
+  expect (lead_letters(tab), steps_shown(tab), own_letters(tab)) == ("TAP", "-.-.--.", "KEG")
+  tab.click("Watch TAP become KEG")
+  wait(5s)
+  expect (marquee(tab, "lead", "lit"), marquee(tab, "partner", "lit")) == ("TAP", "KEG")
+}
+
+test "the show starts with Ruby's dance, and keys pressed before that do nothing" {
+  tab = open_tab("/")
+  type_keys(tab, "n")
+  tab.click("Start the show")
+  expect marquee(tab, "lead", "dark") == "TEA" and own_letters(tab) == "X"
+}
+
+test "a look at the instructions doesn't lose the player's breaks" {
+  tab = open_first_routine()
+  type_keys(tab, "n")
+  tab.click("How to play")
+  tab.click("On with the show")
+  expect own_letters(tab) == "NA"
+}
+
+test "the curtain call counts the stars, and offers a number that has none" {
+  tab = open_first_routine()
+  give_answer(tab, "NET")
+  choose_number(tab, "SPLASH")
+  give_answer(tab, "SATE RUSH")
+  tab.click("Next routine")
+  expect tab.texts(css(".takings")) == ["1 gold and 1 silver, from 18 routines"]
+  tab.click("Go back for gold")
+  expect lead_letters(tab) == "HAT"
+}
+
+test "the whole show can be played by typing the clued answers" {
+  set_time_limit(120s)
+  tab = open_first_routine()
+  for number in playbill.numbers {
+    expect lead_letters(tab) == number.word
+    give_answer(tab, number.answer)
+    tab.click("Next routine")
+  }
+
+  expect tab.is_visible("A standing ovation! Every clue is answered.")
+  expect tab.texts(css(".takings")) == ["18 gold and 0 silver, from 18 routines"]
+}
