@@ -45,6 +45,9 @@ button:not(.plain, .primary, .ghost, :disabled):hover { background: #2e2957; }
 button.primary { border-color: var(--gold); background: var(--gold); color: #2a1600; font-weight: 700; }
 button.primary:not(:disabled):hover { background: #ffd884; }
 
+.keys { color: var(--faint); font-size: 0.85rem; }
+kbd { border-color: var(--line); background: var(--night); color: var(--cream); }
+
 .star { display: inline-flex; margin-right: 5px; color: var(--faint); vertical-align: -0.25em; }
 .star svg { width: 16px; height: 16px; }
 .star.silver { color: #dfe6f5; }

@@ -4,6 +4,8 @@ import ./game
 import ./lobby_view { CurtainCall, Lobby }
 import ./play_view { Play }
 import ./playbill_view { Playbill }
+import ./rehearsal
+import ./rehearsal_view { Rehearsal }
 import ./show
 import ./speakers { Speakers, WebAudio }
 import ./stage_view { Stage }
@@ -18,6 +20,7 @@ view Page() {
       match game.screen {
         :lobby => <Lobby/>
         :routine => <Play/>
+        :rehearsal => <Rehearsal/>
         :curtain_call => <CurtainCall/>
       }
     </main>
@@ -26,7 +29,11 @@ view Page() {
 
 fn press_key(event: KeyEvent) {
   if event.in_text_field or event.ctrl or event.meta or event.alt { return }
-  if game.screen == :routine { play_view.press_key(event) }
+  match game.screen {
+    :routine => play_view.press_key(event)
+    :rehearsal => rehearsal_view.press_key(event)
+    :lobby | :curtain_call => {}
+  }
 }
 
 view Bar() {
@@ -37,6 +44,9 @@ view Bar() {
     <nav aria-label="Show">
       <button aria-label="Playbill" on.click={@shows_playbill = true}>
         <Icon name={icons.ticket}/><span class="wide-only">"Playbill"</span>
+      </button>
+      <button aria-label="Your own word" on.click={rehearsal.begin()}>
+        <Icon name={icons.footprints}/><span class="wide-only">"Your own word"</span>
       </button>
       <button
         class="icon"

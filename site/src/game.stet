@@ -13,7 +13,7 @@ import ./score { Score }
 import ./show
 import ./vocabulary
 
-pub type Screen = lobby | routine | curtain_call
+pub type Screen = lobby | routine | rehearsal | curtain_call
 
 pub var screen = Screen.lobby
 

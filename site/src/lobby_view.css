@@ -7,12 +7,11 @@ li { margin: 0; }
 li::marker { color: var(--gold); }
 .lead { color: var(--lead); }
 .partner { color: var(--partner); }
-.primary { height: 44px; padding-inline: 22px; font-size: 1.05rem; }
+.controls button { height: 44px; padding-inline: 22px; font-size: 1.05rem; }
 
 figure { display: grid; gap: 8px; margin: 0; }
 figure button { justify-self: center; }
-.keys { grid-column: 1 / -1; color: var(--faint); font-size: 0.85rem; }
-kbd { border-color: var(--line); background: var(--night); color: var(--cream); }
+.keys { grid-column: 1 / -1; }
 
 .curtain-call { display: grid; place-content: center; justify-items: center; gap: 14px; text-align: center; }
 .curtain-call h2 { font-size: 1.8rem; }

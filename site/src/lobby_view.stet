@@ -5,6 +5,7 @@ import ./game
 import ./morse { Word }
 import ./playbill
 import ./reading { Reading }
+import ./rehearsal
 import ./rhythm_view { Rhythm }
 import ./score { Score }
 import ./show
@@ -36,6 +37,7 @@ pub view Lobby() {
         <button class="primary" on.click={game.resume()}>
           <Icon name={icons.play}/>{invitation()}
         </button>
+        <button on.click={rehearsal.begin()}>"Tap out your own word"</button>
       </div>
     </div>
     <figure>
@@ -82,6 +84,7 @@ pub view CurtainCall() {
       <button class="primary" on.click={game.start_number(game.progress.next_number())}>
         if @is_complete { "From the top" } else { "Go back for gold" }
       </button>
+      <button on.click={rehearsal.begin()}>"Tap out your own word"</button>
     </div>
   </section>
 }

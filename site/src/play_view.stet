@@ -57,6 +57,9 @@ view Heading() {
         "{number.act.label} · No. {number.position()} of {playbill.numbers.size}"
       </p>
       <h2>"{number.clue} " <span class="lengths">"({number.lengths()})"</span></h2>
+    } else {
+      <p class="eyebrow">"Your own word"</p>
+      <h2>"What else is hiding in {game.word.text()}?"</h2>
     }
   </hgroup>
 }

@@ -2,6 +2,8 @@
 import ./dancers_view { Dancers }
 import ./game { Screen }
 import ./marquee_view { Glow, Marquee, Sign }
+import ./morse
+import ./rehearsal
 import ./score { Dancer }
 import ./show
 import ./street_view { Street }
@@ -45,12 +47,14 @@ table line_at_rest(screen: Screen, dancer: Dancer) -> List<Sign> {
   :lobby        | :lead    => signs("SAME STEPS", :lit)
   :lobby        | :partner => signs("DIFFERENT WORD", :lit)
   :routine      | :lead    => signs(game.word.text(), :lit)
-  :routine      | :partner => draft()
+  :routine      | :partner => own_line()
+  :rehearsal    | :lead    => signs(morse.spell(rehearsal.draft.letters), :lit)
+  :rehearsal    | :partner => []
   :curtain_call | :lead    => signs("THANK YOU", :lit)
   :curtain_call | :partner => signs("GOOD NIGHT", :lit)
 }
 
-fn draft() -> List<Sign> {
+fn own_line() -> List<Sign> {
   if game.board.is_blank() and not game.is_answer { return [] }
   signs(game.reading.text(), if game.is_in_lights { :lit } else { :dim })
 }
