@@ -1,4 +1,5 @@
 import icons { Icon }
+import widgets/toasts
 
 import ./game
 import ./lobby_view { CurtainCall, Lobby }
@@ -24,6 +25,7 @@ view Page() {
         :curtain_call => <CurtainCall/>
       }
     </main>
+    <toasts.ToastList/>
   </div>
 }
 

@@ -3,6 +3,7 @@ import storage
 
 import ./board { Board }
 import ./hints { Hint }
+import ./links
 import ./morse { Letter, Word }
 import ./phrases
 import ./playbill { Number }
@@ -21,7 +22,7 @@ live saved = storage.slot("progress", Progress {})
 pub live progress = @saved.value
 
 pub var known_words = vocabulary.load()
-pub var board = Board(routine_for(@progress.next_number(), @known_words))
+pub var board = Board(first_routine(@progress, @known_words))
 
 // Whether the answer on the board has been danced as a duet.
 pub var is_in_lights = false
@@ -46,6 +47,14 @@ pub live found = @progress.answers_to(@word.text())
 
 pub live has_hint = hints.has_hint(@board, @clued else "", @found)
 
+fn first_routine(so_far: Progress, known_words: [Word]) -> Routine {
+  if links.linked_word() is some(linked) and Routine.set(linked, known_words) is some(routine) {
+    return routine
+  }
+
+  routine_for(so_far.next_number(), known_words)
+}
+
 fn routine_for(number: Number, known_words: [Word]) -> Routine {
   lead = Word.parse(number.word) else panic("a number's word has only letters")
   Routine.set(lead, known_words) else panic("every number has an answer")
@@ -54,6 +63,7 @@ fn routine_for(number: Number, known_words: [Word]) -> Routine {
 pub fn start(routine: Routine) {
   @board = Board(routine)
   after_move()
+  if @number is none { links.link_to(@word) } else { links.unlink() }
   resume()
 }
 

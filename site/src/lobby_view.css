@@ -9,6 +9,8 @@ li::marker { color: var(--gold); }
 .partner { color: var(--partner); }
 .controls button { height: 44px; padding-inline: 22px; font-size: 1.05rem; }
 
+.refusal { color: var(--gold); }
+
 figure { display: grid; gap: 8px; margin: 0; }
 figure button { justify-self: center; }
 .keys { grid-column: 1 / -1; }

@@ -2,6 +2,7 @@
 import icons { Icon }
 
 import ./game
+import ./links
 import ./morse { Word }
 import ./playbill
 import ./reading { Reading }
@@ -33,6 +34,11 @@ pub view Lobby() {
         </li>
         <li>"Both readings go up in lights, and you dance them together."</li>
       </ol>
+      if links.has_link() and links.linked_word() != game.word {
+        <p class="refusal" role="alert">
+          "The word in this link can’t be set as a routine, so here’s tonight’s show."
+        </p>
+      }
       <div class="controls">
         <button class="primary" on.click={game.resume()}>
           <Icon name={icons.play}/>{invitation()}
@@ -53,7 +59,8 @@ pub view Lobby() {
   </section>
 }
 
-fn invitation() -> Str {
+fn invitation() -> Text {
+  if links.linked_word() == game.word { return "Answer {game.word.text()}" }
   if game.progress.found.is_empty() and game.board.is_blank() {
     "Start the show"
   } else {

@@ -22,3 +22,4 @@ hgroup { margin: 0; }
 .found .eyebrow { white-space: nowrap; }
 .found ul { display: flex; flex-wrap: wrap; justify-content: end; gap: 3px; max-height: 3.2em; margin: 0; padding: 0; overflow-y: auto; list-style: none; }
 .found li { margin: 0; padding: 1px 7px; border-radius: 5px; background: #1c3247; color: var(--partner); font: 700 0.8rem/1.4 var(--font-heading); white-space: nowrap; }
+h2 button { margin-left: 6px; font-family: var(--font-sans); font-style: normal; vertical-align: middle; }

@@ -5,6 +5,7 @@ import ./book_view { Book }
 import ./chart_view { Chart }
 import ./game
 import ./gaps_view { Gaps }
+import ./links
 import ./morse { Letter }
 import ./playbill
 import ./star_view { StarMark }
@@ -59,7 +60,12 @@ view Heading() {
       <h2>"{number.clue} " <span class="lengths">"({number.lengths()})"</span></h2>
     } else {
       <p class="eyebrow">"Your own word"</p>
-      <h2>"What else is hiding in {game.word.text()}?"</h2>
+      <h2>
+        "What else is hiding in {game.word.text()}? "
+        <button class="small" on.click={links.copy_link()}>
+          <Icon name={icons.link}/>"Copy link"
+        </button>
+      </h2>
     }
   </hgroup>
 }
