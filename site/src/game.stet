@@ -96,6 +96,13 @@ pub fn cycle(gap: Int) {
   if @board.pauses[gap] == :letter_break { dance_letter_ending(gap + 1) }
 }
 
+// Returns the gap in which the break ends up.
+pub fn slide(from: Int, to: Int) -> Int {
+  reached = @board.slide(from, to)
+  if reached != from { after_move() }
+  reached
+}
+
 pub fn spell(letter: Letter) {
   if not @board.spell(letter) {
     @misfit = letter

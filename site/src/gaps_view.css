@@ -9,6 +9,7 @@
   border-radius: 8px;
   background: none;
   cursor: pointer;
+  touch-action: manipulation;
 }
 
 .gap::before {
@@ -24,6 +25,8 @@
 @media (hover: hover) {
   .gap[data-pause="no_break"]:hover::before { inset-block: 8px; background: var(--partner); }
 }
+
+.gap:not([data-pause="no_break"]) { cursor: ew-resize; touch-action: pan-y; }
 
 .gap:not([data-pause="no_break"])::before {
   inset: 6px calc(50% - 2px);

@@ -1,39 +1,88 @@
 // The routine that's being played, with a button in each gap between its steps.
+import widgets/list_keys
+
 import ./game
-import ./morse { Pause }
 import ./rhythm_view { Rhythm }
 import ./wording
 
+// A break that's being dragged has come from one gap, and is now at another.
+data Drag { pointer: Int, from: Int, at: Int }
+
 pub view Gaps() {
+  var drag: Drag? = none
+  var was_dragged = false
+
+  // Tab stops at just this gap, and the arrow keys reach the rest.
+  var current: Size = 0
+
+  fn grab(gap: Int, event: PointerEvent) {
+    if @drag is not none or event.button != 0 { return }
+    @was_dragged = false
+    if game.board.pauses[gap] != :no_break {
+      @drag = Drag { pointer: event.id, from: gap, at: gap }
+    }
+  }
+
+  // The gaps are all one width, and the pointer is measured from the one that it pressed.
+  fn pull(event: PointerEvent) {
+    held = @drag else return
+    offset = (event.x / event.width).floor().to_int() else return
+    if event.id != held.pointer or held.from + offset == held.at { return }
+    @was_dragged = true
+    @drag = Drag { ..held, at: game.slide(held.at, held.from + offset) }
+  }
+
+  fn put_back() {
+    if @drag is some(held) { _ = game.slide(held.at, held.from) }
+    @drag = none
+  }
+
+  // A drag ends in a click, which mustn't change the gap that it began in. A key's click has no
+  // count.
+  fn click(gap: Int, event: PointerEvent) {
+    if not @was_dragged or event.click_count == 0 { game.cycle(gap) }
+  }
+
+  fn press_key(event: KeyEvent) {
+    if list_keys.move_for(event.key, :row) is some(move) {
+      next = list_keys.item_after(move, @current, game.board.gap_count(), :stop, _ => true)
+      Window.focus("gap-{next else @current}")
+    } else if event.target_is_self and event.key == " " {
+      game.end_word()
+    } else if event.target_is_self and event.key == "Enter" and not event.repeat {
+      game.go_on()
+    } else {
+      return
+    }
+
+    event.prevent_default()
+  }
+
   <Rhythm
     lead={game.lead_reading}
     partner={game.reading}
     id="rhythm"
     aria-label="The routine"
     tabindex="-1"
-    on.keydown={if event.target_is_self { press_key(event) }}
+    on.keydown={press_key(event)}
   >
-    for gap in 0..game.board.gap_count() { <Gap gap={gap} pause={game.board.pauses[gap]}/> }
+    for gap in 0..game.board.gap_count() {
+      pause = game.board.pauses[gap]
+      <button
+        id="gap-{gap}"
+        class="gap plain"
+        class.hinted={game.hint?.gap == gap}
+        data-pause={pause.name}
+        style.grid-column-start={2 * gap + 2}
+        aria-label="After step {gap + 1}: {wording.pause_name(pause)}"
+        tabindex={if gap == @current { 0 } else { -1 }}
+        on.focus={@current = gap}
+        on.click={click(gap, event)}
+        on.pointerdown={grab(gap, event)}
+        on.pointermove={pull(event)}
+        on.pointerup={@drag = none}
+        on.pointercancel={put_back()}
+      ></button>
+    }
   </Rhythm>
-}
-
-fn press_key(event: KeyEvent) {
-  match event.key {
-    " " => game.end_word()
-    "Enter" => if not event.repeat { game.go_on() }
-    else => return
-  }
-
-  event.prevent_default()
-}
-
-view Gap(gap: Int, pause: Pause) {
-  <button
-    class="gap plain"
-    class.hinted={game.hint?.gap == gap}
-    data-pause={pause.name}
-    style.grid-column-start={2 * gap + 2}
-    aria-label="After step {gap + 1}: {wording.pause_name(pause)}"
-    on.click={game.cycle(gap)}
-  ></button>
 }

@@ -18,7 +18,7 @@ pub view Play() {
       <button class="dance lead" aria-label="Watch Ruby dance" on.click={game.dance_lead()}>
         <Icon name={icons.play}/>"Ruby"
       </button>
-      <div class="track"><Gaps/></div>
+      <div class="track"><Gaps key={game.word.text()}/></div>
       <button class="dance partner" aria-label="Dance your breaks" on.click={game.dance_own()}>
         <Icon name={icons.play}/>"You"
       </button>
