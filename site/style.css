@@ -20,7 +20,7 @@ body, .theater { background: var(--night); color: var(--cream); }
 .theater { position: relative; display: flex; flex-direction: column; min-height: 100dvh; }
 
 .bar { display: flex; align-items: center; justify-content: space-between; gap: 8px; padding: 8px 16px; }
-.bar h1 { color: var(--gold); font: italic 700 1.15rem/1.1 var(--font-heading); letter-spacing: 0; }
+.bar h1 { margin: 0; color: var(--gold); font: italic 700 1.15rem/1.1 var(--font-heading); letter-spacing: 0; }
 
 .bar h1 span { white-space: nowrap; }
 .bar nav { display: flex; gap: 6px; }
@@ -28,7 +28,7 @@ body, .theater { background: var(--night); color: var(--cream); }
 .house { flex: 1; display: grid; gap: 14px; width: min(100%, 1360px); margin-inline: auto; padding: 14px 16px; }
 
 .panel { min-width: 0; padding: 14px 18px; border: 1px solid var(--line); border-radius: 12px; background: var(--panel); }
-.panel h2 { font: italic 500 1.4rem/1.25 var(--font-heading); letter-spacing: 0; }
+.panel h2 { margin: 0; font: italic 500 1.4rem/1.25 var(--font-heading); letter-spacing: 0; }
 
 .theater .eyebrow { margin: 0 0 2px; color: var(--faint); font: 700 0.74rem/1.4 var(--font-sans); letter-spacing: 0.12em; text-transform: uppercase; }
 .aids { --accent-light: var(--partner); display: flex; flex-direction: column; gap: 12px; }
@@ -45,8 +45,10 @@ button:not(.plain, .primary, .ghost, :disabled):hover { background: #2e2957; }
 button.primary { border-color: var(--gold); background: var(--gold); color: #2a1600; font-weight: 700; }
 button.primary:not(:disabled):hover { background: #ffd884; }
 
+.toast { border-color: var(--line); background: #2e2957; color: var(--cream); }
+
 .keys { color: var(--faint); font-size: 0.85rem; }
-kbd { border-color: var(--line); background: var(--night); color: var(--cream); }
+kbd { border-color: var(--line); background: var(--night); color: var(--cream); font-size: 1em; font-weight: 700; }
 
 .star { display: inline-flex; margin-right: 5px; color: var(--faint); vertical-align: -0.25em; }
 .star svg { width: 16px; height: 16px; }
@@ -61,4 +63,20 @@ kbd { border-color: var(--line); background: var(--night); color: var(--cream); 
 
 @media (min-width: 1000px) {
   .house:has(.aids) { grid-template-columns: minmax(0, 1fr) 480px; }
+}
+
+/* On a wide screen, the bar's two ends sit in the sky on either side of the marquee. */
+@media (min-width: 1200px) {
+  .bar { position: absolute; inset: 0 0 auto; z-index: 1; padding-block: 12px; }
+}
+
+@media (max-width: 700px) {
+  .bar { padding-inline: 12px; }
+  .bar h1 { font-size: 1rem; }
+  .house { align-content: start; gap: 8px; padding: 8px; }
+  .panel { padding: 12px 10px; }
+  .panel h2 { font-size: 1.15rem; }
+  .verdict { display: grid; place-content: center; min-height: 3em; }
+  .controls > *, .onward > * { flex: 1 1 auto; }
+  .onward { flex-basis: 100%; }
 }

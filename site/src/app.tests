@@ -1,8 +1,8 @@
 import test_tabs { css }
 
 import ./player {
-  Ears, chart_key, gap, lead_letters, open_first_routine, own_letters, steps_shown, tap_gaps,
-  type_keys, verdict,
+  Ears, chart_key, choose_number, gap, lead_letters, open_first_routine, own_letters, steps_shown,
+  tap_gaps, type_keys, verdict,
 }
 
 with test_tabs, Speakers = Ears {}
@@ -94,4 +94,23 @@ test "a routine can be played by typing, even after a button has had the focus" 
   tab.press("enter")
   tab.press("enter")
   expect lead_letters(tab) == "HAT"
+}
+
+test "the longest routine on the playbill fits a phone, and so does every screen" {
+  set_time_limit(120s)
+  tab = open_first_routine()
+  tab.resize(360, 740)
+  choose_number(tab, "SPLASH")
+  expect not tab.overflows_horizontally(css("html, .track"))
+  for screen in ["Your own word", "How to play", "Playbill"] {
+    tab.click(screen)
+    expect not tab.overflows_horizontally(css("html"))
+  }
+}
+
+test "random clicks and keys never make the page panic" {
+  set_time_limit(180s)
+  tab = open_first_routine()
+  tab.set_frame_rate(2)
+  tab.run_random_steps(60)
 }

@@ -1,6 +1,6 @@
 .book { flex: 1; display: flex; flex-direction: column; }
 .book.book header { align-items: center; }
-input[type="search"] { flex: 1; width: 6rem; min-width: 0; min-height: 30px; height: 30px; margin-inline: 4px; border-color: var(--line); background: var(--night); }
+input[type="search"] { flex: 1; width: 6rem; min-width: 0; min-height: 30px; height: 30px; margin-inline: 4px; padding-inline: 8px; border-color: var(--line); background: var(--night); }
 label { color: var(--faint); font-size: 0.85rem; font-weight: 400; }
 
 /* The list scrolls in whatever room is left, so that the page keeps its height. */
@@ -13,3 +13,7 @@ li { margin: 0; }
 .entry { display: grid; justify-items: center; gap: 3px; padding: 4px 8px 6px; border-radius: 6px; background: #1e1a3b; color: #d5d0f0; }
 button.entry { color: var(--partner); box-shadow: inset 0 0 0 1px; cursor: pointer; }
 b { font: 700 0.85rem/1 var(--font-heading); letter-spacing: 0.04em; }
+
+@media (max-width: 999px) {
+  .entries { flex-basis: 150px; }
+}

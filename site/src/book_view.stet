@@ -19,6 +19,12 @@ pub view Book() {
   live matches = vocabulary.starting_with(game.known_words, @prefix)
     .filter(word => not @only_fitting or game.board.fits_word(word))
 
+  task forget_search {
+    restart on game.word
+
+    @search = ""
+  }
+
   fn place(word: Word) {
     game.place_word(word)
     @search = ""
@@ -30,7 +36,7 @@ pub view Book() {
       <input
         type="search"
         aria-label="Look up a word"
-        placeholder="Look up…"
+        placeholder="Find…"
         autocomplete="off"
         value={edit @search}
       />

@@ -1,6 +1,6 @@
 import test_tabs { css }
 
-import ./player { Ears, open_first_routine, own_letters, tap_gaps, type_keys }
+import ./player { Ears, choose_number, open_first_routine, own_letters, tap_gaps, type_keys }
 import ./speakers { Speakers }
 
 with test_tabs, Speakers = Ears {}
@@ -24,6 +24,8 @@ test "looking up a word shows its steps, and doesn't touch the board" {
   expect own_letters(tab) == "X"
   tab.type("Look up a word", "a?")
   expect tab.texts(css(".tally")) == ["No words beginning with A?"]
+  choose_number(tab, "HAT")
+  expect tab.value("Look up a word") == ""
 }
 
 test "a word that fits can be placed, over the breaks that were there" {

@@ -29,7 +29,7 @@
 .gap:not([data-pause="no_break"]) { cursor: ew-resize; touch-action: pan-y; }
 
 .gap:not([data-pause="no_break"])::before {
-  inset: 6px calc(50% - 2px);
+  inset: 6px calc(50% - 1.5px);
   background: var(--partner);
   box-shadow: 0 0 10px var(--partner);
   opacity: 1;
@@ -37,8 +37,8 @@
 
 /* A word break is a double bar, as at the end of a passage of music. */
 .gap.gap[data-pause="word_break"]::before {
-  inset: 0 calc(50% - 5px);
-  border-inline: 3px solid var(--gold);
+  inset: 0 calc(50% - 3.5px);
+  border-inline: 2px solid var(--gold);
   border-radius: 0;
   background: none;
   box-shadow: none;

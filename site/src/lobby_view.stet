@@ -53,7 +53,9 @@ pub view Lobby() {
       </button>
     </figure>
     <p class="keys wide-only">
-      "With a keyboard, type letters to spell them. " <kbd>"Space"</kbd> " ends a word, "
+      "Drag a break to move it. With a keyboard, type letters to spell them. "
+      <kbd>"Space"</kbd>
+      " ends a word, "
       <kbd>"Backspace"</kbd> " takes back a break, and " <kbd>"Enter"</kbd> " puts it in lights."
     </p>
   </section>

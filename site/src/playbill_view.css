@@ -1,5 +1,5 @@
 .playbill { width: min(820px, 100vw - 24px); max-width: none; border: 3px double var(--gold); background: var(--panel); color: var(--cream); }
-header { display: flex; align-items: start; justify-content: space-between; gap: 12px; }
+header { display: flex; flex-wrap: nowrap; align-items: start; justify-content: space-between; gap: 12px; }
 h2 { margin: 0; color: var(--gold); font: italic 700 1.8rem var(--font-heading); }
 h3 { margin: 0 0 8px; font: italic 500 1.25rem var(--font-heading); }
 hgroup p { color: var(--faint); }

@@ -2,7 +2,7 @@
 hgroup { margin: 0; }
 .for-lead.for-lead { --accent-light: var(--lead); }
 
-.track { flex: 1; display: grid; align-content: center; overflow-x: auto; }
+.track { flex: 1; display: grid; align-content: center; --narrowest: 0px; }
 .track :global(.rhythm) { grid-template-rows: 42px 36px; }
 
 /* The bracket of the letter that's still being tapped is left open on its right. */

@@ -1,6 +1,6 @@
 .rhythm {
   display: grid;
-  grid-template-columns: repeat(calc(2 * var(--steps)), minmax(12px, 36px));
+  grid-template-columns: repeat(calc(2 * var(--steps)), minmax(var(--narrowest, 8px), 36px));
   grid-template-rows: 42px 60px 50px;
   justify-content: safe center;
   outline: none;
@@ -16,6 +16,7 @@
   position: relative;
   display: grid;
   place-items: center;
+  min-width: 0;
   margin-inline: 4px;
   font: 700 1.4rem/1 var(--font-heading);
 }
@@ -35,12 +36,13 @@
 .partner .letter::before { top: 0; border-top: 0; border-radius: 0 0 6px 6px; }
 .letter.unreadable { color: var(--faint); }
 .letter.unreadable::before { border-style: dashed; border-top: 0; }
-.letter.ends-word { margin-right: 9px; }
-.letter.ends-word + .letter { margin-left: 9px; }
+.letter.ends-word { margin-right: 6px; }
+.letter.ends-word + .letter { margin-left: 6px; }
 
 .step {
   grid-row: 2;
   grid-column-end: span 2;
+  container-type: inline-size;
   display: flex;
   align-items: center;
   justify-content: center;
@@ -48,8 +50,14 @@
   pointer-events: none;
 }
 
-.step i { height: 13px; border-radius: 7px; background: currentColor; }
-.step .dot { width: 13px; }
-.step .dash { width: max(17px, 56%); }
-.step i { transition: scale 200ms, box-shadow 200ms; }
+/* A dash stays well over twice as long as a dot, however narrow the steps get. */
+.step i { height: min(13px, 29cqw); border-radius: 7px; background: currentColor; transition: scale 200ms, box-shadow 200ms; }
+.step .dot { width: min(13px, 29cqw); }
+.step .dash { width: min(40px, 68cqw); }
 .step.landing i { scale: 1.35; background: var(--gold); box-shadow: 0 0 14px var(--gold); transition-duration: 30ms; }
+
+@media (max-width: 700px) {
+  .rhythm { grid-template-rows: 34px 52px 42px; }
+  .letter { margin-inline: 2px; font-size: 1.15rem; }
+  .partner .letter { font-size: 1.4rem; }
+}

@@ -1,6 +1,9 @@
 .stage {
+  --rest-of-page: 400px;
+  flex: none;
   position: relative;
-  height: max(200px, min(100dvh - 392px, 58dvh, 69vw));
+  /* It leaves room for the panels below, and never gets so tall that the marquee is cropped. */
+  height: max(200px, min(100dvh - var(--rest-of-page), 58dvh, 69vw));
   overflow: hidden;
 }
 
@@ -21,6 +24,10 @@ svg { position: absolute; inset: 0; width: 100%; max-width: none; height: 100%; 
 
 @keyframes fall {
   to { transform: skewX(-9deg) translateY(var(--tile)); }
+}
+
+@media (min-width: 1200px) {
+  .stage { --rest-of-page: 360px; }
 }
 
 @media (prefers-reduced-motion: reduce) {

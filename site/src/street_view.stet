@@ -9,8 +9,8 @@ pub view Street() {
   for side in [-1, 1] {
     <g transform="scale({side} 1)"><Skyline offset={side * 30}/></g>
   }
-  <Shop x={-710} name="DINER" class="diner"/>
-  <Shop x={710} name="WIRES" class="telegraph"/>
+  <Shop x={-685} name="DINER" class="diner"/>
+  <Shop x={685} name="WIRES" class="telegraph"/>
   <Facade/>
   <Sidewalk/>
   for x in [-520, 520] { <Lamp x={x}/> }
@@ -124,8 +124,8 @@ view Sidewalk() {
     for x in [-520, 520] { <rect x={x - 14} y={curb + 22} width="28" height="96"/> }
   </g>
   <g filter="url(#wet)" opacity="0.16">
-    <rect fill="#ff5c8a" x="-800" y={curb + 4} width="180" height="56"/>
-    <rect fill="#5cc8ff" x="620" y={curb + 4} width="180" height="56"/>
+    <rect fill="#ff5c8a" x="-775" y={curb + 4} width="180" height="56"/>
+    <rect fill="#5cc8ff" x="595" y={curb + 4} width="180" height="56"/>
   </g>
   <g stroke="#0b0920" opacity="0.4">
     for slab in -9..=9 {
