@@ -13,7 +13,7 @@ pub fn Voice.play(self, sound: Sound) {
     :heel => @heel()
     :piano(pitch) => @struck(pitch, [(1.0, 0.2), (2.0, 0.1), (3.0, 0.05), (4.0, 0.02)], 0.9)
     :vibes(pitch) => @struck(pitch, [(1.0, 0.2), (4.0, 0.04)], 1.2)
-    :bass(pitch) => @struck(pitch, [(1.0, 0.4), (2.0, 0.2), (3.0, 0.08)], 0.7)
+    :bass(pitch) => @struck(pitch, [(1.0, 0.24), (2.0, 0.13), (3.0, 0.06)], 0.7)
     :horn(pitch, beats) => @horn(pitch, F64(beats) * seconds_per_beat)
     :brush => _ = @hiss(7500.0, 0.7, @fade(0.1, 0.01, 0.16))
     :applause => @applause()
