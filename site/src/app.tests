@@ -114,3 +114,12 @@ test "random clicks and keys never make the page panic" {
   tab.set_frame_rate(2)
   tab.run_random_steps(60)
 }
+
+test "the page says which steps aren't a letter, and when there are too many words" {
+  tab = open_first_routine()
+  choose_number(tab, "STEP")
+  type_keys(tab, "i")
+  expect verdict(tab) == "Steps 3 to 9 aren’t a letter yet."
+  type_keys(tab, " a i me")
+  expect verdict(tab) == "All real words, but the marquee holds only 3."
+}

@@ -37,3 +37,20 @@ test "a break is dragged to another gap, and an interrupted drag puts it back" {
   tap_gaps(tab, [1])
   expect own_letters(tab) == "TEET"
 }
+
+test "each break is drawn between its steps, and each bracket spans its letter's steps" {
+  set_time_limit(120s)
+  tab = open_first_routine()
+  tap_gaps(tab, [2, 3])
+  steps = tab.bounding_boxes(css(".step"))
+  for at, button in tab.bounding_boxes(css(".gap")) {
+    expect (button.x + button.width / 2.0 - steps[at + 1].x).abs() < 1.0
+  }
+
+  middles = steps.map(step => step.x + step.width / 2.0)
+  for (line, expected) in [("lead", [1, 1, 2]), ("partner", [2, 1, 1])] {
+    brackets = tab.bounding_boxes(css(".rhythm .{line} .letter"))
+    spans = brackets.map(box => middles.count(x => box.x < x < box.x + box.width))
+    expect spans == expected.list()
+  }
+}

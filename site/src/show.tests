@@ -37,3 +37,17 @@ test "muting stops the sound at once, and lasts after a reload" {
   tab.click("Watch Ruby dance")
   expect Speakers.play.calls.size == plays + 1
 }
+
+fn heard_a_horn() -> Bool {
+  (Speakers.play.calls.last()?.args.cues else []).any(cue => cue.sound is :horn(_, _))
+}
+
+test "the sad horn is for a solo that isn't an answer" {
+  tab = open_first_routine()
+  tap_gaps(tab, [2])
+  tab.click("Dance your breaks")
+  expect heard_a_horn()
+  tap_gaps(tab, [3])
+  tab.click("Dance your breaks")
+  expect last_steps_heard() == "-..-" and not heard_a_horn()
+}

@@ -1,5 +1,6 @@
 import test_tabs { css, wait }
 
+import ./bulbs
 import ./player { Ears, marquee, open_first_routine, tap_gaps }
 import ./speakers { Speakers }
 
@@ -64,4 +65,24 @@ test "nonsense can be danced, but doesn't stay in lights" {
   expect marquee(tab, "partner", "lit") == "TU"
   wait(2s)
   expect marquee(tab, "partner", "dim") == "TU"
+}
+
+test "the bulbs are those of the letter" {
+  tab = open_first_routine()
+  for at, char in "TEA".bytes {
+    glass = css(".marquee .lead .sign:nth-child({at + 1}) .glass")
+    expect tab.attribute(glass, "d") == bulbs.path(Char(char))
+  }
+}
+
+test "Ruby's foot is drawn on its heel for a dash, while her partner's stays flat" {
+  tab = open_first_routine()
+  tab.click("Watch Ruby dance")
+  wait(700ms)
+  for (dancer, expected) in [
+    ("lead", "translate(58.0 -11.0) rotate(-42.0)"),
+    ("partner", "translate(-9.0 -9.0) rotate(0.0)"),
+  ] {
+    expect tab.attribute(css(".dancer.{dancer} .body .near > g"), "transform") == expected
+  }
 }
