@@ -19,20 +19,62 @@ body, .theater { background: var(--night); color: var(--cream); }
 
 .theater { position: relative; display: flex; flex-direction: column; min-height: 100dvh; }
 
-.bar { display: flex; align-items: center; justify-content: space-between; gap: 8px; padding: 8px 16px; }
-.bar h1 { margin: 0; color: var(--gold); font: italic 700 1.15rem/1.1 var(--font-heading); letter-spacing: 0; }
+.bar {
+  display: flex;
+  align-items: center;
+  justify-content: space-between;
+  gap: 8px;
+  padding: 8px 16px;
+}
+
+.bar h1 {
+  margin: 0;
+  color: var(--gold);
+  font: italic 700 1.15rem/1.1 var(--font-heading);
+  letter-spacing: 0;
+}
 
 .bar h1 span { white-space: nowrap; }
 .bar nav { display: flex; gap: 6px; }
 
-.house { flex: 1; display: grid; gap: 14px; width: min(100%, 1360px); margin-inline: auto; padding: 14px 16px; }
+.house {
+  flex: 1;
+  display: grid;
+  gap: 14px;
+  width: min(100%, 1360px);
+  margin-inline: auto;
+  padding: 14px 16px;
+}
 
-.panel { min-width: 0; padding: 14px 18px; border: 1px solid var(--line); border-radius: 12px; background: var(--panel); }
+.panel {
+  min-width: 0;
+  padding: 14px 18px;
+  border: 1px solid var(--line);
+  border-radius: 12px;
+  background: var(--panel);
+}
+
 .panel h2 { margin: 0; font: italic 500 1.4rem/1.25 var(--font-heading); letter-spacing: 0; }
 
-.theater .eyebrow { margin: 0 0 2px; color: var(--faint); font: 700 0.74rem/1.4 var(--font-sans); letter-spacing: 0.12em; text-transform: uppercase; }
+.theater .eyebrow {
+  margin: 0 0 2px;
+  color: var(--faint);
+  font: 700 0.74rem/1.4 var(--font-sans);
+  letter-spacing: 0.12em;
+  text-transform: uppercase;
+}
+
 .aids { --accent-light: var(--partner); display: flex; flex-direction: column; gap: 12px; }
-.aids header { display: flex; flex-wrap: wrap; align-items: baseline; justify-content: space-between; column-gap: 8px; margin-bottom: 6px; }
+
+.aids header {
+  display: flex;
+  flex-wrap: wrap;
+  align-items: baseline;
+  justify-content: space-between;
+  column-gap: 8px;
+  margin-bottom: 6px;
+}
+
 .aids small { color: var(--faint); }
 
 .verdict { min-height: 1.5em; color: #d5d0f0; text-align: center; }
@@ -40,15 +82,34 @@ body, .theater { background: var(--night); color: var(--cream); }
 .controls { display: flex; flex-wrap: wrap; gap: 8px; }
 .onward { display: flex; gap: 8px; margin-left: auto; }
 
-button:not(.plain, .primary, .ghost) { border-color: var(--line); background: #221e42; color: var(--cream); }
+button:not(.plain, .primary, .ghost) {
+  border-color: var(--line);
+  background: #221e42;
+  color: var(--cream);
+}
+
 button:not(.plain, .primary, .ghost, :disabled):hover { background: #2e2957; }
-button.primary { border-color: var(--gold); background: var(--gold); color: #2a1600; font-weight: 700; }
+
+button.primary {
+  border-color: var(--gold);
+  background: var(--gold);
+  color: #2a1600;
+  font-weight: 700;
+}
+
 button.primary:not(:disabled):hover { background: #ffd884; }
 
 .toast { border-color: var(--line); background: #2e2957; color: var(--cream); }
 
 .keys { color: var(--faint); font-size: 0.85rem; }
-kbd { border-color: var(--line); background: var(--night); color: var(--cream); font-size: 1em; font-weight: 700; }
+
+kbd {
+  border-color: var(--line);
+  background: var(--night);
+  color: var(--cream);
+  font-size: 1em;
+  font-weight: 700;
+}
 
 .star { display: inline-flex; margin-right: 5px; color: var(--faint); vertical-align: -0.25em; }
 .star svg { width: 16px; height: 16px; }

@@ -14,5 +14,13 @@ button {
 }
 
 button:enabled:hover { background: color-mix(in srgb, var(--accent-light) 32%, transparent); }
-button:disabled { border-color: transparent; background: #1e1a3b; color: #aca6d2; opacity: 1; cursor: default; }
+
+button:disabled {
+  border-color: transparent;
+  background: #1e1a3b;
+  color: #aca6d2;
+  opacity: 1;
+  cursor: default;
+}
+
 b { font: 700 1rem/1 var(--font-heading); }

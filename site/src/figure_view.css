@@ -1,7 +1,26 @@
 .figure { stroke-linecap: round; stroke-linejoin: round; }
 
-.lead { --coat: #f0456c; --sleeve: #ff6d8c; --skin: #f2c09b; --hair: #38131a; --shoe: #ff2f5c; --leg: #f2c09b; --far-leg: #cf9a78; --far-sleeve: #c23254; }
-.partner { --coat: #22b5ab; --sleeve: #46d6cb; --skin: #bd7d50; --hair: #170d12; --shoe: #fff4dc; --leg: #e9e2d0; --far-leg: #b9b2a8; --far-sleeve: #17887f; }
+.lead {
+  --coat: #f0456c;
+  --sleeve: #ff6d8c;
+  --skin: #f2c09b;
+  --hair: #38131a;
+  --shoe: #ff2f5c;
+  --leg: #f2c09b;
+  --far-leg: #cf9a78;
+  --far-sleeve: #c23254;
+}
+
+.partner {
+  --coat: #22b5ab;
+  --sleeve: #46d6cb;
+  --skin: #bd7d50;
+  --hair: #170d12;
+  --shoe: #fff4dc;
+  --leg: #e9e2d0;
+  --far-leg: #b9b2a8;
+  --far-sleeve: #17887f;
+}
 
 .leg { fill: none; stroke: var(--leg); stroke-width: 14; }
 .far .leg { stroke: var(--far-leg); }

@@ -1,4 +1,11 @@
-.lobby { display: grid; align-content: center; align-items: center; gap: 18px 40px; padding: 20px clamp(18px, 4vw, 56px); }
+.lobby {
+  display: grid;
+  align-content: center;
+  align-items: center;
+  gap: 18px 40px;
+  padding: 20px clamp(18px, 4vw, 56px);
+}
+
 .lobby h2 { font-size: clamp(1.35rem, 2.2vw, 1.75rem); }
 
 .pitch { display: grid; gap: 14px; }
@@ -15,7 +22,14 @@ figure { display: grid; gap: 8px; margin: 0; }
 figure button { justify-self: center; }
 .keys { grid-column: 1 / -1; }
 
-.curtain-call { display: grid; place-content: center; justify-items: center; gap: 14px; text-align: center; }
+.curtain-call {
+  display: grid;
+  place-content: center;
+  justify-items: center;
+  gap: 14px;
+  text-align: center;
+}
+
 .curtain-call h2 { font-size: 1.8rem; }
 .stars { display: flex; flex-wrap: wrap; justify-content: center; }
 .stars :global(.star svg) { width: 30px; height: 30px; }

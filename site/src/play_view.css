@@ -9,7 +9,6 @@
   column-gap: 12px;
 }
 
-
 /* A very long routine scrolls on a phone. An edge glows for as long as there's more beyond it. */
 .track {
   grid-area: track;
@@ -22,7 +21,13 @@
 }
 
 .floor .dance.lead { grid-area: lead; align-self: start; color: var(--lead); }
-.floor .dance.partner { grid-area: partner; align-self: end; margin-bottom: 4px; color: var(--partner); }
+
+.floor .dance.partner {
+  grid-area: partner;
+  align-self: end;
+  margin-bottom: 4px;
+  color: var(--partner);
+}
 
 .verdict.is-answer { color: var(--partner); font-weight: 600; }
 
@@ -31,9 +36,36 @@ hgroup { margin: 0; }
 
 .found { flex: none; text-align: right; }
 .found .eyebrow { white-space: nowrap; }
-.found ul { display: flex; flex-wrap: wrap; justify-content: end; gap: 3px; width: 17em; max-height: 3.2em; margin: 0; padding: 0; overflow-y: auto; list-style: none; }
-.found li { margin: 0; padding: 1px 7px; border-radius: 5px; background: #1c3247; color: var(--partner); font: 700 0.8rem/1.4 var(--font-heading); white-space: nowrap; }
-h2 button { margin-left: 6px; font-family: var(--font-sans); font-style: normal; vertical-align: middle; }
+
+.found ul {
+  display: flex;
+  flex-wrap: wrap;
+  justify-content: end;
+  gap: 3px;
+  width: 17em;
+  max-height: 3.2em;
+  margin: 0;
+  padding: 0;
+  overflow-y: auto;
+  list-style: none;
+}
+
+.found li {
+  margin: 0;
+  padding: 1px 7px;
+  border-radius: 5px;
+  background: #1c3247;
+  color: var(--partner);
+  font: 700 0.8rem/1.4 var(--font-heading);
+  white-space: nowrap;
+}
+
+h2 button {
+  margin-left: 6px;
+  font-family: var(--font-sans);
+  font-style: normal;
+  vertical-align: middle;
+}
 
 @media (max-width: 700px) {
   .play { gap: 6px; }

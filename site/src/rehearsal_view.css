@@ -6,7 +6,11 @@ hgroup { margin: 0; }
 .track :global(.rhythm) { grid-template-rows: 42px 36px; }
 
 /* The bracket of the letter that's still being tapped is left open on its right. */
-.open :global(.letter:last-child)::before { border-right: 0; border-top-right-radius: 0; border-top-style: dashed; }
+.open :global(.letter:last-child)::before {
+  border-right: 0;
+  border-top-right-radius: 0;
+  border-top-style: dashed;
+}
 
 .pads { display: flex; justify-content: center; gap: 8px; }
 .pads button { flex: 0 1 150px; height: 52px; font-size: 1rem; touch-action: manipulation; }

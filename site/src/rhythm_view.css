@@ -51,10 +51,22 @@
 }
 
 /* A dash stays well over twice as long as a dot, however narrow the steps get. */
-.step i { height: min(13px, 29cqw); border-radius: 7px; background: currentColor; transition: scale 200ms, box-shadow 200ms; }
+.step i {
+  height: min(13px, 29cqw);
+  border-radius: 7px;
+  background: currentColor;
+  transition: scale 200ms, box-shadow 200ms;
+}
+
 .step .dot { width: min(13px, 29cqw); }
 .step .dash { width: min(40px, 68cqw); }
-.step.landing i { scale: 1.35; background: var(--gold); box-shadow: 0 0 14px var(--gold); transition-duration: 30ms; }
+
+.step.landing i {
+  scale: 1.35;
+  background: var(--gold);
+  box-shadow: 0 0 14px var(--gold);
+  transition-duration: 30ms;
+}
 
 @media (max-width: 700px) {
   .rhythm { grid-template-rows: 34px 52px 42px; }

@@ -7,7 +7,14 @@
   overflow: hidden;
 }
 
-svg { position: absolute; inset: 0; width: 100%; max-width: none; height: 100%; will-change: transform; }
+svg {
+  position: absolute;
+  inset: 0;
+  width: 100%;
+  max-width: none;
+  height: 100%;
+  will-change: transform;
+}
 
 .rain {
   --tile: 240px;

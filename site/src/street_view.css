@@ -18,4 +18,10 @@
 .toe { color: #7a2444; }
 .heel { color: #1c5560; }
 .poster { fill: currentColor; stroke: #d6a24a; stroke-width: 3; }
-.poster-title { fill: #ffe9bd; font: 700 19px var(--font-heading); letter-spacing: 3px; text-anchor: middle; }
+
+.poster-title {
+  fill: #ffe9bd;
+  font: 700 19px var(--font-heading);
+  letter-spacing: 3px;
+  text-anchor: middle;
+}
