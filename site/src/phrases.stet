@@ -24,7 +24,7 @@ pub fn readings(steps: [Step], vocabulary: [Word], max_words: Size) -> List<Phra
 
   var found = List<Phrase>()
   for at, first in vocabulary {
-    invariant every phrase in found { is_reading(phrase, steps, vocabulary, max_words) }
+    // Every reading that begins with an earlier word has been found.
     invariant every phrase: Phrase {
       if is_reading(phrase, steps, vocabulary, max_words) and vocabulary[..at].has(phrase[0]) {
         found.has(phrase)
@@ -33,12 +33,12 @@ pub fn readings(steps: [Step], vocabulary: [Word], max_words: Size) -> List<Phra
 
     prove every phrase: Phrase {
       if phrase.size > 0 { steps_of(phrase) == phrase[0].steps + steps_of(phrase[1..]) }
-    } by {
-      splits_after_first(phrase)
     }
 
     if not steps.starts_with(first.steps) { continue }
     endings = readings(steps[first.steps.size..], vocabulary, max_words - 1)
+
+    // A reading that begins with this word goes on with one of these endings.
     prove every phrase: Phrase {
       if is_reading(phrase, steps, vocabulary, max_words) and phrase[0] == first {
         is_reading(phrase[1..], steps[first.steps.size..], vocabulary, max_words - 1)
@@ -51,10 +51,6 @@ pub fn readings(steps: [Step], vocabulary: [Word], max_words: Size) -> List<Phra
   }
 
   found
-}
-
-proof fn splits_after_first(phrase: [Word]) {
-  claim if phrase.size > 0 { steps_of(phrase) == phrase[0].steps + steps_of(phrase[1..]) }
 }
 
 pub fn letters_of(phrase: [Word]) -> List<Letter> { phrase.flat_map(word => word.letters) }

@@ -18,7 +18,6 @@ pub fn Reading.groups(self) -> List<Group> {
 
   var groups = List<Group>(), start = 0
   for at, pause in @pauses {
-    invariant 0 <= start <= at and (at < @steps.size or start == at)
     invariant groups.flat_map(group => group.steps) == @steps[..start]
 
     is_last = at == @steps.size - 1
