@@ -5,9 +5,8 @@ import ./board { Board }
 import ./hints { Hint }
 import ./links
 import ./morse { Letter, Word }
-import ./phrases
 import ./playbill { Number }
-import ./progress { Progress }
+import ./progress { Credits, Progress }
 import ./reading { Reading }
 import ./routine { Routine }
 import ./score { Score }
@@ -18,11 +17,12 @@ pub type Screen = lobby | routine | rehearsal | curtain_call
 
 pub var screen = Screen.lobby
 
-live saved = storage.slot("progress", Progress {})
-pub live progress = @saved.value
-
 pub var known_words = vocabulary.load()
-pub var board = Board(first_routine(@progress, @known_words))
+
+live saved = storage.slot("progress", Progress {})
+pub live credits = @saved.value.credits(@known_words)
+
+pub var board = Board(first_routine(@credits, @known_words))
 
 // Whether the answer on the board has been danced as a duet.
 pub var is_in_lights = false
@@ -40,14 +40,10 @@ pub live lead_reading = Reading.of([@word])
 pub live reading = @board.reading()
 pub live verdict = @board.judge(@known_words)
 pub live is_answer = @verdict is :answer(_)
-
-// An answer that was saved with another vocabulary may no longer be one.
-pub live found = @progress.answers_to(@word.text())
-  .filter(text => @board.routine.answers.any(answer => phrases.text_of(answer) == text))
-
+pub live found = @credits.answers_to(@word.text())
 pub live has_hint = hints.has_hint(@board, @clued else "", @found)
 
-fn first_routine(so_far: Progress, known_words: [Word]) -> Routine {
+fn first_routine(so_far: Credits, known_words: [Word]) -> Routine {
   if links.linked_word() is some(linked) and Routine.set(linked, known_words) is some(routine) {
     return routine
   }
@@ -82,7 +78,7 @@ pub fn visit(place: Screen) {
 }
 
 fn start_next() {
-  position = @number?.position() else return start_number(@progress.next_number())
+  position = @number?.position() else return start_number(@credits.next_number())
   if playbill.numbers.get(position) is some(next) {
     start_number(next)
   } else {

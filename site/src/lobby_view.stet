@@ -63,7 +63,7 @@ pub view Lobby() {
 
 fn invitation() -> Text {
   if links.linked_word() == game.word { return "Answer {game.word.text()}" }
-  if game.progress.found.is_empty() and game.board.is_blank() {
+  if game.credits.is_empty() and game.board.is_blank() {
     "Start the show"
   } else {
     "On with the show"
@@ -71,7 +71,7 @@ fn invitation() -> Text {
 }
 
 pub view CurtainCall() {
-  live gold = game.progress.count(:gold)
+  live gold = game.credits.count(:gold)
   live is_complete = @gold == playbill.numbers.size
 
   <section class="curtain-call panel">
@@ -84,13 +84,13 @@ pub view CurtainCall() {
       }
     </h2>
     <div class="stars">
-      for number in playbill.numbers { <StarMark star={game.progress.star(number)}/> }
+      for number in playbill.numbers { <StarMark star={game.credits.star(number)}/> }
     </div>
     <p class="takings">
-      "{@gold} gold and {game.progress.count(:silver)} silver, from {playbill.numbers.size} routines"
+      "{@gold} gold and {game.credits.count(:silver)} silver, from {playbill.numbers.size} routines"
     </p>
     <div class="controls">
-      <button class="primary" on.click={game.start_number(game.progress.next_number())}>
+      <button class="primary" on.click={game.start_number(game.credits.next_number())}>
         if @is_complete { "From the top" } else { "Go back for gold" }
       </button>
       <button on.click={rehearsal.begin()}>"Tap out your own word"</button>

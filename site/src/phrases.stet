@@ -63,3 +63,11 @@ pub fn pauses_of(phrase: [Word]) -> List<Pause> {
 }
 
 pub fn text_of(phrase: [Word]) -> Text { phrase.map(word => word.text()).join(" ") }
+
+// Reads a phrase back only if it's written just as `text_of` writes it.
+pub fn parse(text: Str) -> Phrase? {
+  var phrase = List<Word>()
+  for part in text.words() { phrase.push(try Word.parse(part)) }
+
+  if text_of(phrase) == text { phrase } else { none }
+}

@@ -75,7 +75,7 @@ view Found() {
 
   <div class="found">
     <p class="eyebrow">
-      if game.number is some(number) { <StarMark star={game.progress.star(number)}/> }
+      if game.number is some(number) { <StarMark star={game.credits.star(number)}/> }
       "Found {game.found.size} of {@total.with_commas()}"
     </p>
     <ul aria-label="Answers found">

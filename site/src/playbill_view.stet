@@ -36,11 +36,11 @@ pub view Playbill(on.close) {
 }
 
 view Billing(number: Number, on.pick) {
-  live star = game.progress.star(number)
+  live star = game.credits.star(number)
   live best = if @star == :gold {
     some(number.answer)
   } else {
-    game.progress.answers_to(number.word).first()
+    game.credits.answers_to(number.word).first()
   }
 
   <button class="billing plain" aria-current={game.number == number} on.click={on.pick()}>

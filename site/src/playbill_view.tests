@@ -55,4 +55,26 @@ test "a saved answer that isn't one is left out" {
   tab = open_first_routine()
   tab.store(:local, "progress", `{"found":{"TEA":["COFFEE"]}}`)
   expect tab.texts(css(".found .eyebrow, .found li")) == ["Found 0 of 1"]
+  expect tab.name_of(css(".found .star")) == "No star yet"
+  tab.click("Playbill")
+  expect tab.texts(css(".billing .best")).first() == "?"
+  expect tab.count(css(".billing .unearned")) == 18
+
+  tab.reload()
+  tab.click("Start the show")
+  expect lead_letters(tab) == "TEA"
+  choose_number(tab, "SPLASH")
+  give_answer(tab, "SAD DASH")
+  tab.click("Next routine")
+  expect tab.texts(css(".takings")) == ["1 gold and 0 silver, from 18 routines"]
+  tab.click("Go back for gold")
+  expect lead_letters(tab) == "TEA"
+}
+
+test "real answers still count among false ones, and one that's saved twice counts once" {
+  tab = open_first_routine()
+  tab.store(:local, "progress", `{"found":{"TEA":["NET","NET"],"HAT":["CAP","SEW","HEM"]}}`)
+  expect tab.texts(css(".found .eyebrow, .found li")) == ["Found 1 of 1", "NET"]
+  tab.click("Playbill")
+  expect tab.texts(css(".billing .best")).first_items(3) == ["NET", "SEW", "?"]
 }

@@ -33,3 +33,13 @@ pub fn Routine.set(word: Word, vocabulary: [Word]) -> Routine? {
   if answers.is_empty() { return none }
   Routine { word, answers }
 }
+
+// Judges a single phrase, which is far quicker than searching for them all.
+pub fn accepts(phrase: [Word], word: Word, vocabulary: [Word]) -> Bool {
+  claim result == is_answer(phrase, word, vocabulary)
+
+  phrase.size <= max_words
+    and phrase.flat_map(part => part.steps) == word.steps
+    and letters_of(phrase) != word.letters
+    and phrase.all(part => vocabulary.has(part))
+}

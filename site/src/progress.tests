@@ -1,0 +1,59 @@
+import ./helpers { word, words }
+import ./routine { Routine }
+import ./vocabulary
+
+test "the clued answer earns gold in either order, and nothing is recorded twice" {
+  var progress = Progress {}
+  (hat, known) = (playbill.numbers[1], words("hem seat sew"))
+  expect progress.credits(known).star(hat) == :unearned
+  progress.record("HAT", "HEM")
+  expect progress.credits(known).star(hat) == :silver
+  for answer in ["SEAT", "HEM", "SEW"] { progress.record("HAT", answer) }
+  expect progress.credits(known).star(hat) == :gold
+  expect progress.found.get("HAT") == ["HEM", "SEAT", "SEW"]
+  expect progress.credits(known).answers_to("HAT") == ["HEM", "SEAT", "SEW"]
+}
+
+test "the show is taken up at an unanswered number before a silver one" {
+  var progress = Progress {}
+  known = vocabulary.load()
+  for number in playbill.numbers {
+    expect progress.credits(known).next_number() == number
+    progress.record(number.word, if number.word == "HAT" { "HEM" } else { number.answer })
+  }
+
+  credits = progress.credits(known)
+  expect credits.next_number().word == "HAT"
+  expect (credits.count(:gold), credits.count(:silver)) == (17, 1)
+}
+
+test "a saved answer that breaks any one rule earns nothing" {
+  (lead, answer) = each(
+    ("STEP", "RAN"),
+    ("STEP", "STEP"),
+    ("ATONE", "AT ONE"),
+    ("STEP", "IRATE"),
+    ("STEP", "I A I ME"),
+    ("STEP", "stun"),
+    ("STEP", "I  RAN"),
+    ("STEP", "STUN "),
+    ("STEP", ""),
+    ("step", "STUN"),
+    ("", ""),
+  )
+
+  var progress = Progress {}
+  progress.record(lead, answer)
+  expect progress.credits(words("a at i me one ran step stun")).is_empty()
+}
+
+test "every answer on the playbill is still there when it's read back" {
+  known = vocabulary.load()
+  for number in playbill.numbers {
+    routine = Routine.set(word(number.word), known) else panic("{number.word} has no answer")
+    texts = routine.answers.map(answer => phrases.text_of(answer))
+    var progress = Progress {}
+    for text in texts { progress.record(number.word, text) }
+    expect progress.credits(known).answers_to(number.word) == texts
+  }
+}
