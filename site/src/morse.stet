@@ -45,7 +45,13 @@ claim every one: Letter {
   every other: Letter { one == other or one.steps != other.steps }
 }
 
-pub fn Letter.text(self) -> Text { @name.upper_ascii() }
+pub spec fn capital(letter: Letter) -> u8 { u8(Int('A') + Int(letter)) }
+
+pub fn Letter.text(self) -> Text {
+  claim result.bytes == [capital(self)]
+
+  @name.upper_ascii()
+}
 
 // Takes a single letter from A to Z, in either case.
 pub fn Letter.parse(text: Str) -> Letter? { Letter.from_name(text.lower_ascii()) }
@@ -68,7 +74,11 @@ pub fn parse_letters(text: Str) -> List<Letter>? {
   letters
 }
 
-pub fn spell(letters: [Letter]) -> Text { letters.map(letter => letter.text()).join("") }
+pub fn spell(letters: [Letter]) -> Text {
+  claim result.bytes == letters.map(capital)
+
+  letters.map(letter => letter.text()).join("")
+}
 
 // Writes steps in dots and dashes, as in "-.-".
 pub fn notate(steps: [Step]) -> Text { steps.map(step => "{step.symbol}").join("") }
@@ -88,13 +98,26 @@ pub fn Word.parse(text: Str) -> Word? { Word.of(try parse_letters(text)) }
 
 pub fn Word.text(self) -> Text { spell(@letters) }
 
+// The pauses after a letter's steps: none until its last step, and then `ending`.
+pub spec fn letter_pauses(letter: Letter, ending: Pause) -> [Pause] {
+  range_list(0, letter.steps.size - 1).map(_ => Pause.no_break) + [ending]
+}
+
+pub spec fn word_pauses(word: Word) -> [Pause] {
+  last = word.letters.last() else return []
+  word.letters[..word.letters.size - 1].flat_map(letter => letter_pauses(letter, :letter_break))
+    + letter_pauses(last, :word_break)
+}
+
 // The pause after each of the word's steps.
 pub fn Word.pauses(self) -> List<Pause> {
   claim result.size == @steps.size
+  claim result == word_pauses(self)
 
   var pauses = List<Pause>()
   for at, letter in @letters {
     invariant pauses.size == @letters[..at].flat_map(done => done.steps.list()).size
+    invariant pauses == @letters[..at].flat_map(done => letter_pauses(done, :letter_break))
 
     pauses.grow_by(letter.steps.size - 1, :no_break)
     pauses.push(:letter_break)

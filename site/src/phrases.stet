@@ -1,5 +1,5 @@
 // Finds every way to read a run of steps as words.
-import ./morse { Letter, Pause, Step, Word }
+import ./morse { Letter, Pause, Step, Word, capital, word_pauses }
 
 pub type Phrase = List<Word>
 
@@ -58,11 +58,30 @@ pub fn letters_of(phrase: [Word]) -> List<Letter> { phrase.flat_map(word => word
 // The pause after each of the phrase's steps.
 pub fn pauses_of(phrase: [Word]) -> List<Pause> {
   claim result.size == steps_of(phrase).size
+  claim result == phrase.flat_map(word_pauses)
 
   phrase.flat_map(word => word.pauses())
 }
 
-pub fn text_of(phrase: [Word]) -> Text { phrase.map(word => word.text()).join(" ") }
+// The phrase in capitals, with a space between its words.
+pub spec fn written(phrase: [Word]) -> [u8] {
+  phrase.map(word => word.letters.map(capital)).join(" ")
+}
+
+pub proof fn written_from_the_front(phrase: [Word]) {
+  require phrase.size > 0
+  claim written(phrase)
+    == phrase[0].letters.map(capital)
+      + if phrase.size > 1 { [' '] + written(phrase[1..]) } else { [] }
+
+  if phrase.size > 1 { written_from_the_front(phrase[..phrase.size - 1]) }
+}
+
+pub fn text_of(phrase: [Word]) -> Text {
+  claim result.bytes == written(phrase)
+
+  phrase.map(word => word.text()).join(" ")
+}
 
 // Reads a phrase back only if it's written just as `text_of` writes it.
 pub fn parse(text: Str) -> Phrase? {
