@@ -1,11 +1,13 @@
 // The board holds the player's breaks. It has no steps of its own, so no move can change them.
 import ./morse { Letter, Pause, Step, Word }
-import ./phrases { Phrase, letters_of, pauses_of, steps_of }
-import ./reading { Group, Reading }
-import ./routine { Routine }
+import ./phrases { Phrase, letters_of, pauses_of, steps_of, text_of, written }
+import ./reading { Group, Reading, decoded, is_closed, only_its_own_breaks_spell }
+import ./routine { Routine, is_answer }
 
 pub type Board { pub readonly routine: Routine, pub readonly pauses: List<Pause> }
   claim @pauses.size == @routine.word.steps.size
+  // The last pause isn't in a gap. If a move changed it, no answer would ever match the board.
+  claim is_closed(@pauses)
   claim every method { @routine == old @routine }
 
 pub type Verdict =
@@ -36,11 +38,41 @@ pub fn Board.answer(self) -> Phrase? {
     steps_of(phrase) == @routine.word.steps
       and letters_of(phrase) != @routine.word.letters
       and pauses_of(phrase) == @pauses
+      and @routine.answers.has(phrase)
   }
 
   claim (result is not none) == any phrase in @routine.answers { pauses_of(phrase) == @pauses }
 
+  // It's the answer that the player sees, and any answer that the player sees is accepted.
+  claim if result is some(phrase) { @reading().text() == text_of(phrase) }
+  claim every phrase in @routine.answers {
+    if decoded(@routine.word.steps, @pauses) == written(phrase) { result is not none }
+  }
+
+  prove every phrase in @routine.answers {
+    (decoded(@routine.word.steps, @pauses) == written(phrase))
+      == (@pauses == phrase.flat_map(morse.word_pauses))
+  } by {
+    only_its_own_breaks_spell(phrase, @routine.word.steps, @pauses)
+  }
+
   @routine.answers.first_where(phrase => pauses_of(phrase) == @pauses)
+}
+
+// The first rule from end to end, in terms of the letters that the player sees.
+pub proof fn is_judged_by_what_it_shows(board: Board, word: Word, vocabulary: [Word]) {
+  require Routine.set(word, vocabulary) == some(board.routine)
+  claim if board.answer() is some(phrase) {
+    is_answer(phrase, word, vocabulary) and board.reading().text() == text_of(phrase)
+  }
+
+  claim if board.answer() returns accepted {
+    every phrase: Phrase {
+      if is_answer(phrase, word, vocabulary) and board.reading().text().bytes == written(phrase) {
+        accepted is not none
+      }
+    }
+  }
 }
 
 // Says whether the breaks make an answer, and if they don't, the first thing that's wrong.
@@ -71,7 +103,7 @@ fn Board.last_break(self) -> Int? {
 }
 
 pub fn Board.set_pause(edit self, gap: Int, pause: Pause) {
-  require 0 <= gap < @pauses.size
+  require 0 <= gap < @gap_count()
 
   @pauses[gap] = pause
 }

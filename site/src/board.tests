@@ -1,4 +1,8 @@
-import ./helpers { board_count, few_words, numbered_board, sketch_of, step_board, words }
+import ./helpers {
+  board_count, few_words, numbered_board, routine_for, sketch_of, step_board, words,
+}
+import ./playbill
+import ./vocabulary
 
 fn judged(sketch: Str) -> Verdict { step_board(sketch).judge(few_words()) }
 
@@ -31,6 +35,47 @@ test "of all the ways to break STEP, just those that spell known words are answe
   }
 
   expect answers == 5
+}
+
+test "of all the ways to break STEP, each that's no answer is given the first reason why" {
+  known = few_words()
+  for number in 0..board_count {
+    board = numbered_board(number)
+    text = board.reading().text()
+    parts = text.words().list()
+    unknown = parts.first_where(part => not known.any(word => word.text() == part))
+    verdict = board.judge(known)
+    if number == 0 {
+      expect verdict == :blank
+    } else if text.has('?') {
+      expect verdict is :not_a_letter(group)
+        and group.text() == "?"
+        and board.reading().groups().all(other => other.start >= group.start or other.text() != "?")
+    } else if parts.join("") == "STEP" {
+      expect verdict == :same_letters
+    } else if unknown is some(part) {
+      expect verdict == :unknown_word(part)
+    } else {
+      expect if parts.size > 3 { verdict == :too_many_words } else { verdict is :answer(_) }
+    }
+  }
+}
+
+test "every answer on the playbill can be spelled, and placed a word at a time" {
+  known = vocabulary.load()
+  for number in playbill.numbers {
+    blank = Board(routine_for(number.word, known))
+    for answer in blank.routine.answers {
+      var spelled = copy blank, placed = copy blank
+      for word in answer {
+        spelled.end_word()
+        for letter in word.letters { expect spelled.spell(letter) }
+        placed.place_word(word)
+      }
+
+      expect spelled.judge(known) == :answer(answer) and placed.judge(known) == :answer(answer)
+    }
+  }
 }
 
 test "a gap goes from a letter break to a word break, and back to nothing" {

@@ -6,13 +6,17 @@ pub fn word(text: Str) -> Word { Word.parse(text) else panic("{text} isn't a wor
 
 pub fn words(text: Str) -> List<Word> { text.words().list().map(part => word(part)) }
 
+pub fn routine_for(text: Str, known: [Word]) -> Routine {
+  Routine.set(word(text), known) else panic("{text} has no answer")
+}
+
 // STEP is ...-..--. and has five answers in these: EEL ME, I RAN, IRE ME, IRATE and STUN.
 pub fn few_words() -> List<Word> { words("a an eel i irate ire me ran step stun tee") }
 
 // Makes a board for STEP from a sketch such as "../-..-|-.", where a bar is a letter break and a
 // slash is a word break.
 pub fn step_board(sketch: Str) -> Board {
-  var board = Board(Routine.set(word("step"), few_words()) else panic("STEP has answers"))
+  var board = Board(routine_for("step", few_words()))
   var gap = -1
   for char in sketch.chars {
     match char {

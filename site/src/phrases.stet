@@ -59,6 +59,7 @@ pub fn letters_of(phrase: [Word]) -> List<Letter> { phrase.flat_map(word => word
 pub fn pauses_of(phrase: [Word]) -> List<Pause> {
   claim result.size == steps_of(phrase).size
   claim result == phrase.flat_map(word_pauses)
+  claim result.size == 0 or result[result.size - 1] == :word_break
 
   phrase.flat_map(word => word.pauses())
 }

@@ -1,5 +1,4 @@
-import ./helpers { word, words }
-import ./routine { Routine }
+import ./helpers { routine_for, words }
 import ./vocabulary
 
 test "the clued answer earns gold in either order, and nothing is recorded twice" {
@@ -50,8 +49,7 @@ test "a saved answer that breaks any one rule earns nothing" {
 test "every answer on the playbill is still there when it's read back" {
   known = vocabulary.load()
   for number in playbill.numbers {
-    routine = Routine.set(word(number.word), known) else panic("{number.word} has no answer")
-    texts = routine.answers.map(answer => phrases.text_of(answer))
+    texts = routine_for(number.word, known).answers.map(answer => phrases.text_of(answer))
     var progress = Progress {}
     for text in texts { progress.record(number.word, text) }
     expect progress.credits(known).answers_to(number.word) == texts

@@ -18,6 +18,11 @@ pub fn Reading.of(phrase: [Word]) -> Reading {
   Reading { steps: phrase.flat_map(word => word.steps), pauses: phrases.pauses_of(phrase) }
 }
 
+// The last step ends a word.
+pub spec fn is_closed(pauses: [Pause]) -> Bool {
+  pauses.size == 0 or pauses[pauses.size - 1] == :word_break
+}
+
 // The letter that has these steps, or a question mark.
 pub spec fn symbol(steps: [Step]) -> u8 {
   letter = Letter.all.first_where(letter => letter.steps == steps) else return '?'

@@ -61,3 +61,63 @@ pub proof fn phrase_reads_back(phrase: [Word]) {
     word_reads_back(phrase[0], steps_of(rest), rest.flat_map(word_pauses))
   }
 }
+
+// Text with no question mark settles every step and every break.
+proof fn text_settles_breaks(steps: [Step], one: [Pause], other_steps: [Step], other: [Pause]) {
+  require is_closed(one) and one.size == steps.size
+  require is_closed(other) and other.size == other_steps.size
+  require decoded(steps, one) == decoded(other_steps, other) and not decoded(steps, one).has('?')
+  claim steps == other_steps and one == other
+  decreases steps.size
+
+  if steps.size > 0 and other_steps.size > 0 {
+    (end, other_end) = (first_group_size(one), first_group_size(other))
+    prove decoded(steps, one)[0] == symbol(steps[..end])
+    prove decoded(other_steps, other)[0] == symbol(other_steps[..other_end])
+    prove steps[..end] == other_steps[..other_end]
+    (rest, other_rest) =
+      (decoded(steps[end..], one[end..]), decoded(other_steps[end..], other[end..]))
+    prove if end < steps.size { rest.size > 0 and rest[0] != ' ' } else { rest.size == 0 }
+    prove if end < other_steps.size {
+      other_rest.size > 0 and other_rest[0] != ' '
+    } else {
+      other_rest.size == 0
+    }
+
+    prove (end < steps.size) == (end < other_steps.size)
+    prove if end < steps.size {
+      (decoded(steps, one)[1] == ' ') == (one[end - 1] == :word_break)
+    }
+
+    prove if end < steps.size {
+      (decoded(other_steps, other)[1] == ' ') == (other[end - 1] == :word_break)
+    }
+
+    prove one[end - 1] == other[end - 1]
+    prove one[..end] == other[..end]
+    prove rest == other_rest
+    text_settles_breaks(steps[end..], one[end..], other_steps[end..], other[end..])
+  }
+}
+
+proof fn phrase_is_legible(phrase: [Word]) {
+  claim is_closed(phrase.flat_map(word_pauses)) and not written(phrase).has('?')
+
+  if phrase.size > 0 {
+    phrase_is_legible(phrase[1..])
+    phrases.written_from_the_front(phrase)
+    prove phrase.flat_map(word_pauses) == word_pauses(phrase[0]) + phrase[1..].flat_map(word_pauses)
+  }
+}
+
+pub proof fn only_its_own_breaks_spell(phrase: [Word], steps: [Step], pauses: [Pause]) {
+  require is_closed(pauses) and pauses.size == steps.size
+  claim (decoded(steps, pauses) == written(phrase))
+    == (steps == steps_of(phrase) and pauses == phrase.flat_map(word_pauses))
+
+  phrase_reads_back(phrase)
+  phrase_is_legible(phrase)
+  if decoded(steps, pauses) == written(phrase) {
+    text_settles_breaks(steps, pauses, steps_of(phrase), phrase.flat_map(word_pauses))
+  }
+}
