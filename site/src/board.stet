@@ -1,6 +1,6 @@
 // The board holds the player's breaks. It has no steps of its own, so no move can change them.
 import ./morse { Letter, Pause, Step, Word }
-import ./phrases { Phrase, letters_of, pauses_of, steps_of, text_of, written }
+import ./phrases { Phrase, breaks_of, letters_of, pauses_of, steps_of, text_of, written }
 import ./reading { Group, Reading, decoded, is_closed, only_its_own_breaks_spell }
 import ./routine { Routine, is_answer }
 
@@ -50,8 +50,7 @@ pub fn Board.answer(self) -> Phrase? {
   }
 
   prove every phrase in @routine.answers {
-    (decoded(@routine.word.steps, @pauses) == written(phrase))
-      == (@pauses == phrase.flat_map(morse.word_pauses))
+    (decoded(@routine.word.steps, @pauses) == written(phrase)) == (@pauses == breaks_of(phrase))
   } by {
     only_its_own_breaks_spell(phrase, @routine.word.steps, @pauses)
   }

@@ -1,7 +1,9 @@
 // A hint changes one gap, to bring the board closer to an answer.
 import ./board { Board }
 import ./morse { Pause }
-import ./phrases { Phrase, pauses_of, text_of }
+import ./phrases { Phrase, breaks_of, pauses_of, text_of }
+
+part proofs/hints
 
 pub data Hint { gap: Int, was: Pause, now: Pause }
 
@@ -18,12 +20,44 @@ spec fn can_be_finished(board: Board) -> Bool {
   any answer in board.routine.answers { keeps(pauses_of(answer), board.pauses) }
 }
 
+spec fn loses(later: Pause, earlier: Pause) -> Bool {
+  (earlier == :letter_break and later == :no_break)
+    or (earlier == :word_break and later != :word_break)
+}
+
+// How many of the earlier breaks are gone, or have shrunk to letter breaks.
+spec fn losses(later: [Pause], earlier: [Pause]) -> Int {
+  range_list(0, min(later.size, earlier.size)).count(gap => loses(later[gap], earlier[gap]))
+}
+
+// The fewest of these breaks that have to be lost, to reach any of these answers.
+spec fn fewest_losses(answers: [Phrase], pauses: [Pause]) -> Int {
+  claim result >= 0
+  claim every answer in answers { result <= losses(breaks_of(answer), pauses) }
+  claim answers.is_empty() or any answer in answers { result == losses(breaks_of(answer), pauses) }
+
+  last = answers.last() else return 0
+  own = losses(breaks_of(last), pauses)
+  if answers.size == 1 { own } else { min(own, fewest_losses(answers[..answers.size - 1], pauses)) }
+}
+
+spec fn breaks_in_the_way(board: Board) -> Int {
+  fewest_losses(board.routine.answers, board.pauses)
+}
+
 // `clued` is the answer that the clue describes, and `found` has those that the player has given.
 // They only choose among the answers that suit the player's breaks equally well.
 pub fn take_hint(edit board: Board, clued: Str, found: [Text]) -> Hint? {
   // Hints keep the player's breaks whenever a solution can, and never lead to a dead end.
   claim if can_be_finished(old board) {
     keeps(board.pauses, old board.pauses) and can_be_finished(board)
+  }
+
+  // If none can, a hint adds nothing. It takes a break from the fewest that have to go.
+  claim if not can_be_finished(old board) { result is some(hint) and loses(hint.now, hint.was) }
+  claim breaks_in_the_way(board) == max(breaks_in_the_way(old board) - 1, 0)
+  claim if result is some(hint) {
+    loses(hint.now, hint.was) == (breaks_in_the_way(old board) > 0)
   }
 
   // There's a hint unless the board is an answer, and it changes just the gap that it names.
@@ -40,9 +74,14 @@ pub fn take_hint(edit board: Board, clued: Str, found: [Text]) -> Hint? {
 
   claim board.routine == old board.routine
 
-  goal = pauses_of(nearest_answer(board, clued, found))
+  nearest = nearest_answer(board, clued, found)
+  goal = pauses_of(nearest)
+  proof no_losses(goal, board.pauses)
+  prove losses(goal, board.pauses) == breaks_in_the_way(board)
+  prove can_be_finished(board) == keeps(goal, board.pauses)
   if goal == board.pauses { return none }
   gap = gap_to_change(board.pauses, goal)
+  proof one_step_nearer(board.routine.answers, nearest, board.pauses, gap)
   hint = Hint { gap, was: board.pauses[gap], now: goal[gap] }
   board.set_pause(gap, hint.now)
   hint
@@ -58,6 +97,8 @@ fn nearest_answer(board: Board, clued: Str, found: [Text]) -> Phrase {
   claim every answer in board.routine.answers {
     lost_breaks(board.pauses, pauses_of(result)) <= lost_breaks(board.pauses, pauses_of(answer))
   }
+
+  claim losses(breaks_of(result), board.pauses) == breaks_in_the_way(board)
 
   nearest: read Phrase? = board.routine.answers.min_by(answer => {
     (goal, text) = (pauses_of(answer), text_of(answer))
@@ -76,9 +117,12 @@ fn nearest_answer(board: Board, clued: Str, found: [Text]) -> Phrase {
 fn lost_breaks(pauses: [Pause], goal: [Pause]) -> Int {
   require goal.size == pauses.size
   claim result >= 0 and (result == 0) == keeps(goal, pauses)
+  claim result == losses(goal, pauses)
 
   var lost = 0
   for gap, pause in pauses {
+    invariant lost == range_list(0, gap).count(done => loses(goal[done], pauses[done]))
+
     if Int(goal[gap]) < Int(pause) { lost += 1 }
   }
 
@@ -89,6 +133,7 @@ fn lost_breaks(pauses: [Pause], goal: [Pause]) -> Int {
 fn gap_to_change(pauses: [Pause], goal: [Pause]) -> Int {
   require goal.size == pauses.size and goal != pauses
   claim 0 <= result < pauses.size and goal[result] != pauses[result]
+  claim loses(goal[result], pauses[result]) == not keeps(goal, pauses)
 
   for gap, pause in pauses {
     if Int(goal[gap]) < Int(pause) { return gap }

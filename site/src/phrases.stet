@@ -55,10 +55,12 @@ pub fn readings(steps: [Step], vocabulary: [Word], max_words: Size) -> List<Phra
 
 pub fn letters_of(phrase: [Word]) -> List<Letter> { phrase.flat_map(word => word.letters) }
 
+pub spec fn breaks_of(phrase: [Word]) -> [Pause] { phrase.flat_map(word_pauses) }
+
 // The pause after each of the phrase's steps.
 pub fn pauses_of(phrase: [Word]) -> List<Pause> {
   claim result.size == steps_of(phrase).size
-  claim result == phrase.flat_map(word_pauses)
+  claim result == breaks_of(phrase)
   claim result.size == 0 or result[result.size - 1] == :word_break
 
   phrase.flat_map(word => word.pauses())

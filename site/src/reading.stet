@@ -1,6 +1,6 @@
 // A reading is a run of steps with pauses in it. It may spell words, or nonsense.
 import ./morse { Letter, Pause, Step, Word, capital, letter_pauses, word_pauses }
-import ./phrases { steps_of, written }
+import ./phrases { breaks_of, steps_of, written }
 
 part proofs/reading
 

@@ -48,17 +48,17 @@ proof fn word_reads_back(word: Word, steps: [Step], pauses: [Pause]) {
 }
 
 pub proof fn phrase_reads_back(phrase: [Word]) {
-  claim phrase.flat_map(word_pauses).size == steps_of(phrase).size
-  claim decoded(steps_of(phrase), phrase.flat_map(word_pauses)) == written(phrase)
+  claim breaks_of(phrase).size == steps_of(phrase).size
+  claim decoded(steps_of(phrase), breaks_of(phrase)) == written(phrase)
 
   if phrase.size > 0 {
     rest = phrase[1..]
     phrase_reads_back(rest)
     phrases.written_from_the_front(phrase)
     prove steps_of(phrase) == phrase[0].steps + steps_of(rest)
-    prove phrase.flat_map(word_pauses) == word_pauses(phrase[0]) + rest.flat_map(word_pauses)
+    prove breaks_of(phrase) == word_pauses(phrase[0]) + breaks_of(rest)
     prove (steps_of(rest).size > 0) == (rest.size > 0)
-    word_reads_back(phrase[0], steps_of(rest), rest.flat_map(word_pauses))
+    word_reads_back(phrase[0], steps_of(rest), breaks_of(rest))
   }
 }
 
@@ -101,23 +101,23 @@ proof fn text_settles_breaks(steps: [Step], one: [Pause], other_steps: [Step], o
 }
 
 proof fn phrase_is_legible(phrase: [Word]) {
-  claim is_closed(phrase.flat_map(word_pauses)) and not written(phrase).has('?')
+  claim is_closed(breaks_of(phrase)) and not written(phrase).has('?')
 
   if phrase.size > 0 {
     phrase_is_legible(phrase[1..])
     phrases.written_from_the_front(phrase)
-    prove phrase.flat_map(word_pauses) == word_pauses(phrase[0]) + phrase[1..].flat_map(word_pauses)
+    prove breaks_of(phrase) == word_pauses(phrase[0]) + breaks_of(phrase[1..])
   }
 }
 
 pub proof fn only_its_own_breaks_spell(phrase: [Word], steps: [Step], pauses: [Pause]) {
   require is_closed(pauses) and pauses.size == steps.size
   claim (decoded(steps, pauses) == written(phrase))
-    == (steps == steps_of(phrase) and pauses == phrase.flat_map(word_pauses))
+    == (steps == steps_of(phrase) and pauses == breaks_of(phrase))
 
   phrase_reads_back(phrase)
   phrase_is_legible(phrase)
   if decoded(steps, pauses) == written(phrase) {
-    text_settles_breaks(steps, pauses, steps_of(phrase), phrase.flat_map(word_pauses))
+    text_settles_breaks(steps, pauses, steps_of(phrase), breaks_of(phrase))
   }
 }

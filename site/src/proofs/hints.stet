@@ -1,0 +1,41 @@
+// How a change to one gap changes the count of lost breaks.
+part of hints
+
+proof fn no_losses(later: [Pause], earlier: [Pause]) {
+  require later.size == earlier.size
+  claim (losses(later, earlier) == 0) == keeps(later, earlier)
+}
+
+proof fn change_earlier(later: [Pause], earlier: [Pause], gap: Int, now: Pause) {
+  require later.size == earlier.size and 0 <= gap < earlier.size
+  claim losses(later, earlier.with_item_at(gap, now))
+    == losses(later, earlier) - Int(loses(later[gap], earlier[gap])) + Int(loses(later[gap], now))
+
+  changed = earlier.with_item_at(gap, now)
+  count_differs_at(
+    range_list(0, earlier.size),
+    gap,
+    at => loses(later[at], earlier[at]),
+    at => loses(later[at], changed[at]),
+  )
+}
+
+// Copying a gap from the nearest answer saves it a loss, and can save no other answer more than
+// one.
+proof fn one_step_nearer(answers: [Phrase], nearest: Phrase, pauses: [Pause], gap: Int) {
+  require every answer in answers { breaks_of(answer).size == pauses.size }
+  require answers.has(nearest) and 0 <= gap < pauses.size
+  require losses(breaks_of(nearest), pauses) == fewest_losses(answers, pauses)
+  require loses(breaks_of(nearest)[gap], pauses[gap]) == (fewest_losses(answers, pauses) > 0)
+  claim fewest_losses(answers, pauses.with_item_at(gap, breaks_of(nearest)[gap]))
+    == max(fewest_losses(answers, pauses) - 1, 0)
+
+  now = breaks_of(nearest)[gap]
+  change_earlier(breaks_of(nearest), pauses, gap, now)
+  prove every answer in answers {
+    losses(breaks_of(answer), pauses.with_item_at(gap, now))
+      >= losses(breaks_of(answer), pauses) - 1
+  } by {
+    change_earlier(breaks_of(answer), pauses, gap, now)
+  }
+}
