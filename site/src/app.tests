@@ -1,8 +1,8 @@
 import test_tabs { css }
 
 import ./player {
-  Ears, chart_key, choose_number, gap, lead_letters, open_first_routine, own_letters, steps_shown,
-  tap_gaps, type_keys, verdict,
+  Ears, chart_key, choose_number, gap, gap_labels, give_answer, lead_letters, open_first_routine,
+  own_letters, steps_shown, tap_gaps, type_keys, verdict,
 }
 
 with test_tabs, Speakers = Ears {}
@@ -58,6 +58,35 @@ test "a hint keeps a break that an answer has, and says so when it has to take o
   tab.click("Hint")
   expect verdict(tab)
     == "No answer has all those breaks, so the one after step 3 is now a letter break."
+}
+
+// HAT's clue is to SEAT, and SEW lies on the way to it.
+test "Hint stays on past an answer only while it leads to a new one" {
+  tab = open_first_routine()
+  choose_number(tab, "HAT")
+  type_keys(tab, "sew")
+  expect own_letters(tab) == "SEW" and tab.is_enabled("Hint")
+  tab.click("Hint")
+  expect own_letters(tab) == "SEAT" and tab.is_disabled("Hint")
+  give_answer(tab, "SEAT")
+  tab.click("Take back")
+  expect own_letters(tab) == "SEW" and tab.is_disabled("Hint")
+}
+
+test "wherever the breaks are, each press of Hint changes a gap, until there's an answer" {
+  taps: List<Int> = each([1, 2, 3, 4, 5, 6], [1, 1, 2, 2, 3, 3, 4, 4, 5, 5, 6, 6], [6, 6], [4, 5])
+  tab = open_first_routine()
+  choose_number(tab, "HAT")
+  tap_gaps(tab, taps)
+  for _ in 0..6 {
+    if tab.is_disabled("Hint") { break }
+    before = gap_labels(tab)
+    tab.click("Hint")
+    expect gap_labels(tab).count(label => not before.has(label)) == 1
+  }
+
+  expect tab.is_disabled("Hint") and tab.is_enabled("Put it in lights")
+  expect steps_shown(tab) == ".....--"
 }
 
 test "a double click on Put it in lights doesn't skip the duet" {

@@ -60,6 +60,9 @@ pub fn take_hint(edit board: Board, clued: Str, found: [Text]) -> Hint? {
     loses(hint.now, hint.was) == (breaks_in_the_way(old board) > 0)
   }
 
+  // The Hint button is on just when pressing it does something.
+  claim (result is not none) == has_hint(old board, clued, found)
+
   // There's a hint unless the board is an answer, and it changes just the gap that it names.
   claim result is not none or (old board).answer() is not none
   claim if result is some(hint) {
@@ -73,6 +76,7 @@ pub fn take_hint(edit board: Board, clued: Str, found: [Text]) -> Hint? {
   }
 
   claim board.routine == old board.routine
+  claim never panics
 
   nearest = nearest_answer(board, clued, found)
   goal = pauses_of(nearest)
@@ -87,8 +91,39 @@ pub fn take_hint(edit board: Board, clued: Str, found: [Text]) -> Hint? {
   hint
 }
 
+// What comes of pressing Hint until it's off. The page never calls this, but it says what a whole
+// run of hints does, where the claims above are about one.
+pub fn after_every_hint(start: Board, clued: Str, found: [Text]) -> Board {
+  claim terminates
+  claim never panics
+  claim result.routine == start.routine and result.answer() is not none
+  claim if can_be_finished(start) { keeps(result.pauses, start.pauses) }
+  claim every answer in start.routine.answers {
+    losses(result.pauses, start.pauses) <= losses(breaks_of(answer), start.pauses)
+  }
+
+  var board = copy start
+  proof no_losses(start.pauses, start.pauses)
+  loop {
+    invariant board.routine == start.routine
+    invariant losses(board.pauses, start.pauses) + breaks_in_the_way(board)
+      <= breaks_in_the_way(start)
+    decreases (breaks_in_the_way(board), room_to_grow(board.pauses))
+
+    spec before = board.pauses
+    hint = take_hint(edit board, clued, found) else break
+    prove board.pauses == before.with_item_at(hint.gap, hint.now)
+    proof change_later(before, start.pauses, hint.gap, hint.now)
+  }
+
+  proof no_losses(board.pauses, start.pauses)
+  board
+}
+
 // One answer can lie on the way to a better one, as SEW does to SEAT, so hints may go on past it.
 pub fn has_hint(board: Board, clued: Str, found: [Text]) -> Bool {
+  claim result or board.answer() is not none
+
   pauses_of(nearest_answer(board, clued, found)) != board.pauses
 }
 

@@ -1,4 +1,6 @@
-import ./helpers { board_count, numbered_board, sketch_of, step_board }
+import ./helpers { board_count, numbered_board, routine_for, sketch_of, step_board }
+import ./playbill
+import ./vocabulary
 
 // Takes hints until there are no more, and returns the board after each.
 fn hints_from(sketch: Str, clued: Str = "STUN", found: List<Text> = []) -> List<Text> {
@@ -43,5 +45,29 @@ test "from any board, hints reach an answer without going round in circles" {
     }
 
     expect board.answer() is not none
+  }
+}
+
+test "on every number, hints spell the clued answer, and go to a new one once that's found" {
+  known = vocabulary.load()
+  for number in playbill.numbers {
+    blank = Board(routine_for(number.word, known))
+    expect after_every_hint(blank, number.answer, []).reading().text() == number.answer
+    second = after_every_hint(blank, number.answer, [number.answer]).reading().text()
+    expect (second == number.answer) == (blank.routine.answers.size == 1)
+  }
+}
+
+test "on every number, hints leave an answer alone if all the others have been found" {
+  known = vocabulary.load()
+  for number in playbill.numbers {
+    var board = Board(routine_for(number.word, known))
+    answers = copy board.routine.answers
+    for answer in answers.first_items(30) {
+      board.clear()
+      for word in answer { board.place_word(word) }
+      others = answers.filter(other => other != answer).map(other => text_of(other))
+      expect not has_hint(board, number.answer, others)
+    }
   }
 }

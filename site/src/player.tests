@@ -30,6 +30,11 @@ pub fn tap_gaps(tab: BrowserTab, after_steps: [Int]) {
   for after_step in after_steps { tab.click(gap(after_step)) }
 }
 
+// What each gap says that it holds.
+pub fn gap_labels(tab: BrowserTab) -> List<Text> {
+  List.filled_by(tab.count(css(".gap")), at => tab.name_of(gap(at + 1)))
+}
+
 pub fn lead_letters(tab: BrowserTab) -> Text { tab.texts(css(".rhythm .lead .letter")).join("") }
 
 pub fn own_letters(tab: BrowserTab) -> Text { tab.texts(css(".rhythm .partner .letter")).join("") }

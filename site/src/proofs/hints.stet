@@ -39,3 +39,24 @@ proof fn one_step_nearer(answers: [Phrase], nearest: Phrase, pauses: [Pause], ga
     change_earlier(breaks_of(answer), pauses, gap, now)
   }
 }
+
+proof fn change_later(later: [Pause], earlier: [Pause], gap: Int, now: Pause) {
+  require later.size == earlier.size and 0 <= gap < later.size
+  claim losses(later.with_item_at(gap, now), earlier)
+    <= losses(later, earlier) + Int(loses(now, later[gap]))
+
+  changed = later.with_item_at(gap, now)
+  count_differs_at(
+    range_list(0, earlier.size),
+    gap,
+    at => loses(later[at], earlier[at]),
+    at => loses(changed[at], earlier[at]),
+  )
+}
+
+// Once no break is in the way, each hint uses up some of this.
+spec fn room_to_grow(pauses: [Pause]) -> Int {
+  claim result >= 0
+
+  pauses.sum(pause => Int(Pause.word_break) - Int(pause))
+}
