@@ -26,6 +26,30 @@ pub type Score {
   // The beat on which the last step is over.
   pub readonly end: Int,
 }
+  claim @beats.size == @steps.size and every part in @parts { part.pauses.size == @steps.size }
+  claim every later in 0..@parts.size {
+    every earlier in 0..later { @parts[earlier].dancer != @parts[later].dancer }
+  }
+  // The first step follows the count-in, and none begins before the last is over.
+  claim if @steps.size > 0 { @beats[0] == @kind.count_in }
+  claim every gap in 0..@steps.size - 1 { @beats[gap + 1] >= over(@steps, @beats, gap) }
+  claim @end == if @steps.size > 0 { over(@steps, @beats, @steps.size - 1) } else { @kind.count_in }
+  // There's a rest just where a dancer has a break, and a longer one for a word.
+  claim every gap in 0..@steps.size - 1 {
+    @beats[gap + 1] - over(@steps, @beats, gap) == rest_in(@parts, gap)
+  }
+
+// The beat on which this step is over. A dash lasts twice as long as a dot.
+spec fn over(steps: [Step], beats: [Int], at: Int) -> Int {
+  require 0 <= at < steps.size and at < beats.size
+
+  beats[at] + if steps[at] == :dash { 2 } else { 1 }
+}
+
+spec fn rest_in(parts: [Part], gap: Int) -> Int {
+  if (any part in parts { part.pauses.get(gap) == :word_break }) { return 4 }
+  if (any part in parts { part.pauses.get(gap) == :letter_break }) { 2 } else { 0 }
+}
 
 pub table beats_for(step: Step) -> Int {
   :dot  => 1
@@ -39,15 +63,24 @@ table beats_of_rest(pause: Pause) -> Int {
 }
 
 pub fn Score.alone(kind: Kind, dancer: Dancer, reading: Reading) -> Score {
+  claim result.kind == kind and result.steps == reading.steps
+  claim result.parts.size == 1 and result.reading_of(dancer) == reading
+
   arrange(kind, reading.steps, [Part { dancer, pauses: reading.pauses }])
 }
 
 pub fn Score.aside(dancer: Dancer, steps: [Step]) -> Score {
+  claim result.kind == :aside and result.steps == steps
+  claim result.parts.size == 1 and result.parts[0].dancer == dancer
+  claim every pause in result.parts[0].pauses { pause == :no_break }
+
   arrange(:aside, steps, [Part { dancer, pauses: List.filled(steps.size, :no_break) }])
 }
 
 pub fn Score.duet(lead: Reading, partner: Reading) -> Score {
   require lead.steps == partner.steps
+  claim result.kind == :duet and result.steps == lead.steps
+  claim result.reading_of(:lead) == lead and result.reading_of(:partner) == partner
 
   parts: List<Part> = [
     Part { dancer: :lead, pauses: lead.pauses },
@@ -58,8 +91,20 @@ pub fn Score.duet(lead: Reading, partner: Reading) -> Score {
 
 // Wherever one dancer pauses, the other waits.
 fn arrange(kind: Kind, steps: [Step], take parts: List<Part>) -> Score {
+  proved require every part in parts { part.pauses.size == steps.size }
+  proved require every later in 0..parts.size {
+    every earlier in 0..later { parts[earlier].dancer != parts[later].dancer }
+  }
+
   var beats = List<Int>(), next = kind.count_in
   for at, step in steps {
+    invariant beats.size == at
+    invariant next == if at > 0 { over(steps, beats, at - 1) } else { kind.count_in }
+    invariant if at > 0 { beats[0] == kind.count_in }
+    invariant every gap in 0..at - 1 {
+      beats[gap + 1] - over(steps, beats, gap) == rest_in(parts, gap)
+    }
+
     if at > 0 {
       next += (parts.map(part => beats_of_rest(part.pauses[at - 1])).max() else 0)
     }
