@@ -1,4 +1,4 @@
-import ./helpers { board_count, numbered_board, words }
+import ./helpers { DuetStep, board_count, numbered_board, readings_of_duet, words }
 import ./reading { Reading }
 
 fn duet() -> Score {
@@ -18,6 +18,24 @@ test "on its beat, a dash is a heel splash and a dot is a toe click, on alternat
 test "in a duet, each dancer marks only their own breaks" {
   expect pose_of(:lead, 6.5) == poses.letter_end and pose_of(:partner, 6.5) == poses.heel_splash
   expect pose_of(:lead, 12.5) == poses.toe_click and pose_of(:partner, 12.5) == poses.letter_end
+}
+
+test "in any duet, each dancer lands every step, and marks only their own breaks" (
+  steps: List<DuetStep>,
+) {
+  (lead, partner) = readings_of_duet(steps)
+  score = Score.duet(lead, partner)
+  for (dancer, pauses) in [(Dancer.lead, lead.pauses), (Dancer.partner, partner.pauses)] {
+    keys = key_poses(score, dancer)
+    for at, beat in score.beats {
+      pose = if lead.steps[at] == :dot { poses.toe_click } else { poses.heel_splash }
+      landed = if at % 2 == 0 { pose } else { pose.on_other_foot() }
+      expect pose_at(keys, F64(beat)) == landed
+      next = score.beats.get(at + 1) else continue
+      expect pose_at(keys, F64(next) - 1.0)
+        == [landed, poses.letter_end, poses.word_end][Int(pauses[at])]
+    }
+  }
 }
 
 test "a dancer is at ease before and after, and during the other's solo" {

@@ -1,5 +1,6 @@
 import ./board { Board }
-import ./morse { Word }
+import ./morse { Pause, Step, Word }
+import ./reading { Reading }
 import ./routine { Routine }
 
 pub fn word(text: Str) -> Word { Word.parse(text) else panic("{text} isn't a word") }
@@ -50,4 +51,16 @@ pub fn sketch_of(board: Board) -> Text {
   }
 
   sketch
+}
+
+// One step of a duet, and the pause that each dancer makes after it.
+pub data DuetStep { step: Step, lead: Pause, partner: Pause }
+
+// The lead's reading and the partner's.
+pub fn readings_of_duet(duet: [DuetStep]) -> (Reading, Reading) {
+  steps = duet.map(it => it.step)
+  (
+    Reading { steps, pauses: duet.map(it => it.lead) },
+    Reading { steps, pauses: duet.map(it => it.partner) },
+  )
 }

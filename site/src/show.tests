@@ -1,6 +1,6 @@
 import test_tabs { wait }
 
-import ./player { Ears, open_first_routine, tap_gaps }
+import ./player { Ears, choose_number, open_first_routine, tap_gaps, type_keys }
 
 with test_tabs, Speakers = Ears {}
 
@@ -21,6 +21,32 @@ test "Ruby's routine is heard, and so is each letter that the player closes" {
   expect last_steps_heard() == "-..-"
   tap_gaps(tab, [2])
   expect last_steps_heard() == "-."
+}
+
+// What was last heard from one dancer's side, a character to a beat. A step sounds as it lands, so
+// the second beat of a dash is blank.
+fn last_rhythm_heard(pan: F64) -> Text {
+  var rhythm = ""
+  for cue in Speakers.play.calls.last()?.args.cues else [] {
+    if cue.pan != pan or cue.sound is not :toe | :heel { continue }
+    rhythm = rhythm.pad_end(cue.beat) + if cue.sound == :toe { "." } else { "-" }
+  }
+
+  rhythm
+}
+
+test "each solo rests at its dancer's breaks, and the duet at those of both" {
+  (ruby, player) = (-0.4, 0.4)
+  tab = open_first_routine()
+  choose_number(tab, "SING")
+  expect (last_rhythm_heard(ruby), last_rhythm_heard(player)) == ("   ...  ..  - .  - - .", "")
+  type_keys(tab, "sue me")
+  tab.click("Dance your breaks")
+  expect (last_rhythm_heard(ruby), last_rhythm_heard(player)) == ("", "   ...  ..-   .    - -   .")
+  tab.click("Put it in lights")
+  for side in [ruby, player] {
+    expect last_rhythm_heard(side) == "    ...  ..  -   .    - -   ."
+  }
 }
 
 test "muting stops the sound at once, and lasts after a reload" {

@@ -1,4 +1,4 @@
-import ./helpers { words }
+import ./helpers { DuetStep, readings_of_duet, words }
 import ./reading { Reading }
 
 fn reading(text: Str) -> Reading { Reading.of(words(text)) }
@@ -18,6 +18,32 @@ test "each dancer's notes fall where that dancer's letters end" {
   all = cues(Score.duet(reading("tea"), reading("net")))
   expect all.filter(cue => cue.sound is :piano(_)).map(cue => cue.beat) == [4, 8, 14]
   expect all.filter(cue => cue.sound is :vibes(_)).map(cue => cue.beat) == [8, 11, 14]
+}
+
+// The beats on which a run of steps between breaks ends, if it's a letter.
+fn letter_endings(score: Score, pauses: [morse.Pause]) -> List<Int> {
+  var beats = List<Int>(), start = 0
+  for at, pause in pauses {
+    if pause == :no_break and at + 1 < pauses.size { continue }
+    run = score.steps[start..at + 1]
+    if Letter.all.any(letter => letter.steps == run) { beats.push(score.beats[at]) }
+    start = at + 1
+  }
+
+  beats
+}
+
+test "in any duet, a note rings for each letter, and the band is done in time" (
+  duet: List<DuetStep>,
+) {
+  (lead, partner) = readings_of_duet(duet)
+  score = Score.duet(lead, partner)
+  all = cues(score)
+  expect all.filter(cue => cue.sound is :piano(_)).map(cue => cue.beat)
+    == letter_endings(score, lead.pauses)
+  expect all.filter(cue => cue.sound is :vibes(_)).map(cue => cue.beat)
+    == letter_endings(score, partner.pauses)
+  expect all.all(cue => 0 <= cue.beat < score.length())
 }
 
 test "only a duet is applauded" {

@@ -1,7 +1,7 @@
 import test_tabs { css, wait }
 
 import ./bulbs
-import ./player { Ears, marquee, open_first_routine, tap_gaps }
+import ./player { Ears, choose_number, give_answer, marquee, open_first_routine, tap_gaps }
 import ./speakers { Speakers }
 
 with test_tabs, Speakers = Ears {}
@@ -44,6 +44,17 @@ test "both readings go up in lights as the dancers perform together" {
   expect (marquee(tab, "lead", "lit"), marquee(tab, "partner", "lit")) == ("TE", "NE")
   wait(5s)
   expect (marquee(tab, "lead", "lit"), marquee(tab, "partner", "lit")) == ("TEA", "NET")
+}
+
+// The ninth step of this duet lands at 4.8 seconds, and the tenth at 5.6.
+test "a phrase keeps the space between its words as it lights up" {
+  tab = open_first_routine()
+  choose_number(tab, "SING")
+  give_answer(tab, "SUE ME")
+  wait(5s)
+  expect (marquee(tab, "lead", "lit"), marquee(tab, "lead", "dark")) == ("SIN", "G")
+  expect (marquee(tab, "partner", "lit"), marquee(tab, "partner", "dark")) == ("SUE M", "E")
+  expect tab.texts(css(".rhythm .ends-word")) == ["E"]
 }
 
 test "a move during the duet stops it, and takes the answer out of lights" {
