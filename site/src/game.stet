@@ -40,6 +40,9 @@ pub live lead_reading = Reading.of([@word])
 pub live reading = @board.reading()
 pub live verdict = @board.judge(@known_words)
 pub live is_answer = @verdict is :answer(_)
+
+tested claim if @is_in_lights { @is_answer }
+
 pub live found = @credits.answers_to(@word.text())
 pub live has_hint = hints.has_hint(@board, @clued else "", @found)
 

@@ -54,7 +54,13 @@ pub fn Letter.text(self) -> Text {
 }
 
 // Takes a single letter from A to Z, in either case.
-pub fn Letter.parse(text: Str) -> Letter? { Letter.from_name(text.lower_ascii()) }
+pub fn Letter.parse(text: Str) -> Letter? {
+  claim every letter: Letter {
+    if text.bytes == [capital(letter)] { result == letter }
+  }
+
+  Letter.from_name(text.lower_ascii())
+}
 
 pub fn Letter.danced_as(steps: [Step]) -> Letter? {
   claim every letter: Letter { (result == letter) == (letter.steps == steps) }
@@ -68,8 +74,22 @@ pub fn Letter.danced_as(steps: [Step]) -> Letter? {
 
 // Returns none if the text has anything but the letters from A to Z.
 pub fn parse_letters(text: Str) -> List<Letter>? {
+  claim every spelled: List<Letter> {
+    if text.bytes == spelled.map(capital) { result == spelled }
+  }
+
   var letters = List<Letter>()
-  for char in text.chars { letters.push(try Letter.parse("{char}")) }
+  for char in text.chars {
+    invariant every spelled: List<Letter> {
+      if text.bytes == spelled.map(capital) {
+        letters.size <= spelled.size
+          and letters == spelled[..letters.size]
+          and _rest.bytes == text.bytes[letters.size..]
+      }
+    }
+
+    letters.push(try Letter.parse("{char}"))
+  }
 
   letters
 }
@@ -94,7 +114,13 @@ pub fn Word.of(letters: [Letter]) -> Word? {
   Word { letters: letters.list(), steps }
 }
 
-pub fn Word.parse(text: Str) -> Word? { Word.of(try parse_letters(text)) }
+pub fn Word.parse(text: Str) -> Word? {
+  claim every word: Word {
+    if text.bytes == word.letters.map(capital) { result == word }
+  }
+
+  Word.of(try parse_letters(text))
+}
 
 pub fn Word.text(self) -> Text { spell(@letters) }
 

@@ -88,8 +88,39 @@ pub fn text_of(phrase: [Word]) -> Text {
 
 // Reads a phrase back only if it's written just as `text_of` writes it.
 pub fn parse(text: Str) -> Phrase? {
+  claim if result is some(parsed) { written(parsed) == text.bytes }
+  claim every wanted: Phrase {
+    if wanted.size > 0 and written(wanted) == text.bytes { result == wanted }
+  }
+
+  prove every wanted: Phrase {
+    if wanted.size > 0 {
+      written(wanted).parts(' ') == wanted.map(word => word.letters.map(capital))
+    }
+  } by {
+    splits_into_its_words(wanted)
+  }
+
+  parts = text.split(' ').list()
   var phrase = List<Word>()
-  for part in text.words() { phrase.push(try Word.parse(part)) }
+  for at, part in parts {
+    invariant every wanted: Phrase {
+      if wanted.size > 0 and written(wanted) == text.bytes {
+        wanted.size == parts.size and phrase == wanted[..at]
+      }
+    }
+
+    phrase.push(try Word.parse(part))
+  }
 
   if text_of(phrase) == text { phrase } else { none }
+}
+
+proof fn splits_into_its_words(phrase: [Word]) {
+  require phrase.size > 0
+  claim written(phrase).parts(' ') == phrase.map(word => word.letters.map(capital))
+
+  written_from_the_front(phrase)
+  prove not phrase[0].letters.map(capital).has(' ')
+  if phrase.size > 1 { splits_into_its_words(phrase[1..]) }
 }

@@ -78,3 +78,22 @@ test "real answers still count among false ones, and one that's saved twice coun
   tab.click("Playbill")
   expect tab.texts(css(".billing .best")).first_items(3) == ["NET", "SEW", "?"]
 }
+
+test "two tabs keep each other's answers, and leave saved what they can't use" {
+  (one, other) = (open_first_routine(), open_first_routine())
+  one.store(:local, "progress", `{"found":{"HAT":["CAP"]}}`)
+  for tab in [one, other] { choose_number(tab, "HAT") }
+  type_keys(one, "sew")
+  type_keys(other, "hem")
+  for tab in [one, other] { tab.click("Put it in lights") }
+  for tab in [one, other] { expect tab.texts(css(".found li")) == ["HEM", "SEW"] }
+  expect one.stored(:local, "progress") == `{"found":{"HAT":["CAP","SEW","HEM"]}}`
+}
+
+test "breaks that aren't an answer can't be put in lights by Enter" {
+  tab = open_first_routine()
+  type_keys(tab, each("n", "tea"))
+  tab.press("enter")
+  expect tab.stored(:local, "progress") is none and lead_letters(tab) == "TEA"
+  expect tab.is_disabled("Put it in lights")
+}
