@@ -40,11 +40,11 @@ pub live lead_reading = Reading.of([@word])
 pub live reading = @board.reading()
 pub live verdict = @board.judge(@known_words)
 pub live is_answer = @verdict is :answer(_)
-
-tested claim if @is_in_lights { @is_answer }
-
 pub live found = @credits.answers_to(@word.text())
 pub live has_hint = hints.has_hint(@board, @clued else "", @found)
+
+// Only an answer is ever in lights.
+tested claim if @is_in_lights { @is_answer }
 
 fn first_routine(so_far: Credits, known_words: [Word]) -> Routine {
   if links.linked_word() is some(linked) and Routine.set(linked, known_words) is some(routine) {

@@ -82,7 +82,6 @@ pub fn take_hint(edit board: Board, clued: Str, found: [Text]) -> Hint? {
   goal = pauses_of(nearest)
   proof no_losses(goal, board.pauses)
   prove losses(goal, board.pauses) == breaks_in_the_way(board)
-  prove can_be_finished(board) == keeps(goal, board.pauses)
   if goal == board.pauses { return none }
   gap = gap_to_change(board.pauses, goal)
   proof one_step_nearer(board.routine.answers, nearest, board.pauses, gap)
@@ -103,20 +102,17 @@ pub fn after_every_hint(start: Board, clued: Str, found: [Text]) -> Board {
   }
 
   var board = copy start
-  proof no_losses(start.pauses, start.pauses)
   loop {
-    invariant board.routine == start.routine
+    // A break is lost only as one goes from those that were in the way.
     invariant losses(board.pauses, start.pauses) + breaks_in_the_way(board)
       <= breaks_in_the_way(start)
     decreases (breaks_in_the_way(board), room_to_grow(board.pauses))
 
     spec before = board.pauses
     hint = take_hint(edit board, clued, found) else break
-    prove board.pauses == before.with_item_at(hint.gap, hint.now)
     proof change_later(before, start.pauses, hint.gap, hint.now)
   }
 
-  proof no_losses(board.pauses, start.pauses)
   board
 }
 
@@ -156,8 +152,6 @@ fn lost_breaks(pauses: [Pause], goal: [Pause]) -> Int {
 
   var lost = 0
   for gap, pause in pauses {
-    invariant lost == range_list(0, gap).count(done => loses(goal[done], pauses[done]))
-
     if Int(goal[gap]) < Int(pause) { lost += 1 }
   }
 

@@ -45,6 +45,7 @@ claim every one: Letter {
   every other: Letter { one == other or one.steps != other.steps }
 }
 
+// The letter's byte in a text.
 pub spec fn capital(letter: Letter) -> u8 { u8(Int('A') + Int(letter)) }
 
 pub fn Letter.text(self) -> Text {

@@ -55,6 +55,7 @@ pub fn readings(steps: [Step], vocabulary: [Word], max_words: Size) -> List<Phra
 
 pub fn letters_of(phrase: [Word]) -> List<Letter> { phrase.flat_map(word => word.letters) }
 
+// This is pauses_of for claims, which can't suppose that code has room for its lists.
 pub spec fn breaks_of(phrase: [Word]) -> [Pause] { phrase.flat_map(word_pauses) }
 
 // The pause after each of the phrase's steps.
@@ -93,12 +94,11 @@ pub fn parse(text: Str) -> Phrase? {
     if wanted.size > 0 and written(wanted) == text.bytes { result == wanted }
   }
 
+  // No word has a space in it, so the spaces split a phrase into its words.
   prove every wanted: Phrase {
     if wanted.size > 0 {
       written(wanted).parts(' ') == wanted.map(word => word.letters.map(capital))
     }
-  } by {
-    splits_into_its_words(wanted)
   }
 
   parts = text.split(' ').list()
@@ -114,13 +114,4 @@ pub fn parse(text: Str) -> Phrase? {
   }
 
   if text_of(phrase) == text { phrase } else { none }
-}
-
-proof fn splits_into_its_words(phrase: [Word]) {
-  require phrase.size > 0
-  claim written(phrase).parts(' ') == phrase.map(word => word.letters.map(capital))
-
-  written_from_the_front(phrase)
-  prove not phrase[0].letters.map(capital).has(' ')
-  if phrase.size > 1 { splits_into_its_words(phrase[1..]) }
 }

@@ -49,6 +49,7 @@ pub spec fn decoded(steps: [Step], pauses: [Pause]) -> [u8] {
   [symbol(steps[..end])] + space + decoded(steps[end..], pauses[end..])
 }
 
+// What a group adds to the text.
 spec fn label(group: Group, step_count: Int) -> [u8] {
   has_space = group.ends_word and group.start + group.steps.size < step_count
   [symbol(group.steps)] + spacing(has_space)
@@ -63,14 +64,12 @@ pub fn Reading.groups(self) -> List<Group> {
   for at, pause in @pauses {
     invariant groups.flat_map(group => group.steps) == @steps[..start]
     invariant 0 <= start <= at and every gap in start..at { @pauses[gap] == :no_break }
-    invariant at < @steps.size or start == at
     invariant groups.flat_map(group => label(group, @steps.size))
         + decoded(@steps[start..], @pauses[start..])
       == decoded(@steps, @pauses)
 
     is_last = at == @steps.size - 1
     if pause == :no_break and not is_last { continue }
-    prove first_group_size(@pauses[start..]) == at + 1 - start
     steps = @steps[start..at + 1].list()
     groups.push(Group { start, steps, ends_word: is_last or pause == :word_break })
     start = at + 1

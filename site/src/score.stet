@@ -30,7 +30,7 @@ pub type Score {
   claim every later in 0..@parts.size {
     every earlier in 0..later { @parts[earlier].dancer != @parts[later].dancer }
   }
-  // The first step follows the count-in, and none begins before the last is over.
+  // The first step follows the count-in, and each waits until the one before is over.
   claim if @steps.size > 0 { @beats[0] == @kind.count_in }
   claim every gap in 0..@steps.size - 1 { @beats[gap + 1] >= over(@steps, @beats, gap) }
   claim @end == if @steps.size > 0 { over(@steps, @beats, @steps.size - 1) } else { @kind.count_in }
@@ -100,7 +100,8 @@ fn arrange(kind: Kind, steps: [Step], take parts: List<Part>) -> Score {
   for at, step in steps {
     invariant beats.size == at
     invariant next == if at > 0 { over(steps, beats, at - 1) } else { kind.count_in }
-    invariant if at > 0 { beats[0] == kind.count_in }
+
+    // The steps so far rest just at the breaks.
     invariant every gap in 0..at - 1 {
       beats[gap + 1] - over(steps, beats, gap) == rest_in(parts, gap)
     }

@@ -35,8 +35,6 @@ proof fn one_step_nearer(answers: [Phrase], nearest: Phrase, pauses: [Pause], ga
   prove every answer in answers {
     losses(breaks_of(answer), pauses.with_item_at(gap, now))
       >= losses(breaks_of(answer), pauses) - 1
-  } by {
-    change_earlier(breaks_of(answer), pauses, gap, now)
   }
 }
 

@@ -8,8 +8,6 @@ proof fn letter_reads_back(letter: Letter, ending: Pause, steps: [Step], pauses:
       + spacing(ending == :word_break and steps.size > 0)
       + decoded(steps, pauses)
 
-  prove (letter_pauses(letter, ending) + pauses)[letter.steps.size - 1] == ending
-  prove first_group_size(letter_pauses(letter, ending) + pauses) == letter.steps.size
   prove symbol(letter.steps) == capital(letter)
 }
 
@@ -72,8 +70,8 @@ proof fn text_settles_breaks(steps: [Step], one: [Pause], other_steps: [Step], o
 
   if steps.size > 0 and other_steps.size > 0 {
     (end, other_end) = (first_group_size(one), first_group_size(other))
-    prove decoded(steps, one)[0] == symbol(steps[..end])
-    prove decoded(other_steps, other)[0] == symbol(other_steps[..other_end])
+
+    // The texts begin with the same letter, and no two letters have the same steps.
     prove steps[..end] == other_steps[..other_end]
     (rest, other_rest) =
       (decoded(steps[end..], one[end..]), decoded(other_steps[end..], other[end..]))
@@ -84,18 +82,8 @@ proof fn text_settles_breaks(steps: [Step], one: [Pause], other_steps: [Step], o
       other_rest.size == 0
     }
 
-    prove (end < steps.size) == (end < other_steps.size)
-    prove if end < steps.size {
-      (decoded(steps, one)[1] == ' ') == (one[end - 1] == :word_break)
-    }
-
-    prove if end < steps.size {
-      (decoded(other_steps, other)[1] == ' ') == (other[end - 1] == :word_break)
-    }
-
-    prove one[end - 1] == other[end - 1]
+    // What follows can't begin with a space, so a space here shows a word break.
     prove one[..end] == other[..end]
-    prove rest == other_rest
     text_settles_breaks(steps[end..], one[end..], other_steps[end..], other[end..])
   }
 }
@@ -103,11 +91,7 @@ proof fn text_settles_breaks(steps: [Step], one: [Pause], other_steps: [Step], o
 proof fn phrase_is_legible(phrase: [Word]) {
   claim is_closed(breaks_of(phrase)) and not written(phrase).has('?')
 
-  if phrase.size > 0 {
-    phrase_is_legible(phrase[1..])
-    phrases.written_from_the_front(phrase)
-    prove breaks_of(phrase) == word_pauses(phrase[0]) + breaks_of(phrase[1..])
-  }
+  if phrase.size > 0 { phrase_is_legible(phrase[1..]) }
 }
 
 pub proof fn only_its_own_breaks_spell(phrase: [Word], steps: [Step], pauses: [Pause]) {

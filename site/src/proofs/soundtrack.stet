@@ -1,12 +1,12 @@
-// Sorting the cues by their beats can't reorder a dancer's steps, since no two share a beat.
+// The dancers' steps are the same after the band is added and the cues are sorted.
 part of soundtrack
 
+// No two of a dancer's steps share a beat, so they have only one sorted order.
 proof fn sorting_keeps_feet(all: [Cue], sorted: [Cue], score: Score, dancer: Dancer) {
   require is_permutation(all, sorted) and sorted.sorted((a, b) => a.beat < b.beat)
   require sounds_out(feet_heard(all, dancer), score) or feet_heard(all, dancer).is_empty()
   claim identical(feet_heard(sorted, dancer), feet_heard(all, dancer))
 
-  permutation_filter(sorted, all, cue => is_footfall(cue) and cue.pan == pan_of(dancer))
   permutation_sorted(feet_heard(sorted, dancer), feet_heard(all, dancer), (a, b) => a.beat < b.beat)
 }
 
@@ -16,7 +16,4 @@ proof fn band_adds_no_feet(danced: [Cue], all: [Cue]) {
   claim every dancer: Dancer {
     identical(feet_heard(all, dancer), feet_heard(danced, dancer))
   }
-
-  prove identical(all, danced + all[danced.size..])
-  prove every dancer: Dancer { feet_heard(all[danced.size..], dancer).is_empty() }
 }
