@@ -53,7 +53,13 @@ pub fn readings(steps: [Step], vocabulary: [Word], max_words: Size) -> List<Phra
   found
 }
 
-pub fn letters_of(phrase: [Word]) -> List<Letter> { phrase.flat_map(word => word.letters) }
+pub fn letters_of(phrase: [Word]) -> List<Letter> {
+  // Claims use this to say "other letters", so it's tied to the letters that are shown.
+  claim result.map(capital) == written(phrase).filter(byte => byte != ' ')
+
+  proof written_without_spaces(phrase)
+  phrase.flat_map(word => word.letters)
+}
 
 // This is pauses_of for claims, which can't suppose that code has room for its lists.
 pub spec fn breaks_of(phrase: [Word]) -> [Pause] { phrase.flat_map(word_pauses) }
@@ -79,6 +85,20 @@ pub proof fn written_from_the_front(phrase: [Word]) {
       + if phrase.size > 1 { [' '] + written(phrase[1..]) } else { [] }
 
   if phrase.size > 1 { written_from_the_front(phrase[..phrase.size - 1]) }
+}
+
+proof fn written_without_spaces(phrase: [Word]) {
+  claim written(phrase).filter(byte => byte != ' ')
+    == phrase.flat_map(word => word.letters).map(capital)
+
+  if phrase.size > 0 {
+    rest = phrase[1..]
+    written_from_the_front(phrase)
+    written_without_spaces(rest)
+    filter_all(phrase[0].letters.map(capital), byte => byte != ' ')
+    prove phrase.flat_map(word => word.letters)
+      == phrase[0].letters + rest.flat_map(word => word.letters)
+  }
 }
 
 pub fn text_of(phrase: [Word]) -> Text {
