@@ -60,6 +60,14 @@ test "a hint keeps a break that an answer has, and says so when it has to take o
     == "No answer has all those breaks, so the one after step 3 is now a letter break."
 }
 
+test "hints leave the letters alone if only a space is in the way of an answer" {
+  tab = open_first_routine()
+  choose_number(tab, "HAT")
+  type_keys(tab, each("he m", "h e m"))
+  while tab.is_enabled("Hint") { tab.click("Hint") }
+  expect verdict(tab) == "HEM works! The clue is to a different answer."
+}
+
 // HAT's clue is to SEAT, and SEW lies on the way to it.
 test "Hint stays on past an answer only while it leads to a new one" {
   tab = open_first_routine()
