@@ -20,6 +20,17 @@ spec fn can_be_finished(board: Board) -> Bool {
   any answer in board.routine.answers { keeps(pauses_of(answer), board.pauses) }
 }
 
+// Whether each place that had a break still has one, of either kind.
+spec fn keeps_places(later: [Pause], earlier: [Pause]) -> Bool {
+  later.size == earlier.size and every gap in 0..earlier.size {
+    if earlier[gap] != :no_break { later[gap] != :no_break }
+  }
+}
+
+spec fn can_keep_places(board: Board) -> Bool {
+  any answer in board.routine.answers { keeps_places(breaks_of(answer), board.pauses) }
+}
+
 spec fn loses(later: Pause, earlier: Pause) -> Bool {
   (earlier == :letter_break and later == :no_break)
     or (earlier == :word_break and later != :word_break)
@@ -53,7 +64,13 @@ pub fn take_hint(edit board: Board, clued: Str, found: [Text]) -> Hint? {
     keeps(board.pauses, old board.pauses) and can_be_finished(board)
   }
 
-  // If none can, a hint adds nothing. It takes a break from the fewest that have to go.
+  // Even if a space has to go, no letters are run together while an answer has them apart.
+  claim if can_keep_places(old board) {
+    keeps_places(board.pauses, old board.pauses) and can_keep_places(board)
+  }
+
+  // If no answer has every break as it is, a hint adds nothing. It takes a break from the fewest
+  // that have to go.
   claim if not can_be_finished(old board) { result is some(hint) and loses(hint.now, hint.was) }
   claim breaks_in_the_way(board) == max(breaks_in_the_way(old board) - 1, 0)
   claim if result is some(hint) {
@@ -97,6 +114,7 @@ pub fn after_every_hint(start: Board, clued: Str, found: [Text]) -> Board {
   claim never panics
   claim result.routine == start.routine and result.answer() is not none
   claim if can_be_finished(start) { keeps(result.pauses, start.pauses) }
+  claim if can_keep_places(start) { keeps_places(result.pauses, start.pauses) }
   claim every answer in start.routine.answers {
     losses(result.pauses, start.pauses) <= losses(breaks_of(answer), start.pauses)
   }
