@@ -19,7 +19,7 @@ It's written in Stet. Stet's pages are experimental, and this one has been tried
 
 1. **An answer has exactly the routine's dots and dashes, in the same order.** It's one to three words from the word book, and it has to spell different letters, so AT ONE is no answer to ATONE.
 2. **A routine is set only if it has another reading.** That goes for the playbill, a tapped word and a link alike. The routine's own word needn't be in the book, so a name will do.
-3. **Hints keep your breaks whenever a solution can.** A letter break that grows into a word break counts as kept. Your breaks come before the clue, so a hint may lead to another answer, even one that you've found. If no answer has all of them, hints head for one that loses the fewest, and remove a break before they add any. A word break that shrinks to a letter break counts as lost.
+3. **Hints keep your breaks whenever a solution can.** A letter break that grows into a word break counts as kept. Your breaks come before the clue, so a hint may lead to another answer, even one that you've found. If no answer has all of them as they are, hints head for one that removes the fewest, and of those, one that shrinks the fewest word breaks to letter breaks. They do that before they add any.
 4. **A dance has the routine's steps in order, and rests only at breaks.** In a duet, both dancers rest wherever either has a break.
 5. **Only a real answer earns a star.** Saved answers are judged again as they're read, and each counts once. One that fails isn't shown, but stays saved, in case a later word book has its words.
 
@@ -32,8 +32,8 @@ These hold for any word and any vocabulary. They're about calls that return, and
 - **Routines.** The search finds every phrase of up to three known words that has the routine's steps and different letters, and nothing else. A word is refused only if there's no such phrase, and no routine can exist without one (phrases.stet, routine.stet).
 - **Letters.** No two letters have the same steps. The text of any breaks is what the chart gives for the steps between them, with a question mark for what isn't a letter and a space at each word break. A phrase's own breaks spell it, and no others do (morse.stet, reading.stet).
 - **The board.** No move changes its steps. A board that's judged an answer spells that answer, and every board that spells an answer is accepted (board.stet).
-- **One hint** changes just the gap that it names. If some answer has all your breaks, they're all still there afterward, and some answer still has them all. If none has, the hint takes a break away or shrinks it, and leaves one fewer that has to go. There's always a hint unless the board is an answer, and the rule that turns on the Hint button is true just when there's one to take (hints.stet).
-- **A run of hints** always ends, at an answer that loses no more of your breaks than any other would (hints.stet).
+- **One hint** changes just the gap that it names. If some answer has all your breaks, they're all still there afterward, and some answer still has them all. If none has, the hint takes a break away or shrinks it, and leaves one fewer in the way. It never takes one away while some answer has a break in each of your places. There's always a hint unless the board is an answer, and the rule that turns on the Hint button is true just when there's one to take (hints.stet).
+- **A run of hints** always ends, at an answer that removes as few of your breaks as any would, and then shrinks as few (hints.stet).
 - **A score** has its dancers' steps in order, with one beat for a dot and two for a dash. It rests for four beats where a dancer has a word break, otherwise for two where one has a letter break, and nowhere else (score.stet).
 - **Its soundtrack** has a toe for each dot and a heel for each dash, in order and on their beats, from the side of each dancer who's in the score. It has no other toes or heels (soundtrack.stet).
 - **Stars.** A saved answer counts just when it's an answer to the word that it's saved under, and never twice. A routine has gold just when its clued answer counts, and no star just when no answer does. Recording an answer loses no other (progress.stet).
@@ -45,7 +45,7 @@ The proofs stop at these plain functions. That the page gives them the right boa
 - That the chart is International Morse code, and that the word book is in order, with no word twice.
 - Which gaps each move changes. Every answer on the playbill is spelled by letters, and placed by words.
 - The reason that's given for a board that isn't an answer, on all 6,561 ways to break STEP.
-- Which answer hints prefer, of those that lose equally few breaks. That's tried on every routine of the playbill. That a run of hints changes no gap twice is tried on STEP alone.
+- Which answer hints prefer, of those that suit your breaks equally well. That's tried on every routine of the playbill. That a run of hints changes no gap twice is tried on STEP alone.
 - That each clue on the playbill is to a real answer, and that a link is held to the limits of a tapped word.
 - The notes that ring for letters, and the dancers' poses, on generated duets.
 - All that's drawn, said and saved, the count of stars, and which routine comes next. Page tests play the whole show, and read back the steps, brackets, marquee, chart, word book, playbill and stars. After each event, they also check that only an answer is in lights.

@@ -41,20 +41,38 @@ spec fn losses(later: [Pause], earlier: [Pause]) -> Int {
   range_list(0, min(later.size, earlier.size)).count(gap => loses(later[gap], earlier[gap]))
 }
 
-// The fewest of these breaks that have to be lost, to reach any of these answers.
-spec fn fewest_losses(answers: [Phrase], pauses: [Pause]) -> Int {
-  claim result >= 0
-  claim every answer in answers { result <= losses(breaks_of(answer), pauses) }
-  claim answers.is_empty() or any answer in answers { result == losses(breaks_of(answer), pauses) }
-
-  last = answers.last() else return 0
-  own = losses(breaks_of(last), pauses)
-  if answers.size == 1 { own } else { min(own, fewest_losses(answers[..answers.size - 1], pauses)) }
+spec fn removes(later: Pause, earlier: Pause) -> Bool {
+  earlier != :no_break and later == :no_break
 }
 
-spec fn breaks_in_the_way(board: Board) -> Int {
-  fewest_losses(board.routine.answers, board.pauses)
+// How many of the earlier breaks are gone altogether.
+spec fn removals(later: [Pause], earlier: [Pause]) -> Int {
+  range_list(0, min(later.size, earlier.size)).count(gap => removes(later[gap], earlier[gap]))
 }
+
+// Removing a break changes the player's letters, and shrinking one only takes out a space. So
+// removals are compared first.
+spec fn cost(later: [Pause], earlier: [Pause]) -> (Int, Int) {
+  (removals(later, earlier), losses(later, earlier))
+}
+
+// The least that it costs these breaks to reach any of these answers.
+spec fn least_cost(answers: [Phrase], pauses: [Pause]) -> (Int, Int) {
+  claim result.0 >= 0 and result.1 >= 0
+  claim every answer in answers { result <= cost(breaks_of(answer), pauses) }
+  claim answers.is_empty() or any answer in answers { result == cost(breaks_of(answer), pauses) }
+
+  last = answers.last() else return (0, 0)
+  own = cost(breaks_of(last), pauses)
+  if answers.size == 1 { return own }
+  others = least_cost(answers[..answers.size - 1], pauses)
+  if own <= others { own } else { others }
+}
+
+spec fn breaks_to_remove(board: Board) -> Int { least_cost(board.routine.answers, board.pauses).0 }
+
+// This counts those that only have to shrink too.
+spec fn breaks_in_the_way(board: Board) -> Int { least_cost(board.routine.answers, board.pauses).1 }
 
 // `clued` is the answer that the clue describes, and `found` has those that the player has given.
 // They only choose among the answers that suit the player's breaks equally well.
@@ -69,12 +87,13 @@ pub fn take_hint(edit board: Board, clued: Str, found: [Text]) -> Hint? {
     keeps_places(board.pauses, old board.pauses) and can_keep_places(board)
   }
 
-  // If no answer has every break as it is, a hint adds nothing. It takes a break from the fewest
-  // that have to go.
+  // If no answer has every break as it is, a hint adds nothing. It removes or shrinks one of those
+  // that are in the way of the least costly answer.
   claim if not can_be_finished(old board) { result is some(hint) and loses(hint.now, hint.was) }
   claim breaks_in_the_way(board) == max(breaks_in_the_way(old board) - 1, 0)
   claim if result is some(hint) {
     loses(hint.now, hint.was) == (breaks_in_the_way(old board) > 0)
+      and breaks_to_remove(board) == breaks_to_remove(old board) - Int(removes(hint.now, hint.was))
   }
 
   // The Hint button is on just when pressing it does something.
@@ -98,7 +117,7 @@ pub fn take_hint(edit board: Board, clued: Str, found: [Text]) -> Hint? {
   nearest = nearest_answer(board, clued, found)
   goal = pauses_of(nearest)
   proof no_losses(goal, board.pauses)
-  prove losses(goal, board.pauses) == breaks_in_the_way(board)
+  prove cost(goal, board.pauses) == least_cost(board.routine.answers, board.pauses)
   if goal == board.pauses { return none }
   gap = gap_to_change(board.pauses, goal)
   proof one_step_nearer(board.routine.answers, nearest, board.pauses, gap)
@@ -116,7 +135,7 @@ pub fn after_every_hint(start: Board, clued: Str, found: [Text]) -> Board {
   claim if can_be_finished(start) { keeps(result.pauses, start.pauses) }
   claim if can_keep_places(start) { keeps_places(result.pauses, start.pauses) }
   claim every answer in start.routine.answers {
-    losses(result.pauses, start.pauses) <= losses(breaks_of(answer), start.pauses)
+    cost(result.pauses, start.pauses) <= cost(breaks_of(answer), start.pauses)
   }
 
   var board = copy start
@@ -124,6 +143,8 @@ pub fn after_every_hint(start: Board, clued: Str, found: [Text]) -> Board {
     // A break is lost only as one goes from those that were in the way.
     invariant losses(board.pauses, start.pauses) + breaks_in_the_way(board)
       <= breaks_in_the_way(start)
+    invariant removals(board.pauses, start.pauses) + breaks_to_remove(board)
+      <= breaks_to_remove(start)
     decreases (breaks_in_the_way(board), room_to_grow(board.pauses))
 
     spec before = board.pauses
@@ -147,7 +168,7 @@ fn nearest_answer(board: Board, clued: Str, found: [Text]) -> Phrase {
     lost_breaks(board.pauses, pauses_of(result)) <= lost_breaks(board.pauses, pauses_of(answer))
   }
 
-  claim losses(breaks_of(result), board.pauses) == breaks_in_the_way(board)
+  claim cost(breaks_of(result), board.pauses) == least_cost(board.routine.answers, board.pauses)
 
   nearest: read Phrase? = board.routine.answers.min_by(answer => {
     (goal, text) = (pauses_of(answer), text_of(answer))
@@ -163,17 +184,20 @@ fn nearest_answer(board: Board, clued: Str, found: [Text]) -> Phrase {
   nearest else panic("a routine has an answer")
 }
 
-fn lost_breaks(pauses: [Pause], goal: [Pause]) -> Int {
+// How many breaks have to be removed, and how many have to be either removed or shrunk.
+fn lost_breaks(pauses: [Pause], goal: [Pause]) -> (Int, Int) {
   require goal.size == pauses.size
-  claim result >= 0 and (result == 0) == keeps(goal, pauses)
-  claim result == losses(goal, pauses)
+  claim (result.1 == 0) == keeps(goal, pauses)
+  claim result == cost(goal, pauses)
 
-  var lost = 0
+  var removed = 0, lost = 0
   for gap, pause in pauses {
-    if Int(goal[gap]) < Int(pause) { lost += 1 }
+    if Int(goal[gap]) >= Int(pause) { continue }
+    lost += 1
+    if goal[gap] == :no_break { removed += 1 }
   }
 
-  lost
+  (removed, lost)
 }
 
 // A break that's in the way goes before any is added.

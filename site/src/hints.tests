@@ -36,6 +36,12 @@ test "if no answer has all the breaks, hints first take away as few as they can"
   expect hints_from("...|-|.|.--.") == ["...|-|..--.", "...|-|..-|-."]
 }
 
+// I RAN has the first of these word breaks, but no break at all at the second.
+test "hints would sooner take out two spaces than one break" {
+  expect hints_from("../.-..--/.", clued: "I RAN")
+    == ["..|.-..--/.", "..|.-..--|.", "..|.-.|.--|.", "..|.-.|.-|-|."]
+}
+
 test "from any board, hints reach an answer without going round in circles" {
   for number in 0..board_count {
     var board = numbered_board(number), changed = List<Int>()
