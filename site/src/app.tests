@@ -133,6 +133,15 @@ test "a routine can be played by typing, even after a button has had the focus" 
   expect lead_letters(tab) == "HAT"
 }
 
+test "a space after the last word doesn't split it, or stop its duet" {
+  tab = open_first_routine()
+  type_keys(tab, "net ")
+  expect verdict(tab) == "NET! Same steps, different word."
+  tab.press("enter")
+  tab.press("space")
+  expect tab.is_visible("Encore") and tab.count(css(".resting")) == 0
+}
+
 test "the longest routine on the playbill fits a phone, and so does every screen" {
   set_time_limit(120s)
   tab = open_first_routine()
