@@ -78,6 +78,28 @@ test "every answer on the playbill can be spelled, and placed a word at a time" 
   }
 }
 
+type Entering = by_letters | by_words
+
+test "whatever is entered is what the board reads, however many spaces follow each word" {
+  (entering, spaces) = (each(Entering.all), each(1, 2))
+  var board = step_board("")
+  for number in 0..board_count {
+    text = numbered_board(number).reading().text()
+    if text.has('?') { continue }
+    board.clear()
+    for word in words(text) {
+      match entering {
+        :by_letters => for letter in word.letters { expect board.spell(letter) }
+        :by_words => board.place_word(word)
+      }
+
+      for _ in 0..spaces { board.end_word() }
+    }
+
+    expect board.reading().text() == text
+  }
+}
+
 test "a gap goes from a letter break to a word break, and back to nothing" {
   var board = step_board("")
   for expected in ["...|-..--.", ".../-..--.", "...-..--."] {
