@@ -4,7 +4,12 @@ import ./phrases { Phrase, breaks_of, letters_of, pauses_of, steps_of, text_of, 
 import ./reading { Group, Reading, decoded, is_closed, only_its_own_breaks_spell }
 import ./routine { Routine, is_answer }
 
-pub type Board { pub readonly routine: Routine, pub readonly pauses: List<Pause> }
+pub type Board {
+  pub readonly routine: Routine,
+  pub readonly pauses: List<Pause>,
+  // The last letter needs no break, so the pauses can't tell whether it has been spelled yet.
+  is_spelled_out: Bool = false,
+}
   claim @pauses.size == @routine.word.steps.size
   // The last pause isn't in a gap. If a move changed it, no answer would ever match the board.
   claim is_closed(@pauses)
@@ -105,17 +110,20 @@ pub fn Board.set_pause(edit self, gap: Int, pause: Pause) {
   require 0 <= gap < @gap_count()
 
   @pauses[gap] = pause
+  @is_spelled_out = false
 }
 
 // Goes from no break to a letter break, then to a word break, and back to none.
 pub fn Board.cycle(edit self, gap: Int) {
   require 0 <= gap < @gap_count()
 
-  @pauses[gap] = match @pauses[gap] {
+  next: Pause = match @pauses[gap] {
     :no_break => :letter_break
     :letter_break => :word_break
     :word_break => :no_break
   }
+
+  @set_pause(gap, next)
 }
 
 // Moves a break as near to `to` as it can go without meeting another, and returns where that is.
@@ -126,7 +134,8 @@ pub fn Board.slide(edit self, from: Int, to: Int) -> ignorable Int {
   while at != to {
     next = if to > at { at + 1 } else { at - 1 }
     if not (0 <= next < @gap_count()) or @pauses[next] != :no_break { break }
-    @pauses.swap(at, next)
+    @set_pause(next, @pauses[at])
+    @set_pause(at, :no_break)
     at = next
   }
 
@@ -134,11 +143,11 @@ pub fn Board.slide(edit self, from: Int, to: Int) -> ignorable Int {
 }
 
 pub fn Board.remove_last_break(edit self) {
-  if @last_break() is some(gap) { @pauses[gap] = :no_break }
+  if @last_break() is some(gap) { @set_pause(gap, :no_break) }
 }
 
 pub fn Board.clear(edit self) {
-  for gap in 0..@gap_count() { @pauses[gap] = :no_break }
+  for gap in 0..@gap_count() { @set_pause(gap, :no_break) }
 }
 
 // Whether the steps after the last break begin with this letter.
@@ -150,12 +159,16 @@ pub fn Board.fits_letter(self, letter: Letter) -> Bool {
 pub fn Board.spell(edit self, letter: Letter) -> Bool {
   if not @fits_letter(letter) { return false }
   gap = @letter_start() + letter.steps.size - 1
-  if gap < @gap_count() { @pauses[gap] = :letter_break }
+  if gap < @gap_count() { @set_pause(gap, :letter_break) } else { @is_spelled_out = true }
   true
 }
 
-pub fn Board.end_word(edit self) {
-  if @last_break() is some(gap) { @pauses[gap] = :word_break }
+// Ends the word after the letter that was spelled last. Returns false if there's no word to end.
+pub fn Board.end_word(edit self) -> ignorable Bool {
+  gap = @last_break() else return false
+  if @is_spelled_out or @pauses[gap] == :word_break { return false }
+  @set_pause(gap, :word_break)
+  true
 }
 
 // The letters that have been closed since the last word break.
@@ -173,6 +186,7 @@ pub fn Board.place_word(edit self, word: Word) {
   if not @fits_word(word) { return }
   start = @word_start()
   for offset, pause in word.pauses() { @pauses[start + offset] = pause }
+  @is_spelled_out = start + word.steps.size == @pauses.size
 }
 
 fn Board.word_start(self) -> Int { (@pauses[..@gap_count()].find_last(:word_break) else -1) + 1 }

@@ -131,7 +131,21 @@ test "only the letters that come next in the steps can be spelled" {
   expect not board.spell(:e) and sketch_of(board) == "...|-..--."
   expect board.spell(:d) and sketch_of(board) == "...|-..|--."
   board.end_word()
-  expect board.spell(:g) and board == step_board("...|-../--.")
+  expect board.spell(:g) and sketch_of(board) == "...|-../--."
+}
+
+test "a word can be ended again after any move that follows the last letter" {
+  var board = step_board("")
+  board.place_word(helpers.word("stun"))
+  expect not board.end_word()
+  match each("tap", "slide", "take back", "spell") {
+    "tap" => board.cycle(0)
+    "slide" => _ = board.slide(2, 1)
+    "take back" => board.remove_last_break()
+    else => expect board.spell(:t)
+  }
+
+  expect board.end_word() and not board.end_word()
 }
 
 test "words are placed one after another, if they fit" {

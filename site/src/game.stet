@@ -118,8 +118,7 @@ pub fn place_word(placed: Word) {
 }
 
 pub fn end_word() {
-  @board.end_word()
-  after_move()
+  if @board.end_word() { after_move() }
 }
 
 pub fn take_back() {
