@@ -40,6 +40,13 @@ test "the playbill shows each number's best answer, and a later visit takes up t
   expect (later.count(css(".billing .gold")), later.count(css(".billing .silver"))) == (1, 1)
 }
 
+test "choosing the number that's being played doesn't wipe its breaks" {
+  tab = open_first_routine()
+  type_keys(tab, "n")
+  choose_number(tab, "TEA")
+  expect own_letters(tab) == "NA"
+}
+
 test "hints lead to a new answer once the clued one has been found" {
   tab = open_first_routine()
   choose_number(tab, "HAT")
