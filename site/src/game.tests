@@ -1,0 +1,65 @@
+import test_tabs { BrowserTab }
+
+import ./player {
+  Ears, choose_number, gap_labels, give_answer, lead_letters, open_first_routine, own_letters,
+  tap_gaps, type_keys,
+}
+import ./speakers { Speakers }
+
+with test_tabs, Speakers = Ears {}
+
+// Two routines are on the playbill, and FRED isn't.
+type Lead = tea | hat | fred
+
+type Errand = choose(Lead) | tap_out(Lead) | read_instructions | visit_rehearsal
+type Errands = List<Errand> where it.size <= 5
+
+fn tap_out(tab: BrowserTab, lead: Lead) {
+  tab.click("Your own word")
+  type_keys(tab, lead.name)
+  tab.click("Set the routine")
+}
+
+fn go(tab: BrowserTab, errand: Errand) {
+  match errand {
+    :choose(:fred) => tap_out(tab, :fred)
+    :choose(lead) => choose_number(tab, lead.name.upper_ascii())
+    :tap_out(lead) => tap_out(tab, lead)
+    :read_instructions => {
+      tab.click("How to play")
+      tab.click(test_tabs.css(".lobby .primary"))
+    }
+    :visit_rehearsal => {
+      tab.click("Your own word")
+      tab.click("Back to the show")
+    }
+  }
+}
+
+test "wherever the player goes, each routine's breaks are as they were left" (errands: Errands) {
+  set_time_limit(120s)
+  tab = open_first_routine()
+  tap_gaps(tab, [1])
+  var left = Map<Text, List<Text>>()
+  for at, errand in errands {
+    left[lead_letters(tab)] = gap_labels(tab)
+    go(tab, errand)
+    if left.get(lead_letters(tab)) is some(labels) {
+      expect gap_labels(tab) == labels
+    } else {
+      expect tab.is_disabled("Clear")
+    }
+
+    tap_gaps(tab, [at % 2 + 2])
+  }
+}
+
+test "a routine that was left in lights starts afresh" {
+  tab = open_first_routine()
+  type_keys(tab, "n")
+  for word in ["HAT", "TEA"] { choose_number(tab, word) }
+  give_answer(tab, "NET")
+  if each(false, true) { tab.click("Next routine") }
+  choose_number(tab, "TEA")
+  expect own_letters(tab) == "X"
+}
