@@ -12,7 +12,7 @@ It's written in Stet. Stet's pages are experimental, and this one has been tried
 - **Tap between two steps** to end a letter, again to end a word, and once more to join them up. Drag a break to move it.
 - **Or spell.** The Morse chart lights the letters that fit the next steps, and you can press or type them. Space ends a word, Backspace takes back a break, and Enter puts the answer in lights.
 - **The word book** lists the words that begin with what you've spelled, and can be narrowed to those that fit the steps.
-- **The playbill** has 18 routines. Any answer earns a silver star, and the one in the clue earns gold. Stars are saved in the browser, but half-placed breaks aren't.
+- **The playbill** has 18 routines. Any answer earns a silver star, and the one in the clue earns gold. Stars are saved in the browser. Each routine keeps its half-placed breaks while you try others, but not after a reload.
 - **Your own word** lets you tap out up to eight letters, set them as a routine, and copy a link for a friend.
 
 ## The rules

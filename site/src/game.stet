@@ -24,6 +24,9 @@ pub live credits = @saved.value.credits(@known_words)
 
 pub var board = Board(first_routine(@credits, @known_words))
 
+// The boards that the player has walked away from, each under its routine's word.
+var set_aside = Map<Text, Board>()
+
 // Whether the answer on the board has been danced as a duet.
 pub var is_in_lights = false
 
@@ -59,8 +62,10 @@ fn routine_for(number: Number, known_words: [Word]) -> Routine {
   Routine.set(lead, known_words) else panic("every number has an answer")
 }
 
+// A routine is taken up where it was left, unless its answer was in lights, and so is saved.
 pub fn start(routine: Routine) {
-  @board = Board(routine)
+  if not @is_in_lights { @set_aside[@word.text()] = @board }
+  @board = @set_aside.swap_remove(routine.word.text()) else Board(routine)
   after_move()
   if @number is none { links.link_to(@word) } else { links.unlink() }
   resume()

@@ -1,4 +1,4 @@
-import test_tabs { BrowserTab }
+import test_tabs { BrowserTab, css }
 
 import ./player {
   Ears, choose_number, gap_labels, give_answer, lead_letters, open_first_routine, own_letters,
@@ -27,7 +27,7 @@ fn go(tab: BrowserTab, errand: Errand) {
     :tap_out(lead) => tap_out(tab, lead)
     :read_instructions => {
       tab.click("How to play")
-      tab.click(test_tabs.css(".lobby .primary"))
+      tab.click(css(".lobby .primary"))
     }
     :visit_rehearsal => {
       tab.click("Your own word")
