@@ -142,6 +142,13 @@ test "a space after the last word doesn't split it, or stop its duet" {
   expect tab.is_visible("Encore") and tab.count(css(".resting")) == 0
 }
 
+test "a stray key isn't complained of while the answer is danced" {
+  tab = open_first_routine()
+  type_keys(tab, "netq")
+  tab.press("enter")
+  expect verdict(tab) == "NET! Same steps, different word."
+}
+
 test "the longest routine on the playbill fits a phone, and so does every screen" {
   set_time_limit(120s)
   tab = open_first_routine()
