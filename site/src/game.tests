@@ -1,8 +1,8 @@
-import test_tabs { BrowserTab, css }
+import test_tabs { BrowserTab, css, open_tab }
 
 import ./player {
   Ears, choose_number, gap_labels, give_answer, lead_letters, open_first_routine, own_letters,
-  tap_gaps, type_keys,
+  tap_gaps, type_keys, verdict,
 }
 import ./speakers { Speakers }
 
@@ -62,4 +62,34 @@ test "a routine that was left in lights starts afresh" {
   if each(false, true) { tab.click("Next routine") }
   choose_number(tab, "TEA")
   expect own_letters(tab) == "X"
+}
+
+test "once the player goes on to anything else, a stray key makes no difference to what's said" {
+  buttons: List<Text> = each(
+    ["Watch Ruby dance"],
+    ["Dance your breaks"],
+    ["Put it in lights"],
+    ["Put it in lights", "Encore"],
+    ["Put it in lights", "Next routine"],
+    ["Take back"],
+    ["Clear"],
+    ["Take back", "Hint"],
+    ["How to play", "On with the show"],
+    ["Your own word", "Back to the show"],
+  )
+
+  var said = List<Text>()
+  for stray in ["", "q"] {
+    tab = open_tab("/", browser: "player {stray}")
+    tab.click("Start the show")
+    type_keys(tab, "net")
+    for button in buttons {
+      if tab.is_visible("Watch Ruby dance") { type_keys(tab, stray) }
+      tab.click(button)
+    }
+
+    said.push(verdict(tab))
+  }
+
+  expect said[0] == said[1]
 }
