@@ -142,10 +142,10 @@ test "a space after the last word doesn't split it, or stop its duet" {
   expect tab.is_visible("Encore") and tab.count(css(".resting")) == 0
 }
 
-test "a stray key isn't complained of while the answer is danced" {
+test "a stray key isn't complained of after Space, or while the answer is danced" {
   tab = open_first_routine()
   type_keys(tab, "netq")
-  tab.press("enter")
+  tab.press(each("space", "enter"))
   expect verdict(tab) == "NET! Same steps, different word."
 }
 

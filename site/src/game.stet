@@ -123,7 +123,7 @@ pub fn place_word(placed: Word) {
 }
 
 pub fn end_word() {
-  if @board.end_word() { after_move() }
+  if @board.end_word() { after_move() } else { @misfit = none }
 }
 
 pub fn take_back() {
@@ -156,10 +156,16 @@ fn dance_letter_ending(end: Int) {
   if group.letter() is not none { show.perform(Score.aside(:partner, group.steps)) }
 }
 
-pub fn dance_lead() { show.perform(Score.alone(:solo, :lead, @lead_reading)) }
+// The player has gone on from any letter that didn't fit, so the verdict is shown again.
+fn dance(score: Score) {
+  @misfit = none
+  show.perform(score)
+}
+
+pub fn dance_lead() { dance(Score.alone(:solo, :lead, @lead_reading)) }
 
 pub fn dance_own() {
-  show.perform(Score.alone(if @is_answer { :solo } else { :flop }, :partner, @reading))
+  dance(Score.alone(if @is_answer { :solo } else { :flop }, :partner, @reading))
 }
 
 pub fn put_in_lights() {
@@ -167,7 +173,7 @@ pub fn put_in_lights() {
   (lead, answer) = (@word.text(), @reading.text())
   @saved.change(it => it.record(lead, answer))
   @is_in_lights = true
-  show.perform(Score.duet(@lead_reading, @reading))
+  dance(Score.duet(@lead_reading, @reading))
 }
 
 pub fn go_on() {
