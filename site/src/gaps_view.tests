@@ -15,6 +15,12 @@ test "the arrow keys reach each gap, and start over in a shorter routine" {
   expect own_letters(tab) == "NET" and tab.count(css(".gap[tabindex='0']")) == 1
 }
 
+test "Alt and Left is the browser's Back, and doesn't go to a gap" {
+  tab = open_first_routine()
+  tab.press("alt+left")
+  expect tab.is_focused(css("#rhythm"))
+}
+
 test "a break is dragged to another gap, and an interrupted drag puts it back" {
   set_time_limit(120s)
   tab = open_first_routine()
