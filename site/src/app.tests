@@ -149,6 +149,25 @@ test "a stray key isn't complained of after Space, or while the answer is danced
   expect verdict(tab) == "NET! Same steps, different word."
 }
 
+test "on each screen, a key with Alt, Ctrl or Meta is left to the browser" {
+  tab = open_first_routine()
+  match each("routine", "rehearsal") {
+    "routine" => type_keys(tab, "ne")
+    else => {
+      tab.click("Your own word")
+      type_keys(tab, "te.-")
+    }
+  }
+
+  before = tab.screen()
+  for modifier in ["alt", "ctrl", "meta"] {
+    for key in ["left", "right", "home", "end", "space", "enter", "backspace", "e", "."] {
+      tab.press("{modifier}+{key}")
+      expect tab.is_focused(css("#rhythm")) and tab.screen() == before
+    }
+  }
+}
+
 test "the longest routine on the playbill fits a phone, and so does every screen" {
   set_time_limit(120s)
   tab = open_first_routine()
