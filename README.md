@@ -65,7 +65,7 @@ It's all in site/src, and the longer lemmas are in site/src/proofs. `stet prove 
 | The dance | score times the steps. choreography and poses turn it into movement, and soundtrack into cues |
 | The sound | speakers, instruments |
 | The state | game, rehearsal, show, links |
-| The views | app, wording, bulbs, and each file that ends in _view |
+| The views | app, wording, bulbs, keyboard, and each file that ends in _view |
 
 The page uses Stet's look, icons, dialog, toasts and list_keys. It leaves these parts, which might seem to fit:
 

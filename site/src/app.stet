@@ -2,6 +2,7 @@ import icons { Icon }
 import widgets/toasts
 
 import ./game
+import ./keyboard
 import ./lobby_view { CurtainCall, Lobby }
 import ./play_view { Play }
 import ./playbill_view { Playbill }
@@ -30,7 +31,7 @@ view Page() {
 }
 
 fn press_key(event: KeyEvent) {
-  if event.in_text_field or event.ctrl or event.meta or event.alt { return }
+  if event.in_text_field or keyboard.is_shortcut(event) { return }
   match game.screen {
     :routine => play_view.press_key(event)
     :rehearsal => rehearsal_view.press_key(event)

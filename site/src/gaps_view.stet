@@ -2,6 +2,7 @@
 import widgets/list_keys
 
 import ./game
+import ./keyboard
 import ./rhythm_view { Rhythm }
 import ./wording
 
@@ -44,6 +45,7 @@ pub view Gaps() {
   }
 
   fn press_key(event: KeyEvent) {
+    if keyboard.is_shortcut(event) { return }
     if list_keys.move_for(event.key, :row) is some(move) {
       next = list_keys.item_after(move, @current, game.board.gap_count(), :stop, _ => true)
       Window.focus("gap-{next else @current}")

@@ -4,6 +4,7 @@ import icons { Icon }
 import ./chart_view { Chart }
 import ./draft { max_letters }
 import ./game
+import ./keyboard
 import ./morse { Letter, Step }
 import ./reading { Reading }
 import ./rehearsal
@@ -96,6 +97,7 @@ pub fn press_key(event: KeyEvent) {
 }
 
 fn press_key_in_rhythm(event: KeyEvent) {
+  if keyboard.is_shortcut(event) { return }
   match event.key {
     " " => rehearsal.pause()
     "Enter" => rehearsal.set_routine()
