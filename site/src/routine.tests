@@ -24,6 +24,11 @@ test "an answer has at most three words" {
   expect answers_to("rka", words("a")) is none
 }
 
+test "a misspelling isn't an answer" {
+  answers = answers_to("weird", vocabulary.load()) else panic("WEIRD has answers")
+  expect answers.has("PIECE") and not answers.has("ABETED")
+}
+
 test "CAKE has these answers in the real vocabulary" {
   expect answers_to("cake", vocabulary.load())
     == ["KIT TEN", "KITTEN", "TEN A TEN", "TEN ANTE", "TENET TEN"]
