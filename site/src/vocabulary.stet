@@ -18,13 +18,3 @@ pub fn starting_with(words: [Word], prefix: Str) -> List<Word> {
   letters = morse.parse_letters(prefix) else return []
   words.filter(word => word.letters.starts_with(letters)).sorted_by(word => word.letters.size)
 }
-
-test "the vocabulary is in alphabetical order, and has no word twice" {
-  texts = load().map(word => word.text())
-  expect texts.size > 9000
-  for at in 1..texts.size { expect texts[at - 1] < texts[at] }
-}
-
-test "the only words of one letter are A and I" {
-  expect load().filter(word => word.letters.size == 1).map(word => word.text()) == ["A", "I"]
-}

@@ -1,0 +1,34 @@
+test "the vocabulary is in alphabetical order, and has no word twice" {
+  texts = load().map(word => word.text())
+  expect texts.size > 9000
+  for at in 1..texts.size { expect texts[at - 1] < texts[at] }
+}
+
+test "the only words of one letter are A and I" {
+  expect load().filter(word => word.letters.size == 1).map(word => word.text()) == ["A", "I"]
+}
+
+// These end in a vowel and a consonant, but aren't stressed there, so the consonant isn't doubled.
+const unstressed: Str = """
+  ALTER ANGER ANSWER BUTTER CATER COLOR COVER COWER DITHER EDIT ENTER EVEN EXIT FALTER FASTEN FAVOR
+  FETTER GATHER HAMMER HAPPEN HONOR HOVER IRON LABEL LATHER LIMIT LISTEN LITTER LOWER MATTER MERIT
+  MUTTER OFFER OPEN ORDER PEDAL PONDER PUCKER RIPEN SHIVER SIMMER TEETER TETHER TINKER TOTAL TOTTER
+  TRAVEL USHER UTTER VISIT WANDER WATER WONDER YODEL
+  """
+
+test "a word doubles its last consonant before ED and ING, unless it's known to be unstressed" {
+  known = Set.of(load().map(word => word.text()))
+  var misspelled = List<Text>()
+  for stem in known {
+    [.., before, vowel, last] = stem.bytes else continue
+    doubles = not "AEIOU".has(before) and "AEIOU".has(vowel) and not "AEIOUWXY".has(last)
+
+    // HOPED is from HOPE, and not from HOP.
+    if not doubles or known.has("{stem}E") or unstressed.words().list().has(stem) { continue }
+    for ending in ["ED", "ING"] {
+      if known.has("{stem}{ending}") { misspelled.push("{stem}{ending}") }
+    }
+  }
+
+  expect misspelled == []
+}
