@@ -1,4 +1,4 @@
-a aback abate abated abates abating abet abeted abeting abets abide able abler ablest about above
+a aback abate abated abates abating abet abets abetted abetting abide able abler ablest about above
 ace aces ache ached aches aching acid acorn acorns acre acres across act acted acting action actor
 actors acts acute add added adding adds adept adieu admit admits admitted ado adore adored adores
 adoring adult adults afar afoot afraid aft after again age aged agent agents ages agile aging aglow
@@ -36,37 +36,37 @@ baton batons bats batted batting battle battled battles battling bawl bawled baw
 be beach beaches beacon beacons bead beads beak beaks beam beamed beaming beams bean beans bear
 beard beards bearing bears beast beasts beat beater beaters beating beats beau beaus beauty beaver
 beavers become becomes becoming bed beds bee beef been beer beers bees beet beetle beetles beets
-befit befited befiting befits before beg began begged begging begin begins begs begun behave behaved
-behaves behaving behind beige being beings bell bellies bells belly belong belonged belongs below
-belt belts bench benches bend bending bends bent beret berets berries berry beside best bet bets
-better betting beyond bias bib bibs bid bidding bide bided bides biding bids bier big bigger biggest
-bike bikes bin bind binding binds binge bins bird birds birth births bison bit bite bites biting
-bits bitten bitter black blacker blackest blade blades blame blamed blames blaming bland blander
-blandest blank blare blared blares blaring blast blasted blasting blasts blaze blazed blazer blazers
-blazes blazing bleak bleaker bleakest bleat bleated bleating bleats bled bleed bleeding bleeds blend
-blended blending blends bless blessed blesses blessing blew blind blink blinked blinking blinks
-bliss bloat bloated bloating bloats blob bloc block blocked blocking blocks blond blood bloom
-bloomed blooming blooms blot blouse blouses blow blowing blown blows blue bluer bluest blunt blur
-blurred blurring blurs blush blushed blushes blushing boa boar board boarded boarding boards boars
-boas boast boasted boasting boasts boat boats bob bobbed bobbing bobs bode bodies body bog bogs boil
-boiled boiling boils bold bolder boldest bolt bolted bolting bolts bomb bombed bombing bombs bone
-bones bong bongs bonnet bonnets bonus bonuses boo book booked booking books boom boomed booming
-booms boon boons boost boosted boosting boosts boot booted booth booths booting boots bore bored
-bores boring born borne borrow borrowed borrows boss bosses both bottle bottles bottom bounce
-bounced bounces bouncing bound bout bouts bow bowed bowing bowl bowled bowling bowls bows box boxed
-boxes boxing boy boys brace braced braces bracing brag bragged bragging brags braid braided braiding
-braids brain brains brake braked brakes braking bran branch branches brass brat brats brave braved
-braver braves bravest braving bravo bray brayed braying brays bread breads break breaking breaks
-breath bred breed breeding breeds breeze breezes brew brewed brewing brews brick bricks bride brides
-bridge bridges brief briefer briefest bright brighter brim brims bring bringing brings brisk brisker
-briskest broad broader broadest broke broken bronze brood brooded brooding broods brook brooks broom
-brooms brought brow brown browner brownest brows bruise bruised bruises bruising brush brushed
-brushes brushing brute brutes bubble bubbled bubbles bubbling buck bucket buckets bucks bud budge
-budged budges budging buds bug bugged bugging bugle bugles bugs build building builds built bulb
-bulbs bulk bull bulls bump bumped bumping bumps bun bunch bunches bunk bunks bunnies bunny buns buoy
-buoys buried buries burn burned burning burns burnt burr burrs burst bursting bursts bury burying
-bus buses bush bushes busier busiest busy but butler butlers butter buttered butters buy buying buys
-buzz buzzed buzzes buzzing by bye
+befit befits befitted before beg began begged begging begin begins begs begun behave behaved behaves
+behaving behind beige being beings bell bellies bells belly belong belonged belongs below belt belts
+bench benches bend bending bends bent beret berets berries berry beside best bet bets better betting
+beyond bias bib bibs bid bidding bide bided bides biding bids bier big bigger biggest bike bikes bin
+bind binding binds binge bins bird birds birth births bison bit bite bites biting bits bitten bitter
+black blacker blackest blade blades blame blamed blames blaming bland blander blandest blank blare
+blared blares blaring blast blasted blasting blasts blaze blazed blazer blazers blazes blazing bleak
+bleaker bleakest bleat bleated bleating bleats bled bleed bleeding bleeds blend blended blending
+blends bless blessed blesses blessing blew blind blink blinked blinking blinks bliss bloat bloated
+bloating bloats blob bloc block blocked blocking blocks blond blood bloom bloomed blooming blooms
+blot blouse blouses blow blowing blown blows blue bluer bluest blunt blur blurred blurring blurs
+blush blushed blushes blushing boa boar board boarded boarding boards boars boas boast boasted
+boasting boasts boat boats bob bobbed bobbing bobs bode bodies body bog bogs boil boiled boiling
+boils bold bolder boldest bolt bolted bolting bolts bomb bombed bombing bombs bone bones bong bongs
+bonnet bonnets bonus bonuses boo book booked booking books boom boomed booming booms boon boons
+boost boosted boosting boosts boot booted booth booths booting boots bore bored bores boring born
+borne borrow borrowed borrows boss bosses both bottle bottles bottom bounce bounced bounces bouncing
+bound bout bouts bow bowed bowing bowl bowled bowling bowls bows box boxed boxes boxing boy boys
+brace braced braces bracing brag bragged bragging brags braid braided braiding braids brain brains
+brake braked brakes braking bran branch branches brass brat brats brave braved braver braves bravest
+braving bravo bray brayed braying brays bread breads break breaking breaks breath bred breed
+breeding breeds breeze breezes brew brewed brewing brews brick bricks bride brides bridge bridges
+brief briefer briefest bright brighter brim brims bring bringing brings brisk brisker briskest broad
+broader broadest broke broken bronze brood brooded brooding broods brook brooks broom brooms brought
+brow brown browner brownest brows bruise bruised bruises bruising brush brushed brushes brushing
+brute brutes bubble bubbled bubbles bubbling buck bucket buckets bucks bud budge budged budges
+budging buds bug bugged bugging bugle bugles bugs build building builds built bulb bulbs bulk bull
+bulls bump bumped bumping bumps bun bunch bunches bunk bunks bunnies bunny buns buoy buoys buried
+buries burn burned burning burns burnt burr burrs burst bursting bursts bury burying bus buses bush
+bushes busier busiest busy but butler butlers butter buttered butters buy buying buys buzz buzzed
+buzzes buzzing by bye
 
 cab cabin cabins cable cables cabs cad cadet cadets cads cafe cafes cage cages cake cakes call
 called calling calls calm calmed calmer calmest calming calms cam came camel camels cameo cameos
@@ -126,27 +126,27 @@ defy defying degree delay delayed delaying delays delete deleted deletes deletin
 deltas demand demanded demands demon demons den denied denies denim dens dense denser densest dent
 dental dented denting dents deny denying depart departed departs depot depots depth desert deserts
 design desire desired desires desiring desk desks dessert desserts detail detailed details deter
-detered detering deters detest detested detests devil devils dew dews dial dialed dialing dials
-diaries diary dice did die died dies diesel diet diets dig digging digs dilemma dill dills dim dime
-dimes dimmed dimming dims din dine dined diner diners dines dinette dinettes dining dinned dinner
-dinners dinning dins dint dip dipped dipping dips dire dirge dirt dirtier dirtiest dirty disc discs
-dish dished dishes dishing ditch ditches dither dithered dithers ditto diva divas dive dived diver
-divers dives diving dizzy do dock docked docking docks doctor doctors dodge dodged dodges dodging
-doe does dog dogs doing dole doled doles doling doll dollar dollars dolls dolt dolts dome domes don
-done donkey donkeys donned donning dons doom door doors dork dorks dorm dorms dose doses dot dote
-doted dotes doting dots dotted dotting double doubt doubted doubting doubts dough dour douse doused
-douses dousing dove doves down doze dozed dozen dozens dozes dozing drab draft drafted drafting
-drafts drag dragged dragging dragon dragons drags drain drained draining drains drama dramas drank
-drape draped drapes draping draw drawer drawers drawing drawl drawled drawling drawls drawn draws
-dread dreaded dreading dreads dream dreamed dreamer dreamers dreaming dreams dress dressed dresser
-dressers dresses dressing drew dried dries drift drifted drifting drifts drill drilled drilling
-drills drink drinking drinks drip dripped dripping drips drive driven driver drivers drives driving
-drone drones drool drooled drooling drools droop drooped drooping droops drop dropped dropping drops
-drove drown drowned drowning drowns drug drugs drum drummed drummer drummers drumming drums drunk
-dry drying dual dub dubbed dubbing dubs duck ducked ducking ducks duct ducts dud dude dudes duds due
-duel duels duet duets duke dukes dull duller dullest dump dumped dumping dumps dune dunes dunk
-dunked dunking dunks duo duos dupe dupes during dusk dust dusted dusting dusts duties duty dwarf
-dwell dwelled dwelling dwells dye dyed dyeing dyer dyes dying
+deterred deters detest detested detests devil devils dew dews dial dialed dialing dials diaries
+diary dice did die died dies diesel diet diets dig digging digs dilemma dill dills dim dime dimes
+dimmed dimming dims din dine dined diner diners dines dinette dinettes dining dinned dinner dinners
+dinning dins dint dip dipped dipping dips dire dirge dirt dirtier dirtiest dirty disc discs dish
+dished dishes dishing ditch ditches dither dithered dithers ditto diva divas dive dived diver divers
+dives diving dizzy do dock docked docking docks doctor doctors dodge dodged dodges dodging doe does
+dog dogs doing dole doled doles doling doll dollar dollars dolls dolt dolts dome domes don done
+donkey donkeys donned donning dons doom door doors dork dorks dorm dorms dose doses dot dote doted
+dotes doting dots dotted dotting double doubt doubted doubting doubts dough dour douse doused douses
+dousing dove doves down doze dozed dozen dozens dozes dozing drab draft drafted drafting drafts drag
+dragged dragging dragon dragons drags drain drained draining drains drama dramas drank drape draped
+drapes draping draw drawer drawers drawing drawl drawled drawling drawls drawn draws dread dreaded
+dreading dreads dream dreamed dreamer dreamers dreaming dreams dress dressed dresser dressers
+dresses dressing drew dried dries drift drifted drifting drifts drill drilled drilling drills drink
+drinking drinks drip dripped dripping drips drive driven driver drivers drives driving drone drones
+drool drooled drooling drools droop drooped drooping droops drop dropped dropping drops drove drown
+drowned drowning drowns drug drugs drum drummed drummer drummers drumming drums drunk dry drying
+dual dub dubbed dubbing dubs duck ducked ducking ducks duct ducts dud dude dudes duds due duel duels
+duet duets duke dukes dull duller dullest dump dumped dumping dumps dune dunes dunk dunked dunking
+dunks duo duos dupe dupes during dusk dust dusted dusting dusts duties duty dwarf dwell dwelled
+dwelling dwells dye dyed dyeing dyer dyes dying
 
 each eager eagle eagles ear earl earlier earliest earls early earn earned earning earns ears earth
 earths ease eased easel easels eases easier easiest easing east easy eat eaten eater eateries eaters
@@ -253,12 +253,12 @@ hurtles hurtling hurts hush hushed hushes hushing hut huts hymn hymns
 i ice iced ices icier iciest icing icon icons icy idea ideal ideas idiom idioms idle idled idler
 idlers idles idling idol idols if iffy igloo igloos ignite ignited ignites igniting ilk ill image
 images imitate imitated imitates immense imp imps in inane inch inches income indeed indigo inept
-inert infant infants infer infered infering infers ink inks inky inlet inlets inmate inmates inn
-innate inner inns input insane insect insects insert inserted inserts inset inside insist insisted
-insists instant instead intact intend intended intends intense intent intents intern interns
-intimate into invent invented invents invest invested invests invite invited invites inviting ion
-ions iota irate ire iris irises iron ironed ironing irons is island islands isle isles issue issues
-it itch itched itches itching item items its itself ivory ivy
+inert infant infants infer inferred infers ink inks inky inlet inlets inmate inmates inn innate
+inner inns input insane insect insects insert inserted inserts inset inside insist insisted insists
+instant instead intact intend intended intends intense intent intents intern interns intimate into
+invent invented invents invest invested invests invite invited invites inviting ion ions iota irate
+ire iris irises iron ironed ironing irons is island islands isle isles issue issues it itch itched
+itches itching item items its itself ivory ivy
 
 jab jabbed jabbing jabs jack jacket jackets jacks jade jail jailed jailing jails jam jamb jambs
 jammed jamming jams jar jars jaw jaws jay jays jazz jean jeans jeep jeeps jeer jeered jeering jeers
