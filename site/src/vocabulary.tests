@@ -8,6 +8,17 @@ test "the only words of one letter are A and I" {
   expect load().filter(word => word.letters.size == 1).map(word => word.text()) == ["A", "I"]
 }
 
+test "the book has the everyday words that phrases are made of" {
+  known = Set.of(load().map(word => word.text().lower_ascii()))
+  everyday = """
+    the of and to in is you that it he she we they was were be been have had do did will would can
+    could well because through another between without against nothing someone already perhaps
+    one two three four five six seven eight nine ten eleven twelve thirteen fourteen fifteen sixteen
+    eighteen nineteen twenty
+    """
+  expect everyday.words().list().filter(word => not known.has(word)) == []
+}
+
 // These end in a vowel and a consonant, but aren't stressed there, so the consonant isn't doubled.
 const unstressed: Str = """
   ALTER ANGER ANSWER BUTTER CATER COLOR COVER COWER DITHER EDIT ENTER EVEN EXIT FALTER FASTEN FAVOR
