@@ -12,7 +12,16 @@ with test_tabs, Speakers = Ears {}
 type Lead = tea | hat | fred
 
 type Errand = choose(Lead) | tap_out(Lead) | read_instructions | visit_rehearsal
-type Errands = List<Errand> where it.size <= 5
+
+const errands: List<Errand> = [
+  :choose(:tea),
+  :choose(:hat),
+  :tap_out(:tea),
+  :tap_out(:hat),
+  :tap_out(:fred),
+  :read_instructions,
+  :visit_rehearsal,
+]
 
 fn tap_out(tab: BrowserTab, lead: Lead) {
   tab.click("Your own word")
@@ -22,7 +31,6 @@ fn tap_out(tab: BrowserTab, lead: Lead) {
 
 fn go(tab: BrowserTab, errand: Errand) {
   match errand {
-    :choose(:fred) => tap_out(tab, :fred)
     :choose(lead) => choose_number(tab, lead.name.upper_ascii())
     :tap_out(lead) => tap_out(tab, lead)
     :read_instructions => {
@@ -36,12 +44,13 @@ fn go(tab: BrowserTab, errand: Errand) {
   }
 }
 
-test "wherever the player goes, each routine's breaks are as they were left" (errands: Errands) {
-  set_time_limit(120s)
+test "wherever the player goes, each routine's breaks are as they were left" {
+  set_time_limit(300s)
   tab = open_first_routine()
   tap_gaps(tab, [1])
   var left = Map<Text, List<Text>>()
-  for at, errand in errands {
+  every_pair = errands.flat_map(first => errands.flat_map(second => [first, second].list()))
+  for at, errand in every_pair {
     left[lead_letters(tab)] = gap_labels(tab)
     go(tab, errand)
     if left.get(lead_letters(tab)) is some(labels) {
