@@ -49,7 +49,7 @@ The proofs stop at these plain functions. That the page gives them the right boa
 - That each clue on the playbill is to a real answer, and that a link is held to the limits of a tapped word.
 - The notes that ring for letters, and the dancers' poses, on generated duets.
 - All that's drawn, said and saved, the count of stars, and which routine comes next. Page tests play the whole show, and read back the steps, brackets, marquee, chart, word book, playbill and stars. After each event, they also check that only an answer is in lights.
-- That cues become sound. test/sound.py renders Ruby's first solo from the built page in Chromium, and finds each toe and heel on its beat and on her side. Of the duet and the band, a test checks only that Chromium accepts them. No test judges whether they sound good.
+- That cues become sound. test/sound.py renders Ruby's first solo from the built page in Chromium, and finds each toe and heel on its beat and on her side. It renders the first duet too, and finds the steps on both sides, the bass and the fanfare, and no clipping. Of the other instruments, a test checks only that Chromium accepts them. No test judges whether they sound good.
 
 ## What's checked at run time
 

@@ -1,5 +1,5 @@
 #!/usr/bin/env python3
-"""Starts the show on the built page, and listens to Ruby's first solo.
+"""Starts the show on the built page, and listens to Ruby's first solo and to the first duet.
 
 The claims stop at the list of cues. This checks that Web Audio turns them into sound, at the right
 times and on the right side. record.js gives the page an audio context that renders to memory.
@@ -17,9 +17,13 @@ import subprocess
 import sys
 import tempfile
 import threading
+import urllib.parse
 
 # TEA is -|.|.- and lands on beats 3, 7, 10 and 11, which are 0.2 seconds each.
 STEPS = [(0.62, "heel"), (1.42, "toe"), (2.02, "toe"), (2.22, "heel")]
+
+# With NET's rests too, they land on these beats. The band plays until beat 16.
+DUET_STEPS = {4: "heel", 8: "toe", 11: "toe", 14: "heel"}
 
 SITE = pathlib.Path(os.environ["SITE"])
 RECORDER = pathlib.Path(__file__).with_name("sound") / "record.js"
@@ -38,8 +42,9 @@ class Handler(http.server.SimpleHTTPRequestHandler):
             super().do_GET()
 
     def do_POST(self):
-        recordings.put(json.loads(self.rfile.read(int(self.headers["Content-Length"]))))
+        recording = json.loads(self.rfile.read(int(self.headers["Content-Length"])))
         self.send("text/plain", "")
+        recordings.put(recording)
 
     def send(self, kind, text):
         self.send_response(200)
@@ -51,16 +56,17 @@ class Handler(http.server.SimpleHTTPRequestHandler):
         pass
 
 
-def record(chromium):
+def record(chromium, buttons):
     handler = functools.partial(Handler, directory=SITE)
     server = http.server.ThreadingHTTPServer(("127.0.0.1", 0), handler)
     threading.Thread(target=server.serve_forever, daemon=True).start()
+    address = f"http://127.0.0.1:{server.server_port}/#{urllib.parse.quote(','.join(buttons))}"
     with tempfile.TemporaryDirectory(ignore_cleanup_errors=True) as profile:
         flags = ["--headless", "--disable-dev-shm-usage", f"--user-data-dir={profile}"]
         if os.geteuid() == 0:
             flags.append("--no-sandbox")  # Chromium has no sandbox for root, here or in page tests.
         browser = subprocess.Popen(
-            [chromium, *flags, f"http://127.0.0.1:{server.server_port}/"],
+            [chromium, *flags, address],
             stdout=subprocess.DEVNULL,
             stderr=subprocess.DEVNULL,
             start_new_session=True,
@@ -83,7 +89,7 @@ def brightness(samples):
     return loudness([b - a for a, b in zip(samples, samples[1:])]) / loudness(samples)
 
 
-def check(recording):
+def check_solo(recording):
     rate = recording["rate"]
 
     def during(start, end, side="left"):
@@ -103,12 +109,35 @@ def check(recording):
         assert (brightness(attack) > 0.45) == (step == "toe"), f"{name} sounds like the other step"
 
 
+def step_in(attack):
+    """A toe is sharper than the brush, and a heel is louder than the bass."""
+    if loudness(attack) * brightness(attack) > 0.065:
+        return "toe"
+    return "heel" if loudness(attack) > 0.18 else None
+
+
+def check_duet(recording):
+    rate = recording["rate"]
+    for side in ["left", "right"]:
+        assert max(map(abs, recording[side])) < 1, "the duet clips"
+        starts = [round((0.02 + 0.2 * beat) * rate) for beat in range(22)]
+        attacks = [recording[side][start:start + round(0.03 * rate)] for start in starts]
+        heard = {beat: step for beat in range(16) if (step := step_in(attacks[beat]))}
+        assert heard == DUET_STEPS, f"the steps on the {side} are {heard}"
+        assert loudness(attacks[2]) > 0.07, "the bass can't be heard"
+        assert loudness(attacks[21]) > 0.04, "the fanfare can't be heard"
+
+
 def main():
     chromium = os.environ.get("CHROME_PATH") or shutil.which("chromium")
     if not chromium:
         pathlib.Path(os.environ["SKIP_FILE"]).write_text("Chromium isn't installed.")
         return
-    check(record(chromium))
+    check_solo(record(chromium, ["Start the show"]))
+
+    # The sound is off until the answer is ready, so that the duet is all that's recorded.
+    buttons = ["Mute", "Start the show", "Hint", "Hint", "Mute", "Put it in lights"]
+    check_duet(record(chromium, buttons))
 
 
 main()

@@ -1,5 +1,6 @@
-// Runs before the page does, for sound.py. It starts the show, and posts what would have been heard.
-const rate = 24000, seconds = 4;
+// Runs before the page does, for sound.py. It presses the buttons that the address lists after its
+// #, and posts what would have been heard.
+const rate = 24000, seconds = 7;
 let studio;
 
 window.AudioContext = class extends OfflineAudioContext {
@@ -9,10 +10,22 @@ window.AudioContext = class extends OfflineAudioContext {
   }
 };
 
-const waiting = setInterval(async () => {
-  if (!studio) return document.querySelector(".lobby .primary")?.click();
-  clearInterval(waiting);
-  const sound = await studio.startRendering();
+async function until(find) {
+  while (!find()) await new Promise(resolve => setTimeout(resolve, 50));
+  return find();
+}
+
+function button(label) {
+  return [...document.querySelectorAll("button:enabled")]
+    .find(it => (it.ariaLabel ?? it.textContent).trim() === label);
+}
+
+(async () => {
+  for (const label of decodeURIComponent(location.hash.slice(1)).split(",")) {
+    (await until(() => button(label))).click();
+  }
+
+  const sound = await (await until(() => studio)).startRendering();
   const [left, right] = [0, 1].map(channel => [...sound.getChannelData(channel)]);
   await fetch("/recording", { method: "POST", body: JSON.stringify({ rate, left, right }) });
-}, 200);
+})();
