@@ -23,12 +23,6 @@ proof fn change_earlier(later: [Pause], earlier: [Pause], gap: Int, now: Pause) 
     at => removes(later[at], earlier[at]),
     at => removes(later[at], changed[at]),
   )
-  count_differs_at(
-    range_list(0, earlier.size),
-    gap,
-    at => loses(later[at], earlier[at]),
-    at => loses(later[at], changed[at]),
-  )
 }
 
 // Copying a gap from the nearest answer saves it as much as it can save any other answer, so it's
@@ -68,12 +62,6 @@ proof fn change_later(later: [Pause], earlier: [Pause], gap: Int, now: Pause) {
     gap,
     at => removes(later[at], earlier[at]),
     at => removes(changed[at], earlier[at]),
-  )
-  count_differs_at(
-    range_list(0, earlier.size),
-    gap,
-    at => loses(later[at], earlier[at]),
-    at => loses(changed[at], earlier[at]),
   )
 }
 
