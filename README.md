@@ -7,10 +7,21 @@ It's written in Stet. Stet's pages are experimental, and this one has been tried
     stet run --watch    # serves it at http://127.0.0.1:8080 (needs Node 22.15 or later)
     stet release        # proves it, tests it, and writes the site to site/dist
 
+## Open questions for the owner
+
+The spec doesn't settle these. Each says what the page does today.
+
+- **Should half-placed breaks outlast a reload?** They don't, and nor does a half-tapped word. Saving them would add to the saved format.
+- **May a hint turn a letter break into a word break?** It may, even if another answer would leave that break as it is. Otherwise a player who tapped a gap once, where the clued answer has a space, would be led away from the clue.
+- **Should hints stop at an answer that isn't in lights yet?** They go on if the clued one lies beyond it, so Hint turns SEW into SEAT, and SEW isn't recorded. Stopping would mean that hints alone never reach SEAT.
+- **Is AT ONE an answer to ATONE?** It isn't, since no letter changes. But KIT TEN and KITTEN count as two answers to CAKE.
+- **Should Space and Enter act on the routine after a click?** They press whichever button has the focus, as on any page. So a player who taps out NET and presses Enter changes the last gap that was tapped, and gets NE T. Moving the focus at each click would avoid that.
+- **Should the word book come from a real dictionary?** It lacks many words, above all the longer ones, and the page says "no other reading" if the book has none. A larger book would set more routines, and give hints more obscure answers.
+
 ## Playing
 
 - **Tap between two steps** to end a letter, again to end a word, and once more to join them up. Drag a break to move it.
-- **Or spell.** The Morse chart lights the letters that fit the next steps, and you can press or type them. Space ends a word, Backspace takes back a break, and Enter puts the answer in lights.
+- **Or spell.** The Morse chart lights the letters that fit the next steps, and you can press or type them. Backspace takes back a break. Once you've typed, Space ends a word and Enter puts the answer in lights.
 - **The word book** lists the words that begin with what you've spelled, and can be narrowed to those that fit the steps.
 - **The playbill** has 18 routines. Any answer earns a silver star, and the one in the clue earns gold. Stars are saved in the browser. Each routine keeps its half-placed breaks while you try others, but not after a reload.
 - **Your own word** lets you tap out up to eight letters, set them as a routine, and copy a link for a friend.
@@ -42,13 +53,15 @@ The proofs stop at these plain functions. That the page gives them the right boa
 
 ## What's only tested
 
-- That the chart is International Morse code, and that the word book is in order, with no word twice.
-- Which gaps each move changes. Every answer on the playbill is spelled by letters, and placed by words.
+- That the chart is International Morse code, and that the word book is in order, with no word twice. Of its spelling, only the doubled consonant before ED and ING is tested.
+- Which gaps each move changes. Every answer on the playbill is spelled by letters, and placed by words, and so is every run of letters that has STEP's steps.
+- That the search lists no answer twice, which the total in "Found 1 of 5" relies on.
+- That a routine keeps its breaks while you're elsewhere on the page, and that keys held with Alt, Ctrl or Meta are left to the browser.
 - The reason that's given for a board that isn't an answer, on all 6,561 ways to break STEP.
 - Which answer hints prefer, of those that suit your breaks equally well. That's tried on every routine of the playbill. That a run of hints changes no gap twice is tried on STEP alone.
 - That each clue on the playbill is to a real answer, and that a link is held to the limits of a tapped word.
-- The notes that ring for letters, and the dancers' poses, on generated duets.
-- All that's drawn, said and saved, the count of stars, and which routine comes next. Page tests play the whole show, and read back the steps, brackets, marquee, chart, word book, playbill and stars. After each event, they also check that only an answer is in lights.
+- Which side each dancer is heard from. The notes that ring for letters, and the dancers' poses, on generated duets.
+- All that's drawn, said and saved, the count of stars, and which routine comes next. Page tests play the whole show, and read back the steps, brackets, marquee, chart, word book, playbill and stars. After each event, they also check that only an answer stays in lights.
 - That cues become sound. test/sound.py renders Ruby's first solo from the built page in Chromium, and finds each toe and heel on its beat and on her side. It renders the first duet too, and finds the steps on both sides, the bass and the fanfare, and no clipping. Of the other instruments, a test checks only that Chromium accepts them. No test judges whether they sound good.
 
 ## What's checked at run time
