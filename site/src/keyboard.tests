@@ -1,7 +1,8 @@
-import test_tabs { css }
+import test_tabs { BrowserTab, css, open_tab }
 
 import ./player {
-  Ears, chart_key, choose_number, gap, lead_letters, open_first_routine, tap_gaps, verdict,
+  Ears, chart_key, choose_number, gap, gap_labels, lead_letters, open_first_routine, own_letters,
+  tap_gaps, type_keys, verdict,
 }
 import ./speakers { Speakers }
 
@@ -50,4 +51,195 @@ test "the arrow keys go on from the gap that was clicked, and the next is presse
   tab.press("space")
   expect tab.name_of(gap(3)) == "After step 3: word break"
   expect tab.texts(css(".found .eyebrow")) == ["Found 0 of 1"]
+}
+
+// Each start ends by going to a gap, which a key would press if a click left the focus there.
+const hat_starts: List<List<Text>> = [
+  ["s", "e", "home"],
+  ["s", "e", "w", "enter", "home"],
+  ["h", "space", "home"],
+]
+
+fn open_with_fitting_words(browser: Str) -> BrowserTab {
+  tab = open_tab("/", browser: browser)
+  choose_number(tab, "HAT")
+  tab.click("Only words that fit")
+  tab
+}
+
+// Typing leaves the focus on the steps.
+fn press_as_after_typing(tab: BrowserTab, key: Str) { tab.press_in(css("#rhythm"), key) }
+
+fn start_hat(tab: BrowserTab, keys: [Text]) {
+  if lead_letters(tab) != "HAT" { choose_number(tab, "HAT") }
+  if tab.is_enabled("Clear") { tab.click("Clear") }
+  for key in keys { press_as_after_typing(tab, key) }
+}
+
+fn lit_chart_keys(tab: BrowserTab) -> List<Text> {
+  tab.texts(css(".chart button:enabled")).map(letter => chart_key(letter.lower_ascii()))
+}
+
+// Every button that can be clicked in the routine as it stands, and some things that aren't
+// buttons.
+fn routine_targets(tab: BrowserTab) -> List<Text> {
+  var buttons = tab.texts(css(".controls button:enabled")) + lit_chart_keys(tab)
+  buttons.append(["Watch Ruby dance", "Dance your breaks"])
+  buttons.append(List.filled_by(tab.count(css(".gap")), at => gap(at + 1)))
+  buttons.append(tab.texts(css("button.entry")).map(word => "Place {word}"))
+  expect buttons.size == tab.count(css("main button:enabled"))
+  buttons + [css(".play h2"), css(".tally"), css(".stage")]
+}
+
+test "whatever was clicked in a routine, Enter leaves the breaks, and puts an answer in lights" {
+  set_time_limit(300s)
+  keys = each(hat_starts)
+  tab = open_with_fitting_words("tab")
+  start_hat(tab, keys)
+  for target in routine_targets(tab) {
+    start_hat(tab, keys)
+    tab.click(target)
+    (lead, breaks) = (lead_letters(tab), gap_labels(tab))
+    (was_lit, was_answer) = (tab.is_visible("Encore"), tab.is_enabled(css(".onward .primary")))
+    tab.press("enter")
+    if was_lit {
+      expect lead_letters(tab) == "STEP"
+    } else {
+      expect (lead_letters(tab), gap_labels(tab)) == (lead, breaks)
+      expect tab.is_visible("Encore") == was_answer
+    }
+  }
+}
+
+test "whatever was clicked in a routine, Space does what it does after typing" {
+  set_time_limit(300s)
+  keys = each(hat_starts)
+  (clicker, typist) = (open_with_fitting_words("clicker"), open_with_fitting_words("typist"))
+  start_hat(clicker, keys)
+  for target in routine_targets(clicker) {
+    for tab in [clicker, typist] {
+      start_hat(tab, keys)
+      tab.click(target)
+    }
+
+    clicker.press("space")
+    press_as_after_typing(typist, "space")
+    expect (gap_labels(clicker), verdict(clicker)) == (gap_labels(typist), verdict(typist))
+  }
+}
+
+test "whatever was clicked in Your own word, Space and Enter do what they do after typing" {
+  set_time_limit(120s)
+  key = each("space", "enter")
+  (clicker, typist) = (open_tab("/", browser: "clicker"), open_tab("/", browser: "typist"))
+  for target in ["Toe", "Heel", "End letter", "Take back", chart_key("t"), css(".rehearsal h2")] {
+    for tab in [clicker, typist] {
+      tab.click("Your own word")
+      while tab.is_enabled("Take back") { tab.click("Take back") }
+      type_keys(tab, "te.")
+      tab.click(target)
+    }
+
+    clicker.press(key)
+    press_as_after_typing(typist, key)
+
+    // This shows whether the letter was ended.
+    for tab in [clicker, typist] { type_keys(tab, ".") }
+    expect (lead_letters(clicker), verdict(clicker)) == (lead_letters(typist), verdict(typist))
+  }
+}
+
+test "Enter puts an answer in lights after a tap, a drag, a right click or a dim button" {
+  set_time_limit(120s)
+  tab = open_first_routine()
+  tab.set_frame_rate(2)
+  width = tab.bounding_box(gap(1)).width
+  for way in ["tap", "mouse drag", "finger drag", "right click", "dim click", "dim tap"] {
+    if tab.is_enabled("Clear") { tab.click("Clear") }
+    tap_gaps(tab, if way.ends_with("drag") { [1, 3] } else { [2, 3] })
+    tab.focus("Look up a word")
+    match way {
+      "tap" => for _ in 0..3 { tab.tap(gap(2)) }
+      "mouse drag" => {
+        tab.point_at(gap(1), width / 2.0, 30.0)
+        tab.pointer_down()
+        tab.point_at(gap(1), width * 1.5, 30.0)
+        tab.pointer_up()
+      }
+      "finger drag" => {
+        tab.finger_down(gap(1), width / 2.0, 30.0)
+        tab.finger_move(gap(1), width * 1.5, 30.0)
+        tab.finger_up()
+      }
+      "right click" => tab.right_click(gap(2))
+
+      // The chart begins with A, which doesn't fit.
+      "dim click" => {
+        tab.point_at(css(".chart"), 10.0, 10.0)
+        tab.pointer_down()
+        tab.pointer_up()
+      }
+      else => {
+        tab.finger_down(css(".chart"), 10.0, 10.0)
+        tab.finger_up()
+      }
+    }
+
+    tab.press("enter")
+    expect (way, own_letters(tab), tab.is_visible("Encore")) == (way, "NET", true)
+  }
+}
+
+test "a button that's reached by Tab is pressed by Space or Enter, again and again" {
+  key = each("space", "enter")
+  tab = open_first_routine()
+  tap_gaps(tab, [1])
+  tab.click("Clear")
+  for _ in 0..30 {
+    if not tab.is_focused("Hint") { tab.press("tab") }
+  }
+
+  for expected in ["NA", "NET"] {
+    tab.press(key)
+    expect own_letters(tab) == expected
+  }
+
+  expect not tab.is_visible("Encore")
+}
+
+test "the search box, its switch, the top bar and the playbill keep their keys after a click" {
+  tab = open_first_routine()
+  tap_gaps(tab, [2, 3])
+  tab.click("Look up a word")
+  type_keys(tab, "a b")
+  tab.press("enter")
+  expect tab.value("Look up a word") == "a b"
+  for switch in ["Only words that fit", css(".book label")] {
+    tab.click(switch)
+    tab.press("space")
+    expect not tab.is_checked("Only words that fit")
+  }
+
+  tab.click("Mute")
+  tab.press("enter")
+  expect tab.attribute("Mute", "aria-pressed") == "false"
+  tab.click("Playbill")
+  tab.click(css(".playbill h2"))
+  for key in ["space", "escape"] { tab.press(key) }
+  expect tab.is_focused("Playbill")
+  expect own_letters(tab) == "NET" and not tab.is_visible("Encore")
+}
+
+test "the chart stays under a thumb, though the steps are off the top of a phone" {
+  set_time_limit(120s)
+  tab = open_first_routine()
+  tab.set_frame_rate(2)
+  tab.resize(360, 400)
+  if each(false, true) { tab.click("Your own word") }
+  tab.focus(chart_key("x"))
+  before = tab.bounding_box(css(".chart"))
+  expect tab.bounding_box(css("#rhythm")).y < 0.0
+  tab.tap(chart_key("t"))
+  tab.click(chart_key("e"))
+  expect tab.bounding_box(css(".chart")) == before
 }
