@@ -15,13 +15,12 @@ The spec doesn't settle these. Each says what the page does today.
 - **May a hint turn a letter break into a word break?** It may, even if another answer would leave that break as it is. Otherwise a player who tapped a gap once, where the clued answer has a space, would be led away from the clue.
 - **Should hints stop at an answer that isn't in lights yet?** They go on if the clued one lies beyond it, so Hint turns SEW into SEAT, and SEW isn't recorded. Stopping would mean that hints alone never reach SEAT.
 - **Is AT ONE an answer to ATONE?** It isn't, since no letter changes. But KIT TEN and KITTEN count as two answers to CAKE.
-- **Should Space and Enter act on the routine after a click?** They press whichever button has the focus, as on any page. So a player who taps out NET and presses Enter changes the last gap that was tapped, and gets NE T. Moving the focus at each click would avoid that.
 - **Should the word book come from a real dictionary?** It lacks many words, above all the longer ones, and the page says "no other reading" if the book has none. A larger book would set more routines, and give hints more obscure answers.
 
 ## Playing
 
 - **Tap between two steps** to end a letter, again to end a word, and once more to join them up. Drag a break to move it.
-- **Or spell.** The Morse chart lights the letters that fit the next steps, and you can press or type them. Backspace takes back a break. Once you've typed, Space ends a word and Enter puts the answer in lights.
+- **Or spell.** The Morse chart lights the letters that fit the next steps, and you can press or type them. Backspace takes back a break. Space ends a word and Enter puts the answer in lights.
 - **The word book** lists the words that begin with what you've spelled, and can be narrowed to those that fit the steps.
 - **The playbill** has 18 routines. Any answer earns a silver star, and the one in the clue earns gold. Stars are saved in the browser. Each routine keeps its half-placed breaks while you try others, but not after a reload.
 - **Your own word** lets you tap out up to eight letters, set them as a routine, and copy a link for a friend.
@@ -33,6 +32,7 @@ The spec doesn't settle these. Each says what the page does today.
 3. **Hints keep your breaks whenever a solution can.** A letter break that grows into a word break counts as kept. Your breaks come before the clue, so a hint may lead to another answer, even one that you've found. If no answer has all of them as they are, hints head for one that removes the fewest, and of those, one that shrinks the fewest word breaks to letter breaks. They do that before they add any.
 4. **A dance has the routine's steps in order, and rests only at breaks.** In a duet, both dancers rest wherever either has a break.
 5. **Only a real answer earns a star.** Saved answers are judged again as they're read, and each counts once. One that fails isn't shown, but stays saved, in case a later word book has its words.
+6. **Space and Enter never press again what was clicked.** After a click, tap or drag in a routine or in Your own word, they do what they do after typing, and the page doesn't scroll. So Enter never changes your breaks, but puts an answer in lights, or goes on from one that's there. They do press a gap or a button that you've reached by Tab or the arrow keys, which go on from the gap that was last clicked. The search box, its switch, the top bar and the playbill keep their keys.
 
 The word book, site/src/vocabulary.txt, has about 9,000 words of up to eight letters. It was written for this game, and will be missing some real ones.
 
@@ -57,6 +57,7 @@ The proofs stop at these plain functions. That the page gives them the right boa
 - Which gaps each move changes. Every answer on the playbill is spelled by letters, and placed by words, and so is every run of letters that has STEP's steps.
 - That the search lists no answer twice, which the total in "Found 1 of 5" relies on.
 - That a routine keeps its breaks while you're elsewhere on the page, and that keys held with Alt, Ctrl or Meta are left to the browser.
+- What Space and Enter do after a click. That's tried on every button of HAT, from three boards, and in Your own word. Taps, drags, dim buttons and scrolling are tried in Chromium.
 - The reason that's given for a board that isn't an answer, on all 6,561 ways to break STEP.
 - Which answer hints prefer, of those that suit your breaks equally well. That's tried on every routine of the playbill. That a run of hints changes no gap twice is tried on STEP alone.
 - That each clue on the playbill is to a real answer, and that a link is held to the limits of a tapped word.

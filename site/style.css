@@ -82,6 +82,9 @@ body, .theater { background: var(--night); color: var(--cream); }
 .controls { display: flex; flex-wrap: wrap; gap: 8px; }
 .onward { display: flex; gap: 8px; margin-left: auto; }
 
+/* A dim button would swallow a click, and the keys wouldn't go back to the steps. */
+.house button:disabled { pointer-events: none; }
+
 button:not(.plain, .primary, .ghost) {
   border-color: var(--line);
   background: #221e42;

@@ -15,7 +15,13 @@ import ./stage_view { Stage }
 with Speakers = WebAudio {}
 
 view Page() {
-  <div class="theater dark" on.keydown={press_key(event)}>
+  // A tap ends in a mouseup too, and a key never does. A right click's menu may swallow it.
+  <div
+    class="theater dark"
+    on.keydown={press_key(event)}
+    on.mouseup={keyboard.follow_click()}
+    on.contextmenu={keyboard.follow_click()}
+  >
     <Bar/>
     <Stage/>
     <main class="house">

@@ -19,6 +19,9 @@ pub view Gaps() {
   fn grab(gap: Int, event: PointerEvent) {
     if @drag is not none or event.button != 0 { return }
     @was_dragged = false
+
+    // A finger's drag ends in no mouseup, so the page wouldn't take it for a click.
+    keyboard.focus_steps()
     if game.board.pauses[gap] != :no_break {
       @drag = Drag { pointer: event.id, from: gap, at: gap }
     }
