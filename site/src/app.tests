@@ -1,8 +1,8 @@
 import test_tabs { css }
 
 import ./player {
-  Ears, chart_key, choose_number, gap, gap_labels, give_answer, lead_letters, open_first_routine,
-  own_letters, steps_shown, tap_gaps, type_keys, verdict,
+  Ears, breaks_shown, chart_key, choose_number, gap, gap_labels, give_answer, lead_letters,
+  open_first_routine, own_letters, steps_shown, tap_gaps, type_keys, verdict,
 }
 
 with test_tabs, Speakers = Ears {}
@@ -194,4 +194,38 @@ test "the page says which steps aren't a letter, and when there are too many wor
   expect verdict(tab) == "Steps 3 to 9 aren’t a letter yet."
   type_keys(tab, " a i me")
   expect verdict(tab) == "All real words, but the marquee holds only 3."
+}
+
+test "Backspace takes back the last letter, and leaves the one before it" {
+  tab = open_first_routine()
+  choose_number(tab, "HAT")
+  type_keys(tab, "sew")
+  tab.press("backspace")
+  expect breaks_shown(tab) == "...|.|.--" and verdict(tab) == "Took back W."
+  type_keys(tab, "at")
+  expect own_letters(tab) == "SEAT" and verdict(tab) == "SEAT! Same steps, different word."
+}
+
+test "Take back takes the last letter first, unless it was made by clicking gaps" {
+  tab = open_first_routine()
+  choose_number(tab, "HAT")
+  if each(true, false) {
+    type_keys(tab, "sew")
+    tab.click("Take back")
+  } else {
+    tap_gaps(tab, [3, 4])
+  }
+
+  tab.click("Take back")
+  expect breaks_shown(tab) == "...|..--"
+}
+
+test "Backspace takes back a space, and then the letter before it" {
+  tab = open_first_routine()
+  choose_number(tab, "SING")
+  type_keys(tab, "sue ")
+  tab.press("backspace")
+  expect breaks_shown(tab) == "...|..-|.|--."
+  tab.press("backspace")
+  expect breaks_shown(tab) == "...|..-|.--." and own_letters(tab) == "SUP"
 }

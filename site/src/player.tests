@@ -51,6 +51,20 @@ pub fn steps_shown(tab: BrowserTab) -> Text {
   steps
 }
 
+// The steps, with a bar for each letter break and a slash for each word break.
+pub fn breaks_shown(tab: BrowserTab) -> Text {
+  var sketch = ""
+  labels = gap_labels(tab)
+  for at, step in steps_shown(tab).bytes {
+    sketch.push(step)
+    label = labels.get(at) else break
+    if label.ends_with("letter break") { sketch.add("|") }
+    if label.ends_with("word break") { sketch.add("/") }
+  }
+
+  sketch
+}
+
 // The characters on a line of the marquee that have this glow.
 pub fn marquee(tab: BrowserTab, line: Str, glow: Str) -> Text {
   var text = ""
