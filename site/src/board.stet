@@ -146,6 +146,13 @@ pub fn Board.remove_last_break(edit self) {
   if @last_break() is some(gap) { @set_pause(gap, :no_break) }
 }
 
+// The breaks that Backspace would leave.
+spec fn after_backspace(before: Board) -> [Pause] {
+  var board = before
+  board.remove_last_break()
+  board.pauses
+}
+
 pub fn Board.clear(edit self) {
   for gap in 0..@gap_count() { @set_pause(gap, :no_break) }
 }
@@ -157,6 +164,8 @@ pub fn Board.fits_letter(self, letter: Letter) -> Bool {
 
 // Puts a break after the letter, if it fits. The last letter needs none.
 pub fn Board.spell(edit self, letter: Letter) -> Bool {
+  claim if result { after_backspace(self) == old @pauses }
+
   if not @fits_letter(letter) { return false }
   gap = @letter_start() + letter.steps.size - 1
   if gap < @gap_count() { @set_pause(gap, :letter_break) } else { @is_spelled_out = true }
@@ -165,6 +174,8 @@ pub fn Board.spell(edit self, letter: Letter) -> Bool {
 
 // Ends the word after the letter that was spelled last. Returns false if there's no word to end.
 pub fn Board.end_word(edit self) -> ignorable Bool {
+  claim if result { after_backspace(self) == old @pauses }
+
   gap = @last_break() else return false
   if @is_spelled_out or @pauses[gap] == :word_break { return false }
   @set_pause(gap, :word_break)
