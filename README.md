@@ -20,7 +20,7 @@ The spec doesn't settle these. Each says what the page does today.
 ## Playing
 
 - **Tap between two steps** to end a letter, again to end a word, and once more to join them up. Drag a break to move it.
-- **Or spell.** The Morse chart lights the letters that fit the next steps, and you can press or type them. Backspace takes back a break. Space ends a word and Enter puts the answer in lights.
+- **Or spell.** The Morse chart lights the letters that fit the next steps, and you can press or type them. Space ends a word, Backspace takes back the last letter, space or break, and Enter puts the answer in lights.
 - **The word book** lists the words that begin with what you've spelled, and can be narrowed to those that fit the steps.
 - **The playbill** has 18 routines. Any answer earns a silver star, and the one in the clue earns gold. Stars are saved in the browser. Each routine keeps its half-placed breaks while you try others, but not after a reload.
 - **Your own word** lets you tap out up to eight letters, set them as a routine, and copy a link for a friend.
@@ -33,6 +33,7 @@ The spec doesn't settle these. Each says what the page does today.
 4. **A dance has the routine's steps in order, and rests only at breaks.** In a duet, both dancers rest wherever either has a break.
 5. **Only a real answer earns a star.** Saved answers are judged again as they're read, and each counts once. One that fails isn't shown, but stays saved, in case a later word book has its words.
 6. **Space and Enter never press again what was clicked.** After a click, tap or drag in a routine or in Your own word, they do what they do after typing, and the page doesn't scroll. So Enter never changes your breaks, but puts an answer in lights, or goes on from one that's there. They do press a gap or a button that you've reached by Tab or the arrow keys, which go on from the gap that was last clicked. The search box, its switch, the top bar and the playbill keep their keys.
+7. **Backspace and Take back take back one thing.** First is the routine's last letter, if it was spelled or placed from the word book in your latest move. It has no break, so none changes, and the status line says "Took back W." until the next move or dance. Otherwise the last break becomes a letter break if it's a word break, and goes if it isn't. So a letter that fits, or a Space that ends a word, followed by Backspace, leaves your breaks as they were. Like any move, it takes an answer out of lights.
 
 The word book, site/src/vocabulary.txt, has about 9,000 words of up to eight letters. It was written for this game, and will be missing some real ones.
 
@@ -43,6 +44,7 @@ These hold for any word and any vocabulary. They're about calls that return, and
 - **Routines.** The search finds every phrase of up to three known words that has the routine's steps and different letters, and nothing else. A word is refused only if there's no such phrase, and no routine can exist without one (phrases.stet, routine.stet).
 - **Letters.** No two letters have the same steps. The text of any breaks is what the chart gives for the steps between them, with a question mark for what isn't a letter and a space at each word break. A phrase's own breaks spell it, and no others do (morse.stet, reading.stet).
 - **The board.** No move changes its steps. A board that's judged an answer spells that answer, and every board that spells an answer is accepted (board.stet).
+- **Backspace** after a letter that fits, or a Space that ends a word, leaves the breaks exactly as they were. If the board holds a last letter, it takes that and changes no break. Otherwise it changes just the last break, from a word break to a letter break, or from a letter break to none (board.stet).
 - **One hint** changes just the gap that it names. If some answer has all your breaks, they're all still there afterward, and some answer still has them all. If none has, the hint takes a break away or shrinks it, and leaves one fewer in the way. It never takes one away while some answer has a break in each of your places. There's always a hint unless the board is an answer, and the rule that turns on the Hint button is true just when there's one to take (hints.stet).
 - **A run of hints** always ends, at an answer that removes as few of your breaks as any would, and then shrinks as few (hints.stet).
 - **A score** has its dancers' steps in order, with one beat for a dot and two for a dash. It rests for four beats where a dancer has a word break, otherwise for two where one has a letter break, and nowhere else (score.stet).
@@ -54,7 +56,8 @@ The proofs stop at these plain functions. That the page gives them the right boa
 ## What's only tested
 
 - That the chart is International Morse code, and that the word book is in order, with no word twice. Of its spelling, only the doubled consonant before ED and ING is tested.
-- Which gaps each move changes. Every answer on the playbill is spelled by letters, and placed by words, and so is every run of letters that has STEP's steps.
+- Which gaps the other moves change. Every answer on the playbill is spelled by letters, and placed by words, and so is every run of letters that has STEP's steps.
+- That the board holds the right last letter after a word is placed, that other moves drop it, and that Backspace names it. Each of those runs of letters is taken back a key at a time.
 - That the search lists no answer twice, which the total in "Found 1 of 5" relies on.
 - That a routine keeps its breaks while you're elsewhere on the page, and that keys held with Alt, Ctrl or Meta are left to the browser.
 - What Space and Enter do after a click. That's tried on every button of HAT, from three boards, and in Your own word. Taps, drags, dim buttons and scrolling are tried in Chromium.

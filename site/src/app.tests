@@ -77,7 +77,7 @@ test "Hint stays on past an answer only while it leads to a new one" {
   tab.click("Hint")
   expect own_letters(tab) == "SEAT" and tab.is_disabled("Hint")
   give_answer(tab, "SEAT")
-  tab.click("Take back")
+  for _ in 0..2 { tab.click("Take back") }
   expect own_letters(tab) == "SEW" and tab.is_disabled("Hint")
 }
 
@@ -124,7 +124,7 @@ test "a routine can be played by typing, even after a button has had the focus" 
   expect verdict(tab) == "Q doesn’t fit the next steps. The letters that do are lit in the chart."
   type_keys(tab, "e ")
   expect verdict(tab) == "NE isn’t in the word book."
-  tab.press("backspace")
+  for _ in 0..2 { tab.press("backspace") }
   tab.press("ctrl+e")
   expect own_letters(tab) == "NA"
   type_keys(tab, "et")
@@ -228,4 +228,27 @@ test "Backspace takes back a space, and then the letter before it" {
   expect breaks_shown(tab) == "...|..-|.|--."
   tab.press("backspace")
   expect breaks_shown(tab) == "...|..-|.--." and own_letters(tab) == "SUP"
+}
+
+test "a letter that has all the steps can be taken back, though the board has no breaks" {
+  tab = open_first_routine()
+  tab.click(chart_key("x"))
+  tab.click("Take back")
+  expect verdict(tab) == "Took back X." and tab.is_disabled("Take back")
+}
+
+test "a placed word's last letter is taken back, and that's said until the next move or dance" {
+  (next, line) = each(
+    ("Watch Ruby dance", "NET! Same steps, different word."),
+    ("Dance your breaks", "NET! Same steps, different word."),
+    ("Put it in lights", "NET! Same steps, different word."),
+    ("Take back", "NA isn’t in the word book."),
+    (gap(1), "TEET isn’t in the word book."),
+  )
+
+  tab = open_first_routine()
+  for target in ["Only words that fit", "Place NET", "Take back"] { tab.click(target) }
+  expect verdict(tab) == "Took back T." and breaks_shown(tab) == "-.|.|-"
+  tab.click(next)
+  expect verdict(tab) == line
 }

@@ -7,8 +7,9 @@ import ./routine { Routine, is_answer }
 pub type Board {
   pub readonly routine: Routine,
   pub readonly pauses: List<Pause>,
-  // The last letter needs no break, so the pauses can't tell whether it has been spelled yet.
-  is_spelled_out: Bool = false,
+  // The routine's last letter, if it has just been spelled or placed. It needs no break, so the
+  // pauses can't tell.
+  last_letter: Letter? = none,
 }
   claim @pauses.size == @routine.word.steps.size
   // The last pause isn't in a gap. If a move changed it, no answer would ever match the board.
@@ -110,7 +111,7 @@ pub fn Board.set_pause(edit self, gap: Int, pause: Pause) {
   require 0 <= gap < @gap_count()
 
   @pauses[gap] = pause
-  @is_spelled_out = false
+  @last_letter = none
 }
 
 // Goes from no break to a letter break, then to a word break, and back to none.
@@ -142,14 +143,28 @@ pub fn Board.slide(edit self, from: Int, to: Int) -> ignorable Int {
   at
 }
 
-pub fn Board.remove_last_break(edit self) {
-  if @last_break() is some(gap) { @set_pause(gap, :no_break) }
+pub fn Board.can_take_back(self) -> Bool { @last_letter is not none or not @is_blank() }
+
+// Takes back one thing: the routine's last letter, which it returns, or else a space or a break.
+pub fn Board.take_back(edit self) -> ignorable Letter? {
+  claim result == old @last_letter and @last_letter is none
+  claim every gap in 0..@gap_count() {
+    was = (old @pauses)[gap]
+    is_last = was != :no_break
+      and every later in gap + 1..@gap_count() { (old @pauses)[later] == :no_break }
+    Int(@pauses[gap]) == Int(was) - Int(is_last and result is none)
+  }
+
+  if @last_letter.take() is some(letter) { return letter }
+  gap = try @last_break()
+  @set_pause(gap, if @pauses[gap] == :word_break { :letter_break } else { :no_break })
+  none
 }
 
 // The breaks that Backspace would leave.
 spec fn after_backspace(before: Board) -> [Pause] {
   var board = before
-  board.remove_last_break()
+  board.take_back()
   board.pauses
 }
 
@@ -168,7 +183,7 @@ pub fn Board.spell(edit self, letter: Letter) -> Bool {
 
   if not @fits_letter(letter) { return false }
   gap = @letter_start() + letter.steps.size - 1
-  if gap < @gap_count() { @set_pause(gap, :letter_break) } else { @is_spelled_out = true }
+  if gap < @gap_count() { @set_pause(gap, :letter_break) } else { @last_letter = letter }
   true
 }
 
@@ -177,7 +192,7 @@ pub fn Board.end_word(edit self) -> ignorable Bool {
   claim if result { after_backspace(self) == old @pauses }
 
   gap = @last_break() else return false
-  if @is_spelled_out or @pauses[gap] == :word_break { return false }
+  if @last_letter is not none or @pauses[gap] == :word_break { return false }
   @set_pause(gap, :word_break)
   true
 }
@@ -197,7 +212,7 @@ pub fn Board.place_word(edit self, word: Word) {
   if not @fits_word(word) { return }
   start = @word_start()
   for offset, pause in word.pauses() { @pauses[start + offset] = pause }
-  @is_spelled_out = start + word.steps.size == @pauses.size
+  @last_letter = if start + word.steps.size == @pauses.size { word.letters.last() } else { none }
 }
 
 fn Board.word_start(self) -> Int { (@pauses[..@gap_count()].find_last(:word_break) else -1) + 1 }

@@ -100,6 +100,38 @@ test "whatever is entered is what the board reads, however many spaces follow ea
   }
 }
 
+test "whatever is entered is taken back a letter or a space at a time, and the last letter is named" {
+  entering = each(Entering.all)
+  blank = step_board("")
+  for number in 0..board_count {
+    text = numbered_board(number).reading().text()
+    if text.has('?') { continue }
+    var board = copy blank, earlier = List<Board>()
+    for char in text.chars {
+      earlier.push(board)
+      expect if Letter.parse("{char}") is some(letter) {
+        board.spell(letter)
+      } else {
+        board.end_word()
+      }
+    }
+
+    if entering == :by_words {
+      board.clear()
+      for word in words(text) { board.place_word(word) }
+    }
+
+    var named = ""
+    for before in reverse earlier {
+      expect board.can_take_back()
+      if board.take_back() is some(letter) { named.add(letter.text()) }
+      expect board == before
+    }
+
+    expect named == text[text.size - 1..] and not board.can_take_back()
+  }
+}
+
 test "a gap goes from a letter break to a word break, and back to nothing" {
   var board = step_board("")
   for expected in ["...|-..--.", ".../-..--.", "...-..--."] {
@@ -118,10 +150,10 @@ test "a break slides until it meets another break, or the end" {
 
 test "breaks are taken back from the right, or all at once" {
   var board = step_board("../.-.|.-|-.")
-  board.remove_last_break()
+  board.take_back()
   expect sketch_of(board) == "../.-.|.--."
   board.clear()
-  board.remove_last_break()
+  board.take_back()
   expect board == step_board("")
 }
 
@@ -141,7 +173,7 @@ test "a word can be ended again after any move that follows the last letter" {
   match each("tap", "slide", "take back", "spell") {
     "tap" => board.cycle(0)
     "slide" => _ = board.slide(2, 1)
-    "take back" => board.remove_last_break()
+    "take back" => _ = board.take_back()
     else => expect board.spell(:t)
   }
 

@@ -36,6 +36,9 @@ pub var hint: Hint? = none
 // A letter that was typed, and that the next steps don't spell.
 pub var misfit: Letter? = none
 
+// The routine's last letter, if it has just been taken back. No break shows that it has gone.
+pub var taken_back: Letter? = none
+
 pub live word = @board.routine.word
 pub live number = playbill.find(@word.text())
 pub live clued = @number?.answer
@@ -127,8 +130,9 @@ pub fn end_word() {
 }
 
 pub fn take_back() {
-  @board.remove_last_break()
+  letter = @board.take_back()
   after_move()
+  @taken_back = letter
 }
 
 pub fn clear() {
@@ -148,6 +152,7 @@ fn after_move() {
   @is_in_lights = false
   @hint = none
   @misfit = none
+  @taken_back = none
   show.stop()
 }
 
@@ -156,9 +161,11 @@ fn dance_letter_ending(end: Int) {
   if group.letter() is not none { show.perform(Score.aside(:partner, group.steps)) }
 }
 
-// The player has gone on from any letter that didn't fit, so the verdict is shown again.
+// The player has gone on from any letter that didn't fit or was taken back, so the verdict is shown
+// again.
 fn dance(score: Score) {
   @misfit = none
+  @taken_back = none
   show.perform(score)
 }
 

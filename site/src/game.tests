@@ -82,7 +82,7 @@ test "once the player goes on to anything else, a stray key makes no difference 
     ["Put it in lights", "Next routine"],
     ["Take back"],
     ["Clear"],
-    ["Take back", "Hint"],
+    ["Take back", "Take back", "Hint"],
     ["How to play", "On with the show"],
     ["Your own word", "Back to the show"],
   )

@@ -56,7 +56,10 @@ pub view Lobby() {
       "Drag a break to move it. With a keyboard, type letters to spell them. "
       <kbd>"Space"</kbd>
       " ends a word, "
-      <kbd>"Backspace"</kbd> " takes back a break, and " <kbd>"Enter"</kbd> " puts it in lights."
+      <kbd>"Backspace"</kbd>
+      " takes back the last letter, space or break, and "
+      <kbd>"Enter"</kbd>
+      " puts an answer in lights."
     </p>
   </section>
 }

@@ -17,6 +17,13 @@ test "the first screen is silent, and its example can be watched" {
   expect (marquee(tab, "lead", "lit"), marquee(tab, "partner", "lit")) == ("TAP", "KEG")
 }
 
+test "the first screen says what Space, Backspace and Enter do" {
+  expect open_tab("/").texts(css(".keys")) == [
+    "Drag a break to move it. With a keyboard, type letters to spell them. Space ends a word, "
+      + "Backspace takes back the last letter, space or break, and Enter puts an answer in lights.",
+  ]
+}
+
 test "the show starts with Ruby's dance, and keys pressed before that do nothing" {
   tab = open_tab("/")
   type_keys(tab, "n")

@@ -86,6 +86,7 @@ view Found() {
 
 fn status_line() -> Text {
   if game.misfit is some(letter) { return wording.misfit_line(letter) }
+  if game.taken_back is some(letter) { return wording.taken_back_line(letter) }
   if game.hint is some(hint) and not game.is_answer { return wording.hint_line(hint) }
   wording.verdict_line(game.verdict, game.clued)
 }
@@ -95,7 +96,7 @@ view Controls() {
     <button disabled={not game.has_hint} on.click={game.take_hint()}>
       <Icon name={icons.lightbulb}/>"Hint"
     </button>
-    <button disabled={game.board.is_blank()} on.click={game.take_back()}>
+    <button disabled={not game.board.can_take_back()} on.click={game.take_back()}>
       <Icon name={icons.delete}/>"Take back"
     </button>
     <button disabled={game.board.is_blank()} on.click={game.clear()}>

@@ -44,3 +44,5 @@ pub fn hint_line(hint: Hint) -> Text {
 pub fn misfit_line(letter: Letter) -> Text {
   "{letter.text()} doesn’t fit the next steps. The letters that do are lit in the chart."
 }
+
+pub fn taken_back_line(letter: Letter) -> Text { "Took back {letter.text()}." }
