@@ -104,3 +104,13 @@ test "breaks that aren't an answer can't be put in lights by Enter" {
   expect tab.stored(:local, "progress") is none and lead_letters(tab) == "TEA"
   expect tab.is_disabled("Put it in lights")
 }
+
+test "NUKED has DANCE's steps, and earns a silver star" {
+  tab = open_first_routine()
+  choose_number(tab, "DANCE")
+  type_keys(tab, "nuked")
+  expect verdict(tab) == "NUKED works! The clue is to a different answer."
+  tab.press("enter")
+  expect tab.texts(css(".found li")) == ["NUKED"] and tab.is_visible("Encore")
+  expect tab.name_of(css(".found .star")) == "Silver star"
+}

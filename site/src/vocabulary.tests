@@ -14,7 +14,7 @@ test "the book has the everyday words that phrases are made of" {
     the of and to in is you that it he she we they was were be been have had do did will would can
     could well because through another between without against nothing someone already perhaps
     one two three four five six seven eight nine ten eleven twelve thirteen fourteen fifteen sixteen
-    eighteen nineteen twenty
+    eighteen nineteen twenty nuked fired wets student kitchen internet tomorrow welcome goodbye
     """
   expect everyday.words().list().filter(word => not known.has(word)) == []
 }
