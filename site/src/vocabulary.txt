@@ -189,7 +189,8 @@ fetches fetching fete fetes fetter fettered fetters feud feuds fever fevers few 
 fibbed fibbing fibs fiddle fiddles field fields fiend fiends fiery fife fifes fifteen fifth fifty
 fig fight fighting fights figs figure file filed files filing fill filled filling fills film filmed
 filming films fin final finale finales finally find finder finders finding finds fine finer finest
-finger fingers finish finished finishes fins fir fire fires firm firmer firmest firs first fish
+finger fingers finish finished finishes fins fir fire fired fires firm firmer firmest firs first
+fish
 fished fishes fishing fist fists fit fits fitted fitting five fives fix fixed fixes fixing fizz
 fizzed fizzes fizzing fjord fjords flag flags flake flakes flame flames flap flapped flapping flaps
 flare flared flares flaring flash flashed flashes flashing flask flasks flat flaunt flaunted flaunts
@@ -220,7 +221,8 @@ glared glares glaring glass glasses gleam gleamed gleaming gleams glee glen glen
 glides gliding glint glinted glinting glints gloat gloated gloating gloats globe globes gloom glory
 glove gloves glow glowed glowing glows glue glued glues gluing gnat gnats gnaw gnawed gnawing gnaws
 gnome gnomes gnu gnus go goal goals goat goats god gods goes going gold golden golf gone gong gongs
-goo good goofy goon goons goose gore gored gores gorge gorges goring gory gospel got gourd gourds
+goo good goodbye goofy goon goons goose gore gored gores gorge gorges goring gory gospel got gourd
+gourds
 gown gowns grab grabbed grabbing grabs grace graced graces gracing grade graded grades grading grain
 grains gram grams grand grander grandest grant granted granting grants grape grapes grass grasses
 grate grated grates grating grave graves gray grayer grayest graze grazed grazes grazing grease
@@ -267,6 +269,7 @@ image images imitate imitated imitates immense imp import imps in inane inch inc
 indeed indigo inept inert infant infants infer inferred infers ink inks inky inlet inlets inmate
 inmates inn innate inner inns input insane insect insects insert inserted inserts inset inside
 insist insisted insists instant instead intact intend intended intends intense intent intents intern
+internet
 interns intimate into invent invented invents invest invested invests invite invited invites
 inviting ion ions iota irate ire iris irises iron ironed ironing irons is island islands isle isles
 issue issues it itch itched itches itching item items its itself ivory ivy
@@ -282,7 +285,8 @@ jumped jumping jumps jungle jungles junior junk juries jury just jut juts jutted
 kale karma kayak kayaks keel keels keen keener keenest keep keeper keepers keeping keeps keg kegs
 kelp ken kept kernel kettle kettles key keys kick kicked kicking kicks kid kidney kidneys kids kill
 killed killing kills kiln kilns kilt kilts kin kind kinder kindest kinds king kings kink kinks kiss
-kissed kisses kissing kit kite kites kits kitten kittens kiwi kiwis knead kneaded kneading kneads
+kissed kisses kissing kit kitchen kite kites kits kitten kittens kiwi kiwis knead kneaded kneading
+kneads
 knee kneel kneeling kneels knees knell knelled knelling knells knelt knew knife knight knights knit
 knits knitted knitting knob knobs knock knocked knocking knocks knot knots know knowing known knows
 
@@ -358,7 +362,8 @@ nieces nifty nigh night nights nil nimble nine nineteen ninety ninny ninth nip n
 nit nitrate nits no noble nobler noblest nobody nod nodded nodding node nodes nods noel noise noises
 noisy nomad nomads none noodle noodles nook nooks noon nope nor norm normal norms north nose noses
 not notch notches note noted notes nothing notice noticed notices noticing noting notion notions
-noun nouns novel novels now nub nubs nudge nudged nudges nudging null numb number numbers nun nuns
+noun nouns novel novels now nub nubs nudge nudged nudges nudging nuked null numb number numbers nun
+nuns
 nurse nurses nut nutmeg nuts
 
 oaf oafs oak oaks oar oars oasis oat oath oaths oats obey obeyed obeying obeys object objects oboe
@@ -548,7 +553,8 @@ storming storms story stout stove stoves stow straight strain strained strainer 
 strap straps straw straws stray strayed straying strays stream streamed streamer streams street
 streets stress stressed stresses strict stride strides striding strike strikes striking string
 strings strip stripe stripes stripped strips stroke stroked strokes stroking stroll strolled strolls
-strong stronger strum strummed strums strut struts strutted stub stubs stuck stud studied studies
+strong stronger strum strummed strums strut struts strutted stub stubs stuck stud student studied
+studies
 studio studios studs study studying stuff stuffed stuffing stuffs stump stumps stun stung stunned
 stunning stuns stunt stunts sty style styled styles styling sub subject subs subtle success such
 sudden suds sue sued suede suedes sues suet sugar sugars suing suit suite suited suites suiting
@@ -589,7 +595,8 @@ times timid timing tin tine tines tinge tinier tiniest tinker tinkered tinkers t
 tint tinted tinting tints tiny tip tipped tipping tips tipsy tiptoe tiptoed tiptoes tire tired tires
 tiring tissue titan titans tithe tithes title titled titles titling titter to toad toads toast
 toasted toasting toasts today toe toed toeing toes toffee toffees tofu toga togas together toil
-toiled toiling toils token tokens told toll tolled tolling tolls tomato tomb tombs tome tomes ton
+toiled toiling toils token tokens told toll tolled tolling tolls tomato tomb tombs tome tomes
+tomorrow ton
 tone toned toner toners tones tongue tongues tonic tonics toning tons too took tool tools toot
 tooted tooth tooting toots top topic topics topped topping tops torch torches tore torn tort torts
 toss tossed tosses tossing tot total totaled totaling totally totals tote toted totem totems totes
@@ -638,8 +645,10 @@ wasps waste wasted wastes wasting watch watched watches watching water watered w
 waved waver wavers waves waving wax waxed waxes waxing way ways we weak weaker weakest weal wealth
 wean weaned weaning weans wear wearing wears weary weasel weasels weather weave weaver weavers
 weaves weaving web webs wed wedded wedding weds wee weed weeded weeding weeds week weeks weep
-weeping weeps weigh weighed weighing weighs weight weir weird weirder weirdest weirs weld welded
-welding welds well wells welt wend went wept were west wet wetter whale whales what whatever wheat
+weeping weeps weigh weighed weighing weighs weight weir weird weirder weirdest weirs welcome weld
+welded
+welding welds well wells welt wend went wept were west wet wets wetter whale whales what whatever
+wheat
 wheats whee wheel wheeled wheeling wheels when where whet whether whey which while whim whine whined
 whines whining whip whipped whipping whips whir whirl whirled whirling whirls whisk whisked whisking
 whisks whisper whispers whistle whistled whistles white whiter whitest whiz who whoa whole whom
