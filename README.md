@@ -7,35 +7,25 @@ It's written in Stet. Stet's pages are experimental, and this one has been tried
     stet run --watch    # serves it at http://127.0.0.1:8080 (needs Node 22.15 or later)
     stet release        # proves it, tests it, and writes the site to site/dist
 
-## Open questions for the owner
-
-The spec doesn't settle these. Each says what the page does today.
-
-- **Should half-placed breaks outlast a reload?** They don't, and nor does a half-tapped word. Saving them would add to the saved format.
-- **May a hint turn a letter break into a word break?** It may, even if another answer would leave that break as it is. Otherwise a player who tapped a gap once, where the clued answer has a space, would be led away from the clue.
-- **Should hints stop at an answer that isn't in lights yet?** They go on if the clued one lies beyond it, so Hint turns SEW into SEAT, and SEW isn't recorded. Stopping would mean that hints alone never reach SEAT.
-- **Is AT ONE an answer to ATONE?** It isn't, since no letter changes. But KIT TEN and KITTEN count as two answers to CAKE.
-- **Should the word book come from a real dictionary?** It lacks many words, above all the longer ones, and the page says "no other reading" if the book has none. A larger book would set more routines, and give hints more obscure answers.
-
 ## Playing
 
 - **Tap between two steps** to end a letter, again to end a word, and once more to join them up. Drag a break to move it.
 - **Or spell.** The Morse chart lights the letters that fit the next steps, and you can press or type them. Space ends a word, Backspace takes back the last letter, space or break, and Enter puts the answer in lights.
 - **The word book** lists the words that begin with what you've spelled, and can be narrowed to those that fit the steps.
-- **The playbill** has 18 routines. Any answer earns a silver star, and the one in the clue earns gold. Stars are saved in the browser. Each routine keeps its half-placed breaks while you try others, but not after a reload.
+- **The playbill** has 18 routines. Any answer earns a silver star, and the one in the clue earns gold. Stars are saved in the browser.
 - **Your own word** lets you tap out up to eight letters, set them as a routine, and copy a link for a friend.
 
 ## The rules
 
-1. **An answer has exactly the routine's dots and dashes, in the same order.** It's one to three words from the word book, and it has to spell different letters, so AT ONE is no answer to ATONE.
+1. **An answer has exactly the routine's dots and dashes, in the same order.** It's one to three words from the word book, and it has to spell different letters, so AT ONE is no answer to ATONE. Answers that differ only by a space are distinct, so KIT TEN and KITTEN are two answers to CAKE.
 2. **A routine is set only if it has another reading.** That goes for the playbill, a tapped word and a link alike. The routine's own word needn't be in the book, so a name will do.
-3. **Hints keep your breaks whenever a solution can.** A letter break that grows into a word break counts as kept. Your breaks come before the clue, so a hint may lead to another answer, even one that you've found. If no answer has all of them as they are, hints head for one that removes the fewest, and of those, one that shrinks the fewest word breaks to letter breaks. They do that before they add any.
+3. **Hints keep your breaks whenever a solution can.** A hint may turn a letter break into a word break, which counts as keeping it. Your breaks come before the clue, so a hint may lead to another answer, even one that you've found. If no answer has all of them as they are, hints head for one that removes the fewest, and of those, one that shrinks the fewest word breaks to letter breaks. They do that before they add any. Hints may go on past an answer to the clued one, as from SEW to SEAT.
 4. **A dance has the routine's steps in order, and rests only at breaks.** In a duet, both dancers rest wherever either has a break.
 5. **Only a real answer earns a star.** Saved answers are judged again as they're read, and each counts once. One that fails isn't shown, but stays saved, in case a later word book has its words.
 6. **Space and Enter never press again what was clicked.** After a click, tap or drag in a routine or in Your own word, they do what they do after typing, and the page doesn't scroll. So Enter never changes your breaks, but puts an answer in lights, or goes on from one that's there. They do press a gap or a button that you've reached by Tab or the arrow keys, which go on from the gap that was last clicked. The search box, its switch, the top bar and the playbill keep their keys.
 7. **Backspace and Take back take back one thing.** First is the routine's last letter, if it was spelled or placed from the word book in your latest move. It has no break, so none changes, and the status line says "Took back W." until the next move or dance. Otherwise the last break becomes a letter break if it's a word break, and goes if it isn't. So a letter that fits, or a Space that ends a word, followed by Backspace, leaves your breaks as they were. Like any move, it takes an answer out of lights.
-
-The word book, site/src/vocabulary.txt, has about 9,000 words of up to eight letters. It was written for this game, and will be missing some real ones.
+8. **Unfinished work lasts until a reload.** Each routine keeps its half-placed breaks while you try others, and Your own word keeps a half-tapped word. Neither is saved.
+9. **The word book is the game's own, and lacks some real words.** It's site/src/vocabulary.txt, and has about 9,000 words of up to eight letters.
 
 ## What's proved
 
