@@ -243,3 +243,12 @@ test "the chart stays under a thumb, though the steps are off the top of a phone
   tab.click(chart_key("e"))
   expect tab.bounding_box(css(".chart")) == before
 }
+
+test "Enter puts an answer to one's own word in lights, after Copy link was clicked" {
+  tab = open_tab("/?word=TAP")
+  tab.click("Answer TAP")
+  type_keys(tab, "keg")
+  tab.click("Copy link")
+  tab.press("enter")
+  expect tab.texts(css(".found li")) == ["KEG"] and tab.is_visible("Encore")
+}
