@@ -14,6 +14,7 @@ It's written in Stet. Stet's pages are experimental, and this one has been tried
 - **The word book** lists the words that begin with what you've spelled, and can be narrowed to those that fit the steps.
 - **The playbill** has 18 routines. Any answer earns a silver star, and the one in the clue earns gold. Stars are saved in the browser.
 - **Your own word** lets you tap out up to eight letters, set them as a routine, and copy a link for a friend.
+- **Dance-off** is six rounds against Ruby, in which you take turns to lead, and an answer scores for the breaks that it moves.
 
 ## The rules
 
@@ -26,6 +27,19 @@ It's written in Stet. Stet's pages are experimental, and this one has been tried
 7. **Backspace and Take back take back one thing.** First is the routine's last letter, if it was spelled or placed from the word book in your latest move. It has no break, so none changes, and the status line says "Took back W." until the next move or dance. Otherwise the last break becomes a letter break if it's a word break, and goes if it isn't. So a letter that fits, or a Space that ends a word, followed by Backspace, leaves your breaks as they were. Like any move, it takes an answer out of lights.
 8. **Unfinished work lasts until a reload.** Each routine keeps its half-placed breaks while you try others, and Your own word keeps a half-tapped word. Neither is saved.
 9. **The word book is the game's own, and lacks some real words.** It's site/src/vocabulary.txt, and has about 9,000 words of up to eight letters.
+
+## The rules of a dance-off
+
+1. **There are six rounds.** You lead the odd ones and Ruby the even, and the other dancer answers. Whoever's turn it is always has an allowed move.
+2. **Every lead and answer is one word from the word book, and no word is played twice.** An answer has exactly its lead's steps, and a lead must have an allowed answer. After round 1, a lead begins with the latest answer's last letter, unless no such lead is left.
+3. **An answer scores one for each gap where just one of the two words has a break.** Each Hint or Suggest gives Ruby one. The totals are those points, and nothing else.
+4. **Ruby answers with the allowed word that scores most,** the alphabetically first on a tie. She leads with the first allowed lead at or after the latest answer spelled backward, or else with the first allowed lead.
+5. **Your lead is entered as in Your own word.** One that isn't allowed is refused for the first of these: its first letter, not being in the book, having been played, or having no one-word answer left. Suggest fills in the first allowed lead that begins with your letters, counting one that's still being tapped, or else the first allowed lead. It's off while your word is allowed. Ruby's answer is secret until you play.
+6. **Your answer is made as in any routine.** Hints count only allowed answers, and of those that suit your breaks equally well, they head for the one that Ruby would choose. Hint is off while the board is an allowed answer.
+7. **A settled round can't be changed.** Encore repeats its duet, and scores nothing. Enter or the button goes on, even during the dance, and from round 6 it goes on to the finish.
+8. **The record counts each finished dance-off once,** as round 6 is settled. Start over begins afresh at once, and records nothing.
+9. **The dance-off and the record are saved, and every tab shares them.** Half-placed breaks and a half-tapped lead last until a reload. A saved dance-off is played through again as it's read, Ruby's choices included. If it breaks a rule, it's dropped, and the page says so until your next move. That can follow a change to the word book. The record is kept.
+10. **A dance-off never touches stars, found answers, other routines' breaks or Your own word.**
 
 ## What's proved
 
