@@ -57,6 +57,49 @@ pub fn Contest.new(take book: Frozen<List<Word>>) -> Contest {
   Contest { book }
 }
 
+// Takes up a dance-off where it was left, unless it breaks a rule.
+pub fn Contest.resume(
+  take book: Frozen<List<Word>>,
+  take played: List<Word>,
+  is_settled: Bool,
+  hints: Size,
+  suggestions: Size,
+) -> Contest? {
+  claim (result is not none)
+    == (can_stop_at(played.size, is_settled, hints)
+      and every at, word in played { is_next(word, played[..at], book) })
+  claim if result is some(resumed) {
+    (resumed.played, resumed.is_settled, resumed.hints, resumed.suggestions)
+      == (played, is_settled, hints, suggestions)
+  }
+
+  if not can_stop_at(played.size, is_settled, hints) { return none }
+  for at, word in played {
+    if not comes_next(word, played[..at], book) { return none }
+  }
+
+  Contest { book, played, is_settled, hints, suggestions }
+}
+
+fn comes_next(word: Word, before: [Word], book: [Word]) -> Bool {
+  claim result == is_next(word, before, book)
+
+  match before.size % 4 {
+    0 => trading.refusal(word, before, book) is none
+    1 => answers_to_latest(before, book).first() == word
+    2 => rubys_lead(before, book) == word
+    else => answers_to_latest(before, book).has(word)
+  }
+}
+
+fn answers_to_latest(played: [Word], book: [Word]) -> List<Word> {
+  trading.answers(played[played.size - 1], played[..played.size - 1], book)
+}
+
+fn rubys_lead(played: [Word], book: [Word]) -> Word? {
+  trading.first_lead(:at_or_after(played[played.size - 1].letters.reversed()), played, book)
+}
+
 pub fn Contest.stage(self) -> Stage {
   if @is_settled { return :settled }
   if @played.size == 2 * round_count { return :finished }
@@ -114,8 +157,7 @@ spec fn Contest.allows_answer(self, word: Word) -> Bool {
 fn Contest.answers(self) -> List<Word> {
   claim every word: Word { result.has(word) == @allows_answer(word) }
 
-  if @stage() != :answering { return [] }
-  trading.answers(@played[@played.size - 1], @played[..@played.size - 1], @book)
+  if @stage() == :answering { answers_to_latest(@played, @book) } else { [] }
 }
 
 // Leaves a settled round. If the next is Ruby's, she leads.
@@ -127,9 +169,7 @@ pub fn Contest.go_on(edit self) -> Bool {
 
   if not @is_settled { return false }
   if @played.size % 4 == 2 {
-    backward = @played[@played.size - 1].letters.reversed()
-    lead = trading.first_lead(:at_or_after(backward), @played, @book)
-    @played.push(lead else panic("the word book has leads for every round"))
+    @played.push(rubys_lead(@played, @book) else panic("the word book has leads for every round"))
   }
 
   @is_settled = false

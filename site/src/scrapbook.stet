@@ -1,0 +1,40 @@
+// What's saved of dance-offs: the one that's under way, and the record of those that are over.
+import json { Json }
+
+import ./contest { Contest, Outcome }
+import ./morse { Word }
+
+// This may have been written by hand, or with another word book. It has no points or totals, so
+// they can't disagree with its words.
+pub data Notes { played: List<Text>, is_settled: Bool, hints: Size, suggestions: Size }
+Notes is Json
+
+pub const blank_notes = Notes { played: [], is_settled: false, hints: 0, suggestions: 0 }
+
+pub fn Notes.of(dance_off: Contest) -> Notes {
+  Notes {
+    played: dance_off.played.map(word => word.text()),
+    is_settled: dance_off.is_settled,
+    hints: dance_off.hints,
+    suggestions: dance_off.suggestions,
+  }
+}
+
+// Returns none if they break a rule.
+pub fn Notes.resume(self, book: Frozen<List<Word>>) -> Contest? {
+  var played = List<Word>()
+  for text in @played { played.push(try Word.parse(text)) }
+
+  Contest.resume(book, played, @is_settled, @hints, @suggestions)
+}
+
+pub data Record { wins: Size = 0, losses: Size = 0, ties: Size = 0 }
+Record is Json
+
+pub fn Record.add(edit self, outcome: Outcome) {
+  match outcome {
+    :win => @wins += 1
+    :loss => @losses += 1
+    :tie => @ties += 1
+  }
+}
