@@ -1,6 +1,7 @@
 import icons { Icon }
 import widgets/toasts
 
+import ./attempt_view
 import ./game
 import ./keyboard
 import ./lobby_view { CurtainCall, Lobby }
@@ -39,7 +40,7 @@ view Page() {
 fn press_key(event: KeyEvent) {
   if event.in_text_field or keyboard.is_shortcut(event) { return }
   match game.screen {
-    :routine => play_view.press_key(event)
+    :routine => attempt_view.press_key(game.current, event)
     :rehearsal => rehearsal_view.press_key(event)
     :lobby | :curtain_call => {}
   }

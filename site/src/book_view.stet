@@ -1,4 +1,5 @@
 // The word book follows the word that's being spelled, unless something else is looked up.
+import ./attempt { attempt }
 import ./game
 import ./morse { Word }
 import ./steps_view { Steps }
@@ -6,27 +7,27 @@ import ./vocabulary
 
 const most_shown = 60
 
-pub view Book() {
+pub view Book(current: attempt, how_many: Str) {
   var search = ""
   var only_fitting = false
 
   live prefix = if @search.is_blank() {
-    game.board.word_so_far()
+    current.board.word_so_far()
   } else {
     @search.trim().upper_ascii()
   }
 
   live matches = vocabulary.starting_with(game.known_words, @prefix)
-    .filter(word => not @only_fitting or game.board.fits_word(word))
+    .filter(word => not @only_fitting or current.board.fits_word(word))
 
   task forget_search {
-    restart on game.word
+    restart on current.word
 
     @search = ""
   }
 
   fn place(word: Word) {
-    game.place_word(word)
+    current.place_word(word)
     @search = ""
   }
 
@@ -47,7 +48,7 @@ pub view Book() {
     <div class="entries" tabindex="0" role="group" aria-label="Words">
       if @prefix.is_empty() and not @only_fitting {
         <p class="invitation">
-          "An answer is one to three of these {game.known_words.size.with_commas()} words. "
+          "An answer is {how_many} of these {game.known_words.size.with_commas()} words. "
           "Spell a letter, and the book opens at the words that begin with it."
         </p>
       } else {

@@ -1,7 +1,7 @@
 // The routine that's being played, with a button in each gap between its steps.
 import widgets/list_keys
 
-import ./game
+import ./attempt { attempt }
 import ./keyboard
 import ./rhythm_view { Rhythm }
 import ./wording
@@ -9,12 +9,12 @@ import ./wording
 // A break that's being dragged has come from one gap, and is now at another.
 data Drag { pointer: Int, from: Int, at: Int }
 
-pub view Gaps() {
+pub view Gaps(current: attempt, on.enter) {
   var drag: Drag? = none
   var was_dragged = false
 
   // Tab stops at just this gap, and the arrow keys reach the rest.
-  var current: Size = 0
+  var tab_stop: Size = 0
 
   fn grab(gap: Int, event: PointerEvent) {
     if @drag is not none or event.button != 0 { return }
@@ -22,7 +22,7 @@ pub view Gaps() {
 
     // A finger's drag ends in no mouseup, so the page wouldn't take it for a click.
     keyboard.focus_steps()
-    if game.board.pauses[gap] != :no_break {
+    if current.board.pauses[gap] != :no_break {
       @drag = Drag { pointer: event.id, from: gap, at: gap }
     }
   }
@@ -33,29 +33,29 @@ pub view Gaps() {
     offset = (event.x / event.width).floor().to_int() else return
     if event.id != held.pointer or held.from + offset == held.at { return }
     @was_dragged = true
-    @drag = Drag { ..held, at: game.slide(held.at, held.from + offset) }
+    @drag = Drag { ..held, at: current.slide(held.at, held.from + offset) }
   }
 
   fn put_back() {
-    if @drag is some(held) { _ = game.slide(held.at, held.from) }
+    if @drag is some(held) { _ = current.slide(held.at, held.from) }
     @drag = none
   }
 
   // A drag ends in a click, which mustn't change the gap that it began in. A key's click has no
   // count.
   fn click(gap: Int, event: PointerEvent) {
-    if not @was_dragged or event.click_count == 0 { game.cycle(gap) }
+    if not @was_dragged or event.click_count == 0 { current.cycle(gap) }
   }
 
   fn press_key(event: KeyEvent) {
     if keyboard.is_shortcut(event) { return }
     if list_keys.move_for(event.key, :row) is some(move) {
-      next = list_keys.item_after(move, @current, game.board.gap_count(), :stop, _ => true)
-      Window.focus("gap-{next else @current}")
+      next = list_keys.item_after(move, @tab_stop, current.board.gap_count(), :stop, _ => true)
+      Window.focus("gap-{next else @tab_stop}")
     } else if event.target_is_self and event.key == " " {
-      game.end_word()
+      current.end_word()
     } else if event.target_is_self and event.key == "Enter" and not event.repeat {
-      game.go_on()
+      on.enter()
     } else {
       return
     }
@@ -64,24 +64,24 @@ pub view Gaps() {
   }
 
   <Rhythm
-    lead={game.lead_reading}
-    partner={game.reading}
+    lead={current.lead_reading}
+    partner={current.reading}
     id="rhythm"
     aria-label="The routine"
     tabindex="-1"
     on.keydown={press_key(event)}
   >
-    for gap in 0..game.board.gap_count() {
-      pause = game.board.pauses[gap]
+    for gap in 0..current.board.gap_count() {
+      pause = current.board.pauses[gap]
       <button
         id="gap-{gap}"
         class="gap plain"
-        class.hinted={game.hint?.gap == gap}
+        class.hinted={current.hint?.gap == gap}
         data-pause={pause.name}
         style.grid-column-start={2 * gap + 2}
         aria-label="After step {gap + 1}: {wording.pause_name(pause)}"
-        tabindex={if gap == @current { 0 } else { -1 }}
-        on.focus={@current = gap}
+        tabindex={if gap == @tab_stop { 0 } else { -1 }}
+        on.focus={@tab_stop = gap}
         on.click={click(gap, event)}
         on.pointerdown={grab(gap, event)}
         on.pointermove={pull(event)}

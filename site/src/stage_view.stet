@@ -55,8 +55,8 @@ table line_at_rest(screen: Screen, dancer: Dancer) -> List<Sign> {
 }
 
 fn own_line() -> List<Sign> {
-  if game.board.is_blank() and not game.is_answer { return [] }
-  signs(game.reading.text(), if game.is_in_lights { :lit } else { :dim })
+  if game.current.board.is_blank() and not game.current.is_answer { return [] }
+  signs(game.current.reading.text(), if game.current.is_in_lights { :lit } else { :dim })
 }
 
 fn signs(text: Str, glow: Glow) -> List<Sign> {
@@ -66,5 +66,5 @@ fn signs(text: Str, glow: Glow) -> List<Sign> {
 fn is_celebrating() -> Bool {
   show.playing?.kind == :duet
     or game.screen == :curtain_call
-    or (game.screen == :routine and game.is_in_lights)
+    or (game.screen == :routine and game.current.is_in_lights)
 }

@@ -1,0 +1,118 @@
+// A board that's being played, with the player's moves on it and the dances that go with them.
+import ./board { Board }
+import ./hints { Hint }
+import ./morse { Letter, Word }
+import ./reading { Reading }
+import ./routine { Routine }
+import ./score { Score }
+import ./show
+
+pub helper attempt(first: Routine, known_words: [Word]) {
+  pub var board = Board(first)
+
+  // Whether the answer on the board has been danced as a duet.
+  pub var is_in_lights = false
+
+  // The hint that made the latest move, if one did.
+  pub var hint: Hint? = none
+
+  // A letter that was typed, and that the next steps don't spell.
+  pub var misfit: Letter? = none
+
+  // The routine's last letter, if it has just been taken back. No break shows that it has gone.
+  pub var taken_back: Letter? = none
+
+  pub live word = @board.routine.word
+  pub live lead_reading = Reading.of([@word])
+  pub live reading = @board.reading()
+  pub live verdict = @board.judge(known_words)
+  pub live is_answer = @verdict is :answer(_)
+
+  pub fn take_up(next: Board) {
+    @board = next
+    after_move()
+  }
+
+  pub fn cycle(gap: Int) {
+    @board.cycle(gap)
+    after_move()
+    if @board.pauses[gap] == :letter_break { dance_letter_ending(gap + 1) }
+  }
+
+  // Returns the gap in which the break ends up.
+  pub fn slide(from: Int, to: Int) -> Int {
+    reached = @board.slide(from, to)
+    if reached != from { after_move() }
+    reached
+  }
+
+  pub fn spell(letter: Letter) {
+    if not @board.spell(letter) {
+      @misfit = letter
+      return
+    }
+
+    after_move()
+    show.perform(Score.aside(:partner, letter.steps))
+  }
+
+  pub fn place_word(placed: Word) {
+    @board.place_word(placed)
+    after_move()
+  }
+
+  pub fn end_word() {
+    if @board.end_word() { after_move() } else { @misfit = none }
+  }
+
+  pub fn take_back() {
+    letter = @board.take_back()
+    after_move()
+    @taken_back = letter
+  }
+
+  pub fn clear() {
+    @board.clear()
+    after_move()
+  }
+
+  // `hinted` is the board as the hint has left it.
+  pub fn follow_hint(hinted: Board, taken: Hint) {
+    take_up(hinted)
+    @hint = taken
+    if taken.now != :no_break { dance_letter_ending(taken.gap + 1) }
+  }
+
+  // Whatever was being danced or shown was for the breaks as they were.
+  fn after_move() {
+    @is_in_lights = false
+    @hint = none
+    @misfit = none
+    @taken_back = none
+    show.stop()
+  }
+
+  fn dance_letter_ending(end: Int) {
+    group = @reading.groups().first_where(group => group.end() == end) else return
+    if group.letter() is not none { show.perform(Score.aside(:partner, group.steps)) }
+  }
+
+  // The player has gone on from any letter that didn't fit or was taken back, so the verdict is
+  // shown again.
+  fn dance(score: Score) {
+    @misfit = none
+    @taken_back = none
+    show.perform(score)
+  }
+
+  pub fn dance_lead() { dance(Score.alone(:solo, :lead, @lead_reading)) }
+
+  pub fn dance_own() {
+    dance(Score.alone(if @is_answer { :solo } else { :flop }, :partner, @reading))
+  }
+
+  pub fn put_in_lights() {
+    @is_in_lights = true
+    dance(Score.duet(@lead_reading, @reading))
+  }
+}
