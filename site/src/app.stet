@@ -12,6 +12,7 @@ import ./rehearsal_view { Rehearsal }
 import ./show
 import ./speakers { Speakers, WebAudio }
 import ./stage_view { Stage }
+import ./tapping_view
 
 with Speakers = WebAudio {}
 
@@ -41,7 +42,7 @@ fn press_key(event: KeyEvent) {
   if event.in_text_field or keyboard.is_shortcut(event) { return }
   match game.screen {
     :routine => attempt_view.press_key(game.current, event)
-    :rehearsal => rehearsal_view.press_key(event)
+    :rehearsal => tapping_view.press_key(rehearsal.current, event)
     :lobby | :curtain_call => {}
   }
 }

@@ -1,36 +1,22 @@
 // The player's own word, before it's set as a routine. Ruby dances each step as it's given.
-import ./draft { Draft }
 import ./game
-import ./morse { Letter, Step }
+import ./morse { Word }
 import ./routine { Routine }
-import ./score { Score }
-import ./show
+import ./tapping { tapping }
 
-pub var draft = Draft()
+pub live current = tapping(:lead)
 
 // This is none unless the word has another reading.
-pub live proposal = routine_for(@draft)
+pub live proposal = routine_for(@current.word)
 
-fn routine_for(tapped: Draft) -> Routine? { Routine.set(try tapped.word(), game.known_words) }
+fn routine_for(tapped: Word?) -> Routine? { Routine.set(try tapped, game.known_words) }
 
 pub fn begin() {
   game.visit(:rehearsal)
   Window.focus("rhythm")
 }
 
-pub fn tap(step: Step) {
-  if @draft.tap(step) { show.perform(Score.aside(:lead, [step])) }
-}
-
-pub fn add(letter: Letter) {
-  if @draft.add(letter) { show.perform(Score.aside(:lead, letter.steps)) }
-}
-
-pub fn pause() { @draft.pause() }
-
-pub fn erase() { @draft.erase() }
-
 pub fn set_routine() {
   game.start(@proposal else return)
-  @draft = Draft()
+  @current.clear()
 }

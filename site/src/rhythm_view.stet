@@ -4,12 +4,13 @@ import ./show
 
 // Each step is two columns of a grid, so that a child can reach from the middle of one step to the
 // middle of the next.
-pub view Rhythm(lead: Reading, partner: Reading?, children: view(), ...div) {
+pub view Rhythm(lead: Reading?, partner: Reading?, children: view(), ...div) {
+  live steps = lead?.steps else partner?.steps else []
   live is_performing = show.playing is some(score) and score.kind != :aside
 
-  <div ... class="rhythm" role="group" style.--steps={max(lead.steps.size, 1)}>
-    <Letters reading={lead} class="lead"/>
-    for at, step in lead.steps key at {
+  <div ... class="rhythm" role="group" style.--steps={max(@steps.size, 1)}>
+    if lead is some(reading) { <Letters reading={reading} class="lead"/> }
+    for at, step in @steps key at {
       <span
         class="step"
         class.landing={@is_performing and at == show.landed - 1}

@@ -48,7 +48,7 @@ table line_at_rest(screen: Screen, dancer: Dancer) -> List<Sign> {
   :lobby        | :partner => signs("DIFFERENT WORD", :lit)
   :routine      | :lead    => signs(game.word.text(), :lit)
   :routine      | :partner => own_line()
-  :rehearsal    | :lead    => signs(morse.spell(rehearsal.draft.letters), :lit)
+  :rehearsal    | :lead    => signs(morse.spell(rehearsal.current.draft.letters), :lit)
   :rehearsal    | :partner => []
   :curtain_call | :lead    => signs("THANK YOU", :lit)
   :curtain_call | :partner => signs("GOOD NIGHT", :lit)
