@@ -78,6 +78,7 @@ body, .theater { background: var(--night); color: var(--cream); }
 .aids small { color: var(--faint); }
 
 .verdict { min-height: 1.5em; color: #d5d0f0; text-align: center; }
+.verdict.is-answer { color: var(--partner); font-weight: 600; }
 
 .controls { display: flex; flex-wrap: wrap; gap: 8px; }
 .onward { display: flex; gap: 8px; margin-left: auto; }

@@ -2,6 +2,8 @@ import icons { Icon }
 import widgets/toasts
 
 import ./attempt_view
+import ./dance_off
+import ./dance_off_view { DanceOff }
 import ./game
 import ./keyboard
 import ./lobby_view { CurtainCall, Lobby }
@@ -31,6 +33,7 @@ view Page() {
         :lobby => <Lobby/>
         :routine => <Play/>
         :rehearsal => <Rehearsal/>
+        :dance_off => <DanceOff/>
         :curtain_call => <CurtainCall/>
       }
     </main>
@@ -43,6 +46,7 @@ fn press_key(event: KeyEvent) {
   match game.screen {
     :routine => attempt_view.press_key(game.current, event)
     :rehearsal => tapping_view.press_key(rehearsal.current, event)
+    :dance_off => dance_off_view.press_key(event)
     :lobby | :curtain_call => {}
   }
 }
@@ -58,6 +62,9 @@ view Bar() {
       </button>
       <button aria-label="Your own word" on.click={rehearsal.begin()}>
         <Icon name={icons.footprints}/><span class="wide-only">"Your own word"</span>
+      </button>
+      <button aria-label="Dance-off" on.click={dance_off.begin()}>
+        <Icon name={icons.trophy}/><span class="wide-only">"Dance-off"</span>
       </button>
       <button
         class="icon"

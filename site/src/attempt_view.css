@@ -26,8 +26,6 @@
   color: var(--partner);
 }
 
-.verdict.is-answer { color: var(--partner); font-weight: 600; }
-
 @media (max-width: 700px) {
   .floor { grid-template: "track track" auto "lead partner" auto / 1fr 1fr; gap: 2px 8px; }
   .floor .dance.partner { margin-bottom: 0; }

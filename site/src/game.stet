@@ -12,7 +12,7 @@ import ./routine { Routine }
 import ./show
 import ./vocabulary
 
-pub type Screen = lobby | routine | rehearsal | curtain_call
+pub type Screen = lobby | routine | rehearsal | dance_off | curtain_call
 
 pub var screen = Screen.lobby
 

@@ -1,6 +1,7 @@
 // The first screen, which shows how the game works, and the last, which counts the stars.
 import icons { Icon }
 
+import ./dance_off
 import ./game
 import ./links
 import ./morse { Word }
@@ -44,6 +45,7 @@ pub view Lobby() {
           <Icon name={icons.play}/>{invitation()}
         </button>
         <button on.click={rehearsal.begin()}>"Tap out your own word"</button>
+        <button on.click={dance_off.begin()}><Icon name={icons.trophy}/>"Dance-off"</button>
       </div>
     </div>
     <figure>
@@ -97,6 +99,7 @@ pub view CurtainCall() {
         if @is_complete { "From the top" } else { "Go back for gold" }
       </button>
       <button on.click={rehearsal.begin()}>"Tap out your own word"</button>
+      <button on.click={dance_off.begin()}><Icon name={icons.trophy}/>"Dance-off"</button>
     </div>
   </section>
 }

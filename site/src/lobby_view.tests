@@ -61,4 +61,6 @@ test "the whole show can be played by typing the clued answers" {
 
   expect tab.is_visible("A standing ovation! Every clue is answered.")
   expect tab.texts(css(".takings")) == ["18 gold and 0 silver, from 18 routines"]
+  tab.click(css(".curtain-call button", text: "Dance-off"))
+  expect tab.is_visible("Play my lead")
 }

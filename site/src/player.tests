@@ -96,3 +96,21 @@ pub fn give_answer(tab: BrowserTab, answer: Str) {
   type_keys(tab, answer.lower_ascii())
   tab.click("Put it in lights")
 }
+
+pub fn open_dance_off() -> BrowserTab {
+  tab = open_tab("/")
+  go_to_dance_off(tab)
+  tab
+}
+
+pub fn go_to_dance_off(tab: BrowserTab) { tab.click(css(".bar [aria-label=Dance-off]")) }
+
+// Plays a lead or an answer.
+pub fn play(tab: BrowserTab, word: Str) {
+  type_keys(tab, word)
+  tab.press("enter")
+}
+
+pub fn heading(tab: BrowserTab) -> Text { tab.texts(css(".round h2")).join("") }
+
+pub fn standing(tab: BrowserTab) -> Text { tab.texts(css(".round header p")).join(", ") }

@@ -21,25 +21,29 @@ pub fn performed_by(dancer: Dancer) -> Reading? {
   if score.kind == :aside { none } else { score.reading_of(dancer) }
 }
 
-pub action perform(score: Score) {
+pub fn perform(score: Score) { perform_in_turn([score]) }
+
+pub action perform_in_turn(scores: List<Score>) {
   restart if running
 
-  @playing = score
-  @beat = 0.0
-  if not @is_muted { Speakers.play(soundtrack.cues(score)) }
+  for score in scores {
+    @playing = score
+    @beat = 0.0
+    if not @is_muted { Speakers.play(soundtrack.cues(score)) }
 
-  // Going by the clock, and not by counting frames, keeps a slow screen in time with the sound.
-  start = await Window.next_frame()
-  while @beat < F64(score.length()) {
-    now = await Window.next_frame()
-    @beat = (now - start) / 1000.0 / seconds_per_beat
+    // Going by the clock, and not by counting frames, keeps a slow screen in time with the sound.
+    start = await Window.next_frame()
+    while @beat < F64(score.length()) {
+      now = await Window.next_frame()
+      @beat = (now - start) / 1000.0 / seconds_per_beat
+    }
   }
 
   @playing = none
 }
 
 pub fn stop() {
-  perform.stop()
+  perform_in_turn.stop()
   @playing = none
   Speakers.hush()
 }

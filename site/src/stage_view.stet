@@ -1,4 +1,5 @@
 // The stage is a stack of drawings, so that what moves doesn't repaint what stands still.
+import ./dance_off
 import ./dancers_view { Dancers }
 import ./game { Screen }
 import ./marquee_view { Glow, Marquee, Sign }
@@ -50,8 +51,25 @@ table line_at_rest(screen: Screen, dancer: Dancer) -> List<Sign> {
   :routine      | :partner => own_line()
   :rehearsal    | :lead    => signs(morse.spell(rehearsal.current.draft.letters), :lit)
   :rehearsal    | :partner => []
+  :dance_off    | _        => dance_off_line(dancer)
   :curtain_call | :lead    => signs("THANK YOU", :lit)
   :curtain_call | :partner => signs("GOOD NIGHT", :lit)
+}
+
+fn dance_off_line(dancer: Dancer) -> List<Sign> {
+  match (dance_off.stage, dancer) {
+    (:leading, :partner) => signs(morse.spell(dance_off.lead.draft.letters), :dim)
+    (:settled, _) => settled_line(dancer)
+    else => []
+  }
+}
+
+fn settled_line(dancer: Dancer) -> List<Sign> {
+  pair = dance_off.latest else return []
+  if dancer == :partner { return signs(pair.players_word().text(), :lit) }
+
+  // While the player dances a lead alone, Ruby has yet to answer it.
+  if show.performed_by(:partner) is none { signs(pair.rubys_word().text(), :lit) } else { [] }
 }
 
 fn own_line() -> List<Sign> {
@@ -67,4 +85,5 @@ fn is_celebrating() -> Bool {
   show.playing?.kind == :duet
     or game.screen == :curtain_call
     or (game.screen == :routine and game.current.is_in_lights)
+    or (game.screen == :dance_off and dance_off.stage is :settled | :finished)
 }

@@ -1,6 +1,6 @@
 // A word that's being tapped out. Its dancer dances each step as it's given.
 import ./draft { Draft }
-import ./morse { Letter, Step }
+import ./morse { Letter, Step, Word }
 import ./reading { Reading }
 import ./score { Dancer, Score }
 import ./show
@@ -25,4 +25,11 @@ pub helper tapping(whose: Dancer) {
   pub fn erase() { @draft.erase() }
 
   pub fn clear() { @draft = Draft() }
+
+  pub fn fill(whole: Word) {
+    clear()
+    for letter in whole.letters {
+      if not @draft.add(letter) { panic("no word in the book is too long to tap out") }
+    }
+  }
 }

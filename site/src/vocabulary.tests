@@ -1,7 +1,13 @@
+import ./draft
+
 test "the vocabulary is in alphabetical order, and has no word twice" {
   texts = load().map(word => word.text())
   expect texts.size > 9000
   for at in 1..texts.size { expect texts[at - 1] < texts[at] }
+}
+
+test "every word is short enough to be tapped out as a lead" {
+  expect load().all(word => word.letters.size <= draft.max_letters)
 }
 
 test "the only words of one letter are A and I" {

@@ -1,9 +1,11 @@
-// What the page says about the board.
+// What the page says about the board, and about a dance-off.
 import ./board { Verdict }
+import ./contest { Pair }
 import ./hints { Hint }
-import ./morse { Letter, Pause }
+import ./morse { Letter, Pause, Word }
 import ./phrases
 import ./routine
+import ./trading { Refusal }
 
 pub table pause_name(pause: Pause) -> Str {
   :no_break     => "no break"
@@ -19,7 +21,7 @@ pub fn verdict_line(verdict: Verdict, clued: Text?) -> Text {
     :not_a_letter(group) => "Steps {group.start + 1} to {group.end()} aren’t a letter yet."
     :same_letters => "Those are Ruby’s own letters. Move a break to spell something else."
     :too_many_words => "All real words, but the marquee holds only {routine.max_words}."
-    :unknown_word(word) => "{word} isn’t in the word book."
+    :unknown_word(word) => unknown_line(word)
   }
 }
 
@@ -46,3 +48,42 @@ pub fn misfit_line(letter: Letter) -> Text {
 }
 
 pub fn taken_back_line(letter: Letter) -> Text { "Took back {letter.text()}." }
+
+// `latest` is the latest answer, if there has been one.
+pub fn lead_heading(latest: Word?, needed: Letter?) -> Text {
+  if needed is some(letter) { return "Your lead. It must begin with {letter.text()}." }
+  spent = latest?.letters.last() else return "Your lead. Any letter will do."
+  "Your lead. None with {spent.text()} is left, so any letter will do."
+}
+
+pub fn lead_line(lead: Word?, refusal: Refusal?) -> Text {
+  text = lead?.text() else return "Tap out a word. Ruby will answer it, and score for each break that she moves."
+  reason = refusal else return "{text} can be played. What will Ruby make of it?"
+  match reason {
+    :wrong_letter(needed) => "{text} has the wrong first letter. This lead needs {needed.text()}."
+    :not_in_book => unknown_line(text)
+    :already_played => played_line(text)
+    :no_answer_left => "{text} has no one-word answer left."
+  }
+}
+
+fn unknown_line(word: Str) -> Text { "{word} isn’t in the word book." }
+
+fn played_line(word: Str) -> Text { "{word} has already been played." }
+
+pub fn settled_heading(pair: Pair) -> Text {
+  who = if pair.is_led_by_player() { "Ruby answers" } else { "You answer" }
+  "{who} {pair.answer.text()} for {pair.points}."
+}
+
+// `moved` has the gaps where just one of the words has a break.
+pub fn settled_line(pair: Pair, moved: [Int]) -> Text {
+  var steps = moved.map(gap => "{gap + 1}")
+  last = steps.pop() else panic("two words with the same steps have different breaks")
+  places = if steps.is_empty() { "step {last}" } else { "steps {steps.join(", ")} and {last}" }
+  "{pair.answer.text()} scores {pair.points}, as just one word has a break after {places}."
+}
+
+pub fn moved_label(gap: Int, is_rubys: Bool) -> Text {
+  "After step {gap + 1}: only {if is_rubys { "Ruby has" } else { "you have" }} a break"
+}

@@ -1,0 +1,70 @@
+// The dance-off that's under way, and the player's moves in it.
+import storage
+
+import ./contest { Contest }
+import ./game
+import ./reading { Reading }
+import ./score { Score }
+import ./scrapbook { Notes, blank_notes }
+import ./show
+import ./tapping { tapping }
+import ./trading
+
+live book = Frozen.of(game.known_words)
+
+live saved = storage.slot("dance-off", blank_notes)
+live resumed = @saved.value.resume(@book)
+pub live current = @resumed else Contest(@book)
+pub live was_dropped = @saved.is_unreadable or @resumed is none
+
+pub live stage = @current.stage()
+pub live latest = @current.pairs().last()
+
+pub live lead = tapping(:partner)
+pub live needed_letter = trading.needed_letter(@current.played, @book)
+pub live refusal = trading.refusal(try @lead.word, @current.played, @book)
+pub live can_lead = @lead.word is not none and @refusal is none
+
+pub fn begin() {
+  game.visit(:dance_off)
+  Window.focus("rhythm")
+}
+
+// Returns false if another tab has moved first, in which case its move stands.
+fn save(next: Contest) -> Bool {
+  (before, after) = (copy @saved.value, Notes.of(next))
+  @saved.change(it => {
+    if it != before { return false }
+    it = after
+    true
+  })
+}
+
+pub fn suggest() {
+  var next = copy @current
+  word = next.suggest(@lead.draft.letters) else return
+  if save(next) { @lead.fill(word) }
+}
+
+pub fn play_lead() {
+  var next = copy @current
+  if not next.lead(@lead.word else return) or not save(next) { return }
+  @lead.clear()
+  (ruby, player) = readings() else return
+  show.perform_in_turn([
+    Score.alone(:solo, :partner, player),
+    Score.alone(:solo, :lead, ruby),
+    Score.duet(ruby, player),
+  ])
+  Window.focus("rhythm")
+}
+
+// Ruby's reading of the latest pair, and the player's.
+pub fn readings() -> (Reading, Reading)? {
+  pair = try @latest
+  (Reading.of([pair.rubys_word()]), Reading.of([pair.players_word()]))
+}
+
+pub fn dance_duet() {
+  if readings() is some((ruby, player)) { show.perform(Score.duet(ruby, player)) }
+}

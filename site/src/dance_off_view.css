@@ -1,0 +1,34 @@
+.round { display: flex; flex-direction: column; gap: 8px; }
+
+header { display: grid; grid-template-columns: 1fr auto; align-items: baseline; column-gap: 16px; }
+header h2 { grid-column: 1 / -1; }
+.totals { color: var(--faint); font-size: 1.05rem; }
+.lead { color: var(--lead); }
+.partner { color: var(--partner); }
+.dropped { color: var(--gold); }
+
+.track { flex: 1; display: grid; align-content: center; --narrowest: 0px; }
+
+/* A break that only one word has is a bar on that word's side, with its point on the other. */
+.moved {
+  grid-row: 2;
+  grid-column-end: span 2;
+  display: flex;
+  flex-direction: column;
+  align-items: center;
+  gap: 2px;
+  font-size: 0.75rem;
+  font-weight: 700;
+  line-height: 1;
+}
+
+.moved.partner { flex-direction: column-reverse; }
+
+.moved::before {
+  content: "";
+  flex: 1;
+  width: 3px;
+  border-radius: 3px;
+  background: currentColor;
+  box-shadow: 0 0 10px;
+}

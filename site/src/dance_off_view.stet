@@ -1,0 +1,99 @@
+// The panels in which a dance-off is played.
+import icons { Icon }
+
+import ./contest { Pair, round_count }
+import ./dance_off
+import ./rhythm_view { Rhythm }
+import ./tapping_view { Alphabet, Pads, TakeBack }
+import ./trading
+import ./wording
+
+pub view DanceOff() {
+  match dance_off.stage {
+    :leading => <Leading/>
+    :settled => if dance_off.latest is some(pair) { <Settled pair={pair}/> }
+    :answering | :finished => {}
+  }
+}
+
+pub fn press_key(event: KeyEvent) {
+  if dance_off.stage == :leading { tapping_view.press_key(dance_off.lead, event) }
+}
+
+view Round(heading: Str, children: view()) {
+  <section class="round panel" aria-label="Dance-off">
+    if dance_off.was_dropped {
+      <p class="dropped" role="alert">
+        "Your saved dance-off broke the rules, so it was dropped. Here’s a new one."
+      </p>
+    }
+    <header>
+      <p class="eyebrow">"Round {dance_off.current.round()} of {round_count}"</p>
+      <p class="totals">
+        <b class="partner">"You {dance_off.current.player_total()}"</b>
+        " · "
+        <b class="lead">"Ruby {dance_off.current.ruby_total()}"</b>
+      </p>
+      <h2>{heading}</h2>
+    </header>
+    children()
+  </section>
+}
+
+view Leading() {
+  <Round heading={wording.lead_heading(dance_off.latest?.answer, dance_off.needed_letter)}>
+    <Pads current={dance_off.lead} on.enter={dance_off.play_lead()}/>
+    <p class="verdict" class.is-answer={dance_off.can_lead} role="status">
+      {wording.lead_line(dance_off.lead.word, dance_off.refusal)}
+    </p>
+    <div class="controls">
+      <button disabled={dance_off.can_lead} on.click={dance_off.suggest()}>
+        <Icon name={icons.lightbulb}/>"Suggest"
+      </button>
+      <TakeBack current={dance_off.lead}/>
+      <div class="onward">
+        <button class="primary" disabled={not dance_off.can_lead} on.click={dance_off.play_lead()}>
+          <Icon name={icons.footprints}/>"Play my lead"
+        </button>
+      </div>
+    </div>
+  </Round>
+  <Alphabet current={dance_off.lead}/>
+}
+
+view Settled(pair: Pair) {
+  live moved = trading.moved_gaps(pair.lead, pair.answer)
+
+  <Round heading={wording.settled_heading(pair)}>
+    if dance_off.readings() is some((ruby, player)) {
+      <div class="track">
+        <Rhythm
+          lead={copy ruby}
+          partner={copy player}
+          id="rhythm"
+          aria-label="Both words"
+          tabindex="-1"
+        >
+          for gap in @moved {
+            <span
+              class="moved"
+              class.lead={ruby.pauses[gap] != :no_break}
+              class.partner={player.pauses[gap] != :no_break}
+              style.grid-column-start={2 * gap + 2}
+              role="img"
+              aria-label={wording.moved_label(gap, ruby.pauses[gap] != :no_break)}
+            >
+              "+1"
+            </span>
+          }
+        </Rhythm>
+      </div>
+    }
+    <p class="verdict" role="status">{wording.settled_line(pair, @moved)}</p>
+    <div class="controls">
+      <div class="onward">
+        <button on.click={dance_off.dance_duet()}><Icon name={icons.repeat}/>"Encore"</button>
+      </div>
+    </div>
+  </Round>
+}
