@@ -1,6 +1,8 @@
 // The dance-off that's under way, and the player's moves in it.
 import storage
 
+import ./attempt { attempt }
+import ./board { Board }
 import ./contest { Contest }
 import ./game
 import ./reading { Reading }
@@ -12,7 +14,7 @@ import ./trading
 
 live book = Frozen.of(game.known_words)
 
-live saved = storage.slot("dance-off", blank_notes)
+live saved = storage.slot("dance-off", blank_notes, on.outside_change: follow_other_tab())
 live resumed = @saved.value.resume(@book)
 pub live current = @resumed else Contest(@book)
 pub live was_dropped = @saved.is_unreadable or @resumed is none
@@ -25,9 +27,26 @@ pub live needed_letter = trading.needed_letter(@current.played, @book)
 pub live refusal = trading.refusal(try @lead.word, @current.played, @book)
 pub live can_lead = @lead.word is not none and @refusal is none
 
+// Until Ruby has led, its board is only a stand-in, and isn't shown.
+pub live answer = attempt(game.current.board.routine, game.known_words)
+
 pub fn begin() {
   game.visit(:dance_off)
+  set_board()
+  if @stage == :answering { @answer.dance_lead() }
   Window.focus("rhythm")
+}
+
+// The breaks are left as they are if they're for this same routine.
+fn set_board() {
+  routine = @current.routine() else return
+  if routine != @answer.board.routine { @answer.take_up(Board(routine)) }
+}
+
+fn follow_other_tab() {
+  if game.screen != :dance_off { return }
+  show.stop()
+  set_board()
 }
 
 // Returns false if another tab has moved first, in which case its move stands.
@@ -57,6 +76,29 @@ pub fn play_lead() {
     Score.duet(ruby, player),
   ])
   Window.focus("rhythm")
+}
+
+pub fn take_hint() {
+  var next = copy @current, hinted = copy @answer.board
+  taken = next.take_hint(edit hinted) else return
+  if save(next) { @answer.follow_hint(hinted, taken) }
+}
+
+pub fn put_in_lights() {
+  :answer([word]) = @answer.verdict else return
+  var next = copy @current
+  if not next.answer(word) or not save(next) { return }
+  dance_duet()
+  Window.focus("rhythm")
+}
+
+pub fn go_on() {
+  var next = copy @current
+  if not next.go_on() or not save(next) { return }
+
+  // An earlier dance-off may have left breaks in the same routine.
+  @answer.clear()
+  begin()
 }
 
 // Ruby's reading of the latest pair, and the player's.

@@ -1,8 +1,10 @@
 // The panels in which a dance-off is played.
 import icons { Icon }
 
+import ./attempt_view { Aids, Controls, Floor }
 import ./contest { Pair, round_count }
 import ./dance_off
+import ./keyboard
 import ./rhythm_view { Rhythm }
 import ./tapping_view { Alphabet, Pads, TakeBack }
 import ./trading
@@ -11,13 +13,18 @@ import ./wording
 pub view DanceOff() {
   match dance_off.stage {
     :leading => <Leading/>
+    :answering => <Answering/>
     :settled => if dance_off.latest is some(pair) { <Settled pair={pair}/> }
-    :answering | :finished => {}
+    :finished => {}
   }
 }
 
 pub fn press_key(event: KeyEvent) {
-  if dance_off.stage == :leading { tapping_view.press_key(dance_off.lead, event) }
+  match dance_off.stage {
+    :leading => tapping_view.press_key(dance_off.lead, event)
+    :answering => attempt_view.press_key(dance_off.answer, event)
+    :settled | :finished => {}
+  }
 }
 
 view Round(heading: Str, children: view()) {
@@ -61,8 +68,42 @@ view Leading() {
   <Alphabet current={dance_off.lead}/>
 }
 
+view Answering() {
+  <Round heading="Ruby leads {dance_off.answer.word.text()}. Answer with one word.">
+    <Floor
+      current={dance_off.answer}
+      verdict={wording.reply_line(
+        dance_off.answer.verdict,
+        dance_off.answer.reading.text(),
+        dance_off.current.played,
+      )}
+      on.enter={dance_off.put_in_lights()}
+    />
+    <Controls
+      current={dance_off.answer}
+      has_hint={not dance_off.answer.is_answer}
+      on.hint={dance_off.take_hint()}
+    >
+      <button
+        class="primary"
+        disabled={not dance_off.answer.is_answer}
+        on.click={dance_off.put_in_lights()}
+      >
+        <Icon name={icons.sparkles}/>"Put it in lights"
+      </button>
+    </Controls>
+  </Round>
+  <Aids current={dance_off.answer} how_many="just one"/>
+}
+
 view Settled(pair: Pair) {
   live moved = trading.moved_gaps(pair.lead, pair.answer)
+
+  fn press_key_in_rhythm(event: KeyEvent) {
+    if keyboard.is_shortcut(event) or event.key is not " " | "Enter" { return }
+    if event.key == "Enter" and not event.repeat { dance_off.go_on() }
+    event.prevent_default()
+  }
 
   <Round heading={wording.settled_heading(pair)}>
     if dance_off.readings() is some((ruby, player)) {
@@ -73,6 +114,7 @@ view Settled(pair: Pair) {
           id="rhythm"
           aria-label="Both words"
           tabindex="-1"
+          on.keydown={press_key_in_rhythm(event)}
         >
           for gap in @moved {
             <span
@@ -93,6 +135,9 @@ view Settled(pair: Pair) {
     <div class="controls">
       <div class="onward">
         <button on.click={dance_off.dance_duet()}><Icon name={icons.repeat}/>"Encore"</button>
+        <button class="primary" on.click={dance_off.go_on()}>
+          "Next round"<Icon name={icons.arrow_right}/>
+        </button>
       </div>
     </div>
   </Round>

@@ -1,8 +1,8 @@
 import test_tabs { BrowserTab, css, open_tab, role, wait }
 
 import ./player {
-  Ears, chart_key, heading, lead_letters, marquee, open_dance_off, own_letters, play, standing,
-  type_keys, verdict,
+  Ears, breaks_shown, chart_key, gap, play_rounds, tap_gaps, heading, lead_letters, marquee,
+  open_dance_off, own_letters, play, standing, type_keys, verdict,
 }
 import ./speakers { Speakers }
 
@@ -68,6 +68,8 @@ test "DEATH has three best answers, and Ruby takes the first" {
   tab = open_dance_off()
   play(tab, "death")
   expect heading(tab) == "Ruby answers BEGS for 5."
+  tab.click("Next round")
+  expect heading(tab) == "Ruby leads SHAME. Answer with one word."
 }
 
 test "Suggest fills in a lead for a point, and is off while the word is allowed" {
@@ -85,4 +87,107 @@ test "a dance-off is offered on the opening screen" {
   tab = open_tab("/")
   tab.click(css(".lobby button", text: "Dance-off"))
   expect standing(tab) == "Round 1 of 6, You 0 · Ruby 0" and tab.count(role(:alert)) == 0
+}
+
+test "Enter goes on during the dance, and Ruby dances her lead" {
+  tab = open_dance_off()
+  play_rounds(tab, "tap")
+  expect standing(tab) == "Round 2 of 6, You 0 · Ruby 2" and marquee(tab, "lead", "dark") == "GEM"
+  wait(20s)
+  expect sides_heard()[3..] == ["you", "Ruby"] and lights(tab) == ("GEM", "")
+}
+
+test "a phrase can't go in lights, a word scores once, and no move changes it after that" {
+  tab = open_dance_off()
+  play_rounds(tab, "tap")
+  play(tab, "me at")
+  expect verdict(tab) == "ME AT is 2 words, and an answer here is just one."
+  expect tab.is_disabled("Put it in lights") and standing(tab) == "Round 2 of 6, You 0 · Ruby 2"
+  tap_gaps(tab, [3, 3])
+  expect verdict(tab) == "MEAT would score 3." and marquee(tab, "partner", "dim") == "MEAT"
+  tab.click("Put it in lights")
+  tab.click("Encore")
+  for key in ["backspace", "space", "e", "right"] { tab.press(key) }
+  expect heading(tab) == "You answer MEAT for 3." and tab.count(css(".gap, .chart")) == 0
+  expect standing(tab) == "Round 2 of 6, You 3 · Ruby 2"
+  wait(10s)
+  expect lights(tab) == ("GEM", "MEAT") and sides_heard().last() == "both"
+}
+
+test "a lead that isn't allowed can't be played, and the first reason is given" {
+  tab = open_dance_off()
+  play_rounds(tab, "tap meat")
+  expect heading(tab) == "Your lead. It must begin with T."
+  for (word, reason) in [
+    ("hat", "HAT has the wrong first letter. This lead needs T."),
+    ("tq", "TQ isn’t in the word book."),
+    ("tap", "TAP has already been played."),
+    ("table", "TABLE has no one-word answer left."),
+  ] {
+    play(tab, word)
+    expect verdict(tab) == reason and tab.is_disabled("Play my lead")
+    for _ in 0..word.size { tab.click("Take back") }
+  }
+
+  play(tab, "tweet")
+  expect heading(tab) == "Ruby answers TAX for 4."
+  tab.press("enter")
+  expect lead_letters(tab) == "YAK"
+}
+
+test "played words are refused, and hints pass them by" {
+  tab = open_dance_off()
+  play(tab, "see")
+  expect heading(tab) == "Ruby answers EH for 3."
+  tab.press("enter")
+  for word in ["SEE", "EH", "HE"] {
+    play(tab, word.lower_ascii())
+    expect verdict(tab) == "{word} has already been played." and tab.is_disabled("Put it in lights")
+    tab.click("Clear")
+  }
+
+  tab.click(gap(3))
+  expect verdict(tab) == "SI isn’t in the word book."
+  tab.click("Hint")
+  expect breaks_shown(tab) == "....."
+  tab.click("Hint")
+  expect breaks_shown(tab) == "..|..." and verdict(tab) == "IS would score 2."
+  expect tab.is_disabled("Hint") and standing(tab) == "Round 2 of 6, You 0 · Ruby 5"
+  tab.press("enter")
+  expect standing(tab) == "Round 2 of 6, You 2 · Ruby 5"
+}
+
+// After TEA, Ruby leads TENANT. KEPT scores 4 and TAUNT 3, and only TAUNT has a break after step 1.
+test "hints head for Ruby's choice, unless only another answer has the player's breaks" {
+  (taps, expected) = each((0, "KEPT would score 4."), (1, "TAUNT would score 3."))
+  tab = open_dance_off()
+  play_rounds(tab, "tea")
+  for _ in 0..taps { tab.click(gap(1)) }
+  while tab.is_enabled("Hint") { tab.click("Hint") }
+  expect verdict(tab) == expected and standing(tab).ends_with("Ruby 5")
+}
+
+test "the chart and the word book work on the dance-off's board" {
+  tab = open_dance_off()
+  play_rounds(tab, "tap")
+  expect tab.texts(css(".invitation"))[0].starts_with("An answer is just one of these")
+  expect tab.texts(css(".chart button:enabled")) == ["G", "M", "T", "Z"]
+  tab.click(chart_key("m"))
+  for target in ["Only words that fit", "Place MITT"] { tab.click(target) }
+  tab.press("backspace")
+  expect verdict(tab) == "Took back T."
+  tab.press("enter")
+  expect heading(tab) == "You answer MITT for 3."
+}
+
+test "a double click on Play my lead or Put it in lights doesn't skip the round's dance" {
+  set_time_limit(120s)
+  tab = open_dance_off()
+  tab.set_frame_rate(2)
+  type_keys(tab, "tap")
+  tab.double_click("Play my lead")
+  tab.click("Next round")
+  type_keys(tab, "meat")
+  tab.double_click("Put it in lights")
+  expect heading(tab) == "You answer MEAT for 3."
 }

@@ -111,6 +111,14 @@ pub fn play(tab: BrowserTab, word: Str) {
   tab.press("enter")
 }
 
+// Plays each of the words, and goes on from its round.
+pub fn play_rounds(tab: BrowserTab, words: Str) {
+  for word in words.words() {
+    play(tab, word)
+    tab.press("enter")
+  }
+}
+
 pub fn heading(tab: BrowserTab) -> Text { tab.texts(css(".round h2")).join("") }
 
 pub fn standing(tab: BrowserTab) -> Text { tab.texts(css(".round header p")).join(", ") }

@@ -1,4 +1,5 @@
 // The stage is a stack of drawings, so that what moves doesn't repaint what stands still.
+import ./attempt { attempt }
 import ./dance_off
 import ./dancers_view { Dancers }
 import ./game { Screen }
@@ -48,7 +49,7 @@ table line_at_rest(screen: Screen, dancer: Dancer) -> List<Sign> {
   :lobby        | :lead    => signs("SAME STEPS", :lit)
   :lobby        | :partner => signs("DIFFERENT WORD", :lit)
   :routine      | :lead    => signs(game.word.text(), :lit)
-  :routine      | :partner => own_line()
+  :routine      | :partner => own_line(game.current)
   :rehearsal    | :lead    => signs(morse.spell(rehearsal.current.draft.letters), :lit)
   :rehearsal    | :partner => []
   :dance_off    | _        => dance_off_line(dancer)
@@ -59,6 +60,8 @@ table line_at_rest(screen: Screen, dancer: Dancer) -> List<Sign> {
 fn dance_off_line(dancer: Dancer) -> List<Sign> {
   match (dance_off.stage, dancer) {
     (:leading, :partner) => signs(morse.spell(dance_off.lead.draft.letters), :dim)
+    (:answering, :lead) => signs(dance_off.answer.word.text(), :lit)
+    (:answering, :partner) => own_line(dance_off.answer)
     (:settled, _) => settled_line(dancer)
     else => []
   }
@@ -72,9 +75,9 @@ fn settled_line(dancer: Dancer) -> List<Sign> {
   if show.performed_by(:partner) is none { signs(pair.rubys_word().text(), :lit) } else { [] }
 }
 
-fn own_line() -> List<Sign> {
-  if game.current.board.is_blank() and not game.current.is_answer { return [] }
-  signs(game.current.reading.text(), if game.current.is_in_lights { :lit } else { :dim })
+fn own_line(current: attempt) -> List<Sign> {
+  if current.board.is_blank() and not current.is_answer { return [] }
+  signs(current.reading.text(), if current.is_in_lights { :lit } else { :dim })
 }
 
 fn signs(text: Str, glow: Glow) -> List<Sign> {

@@ -67,6 +67,17 @@ pub fn lead_line(lead: Word?, refusal: Refusal?) -> Text {
   }
 }
 
+// `text` is what the board spells, and the last word that has been played is its lead.
+pub fn reply_line(verdict: Verdict, text: Str, played: [Word]) -> Text {
+  match verdict {
+    :answer([word]) => "{text} would score {trading.points(played[played.size - 1], word)}."
+    :blank | :not_a_letter(_) => verdict_line(verdict, none)
+    _ if text.has(' ') => "{text} is {text.words().list().size} words, and an answer here is just one."
+    :unknown_word(_) => unknown_line(text)
+    else => played_line(text)
+  }
+}
+
 fn unknown_line(word: Str) -> Text { "{word} isn’t in the word book." }
 
 fn played_line(word: Str) -> Text { "{word} has already been played." }
