@@ -132,7 +132,14 @@ kbd {
 
 /* On a wide screen, the bar's two ends sit in the sky on either side of the marquee. */
 @media (min-width: 1200px) {
-  .bar { position: absolute; inset: 0 0 auto; z-index: 1; padding-block: 12px; }
+  .bar { position: absolute; inset: 0 0 auto; z-index: 1; align-items: start; padding-block: 12px; }
+  .bar h1 { line-height: 32px; }
+  .bar nav { flex-wrap: wrap; justify-content: end; max-width: max(250px, 50vw - 42dvh); }
+
+  /* A dance-off's scorecard stays beside the round. */
+  .theater:has(.scorecard) .stage { --rest-of-page: 410px; }
+  .house:has(.scorecard) { grid-template-columns: 290px minmax(0, 1fr); }
+  .house:has(.scorecard):has(.aids) { grid-template-columns: 290px minmax(0, 1fr) 380px; }
 }
 
 @media (max-width: 700px) {

@@ -238,9 +238,13 @@ pub fn Contest.pairs(self) -> List<Pair> {
 
 pub fn Pair.is_led_by_player(self) -> Bool { @round % 2 == 1 }
 
-pub fn Pair.players_word(self) -> Word { if @is_led_by_player() { @lead } else { @answer } }
+pub fn Pair.players_word(self) -> Word {
+  if @is_led_by_player() { @lead } else { @answer }
+}
 
-pub fn Pair.rubys_word(self) -> Word { if @is_led_by_player() { @answer } else { @lead } }
+pub fn Pair.rubys_word(self) -> Word {
+  if @is_led_by_player() { @answer } else { @lead }
+}
 
 pub fn Contest.player_total(self) -> Int {
   claim result == @pairs().sum(pair => if pair.round is 2 | 4 | 6 { Int(pair.points) } else { 0 })

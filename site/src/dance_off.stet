@@ -14,8 +14,10 @@ import ./trading
 
 live book = Frozen.of(game.known_words)
 
-live saved = storage.slot("dance-off", blank_notes, on.outside_change: follow_other_tab())
-live resumed = @saved.value.resume(@book)
+// A slot doesn't save a value that it already has. With blank notes for a default, Start over
+// wouldn't replace a text that can't be read.
+live saved = storage.slot<Notes?>("dance-off", none, on.outside_change: follow_other_tab())
+live resumed = (@saved.value else blank_notes).resume(@book)
 pub live current = @resumed else Contest(@book)
 pub live was_dropped = @saved.is_unreadable or @resumed is none
 
@@ -109,4 +111,10 @@ pub fn readings() -> (Reading, Reading)? {
 
 pub fn dance_duet() {
   if readings() is some((ruby, player)) { show.perform(Score.duet(ruby, player)) }
+}
+
+pub fn start_over() {
+  @saved.set(blank_notes)
+  @lead.clear()
+  begin()
 }

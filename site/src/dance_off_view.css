@@ -1,8 +1,7 @@
 .round { display: flex; flex-direction: column; gap: 8px; }
 
-header { display: grid; grid-template-columns: 1fr auto; align-items: baseline; column-gap: 16px; }
+header { display: grid; grid-template-columns: 1fr auto; align-items: baseline; gap: 0 16px; }
 header h2 { grid-column: 1 / -1; }
-.totals { color: var(--faint); font-size: 1.05rem; }
 .lead { color: var(--lead); }
 .partner { color: var(--partner); }
 .dropped { color: var(--gold); }

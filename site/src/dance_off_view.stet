@@ -2,10 +2,11 @@
 import icons { Icon }
 
 import ./attempt_view { Aids, Controls, Floor }
-import ./contest { Pair, round_count }
+import ./contest { Pair }
 import ./dance_off
 import ./keyboard
 import ./rhythm_view { Rhythm }
+import ./scorecard_view { Rules, Scorecard, Standing }
 import ./tapping_view { Alphabet, Pads, TakeBack }
 import ./trading
 import ./wording
@@ -17,6 +18,8 @@ pub view DanceOff() {
     :settled => if dance_off.latest is some(pair) { <Settled pair={pair}/> }
     :finished => {}
   }
+  <Scorecard/>
+  <Rules/>
 }
 
 pub fn press_key(event: KeyEvent) {
@@ -35,12 +38,7 @@ view Round(heading: Str, children: view()) {
       </p>
     }
     <header>
-      <p class="eyebrow">"Round {dance_off.current.round()} of {round_count}"</p>
-      <p class="totals">
-        <b class="partner">"You {dance_off.current.player_total()}"</b>
-        " · "
-        <b class="lead">"Ruby {dance_off.current.ruby_total()}"</b>
-      </p>
+      <Standing/>
       <h2>{heading}</h2>
     </header>
     children()

@@ -57,7 +57,8 @@ pub fn lead_heading(latest: Word?, needed: Letter?) -> Text {
 }
 
 pub fn lead_line(lead: Word?, refusal: Refusal?) -> Text {
-  text = lead?.text() else return "Tap out a word. Ruby will answer it, and score for each break that she moves."
+  text = lead?.text()
+    else return "Tap out a word. Ruby will answer it, and score for each break that she moves."
   reason = refusal else return "{text} can be played. What will Ruby make of it?"
   match reason {
     :wrong_letter(needed) => "{text} has the wrong first letter. This lead needs {needed.text()}."
@@ -72,7 +73,8 @@ pub fn reply_line(verdict: Verdict, text: Str, played: [Word]) -> Text {
   match verdict {
     :answer([word]) => "{text} would score {trading.points(played[played.size - 1], word)}."
     :blank | :not_a_letter(_) => verdict_line(verdict, none)
-    _ if text.has(' ') => "{text} is {text.words().list().size} words, and an answer here is just one."
+    _ if text.has(' ') =>
+      "{text} is {text.words().list().size} words, and an answer here is just one."
     :unknown_word(_) => unknown_line(text)
     else => played_line(text)
   }

@@ -1,0 +1,141 @@
+import test_tabs { BrowserTab, css, open_tab, role, wait }
+
+import ./player {
+  Ears, breaks_shown, choose_number, go_to_dance_off, heading, lead_letters, open_dance_off,
+  open_first_routine, own_letters, play, play_rounds, standing, type_keys, verdict,
+}
+import ./speakers { Speakers }
+
+with test_tabs, Speakers = Ears {}
+
+fn pairs(tab: BrowserTab) -> List<Text> {
+  tab.texts(css(".scorecard td")).chunks(4).map(cells => cells.join(" "))
+}
+
+fn help(tab: BrowserTab) -> List<Text> { tab.texts(css(".help span")) }
+
+fn reload(tab: BrowserTab) {
+  tab.reload()
+  go_to_dance_off(tab)
+}
+
+test "the scorecard has each pair and the help, and outlasts a reload" {
+  tab = open_dance_off()
+  expect tab.is_visible("No words yet.") and tab.is_visible("How a dance-off works")
+  expect help(tab) == ["Your help: 0 hints, 0 suggestions", "Ruby 0"]
+  play_rounds(tab, "tap meat tweet tempt")
+  expect standing(tab) == "Round 5 of 6, You 7 · Ruby 6"
+  type_keys(tab, "te")
+  tab.click("Suggest")
+  expect own_letters(tab) == "TEA"
+  reload(tab)
+  expect standing(tab) == "Round 5 of 6, You 7 · Ruby 7"
+  expect tab.texts(css(".scorecard header p")) == ["Round 5 of 6", "You 7 · Ruby 7"]
+  expect pairs(tab)
+    == ["1 TAP KEG Ruby 2", "2 GEM MEAT You 3", "3 TWEET TAX Ruby 4", "4 YAK TEMPT You 4"]
+  expect tab.texts(css(".scorecard td b.partner")) == ["TAP", "MEAT", "TWEET", "TEMPT"]
+  expect help(tab) == ["Your help: 0 hints, 1 suggestion", "Ruby 1"]
+}
+
+test "a settled round, Ruby's lead and a hint's point each outlast a reload" {
+  tab = open_dance_off()
+  play(tab, "tap")
+  reload(tab)
+  expect heading(tab) == "Ruby answers KEG for 2."
+  tab.press("enter")
+  tab.click("Hint")
+  reload(tab)
+  expect lead_letters(tab) == "GEM" and help(tab) == ["Your help: 1 hint, 0 suggestions", "Ruby 1"]
+  play(tab, "meat")
+  expect standing(tab) == "Round 2 of 6, You 3 · Ruby 3"
+}
+
+test "Start over begins afresh" {
+  tab = open_dance_off()
+  play(tab, "hats")
+  expect heading(tab) == "Ruby answers SIZE for 6."
+  tab.press("enter")
+  expect lead_letters(tab) == "EACH"
+  tab.click("Hint")
+  tab.click("Start over")
+  expect standing(tab) == "Round 1 of 6, You 0 · Ruby 0" and tab.count(css(".resting")) == 2
+  type_keys(tab, "ha")
+  tab.click("Start over")
+  play_rounds(tab, "hats")
+  expect pairs(tab) == ["1 HATS SIZE Ruby 6"] and not breaks_shown(tab).has('|')
+}
+
+test "a dance-off and the show each keep their own unfinished work, even in the same routine" {
+  tab = open_tab("/?word=GEM")
+  tab.click("Answer GEM")
+  type_keys(tab, "t")
+  tab.click("Your own word")
+  type_keys(tab, "ru")
+  go_to_dance_off(tab)
+  type_keys(tab, "ta")
+  tab.click("Back to the show")
+  go_to_dance_off(tab)
+  play_rounds(tab, "p")
+  type_keys(tab, "me")
+  choose_number(tab, "HAT")
+  go_to_dance_off(tab)
+  expect breaks_shown(tab) == "--|.|.--"
+  play(tab, "at")
+  tab.click("Your own word")
+  expect lead_letters(tab) == "RU"
+  for _ in 0..2 { tab.press("backspace") }
+  play(tab, "gem")
+  expect breaks_shown(tab) == "-|-..--" and tab.texts(css(".found li")).is_empty()
+  expect tab.stored(:local, "progress") is none
+}
+
+test "an answer that's in lights in the show is still there after a dance-off's moves" {
+  tab = open_first_routine()
+  play(tab, "net")
+  go_to_dance_off(tab)
+  play_rounds(tab, "tap meat")
+  tab.click("Back to the show")
+  expect own_letters(tab) == "NET" and tab.is_visible("Next routine")
+  expect tab.stored(:local, "progress") == `{"found":{"TEA":["NET"]}}`
+}
+
+test "a saved dance-off that breaks the rules is dropped, and the page says so" {
+  text = each(
+    `{"played":["TWEET","YEA"],"is_settled":true,"hints":0,"suggestions":0}`,
+    `{"played":["TAP","KEG"],"is_settled":true,"hints":0,"suggestions":-2}`,
+    `{"played":"TAP"}`,
+    `{}`,
+    "nonsense",
+  )
+
+  tab = open_tab("/")
+  tab.store(:local, "dance-off", text)
+  reload(tab)
+  expect tab.texts(role(:alert))
+    == ["Your saved dance-off broke the rules, so it was dropped. Here’s a new one."]
+  expect standing(tab) == "Round 1 of 6, You 0 · Ruby 0"
+  if each(true, false) { play(tab, "tap") } else { tab.click("Start over") }
+  expect tab.count(role(:alert)) == 0
+}
+
+test "two tabs play one dance-off, and a round that both answer is scored once" {
+  (one, other) = (open_dance_off(), open_dance_off())
+  play_rounds(one, "tap")
+  type_keys(other, "mitt")
+  type_keys(one, "m")
+  one.click("Hint")
+  expect verdict(other) == "MITT would score 3."
+  play(one, "at")
+  other.press("enter")
+  for tab in [one, other] {
+    expect pairs(tab) == ["1 TAP KEG Ruby 2", "2 GEM MEAT You 3"]
+    expect standing(tab).ends_with("You 3 · Ruby 3")
+  }
+}
+
+test "a dance-off goes on when the browser can't save it" {
+  tab = open_dance_off()
+  tab.set_storage_full(true)
+  play_rounds(tab, "tap meat")
+  expect standing(tab) == "Round 3 of 6, You 3 · Ruby 2"
+}
