@@ -62,7 +62,15 @@ fn finish(kind: Kind, end: F64) -> List<KeyPose> {
     :solo => held(poses.word_end, end + 0.5, leave)
     :flop => held(poses.shrug, end + 1.0, leave)
     :duet => held(poses.leap, end + 0.7, end + 1.1) + held(poses.ta_da, end + 2.0, leave)
+    :triumph => leaps(end + 0.7) + held(poses.ta_da, end + 10.0, leave)
   }
+}
+
+fn leaps(from: F64) -> List<KeyPose> {
+  [0.0, 3.0, 6.0].flat_map(later => {
+    held(poses.leap, from + later, from + later + 0.6)
+      + [KeyPose { beat: from + later + 1.8, pose: poses.word_end }]
+  })
 }
 
 fn held(pose: Pose, from: F64, until: F64) -> List<KeyPose> {

@@ -46,7 +46,11 @@ test "a dancer is at ease before and after, and during the other's solo" {
 test "key poses come in order, wherever the breaks are" {
   for number in 0..board_count by 7 {
     reading = numbered_board(number).reading()
-    scores = [Score.duet(Reading.of(words("step")), reading), Score.alone(:flop, :partner, reading)]
+    scores = [
+      Score.duet(Reading.of(words("step")), reading),
+      Score.alone(:flop, :partner, reading),
+      Score.alone(:triumph, :partner, reading),
+    ]
     for score in scores {
       keys = key_poses(score, :partner)
       for at in 1..keys.size { expect keys[at - 1].beat < keys[at].beat }

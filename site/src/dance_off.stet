@@ -5,9 +5,10 @@ import ./attempt { attempt }
 import ./board { Board }
 import ./contest { Contest }
 import ./game
+import ./morse { Word }
 import ./reading { Reading }
 import ./score { Score }
-import ./scrapbook { Notes, blank_notes }
+import ./scrapbook { Notes, Record, blank_notes }
 import ./show
 import ./tapping { tapping }
 import ./trading
@@ -21,6 +22,11 @@ live resumed = (@saved.value else blank_notes).resume(@book)
 pub live current = @resumed else Contest(@book)
 pub live was_dropped = @saved.is_unreadable or @resumed is none
 
+// This has a slot of its own, so that it isn't dropped along with a dance-off.
+live saved_record = storage.slot("dance-off-record", Record {})
+pub live record = @saved_record.value
+
+pub live outcome = @current.outcome()
 pub live stage = @current.stage()
 pub live latest = @current.pairs().last()
 
@@ -36,6 +42,7 @@ pub fn begin() {
   game.visit(:dance_off)
   set_board()
   if @stage == :answering { @answer.dance_lead() }
+  if @stage == :finished { dance_finish() }
   Window.focus("rhythm")
 }
 
@@ -90,6 +97,9 @@ pub fn put_in_lights() {
   :answer([word]) = @answer.verdict else return
   var next = copy @current
   if not next.answer(word) or not save(next) { return }
+
+  // Only one tab can save the last answer, so only one counts it.
+  if next.outcome() is some(result) { @saved_record.change(it => it.add(result)) }
   dance_duet()
   Window.focus("rhythm")
 }
@@ -111,6 +121,22 @@ pub fn readings() -> (Reading, Reading)? {
 
 pub fn dance_duet() {
   if readings() is some((ruby, player)) { show.perform(Score.duet(ruby, player)) }
+}
+
+// The winner dances WIN. A tie is danced together.
+pub fn dance_finish() {
+  match (@outcome else return) {
+    :win => show.perform(Score.alone(:triumph, :partner, reading_of("WIN")))
+    :tie => show.perform(Score.duet(reading_of("TIE"), reading_of("TIE")))
+    :loss => show.perform_in_turn([
+      Score.alone(:triumph, :lead, reading_of("WIN")),
+      Score.alone(:flop, :partner, reading_of("OH")),
+    ])
+  }
+}
+
+fn reading_of(text: Str) -> Reading {
+  Reading.of([Word.parse(text) else panic("it has only letters")])
 }
 
 pub fn start_over() {

@@ -1,8 +1,8 @@
 import test_tabs { BrowserTab, css, open_tab, role, wait }
 
 import ./player {
-  Ears, breaks_shown, choose_number, go_to_dance_off, heading, lead_letters, open_dance_off,
-  open_first_routine, own_letters, play, play_rounds, standing, type_keys, verdict,
+  Ears, breaks_shown, marquee, choose_number, go_to_dance_off, heading, lead_letters,
+  open_dance_off, open_first_routine, own_letters, play, play_rounds, standing, type_keys, verdict,
 }
 import ./speakers { Speakers }
 
@@ -13,6 +13,8 @@ fn pairs(tab: BrowserTab) -> List<Text> {
 }
 
 fn help(tab: BrowserTab) -> List<Text> { tab.texts(css(".help span")) }
+
+fn record_shown(tab: BrowserTab) -> Text { tab.texts(css(".record")).join("") }
 
 fn reload(tab: BrowserTab) {
   tab.reload()
@@ -138,4 +140,91 @@ test "a dance-off goes on when the browser can't save it" {
   tab.set_storage_full(true)
   play_rounds(tab, "tap meat")
   expect standing(tab) == "Round 3 of 6, You 3 · Ruby 2"
+}
+
+// The player wins these six rounds by 11 to 8, less a point for each hint in the last.
+fn play_to_the_last_answer(tab: BrowserTab, hint_count: Int) {
+  play_rounds(tab, "tap meat tweet tempt tea")
+  for _ in 0..hint_count {
+    tab.click("Hint")
+    tab.click("Clear")
+  }
+
+  type_keys(tab, "kept")
+}
+
+test "a win is recorded once, and earns no star" {
+  tab = open_dance_off()
+  play_rounds(tab, "tap meat tweet tempt")
+  type_keys(tab, "te")
+  tab.click("Suggest")
+  reload(tab)
+  play(tab, "tea")
+  expect heading(tab) == "Ruby answers NET for 2."
+  tab.press("enter")
+  type_keys(tab, "taunt")
+  expect lead_letters(tab) == "TENANT" and verdict(tab) == "TAUNT would score 3."
+  expect record_shown(tab) == "Your record: 0 wins, 0 losses, 0 ties"
+  tab.click("Clear")
+  play(tab, "kept")
+  for _ in 0..3 {
+    expect tab.texts(css(".result")) == ["You win by 11 to 9!"]
+    expect record_shown(tab) == "Your record: 1 win, 0 losses, 0 ties" and pairs(tab).size == 6
+    tab.click("Encore")
+    reload(tab)
+    tab.press("enter")
+  }
+
+  choose_number(tab, "TEA")
+  expect tab.texts(css(".found .eyebrow")) == ["Found 0 of 1"]
+  expect tab.name_of(css(".found .star")) == "No star yet"
+}
+
+test "each outcome has a finish to see and hear" {
+  (hint_count, result, lights, sides, counted) = each(
+    (2, "You win by 11 to 10!", "BRAVO / YOU WIN", "you", "1 win, 0 losses, 0 ties"),
+    (3, "It’s a tie, at 11 all!", "IT IS / A TIE", "Ruby you", "0 wins, 0 losses, 1 tie"),
+    (4, "Ruby wins by 12 to 11.", "RUBY WINS / GOOD SHOW", "Ruby", "0 wins, 1 loss, 0 ties"),
+  )
+
+  tab = open_dance_off()
+  play_to_the_last_answer(tab, hint_count)
+  tab.press("enter")
+  tab.click("Take a bow")
+  cues = Speakers.play.calls.last()?.args.cues else []
+  expect cues.any(cue => cue.sound == :applause) and tab.count(css(".resting")) < 2
+  expect cues.any(cue => cue.sound == :toe and cue.pan < 0.0) == sides.contains("Ruby")
+  expect cues.any(cue => cue.sound == :toe and cue.pan > 0.0) == sides.contains("you")
+  tab.set_frame_rate(2)
+  wait(30s)
+  expect "{marquee(tab, "lead", "lit")} / {marquee(tab, "partner", "lit")}" == lights
+  expect tab.texts(css(".finish p")) == [result, "Your record: {counted}"]
+  tab.click("Dance again")
+  expect standing(tab) == "Round 1 of 6, You 0 · Ruby 0"
+  expect record_shown(tab) == "Your record: {counted}"
+}
+
+test "the record adds up, and neither Start over nor a dropped dance-off changes it" {
+  tab = open_dance_off()
+  for ending in ["enter", "left", "enter"] {
+    play_to_the_last_answer(tab, 0)
+    tab.press(ending)
+    tab.click("Start over")
+  }
+
+  expect record_shown(tab) == "Your record: 2 wins, 0 losses, 0 ties"
+  tab.store(:local, "dance-off", "nonsense")
+  reload(tab)
+  expect record_shown(tab) == "Your record: 2 wins, 0 losses, 0 ties"
+}
+
+test "a dance-off that two tabs finish is counted once" {
+  (one, other) = (open_dance_off(), open_dance_off())
+  play_to_the_last_answer(one, 0)
+  type_keys(other, "taunt")
+  for tab in [one, other] { tab.press("enter") }
+  for tab in [one, other] {
+    expect tab.texts(css(".result")) == ["You win by 11 to 8!"]
+    expect record_shown(tab) == "Your record: 1 win, 0 losses, 0 ties"
+  }
 }

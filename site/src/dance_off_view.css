@@ -31,3 +31,13 @@ header h2 { grid-column: 1 / -1; }
   background: currentColor;
   box-shadow: 0 0 10px;
 }
+
+.win { color: var(--partner); }
+.loss { color: var(--lead); }
+.tie { color: var(--gold); }
+.result { font: italic 700 1.3rem/1.2 var(--font-heading); text-align: center; }
+
+.finish { flex: 1; display: grid; place-content: center; justify-items: center; gap: 8px; outline: none; }
+.finish :global(svg) { width: 64px; height: 64px; filter: drop-shadow(0 0 12px); }
+.finish .result { font-size: 2rem; }
+.finish p:last-child { color: var(--cream); }

@@ -2,7 +2,7 @@
 import icons { Icon }
 
 import ./attempt_view { Aids, Controls, Floor }
-import ./contest { Pair }
+import ./contest { Outcome, Pair }
 import ./dance_off
 import ./keyboard
 import ./rhythm_view { Rhythm }
@@ -16,7 +16,7 @@ pub view DanceOff() {
     :leading => <Leading/>
     :answering => <Answering/>
     :settled => if dance_off.latest is some(pair) { <Settled pair={pair}/> }
-    :finished => {}
+    :finished => if dance_off.outcome is some(outcome) { <Finish outcome={outcome}/> }
   }
   <Scorecard/>
   <Rules/>
@@ -130,12 +130,37 @@ view Settled(pair: Pair) {
       </div>
     }
     <p class="verdict" role="status">{wording.settled_line(pair, @moved)}</p>
+    if dance_off.outcome is some(outcome) { <Result outcome={outcome}/> }
     <div class="controls">
       <div class="onward">
         <button on.click={dance_off.dance_duet()}><Icon name={icons.repeat}/>"Encore"</button>
         <button class="primary" on.click={dance_off.go_on()}>
-          "Next round"<Icon name={icons.arrow_right}/>
+          if dance_off.outcome is none { "Next round" } else { "Take a bow" }
+          <Icon name={icons.arrow_right}/>
         </button>
+      </div>
+    </div>
+  </Round>
+}
+
+view Result(outcome: Outcome) {
+  <p class="result {outcome.name}" role="status">
+    {wording.result_line(outcome, dance_off.current.player_total(), dance_off.current.ruby_total())}
+  </p>
+}
+
+// It has no steps, so it takes the focus in their place, and a spare Enter can't start over.
+view Finish(outcome: Outcome) {
+  <Round heading="That’s the dance-off.">
+    <div class="finish {outcome.name}" id="rhythm" tabindex="-1" on.keydown.space.prevent={}>
+      <Icon name={if outcome == :tie { icons.handshake } else { icons.trophy }}/>
+      <Result outcome={outcome}/>
+      <p>{wording.record_line(dance_off.record)}</p>
+    </div>
+    <div class="controls">
+      <div class="onward">
+        <button on.click={dance_off.dance_finish()}><Icon name={icons.repeat}/>"Encore"</button>
+        <button class="primary" on.click={dance_off.start_over()}>"Dance again"</button>
       </div>
     </div>
   </Round>

@@ -7,12 +7,14 @@ pub const seconds_per_beat = 0.2
 
 pub type Dancer = lead | partner
 
-// An aside is a few steps that answer a press at once. A flop is a solo that spells no answer.
+// An aside is a few steps that answer a press at once. A flop is a solo that spells no answer, and
+// a triumph is a winner's solo, with the band.
 pub table Kind | count_in: Int | finish: Int {
   aside        | 0             | 2
   solo         | 3             | 5
   flop         | 3             | 7
   duet         | 4             | 14
+  triumph      | 4             | 20
 }
 
 pub data Part { dancer: Dancer, pauses: List<Pause> }

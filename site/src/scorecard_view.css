@@ -11,10 +11,10 @@ header h2 { grid-column: 1 / -1; }
 .scorecard :global(th) { color: var(--faint); }
 .scorecard :global(:is(th, td):first-child) { text-align: start; }
 
-.no-pairs, .help { color: var(--faint); font-size: 0.85rem; }
+.no-pairs, .help, .record { color: var(--faint); font-size: 0.85rem; }
 .help { display: flex; justify-content: space-between; gap: 8px; padding-inline: 3px; }
 .help .lead { white-space: nowrap; }
-.controls { margin-top: auto; }
+.record { margin-top: auto; }
 .controls button { flex: 1 1 auto; }
 
 .scorecard, .rules { grid-column: 1 / -1; }

@@ -6,6 +6,7 @@ import extra/data_table
 import ./contest { Pair, round_count }
 import ./dance_off
 import ./game
+import ./wording
 
 data Row { round: Int, lead: Text, answer: Text, points: Int, is_led_by_player: Bool }
 Row is fields.Fields
@@ -67,6 +68,7 @@ pub view Scorecard() {
       </span>
       <span class="lead">"Ruby {dance_off.current.help()}"</span>
     </p>
+    <p class="record">{wording.record_line(dance_off.record)}</p>
     <div class="controls">
       <button on.click={dance_off.start_over()}><Icon name={icons.rotate_ccw}/>"Start over"</button>
       <button on.click={game.resume()}>"Back to the show"</button>

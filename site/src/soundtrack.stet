@@ -65,7 +65,7 @@ pub fn cues(score: Score) -> List<Cue> {
   spec danced = all
   if score.kind != :aside { all.push(Cue { beat: 0, sound: :rain(score.length()) }) }
   if score.kind == :flop { all.append(sad_horn(score.end + 1)) }
-  if score.kind == :duet {
+  if score.kind is :duet | :triumph {
     all.append(rhythm_section(score.end) + fanfare(score.end + 1))
   }
 

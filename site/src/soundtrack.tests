@@ -46,10 +46,11 @@ test "in any duet, a note rings for each letter, and the band is done in time" (
   expect all.all(cue => 0 <= cue.beat < score.length())
 }
 
-test "only a duet is applauded" {
+test "only a duet or a triumph is applauded" {
   duet = Score.duet(reading("tea"), reading("net"))
   alone = Score.alone(each(:solo, :flop), :partner, reading("net"))
   expect cues(duet).any(cue => cue.sound == :applause)
+  expect cues(Score.alone(:triumph, :lead, reading("win"))).any(cue => cue.sound == :applause)
   expect not cues(alone).any(cue => cue.sound == :applause)
 }
 

@@ -1,5 +1,6 @@
 // The stage is a stack of drawings, so that what moves doesn't repaint what stands still.
 import ./attempt { attempt }
+import ./contest { Outcome }
 import ./dance_off
 import ./dancers_view { Dancers }
 import ./game { Screen }
@@ -63,8 +64,18 @@ fn dance_off_line(dancer: Dancer) -> List<Sign> {
     (:answering, :lead) => signs(dance_off.answer.word.text(), :lit)
     (:answering, :partner) => own_line(dance_off.answer)
     (:settled, _) => settled_line(dancer)
-    else => []
+    (:finished, _) => signs(finish_line(dance_off.outcome else return [], dancer), :lit)
+    (:leading, :lead) => []
   }
+}
+
+table finish_line(outcome: Outcome, dancer: Dancer) -> Str {
+  :win  | :lead    => "BRAVO"
+  :win  | :partner => "YOU WIN"
+  :loss | :lead    => "RUBY WINS"
+  :loss | :partner => "GOOD SHOW"
+  :tie  | :lead    => "IT IS"
+  :tie  | :partner => "A TIE"
 }
 
 fn settled_line(dancer: Dancer) -> List<Sign> {

@@ -1,10 +1,11 @@
 // What the page says about the board, and about a dance-off.
 import ./board { Verdict }
-import ./contest { Pair }
+import ./contest { Outcome, Pair }
 import ./hints { Hint }
 import ./morse { Letter, Pause, Word }
 import ./phrases
 import ./routine
+import ./scrapbook { Record }
 import ./trading { Refusal }
 
 pub table pause_name(pause: Pause) -> Str {
@@ -99,4 +100,18 @@ pub fn settled_line(pair: Pair, moved: [Int]) -> Text {
 
 pub fn moved_label(gap: Int, is_rubys: Bool) -> Text {
   "After step {gap + 1}: only {if is_rubys { "Ruby has" } else { "you have" }} a break"
+}
+
+pub fn result_line(outcome: Outcome, player: Int, ruby: Int) -> Text {
+  match outcome {
+    :win => "You win by {player} to {ruby}!"
+    :loss => "Ruby wins by {ruby} to {player}."
+    :tie => "It’s a tie, at {player} all!"
+  }
+}
+
+pub fn record_line(record: Record) -> Text {
+  wins = record.wins.with_noun("win", "wins")
+  losses = record.losses.with_noun("loss", "losses")
+  "Your record: {wins}, {losses}, {record.ties.with_noun("tie", "ties")}"
 }
