@@ -228,3 +228,11 @@ test "a dance-off that two tabs finish is counted once" {
     expect record_shown(tab) == "Your record: 1 win, 0 losses, 0 ties"
   }
 }
+
+test "random clicks and keys never make a dance-off panic" {
+  set_time_limit(180s)
+  tab = open_dance_off()
+  tab.set_frame_rate(2)
+  play_rounds(tab, each("tap", "tap meat tweet tempt tea kept"))
+  tab.run_random_steps(30)
+}

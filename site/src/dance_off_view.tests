@@ -191,3 +191,57 @@ test "a double click on Play my lead or Put it in lights doesn't skip the round'
   tab.double_click("Put it in lights")
   expect heading(tab) == "You answer MEAT for 3."
 }
+
+test "after a round with no lead left for its last letter, the player is told that any will do" {
+  tab = open_dance_off()
+  play_rounds(tab, "new tux")
+  expect heading(tab) == "Your lead. None with X is left, so any letter will do."
+  play(tab, "hats")
+  expect heading(tab) == "Ruby answers SIZE for 6."
+}
+
+test "Space and Enter never press again what was clicked" {
+  tab = open_dance_off()
+  for target in ["Start over", "Heel", "Suggest"] {
+    tab.click(target)
+    tab.press("space")
+    expect tab.is_focused(css("#rhythm"))
+  }
+
+  tab.press("enter")
+  tab.click("Encore")
+  dances = Speakers.play.calls.size
+  for key in ["space", "ctrl+enter", "alt+enter"] { tab.press(key) }
+  expect Speakers.play.calls.size == dances and standing(tab).starts_with("Round 1")
+  tab.click(css(".scorecard td b.lead"))
+  tab.press("enter")
+  tab.click("Hint")
+  for key in ["space", "enter"] { tab.press(key) }
+  expect tab.has_text(css(".help"), "Your help: 1 hint, 1 suggestion")
+}
+
+test "holding Enter down plays one move" {
+  tab = open_dance_off()
+  type_keys(tab, "tap")
+  tab.key_down("enter")
+  for _ in 0..3 { tab.key_repeat("enter") }
+  tab.key_up("enter")
+  expect heading(tab) == "Ruby answers KEG for 2."
+}
+
+// CLASHING is the longest lead in the book, with 24 steps.
+test "each stage of a dance-off fits a phone" {
+  set_time_limit(180s)
+  tab = open_dance_off()
+  tab.set_frame_rate(2)
+  tab.resize(360, 740)
+  for word in "clashing mast trapping masts spelling gone".words() {
+    type_keys(tab, word)
+    for _ in 0..2 {
+      expect not tab.overflows_horizontally(css("html, .track, .scorecard, .scorecard div"))
+      tab.press("enter")
+    }
+  }
+
+  expect tab.is_visible("Dance again") and not tab.overflows_horizontally(css("html, .round"))
+}
