@@ -71,7 +71,11 @@ fn save(next: Contest) -> Bool {
 pub fn suggest() {
   var next = copy @current
   word = next.suggest(@lead.draft.letters) else return
-  if save(next) { @lead.fill(word) }
+  if not save(next) { return }
+  @lead.fill(word)
+
+  // Suggest is off now, so it can't keep the focus.
+  Window.focus("rhythm")
 }
 
 pub fn play_lead() {

@@ -33,7 +33,7 @@ test "a lead is tapped out in the player's color, and Ruby's answer is secret un
   type_keys(tab, "p")
   expect (lead_letters(tab), own_letters(tab), marquee(tab, "partner", "dim")) == ("", "TAP", "TAP")
   expect verdict(tab) == "TAP can be played. What will Ruby make of it?"
-  expect not tab.screen().contains("KEG") and tab.count(css(".marquee .lead .sign")) == 0
+  expect not tab.screen().contains("KEG") and lights(tab) == ("YOUR LEAD", "")
   expect sides_heard().all(side => side == "you")
   tab.click("Play my lead")
   expect heading(tab) == "Ruby answers KEG for 2." and standing(tab).ends_with("You 0 · Ruby 2")
@@ -76,7 +76,7 @@ test "Suggest fills in a lead for a point, and is off while the word is allowed"
   (typed, suggested) = each(("", "ABATE"), ("te", "TEA"), ("t.", "TEA"), ("xq", "ABATE"))
   tab = open_dance_off()
   type_keys(tab, typed)
-  tab.click("Suggest")
+  if each(true, false) { tab.click("Suggest") } else { tab.press_in("Suggest", "enter") }
   expect own_letters(tab) == suggested and standing(tab).ends_with("Ruby 1")
   expect tab.is_disabled("Suggest") and tab.is_disabled("End letter")
   tab.press("enter")

@@ -60,12 +60,12 @@ table line_at_rest(screen: Screen, dancer: Dancer) -> List<Sign> {
 
 fn dance_off_line(dancer: Dancer) -> List<Sign> {
   match (dance_off.stage, dancer) {
+    (:leading, :lead) => signs("YOUR LEAD", :lit)
     (:leading, :partner) => signs(morse.spell(dance_off.lead.draft.letters), :dim)
     (:answering, :lead) => signs(dance_off.answer.word.text(), :lit)
     (:answering, :partner) => own_line(dance_off.answer)
     (:settled, _) => settled_line(dancer)
     (:finished, _) => signs(finish_line(dance_off.outcome else return [], dancer), :lit)
-    (:leading, :lead) => []
   }
 }
 
