@@ -1,9 +1,12 @@
 // A dance-off, from its first round to its finish. Ruby's moves are made along with the player's.
 import ./board { Board }
 import ./hints { Hint }
-import ./morse { Letter, Word }
-import ./routine { Routine }
+import ./morse { Letter, Word, word_pauses }
+import ./phrases { Phrase, breaks_of, steps_of }
+import ./routine { Routine, is_answer }
 import ./trading { is_as_good, is_first_lead, may_answer, may_lead, worth }
+
+part proofs/contest
 
 pub const round_count = 6
 
@@ -17,7 +20,7 @@ pub data Pair { key round: Int, lead: Word, answer: Word, points: Size }
 // `played` has each round's lead and then its answer. So of every four words, the first and the
 // last are the player's.
 pub type Contest {
-  book: Frozen<List<Word>>,
+  pub readonly book: Frozen<List<Word>>,
   pub readonly played: List<Word> = [],
   pub readonly is_settled: Bool = false,
   pub readonly hints: Size = 0,
@@ -69,8 +72,9 @@ pub fn Contest.resume(
     == (can_stop_at(played.size, is_settled, hints)
       and every at, word in played { is_next(word, played[..at], book) })
   claim if result is some(resumed) {
-    (resumed.played, resumed.is_settled, resumed.hints, resumed.suggestions)
-      == (played, is_settled, hints, suggestions)
+    resumed.book == book
+      and (resumed.played, resumed.is_settled, resumed.hints, resumed.suggestions)
+        == (played, is_settled, hints, suggestions)
   }
 
   if not can_stop_at(played.size, is_settled, hints) { return none }
@@ -187,7 +191,16 @@ pub fn Contest.routine(self) -> Routine? {
       }
   }
 
-  Routine.set(try @played.last(), @answers())
+  lead = try @played.last()
+  allowed = @answers()
+  prove every phrase: Phrase {
+    if is_answer(phrase, lead, allowed) { phrase.size == 1 }
+  } by {
+    if is_answer(phrase, lead, allowed) { is_one_word(phrase, lead) }
+  }
+
+  prove every word in allowed { is_answer([word], lead, allowed) }
+  Routine.set(lead, allowed)
 }
 
 // Among answers that suit the breaks equally well, hints take the first, which is Ruby's choice.
@@ -208,6 +221,12 @@ pub fn Contest.suggest(edit self, letters: List<Letter>) -> Word? {
     is_first_lead(word, :beginning_with(letters), @played, @book)
       and word.letters != letters
       and old @stage() == :leading
+  }
+
+  // It's refused only if the letters are an allowed lead, or there's no lead at all.
+  claim if result is none and @stage() == :leading {
+    (any word in @book { word.letters == letters and may_lead(word, @played, @book) })
+      or not any word in @book { may_lead(word, @played, @book) }
   }
 
   claim @played == old @played and @is_settled == old @is_settled and @hints == old @hints

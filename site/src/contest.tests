@@ -56,3 +56,10 @@ test "hints pass over a played word, and each gives Ruby a point" {
   expect contest.take_hint(edit board) is none
   expect board.reading().text() == "IS" and contest.ruby_total() == 5
 }
+
+// That there's always a move is proved for any book that has such words.
+test "the word book has leads with six different runs of steps" {
+  (book, spares) = (vocabulary.load(), words("tap gem tweet yak tea tenant"))
+  expect spares.all(spare => trading.refusal(spare, [], book) is none)
+  expect Set.of(spares.map(spare => spare.steps)).size == 6
+}

@@ -9,7 +9,7 @@ pub data Hint { gap: Int, was: Pause, now: Pause }
 
 // Whether every break is still in its place. A letter break may have grown into a word break, since
 // that still ends the letter.
-spec fn keeps(later: [Pause], earlier: [Pause]) -> Bool {
+pub spec fn keeps(later: [Pause], earlier: [Pause]) -> Bool {
   later.size == earlier.size and every gap in 0..earlier.size {
     (if earlier[gap] == :letter_break { later[gap] != :no_break })
       and (if earlier[gap] == :word_break { later[gap] == :word_break })
@@ -132,6 +132,11 @@ pub fn after_every_hint(start: Board, clued: Str, found: [Text]) -> Board {
   claim terminates
   claim never panics
   claim result.routine == start.routine and result.answer() is not none
+  claim any answer in start.routine.answers { result.pauses == breaks_of(answer) }
+  claim every answer in start.routine.answers {
+    if keeps(breaks_of(answer), start.pauses) { keeps(result.pauses, start.pauses) }
+  }
+
   claim if can_be_finished(start) { keeps(result.pauses, start.pauses) }
   claim if can_keep_places(start) { keeps_places(result.pauses, start.pauses) }
   claim every answer in start.routine.answers {
@@ -150,6 +155,13 @@ pub fn after_every_hint(start: Board, clued: Str, found: [Text]) -> Board {
     spec before = board.pauses
     hint = take_hint(edit board, clued, found) else break
     proof change_later(before, start.pauses, hint.gap, hint.now)
+  }
+
+  proof no_losses(board.pauses, start.pauses)
+  prove every answer in start.routine.answers {
+    if keeps(breaks_of(answer), start.pauses) { cost(breaks_of(answer), start.pauses) == (0, 0) }
+  } by {
+    if keeps(breaks_of(answer), start.pauses) { no_losses(breaks_of(answer), start.pauses) }
   }
 
   board

@@ -2,7 +2,7 @@
 import json { Json }
 
 import ./contest { Contest, Outcome }
-import ./morse { Word }
+import ./morse { Word, capital }
 
 // This may have been written by hand, or with another word book. It has no points or totals, so
 // they can't disagree with its words.
@@ -22,10 +22,36 @@ pub fn Notes.of(dance_off: Contest) -> Notes {
 
 // Returns none if they break a rule.
 pub fn Notes.resume(self, book: Frozen<List<Word>>) -> Contest? {
-  var played = List<Word>()
-  for text in @played { played.push(try Word.parse(text)) }
+  Contest.resume(book, try parse_words(@played), @is_settled, @hints, @suggestions)
+}
 
-  Contest.resume(book, played, @is_settled, @hints, @suggestions)
+fn parse_words(texts: [Text]) -> List<Word>? {
+  claim every words: List<Word> {
+    if are_texts_of(texts, words) { result == words }
+  }
+
+  var parsed = List<Word>()
+  for at, text in texts {
+    invariant every words: List<Word> {
+      if are_texts_of(texts, words) { parsed == words[..at] }
+    }
+
+    parsed.push(try Word.parse(text))
+  }
+
+  parsed
+}
+
+spec fn are_texts_of(texts: [Text], words: [Word]) -> Bool {
+  texts.size == words.size
+    and every at, word in words { texts[at].bytes == word.letters.map(capital) }
+}
+
+// A dance-off that has been played by the rules is never dropped or changed.
+pub proof fn reads_back(dance_off: Contest) {
+  claim if Notes.of(dance_off).resume(dance_off.book) returns resumed { resumed == dance_off }
+
+  prove if Notes.of(dance_off) returns notes { are_texts_of(notes.played, dance_off.played) }
 }
 
 pub data Record { wins: Size = 0, losses: Size = 0, ties: Size = 0 }

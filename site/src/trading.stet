@@ -141,13 +141,15 @@ fn Wish.is_met_by(self, lead: Word) -> Bool {
 // Whether it's the alphabetically first allowed lead that meets the wish, or else the first of all.
 pub spec fn is_first_lead(lead: Word, wish: Wish, played: [Word], book: [Word]) -> Bool {
   may_lead(lead, played, book) and every other in book {
-    if may_lead(other, played, book) {
-      if meets(lead, wish) {
-        not meets(other, wish) or spelling(lead.letters) <= spelling(other.letters)
-      } else {
-        not meets(other, wish) and spelling(lead.letters) <= spelling(other.letters)
-      }
-    }
+    if may_lead(other, played, book) { is_no_later(lead, other, wish) }
+  }
+}
+
+spec fn is_no_later(lead: Word, other: Word, wish: Wish) -> Bool {
+  if meets(lead, wish) {
+    not meets(other, wish) or spelling(lead.letters) <= spelling(other.letters)
+  } else {
+    not meets(other, wish) and spelling(lead.letters) <= spelling(other.letters)
   }
 }
 
@@ -157,7 +159,12 @@ pub fn first_lead(wish: Wish, played: [Word], book: [Word]) -> Word? {
 
   needed = needed_letter(played, book)
   var first: Word? = none
-  for word in book {
+  for at, word in book {
+    invariant if first is some(best) { may_lead(best, played, book) }
+    invariant every other in book[..at] {
+      if may_lead(other, played, book) { first is some(best) and is_no_later(best, other, wish) }
+    }
+
     if needed is some(letter) and word.letters[0] != letter { continue }
 
     // Looking for an answer reads the whole book, so it's left until the word would be picked.
@@ -169,6 +176,8 @@ pub fn first_lead(wish: Wish, played: [Word], book: [Word]) -> Word? {
 }
 
 fn comes_before(one: Word, other: Word, wish: Wish) -> Bool {
+  claim result == not is_no_later(other, one, wish)
+
   is_wished = wish.is_met_by(one)
   if is_wished == wish.is_met_by(other) {
     sort_key(one.letters) < sort_key(other.letters)
