@@ -1,7 +1,7 @@
 // A dance-off, from its first round to its finish. Ruby's moves are made along with the player's.
 import ./board { Board }
 import ./hints { Hint }
-import ./morse { Letter, Word, word_pauses }
+import ./morse { Letter, Pause, Word, word_pauses }
 import ./phrases { Phrase, breaks_of, steps_of }
 import ./routine { Routine, is_answer }
 import ./trading { is_as_good, is_first_lead, may_answer, may_lead, worth }
@@ -209,10 +209,22 @@ pub fn Contest.take_hint(edit self, edit board: Board) -> Hint? {
   claim (result is none) == ((old board).answer() is not none)
   claim identical(self, Contest { ..old self, hints: old @hints + Int(result is not none) })
 
+  // The breaks are kept whenever an allowed answer has them, and one still does.
+  claim if @can_finish(old board.pauses) {
+    hints.keeps(board.pauses, old board.pauses) and @can_finish(board.pauses)
+  }
+
+  proof answers_are_allowed_words(self, board.routine)
   if board.answer() is not none { return none }
   hint = try hints.take_hint(edit board, "", [])
   @hints += 1
   hint
+}
+
+spec fn Contest.can_finish(self, pauses: [Pause]) -> Bool {
+  any word in @book {
+    @allows_answer(word) and hints.keeps(word_pauses(word), pauses)
+  }
 }
 
 // Gives a lead for the player's letters, unless they're one already.
@@ -221,6 +233,11 @@ pub fn Contest.suggest(edit self, letters: List<Letter>) -> Word? {
     is_first_lead(word, :beginning_with(letters), @played, @book)
       and word.letters != letters
       and old @stage() == :leading
+  }
+
+  // Nobody pays for a suggestion while their word is allowed.
+  claim if result is not none {
+    not any word in @book { word.letters == letters and may_lead(word, @played, @book) }
   }
 
   // It's refused only if the letters are an allowed lead, or there's no lead at all.
@@ -235,6 +252,14 @@ pub fn Contest.suggest(edit self, letters: List<Letter>) -> Word? {
   if @stage() != :leading { return none }
   word = try trading.first_lead(:beginning_with(letters), @played, @book)
   if word.letters == letters { return none }
+  prove every own in @book {
+    if own.letters == letters { not may_lead(own, @played, @book) }
+  } by {
+    if own.letters == letters and word.letters.starts_with(letters) {
+      trading.own_letters_come_first(word, own)
+    }
+  }
+
   @suggestions += 1
   word
 }

@@ -17,7 +17,7 @@ pub spec fn keeps(later: [Pause], earlier: [Pause]) -> Bool {
 }
 
 spec fn can_be_finished(board: Board) -> Bool {
-  any answer in board.routine.answers { keeps(pauses_of(answer), board.pauses) }
+  any answer in board.routine.answers { keeps(breaks_of(answer), board.pauses) }
 }
 
 // Whether each place that had a break still has one, of either kind.
@@ -133,10 +133,6 @@ pub fn after_every_hint(start: Board, clued: Str, found: [Text]) -> Board {
   claim never panics
   claim result.routine == start.routine and result.answer() is not none
   claim any answer in start.routine.answers { result.pauses == breaks_of(answer) }
-  claim every answer in start.routine.answers {
-    if keeps(breaks_of(answer), start.pauses) { keeps(result.pauses, start.pauses) }
-  }
-
   claim if can_be_finished(start) { keeps(result.pauses, start.pauses) }
   claim if can_keep_places(start) { keeps_places(result.pauses, start.pauses) }
   claim every answer in start.routine.answers {
@@ -155,13 +151,6 @@ pub fn after_every_hint(start: Board, clued: Str, found: [Text]) -> Board {
     spec before = board.pauses
     hint = take_hint(edit board, clued, found) else break
     proof change_later(before, start.pauses, hint.gap, hint.now)
-  }
-
-  proof no_losses(board.pauses, start.pauses)
-  prove every answer in start.routine.answers {
-    if keeps(breaks_of(answer), start.pauses) { cost(breaks_of(answer), start.pauses) == (0, 0) }
-  } by {
-    if keeps(breaks_of(answer), start.pauses) { no_losses(breaks_of(answer), start.pauses) }
   }
 
   board

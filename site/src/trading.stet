@@ -153,6 +153,14 @@ spec fn is_no_later(lead: Word, other: Word, wish: Wish) -> Bool {
   }
 }
 
+// A word comes before any longer one that begins with it.
+pub proof fn own_letters_come_first(lead: Word, own: Word) {
+  require lead.letters.starts_with(own.letters) and lead.letters != own.letters
+  claim not is_no_later(lead, own, :beginning_with(own.letters))
+
+  prove spelling(lead.letters) == spelling(own.letters) + spelling(lead.letters[own.letters.size..])
+}
+
 pub fn first_lead(wish: Wish, played: [Word], book: [Word]) -> Word? {
   claim if result is some(lead) { is_first_lead(lead, wish, played, book) }
   claim (result is none) == not any lead in book { is_fresh(lead, played, book) }

@@ -68,23 +68,23 @@ pub proof fn hints_lead_to_an_allowed_word(dance_off: Contest, board: Board) {
   claim if hints.after_every_hint(board, "", []) returns end {
     (any word in dance_off.book {
       dance_off.allows_answer(word) and end.pauses == word_pauses(word)
-    })
-      and every word in dance_off.book {
-        if dance_off.allows_answer(word) and hints.keeps(word_pauses(word), board.pauses) {
-          hints.keeps(end.pauses, board.pauses)
-        }
-      }
+    }) and if dance_off.can_finish(board.pauses) { hints.keeps(end.pauses, board.pauses) }
   }
 
-  prove every phrase in board.routine.answers {
+  answers_are_allowed_words(dance_off, board.routine)
+}
+
+proof fn answers_are_allowed_words(dance_off: Contest, routine: Routine) {
+  require dance_off.routine() == some(routine)
+  claim every phrase in routine.answers {
     phrase.size == 1
       and dance_off.allows_answer(phrase[0])
       and breaks_of(phrase) == word_pauses(phrase[0])
   }
 
-  prove every word in dance_off.book {
+  claim every word in dance_off.book {
     if dance_off.allows_answer(word) {
-      board.routine.answers.has([word]) and breaks_of([word]) == word_pauses(word)
+      routine.answers.has([word]) and breaks_of([word]) == word_pauses(word)
     }
   }
 }
