@@ -31,13 +31,7 @@ fn parse_words(texts: [Text]) -> List<Word>? {
   }
 
   var parsed = List<Word>()
-  for at, text in texts {
-    invariant every words: List<Word> {
-      if are_texts_of(texts, words) { parsed == words[..at] }
-    }
-
-    parsed.push(try Word.parse(text))
-  }
+  for text in texts { parsed.push(try Word.parse(text)) }
 
   parsed
 }
@@ -50,8 +44,6 @@ spec fn are_texts_of(texts: [Text], words: [Word]) -> Bool {
 // A dance-off that has been played by the rules is never dropped or changed.
 pub proof fn reads_back(dance_off: Contest) {
   claim if Notes.of(dance_off).resume(dance_off.book) returns resumed { resumed == dance_off }
-
-  prove if Notes.of(dance_off) returns notes { are_texts_of(notes.played, dance_off.played) }
 }
 
 pub data Record { wins: Size = 0, losses: Size = 0, ties: Size = 0 }

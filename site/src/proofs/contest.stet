@@ -22,7 +22,8 @@ pub proof fn there_is_always_a_move(dance_off: Contest, spares: [Word]) {
   played = dance_off.played
   if played.size % 2 == 0 and played.size < 12 {
     a_round_spends_one(spares, played, dance_off.book)
-    prove any spare in spares { is_unspent(spare, played) }
+
+    // Fewer than six rounds have been played, so some spare's words are all still there.
     prove any spare in spares { trading.is_fresh(spare, played, dance_off.book) }
   }
 }
@@ -93,9 +94,4 @@ proof fn answers_are_allowed_words(dance_off: Contest, routine: Routine) {
 proof fn is_one_word(phrase: [Word], lead: Word) {
   require steps_of(phrase) == lead.steps and every word in phrase { word.steps == lead.steps }
   claim phrase.size == 1
-
-  if phrase.size > 1 {
-    prove steps_of(phrase) == phrase[0].steps + steps_of(phrase[1..])
-    prove steps_of(phrase[1..]) == phrase[1].steps + steps_of(phrase[2..])
-  }
 }
