@@ -135,6 +135,24 @@ test "two tabs play one dance-off, and a round that both answer is scored once" 
   }
 }
 
+test "a tab that has an answer ready follows another into a later round" {
+  tab = open_dance_off()
+  play_rounds(tab, "tap")
+  type_keys(tab, "meat")
+  is_away = each(false, true)
+  if is_away { tab.click("How to play") }
+  played = `["TAP","KEG","GEM","MITT","TWEET","TAX","YAK"]`
+  tab.store(
+    :local,
+    "dance-off",
+    `{"played":` + played + `,"is_settled":false,"hints":0,"suggestions":0}`,
+  )
+  if is_away { go_to_dance_off(tab) }
+  expect lead_letters(tab) == "YAK" and tab.is_disabled("Put it in lights")
+  play(tab, "tempt")
+  expect standing(tab) == "Round 4 of 6, You 7 · Ruby 6"
+}
+
 test "a dance-off goes on when the browser can't save it" {
   tab = open_dance_off()
   tab.set_storage_full(true)
