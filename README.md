@@ -36,7 +36,7 @@ It's written in Stet. Stet's pages are experimental, and this one has been tried
 4. **Ruby answers with the allowed word that scores most,** the alphabetically first on a tie. She leads with the first allowed lead at or after the latest answer spelled backward, or else with the first allowed lead.
 5. **Your lead is entered as in Your own word.** One that isn't allowed is refused for the first of these: its first letter, not being in the book, having been played, or having no one-word answer left. Suggest fills in the first allowed lead that begins with your letters, counting one that's still being tapped, or else the first allowed lead. It's off while your word is allowed. Ruby's answer is secret until you play.
 6. **Your answer is made as in any routine.** Hints count only allowed answers, and of those that suit your breaks equally well, they head for the one that Ruby would choose. Hint is off while the board is an allowed answer.
-7. **A settled round can't be changed.** Encore repeats its duet, and scores nothing. Enter or the button goes on, even during the dance, and from round 6 it goes on to the finish.
+7. **A settled round can't be changed.** Encore repeats its duet, and scores nothing. Enter or the button goes on, even during the dance, and from round 6 it goes on to the finish. The result is shown as soon as round 6 is settled, and Enter does nothing at the finish.
 8. **The record counts each finished dance-off once,** as round 6 is settled. Start over begins afresh at once, and records nothing.
 9. **The dance-off and the record are saved, and every tab shares them.** Half-placed breaks and a half-tapped lead last until a reload. A saved dance-off is played through again as it's read, Ruby's choices included. If it breaks a rule, it's dropped, and the page says so until your next move. That can follow a change to the word book. The record is kept.
 10. **A dance-off never touches stars, found answers, other routines' breaks or Your own word.**
@@ -54,6 +54,11 @@ These hold for any word and any vocabulary. They're about calls that return, and
 - **A score** has its dancers' steps in order, with one beat for a dot and two for a dash. It rests for four beats where a dancer has a word break, otherwise for two where one has a letter break, and nowhere else (score.stet).
 - **Its soundtrack** has a toe for each dot and a heel for each dash, in order and on their beats, from the side of each dancer who's in the score. It has no other toes or heels (soundtrack.stet).
 - **Stars.** A saved answer counts just when it's an answer to the word that it's saved under, and never twice. A routine has gold just when its clued answer counts, and no star just when no answer does. Recording an answer loses no other (progress.stet).
+- **A dance-off** has only allowed words, with none twice, and Ruby's are the ones that her rules choose. A lead or an answer of yours is accepted just when it's allowed and it's your turn. No move changes a word that has been played (trading.stet, contest.stet).
+- **Whoever's turn it is has an allowed move,** if the word book has two words for each of six runs of steps. That this book has them is tested (proofs/contest.stet).
+- **The totals** are the points of each dancer's answers, plus one to Ruby for each hint or suggestion that was given. An answer's points are the gaps where just one word has a break, and the higher total wins once six rounds are settled (contest.stet).
+- **Help.** A dance-off's board has just the allowed words for answers. There's a hint unless the board is one. A hint keeps your breaks whenever an allowed answer can, and a run of hints ends at an allowed answer. Suggest gives the first allowed lead that begins with your letters, or else the first of all, and nothing if your word is allowed (contest.stet).
+- **A saved dance-off** is taken up only if its words keep the rules, and one that was played by them reads back unchanged, with the same word book (contest.stet, scrapbook.stet).
 
 The proofs stop at these plain functions. That the page gives them the right board, clue, readings and saved data, and shows what they return, is only tested.
 
@@ -70,11 +75,14 @@ The proofs stop at these plain functions. That the page gives them the right boa
 - That each clue on the playbill is to a real answer, and that a link is held to the limits of a tapped word.
 - Which side each dancer is heard from. The notes that ring for letters, and the dancers' poses, on generated duets.
 - All that's drawn, said and saved, the count of stars, and which routine comes next. Page tests play the whole show, and read back the steps, brackets, marquee, chart, word book, playbill and stars. After each event, they also check that only an answer stays in lights.
+- In a dance-off, which reason a refused word is given, and that hints head for Ruby's choice among answers that suit your breaks equally well. That's tried from every set of letter breaks on four of her leads. Generated dance-offs are compared with a slow referee that shares no rule with the game.
+- That the record counts a dance-off once, that two tabs play the same one, that stars and other breaks are left alone, and that each stage fits 360 pixels. A browser can't lock its storage, so two tabs that move within a few milliseconds could still lose a move or count a finish twice.
 - That cues become sound. test/sound.py renders Ruby's first solo from the built page in Chromium, and finds each toe and heel on its beat and on her side. It renders the first duet too, and finds the steps on both sides, the bass and the fanfare, and no clipping. Of the other instruments, a test checks only that Chromium accepts them. No test judges whether they sound good.
 
 ## What's checked at run time
 
 - That a duet's two readings have the same steps, and that a move names a gap that exists. If not, that one event ends in a panic.
+- That a dance-off's hint is taken on the board for Ruby's latest lead, and that a suggested word is short enough to tap out.
 
 ## The code
 
@@ -83,14 +91,15 @@ It's all in site/src, and the longer lemmas are in site/src/proofs. `stet prove 
 | Part | Files |
 |-|-|
 | The rules | morse, vocabulary, phrases, routine, reading, board, hints, draft, playbill, progress |
+| A dance-off's rules | trading says which words may be played, contest plays the rounds, and scrapbook is what's saved |
 | The dance | score times the steps. choreography and poses turn it into movement, and soundtrack into cues |
 | The sound | speakers, instruments |
-| The state | game, rehearsal, show, links |
+| The state | game, rehearsal, dance_off, show, links. The show and a dance-off each have an attempt, which is a board with its moves. Your own word and a dance-off each have a tapping |
 | The views | app, wording, bulbs, keyboard, and each file that ends in _view |
 
-The page uses Stet's look, icons, dialog, toasts and list_keys. It leaves these parts, which might seem to fit:
+The page uses Stet's look, icons, dialog, toasts and list_keys, and extra/data_table for the scorecard. It leaves these parts, which might seem to fit:
 
-- extra/data_table, since the chart is a keypad and the playbill a menu, with nothing to sort or filter.
+- extra/data_table for the chart and the playbill, since one is a keypad and the other a menu, with nothing to sort or filter.
 - widgets/combobox, since the word book follows the board without any typing, and most of its entries are only to be read.
 - widgets/shortcuts, since the keys here type letters and steps, and aren't commands to list in a palette.
 - extra/sortable, since a break slides between steps that must never be reordered.
