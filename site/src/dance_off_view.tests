@@ -93,6 +93,7 @@ test "Enter goes on during the dance, and Ruby dances her lead" {
   tab = open_dance_off()
   play_rounds(tab, "tap")
   expect standing(tab) == "Round 2 of 6, You 0 · Ruby 2" and marquee(tab, "lead", "dark") == "GEM"
+  expect verdict(tab).ends_with("The more breaks you move, the more you score.")
   wait(20s)
   expect sides_heard()[3..] == ["you", "Ruby"] and lights(tab) == ("GEM", "")
 }

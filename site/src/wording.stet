@@ -73,7 +73,8 @@ pub fn lead_line(lead: Word?, refusal: Refusal?) -> Text {
 pub fn reply_line(verdict: Verdict, text: Str, played: [Word]) -> Text {
   match verdict {
     :answer([word]) => "{text} would score {trading.points(played[played.size - 1], word)}."
-    :blank | :not_a_letter(_) => verdict_line(verdict, none)
+    :blank => "Tap between two steps to end a letter. The more breaks you move, the more you score."
+    :not_a_letter(_) => verdict_line(verdict, none)
     _ if text.has(' ') =>
       "{text} is {text.words().list().size} words, and an answer here is just one."
     :unknown_word(_) => unknown_line(text)
