@@ -14,11 +14,12 @@ It's written in Stet. Stet's pages are experimental, and this one has been tried
 - **The word book** lists the words that begin with what you've spelled, and can be narrowed to those that fit the steps.
 - **The playbill** has 18 routines. Any answer earns a silver star, and the one in the clue earns gold. Stars are saved in the browser.
 - **Your own word** lets you tap out up to eight letters, set them as a routine, and copy a link for a friend.
+- **Two words at most** is a switch by the count of found answers, for hunting just the short ones.
 - **Dance-off** is six rounds against Ruby, in which you take turns to lead, and an answer scores for the breaks that it moves.
 
 ## The rules
 
-1. **An answer has exactly the routine's dots and dashes, in the same order.** It's one to three words from the word book, and it has to spell different letters, so AT ONE is no answer to ATONE. Answers that differ only by a space are distinct, so KIT TEN and KITTEN are two answers to CAKE.
+1. **An answer has exactly the routine's dots and dashes, in the same order.** It's one to three words from the word book, or one or two while Two words at most is on, and it has to spell different letters, so AT ONE is no answer to ATONE. Answers that differ only by a space are distinct, so KIT TEN and KITTEN are two answers to CAKE.
 2. **A routine is set only if it has another reading.** That goes for the playbill, a tapped word and a link alike. The routine's own word needn't be in the book, so a name will do.
 3. **Hints keep your breaks whenever a solution can.** A hint may turn a letter break into a word break, which counts as keeping it. Your breaks come before the clue, so a hint may lead to another answer, even one that you've found. If no answer has all of them as they are, hints head for one that removes the fewest, and of those, one that shrinks the fewest word breaks to letter breaks. They do that before they add any. Hints may go on past an answer to the clued one, as from SEW to SEAT.
 4. **A dance has the routine's steps in order, and rests only at breaks.** In a duet, both dancers rest wherever either has a break.
@@ -27,6 +28,15 @@ It's written in Stet. Stet's pages are experimental, and this one has been tried
 7. **Backspace and Take back take back one thing.** First is the routine's last letter, if it was spelled or placed from the word book in your latest move. It has no break, so none changes, and the status line says "Took back W." until the next move or dance. Otherwise the last break becomes a letter break if it's a word break, and goes if it isn't. So a letter that fits, or a Space that ends a word, followed by Backspace, leaves your breaks as they were. Like any move, it takes an answer out of lights.
 8. **Unfinished work lasts until a reload.** Each routine keeps its half-placed breaks while you try others, and Your own word keeps a half-tapped word. Neither is saved.
 9. **The word book is the game's own, and lacks some real words.** It's site/src/vocabulary.txt, and has about 9,000 words of up to eight letters.
+
+## The rules of Two words at most
+
+1. **It's one setting for every routine, and every tab.** It's off at first, and is saved. While it's off, it changes nothing. A dance-off doesn't offer it, and ignores it.
+2. **While it's on, no three-word answer goes in lights,** and the status line says that the switch is why. Hints, both numbers in "Found 1 of 32", the list of found answers and the answers on the playbill count only those of one or two words. The word book and How to play give that limit, and Your own word says how many of a word's readings it allows.
+3. **Turning it on or off never costs a break, a star or a saved answer.** Three-word answers show again when it's off, and their stars stay all the while.
+4. **It takes effect at once.** Turning it on takes a three-word answer out of lights, and stops its dance. A shorter answer stays in lights, and dances on. Turning it off puts nothing back in lights. Either way, the status line goes back to judging the board.
+5. **It doesn't change which words can be set.** A word whose other readings all have three words is still a routine, so a friend's link still opens, and half-placed breaks can still be reached. While the switch is on, it says "Found 0 of 0", Hint is off, and the status line says to turn the switch off. No routine on the playbill is like that.
+6. **After a click on it, Space and Enter go to the steps,** as they do after any button in a routine. Space turns it if you've reached it by Tab.
 
 ## The rules of a dance-off
 
