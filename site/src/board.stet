@@ -2,7 +2,7 @@
 import ./morse { Letter, Pause, Step, Word }
 import ./phrases { Phrase, breaks_of, letters_of, pauses_of, steps_of, text_of, written }
 import ./reading { Group, Reading, decoded, is_closed, only_its_own_breaks_spell }
-import ./routine { Routine, is_answer }
+import ./routine { Limit, Routine, is_answer }
 
 pub type Board {
   pub readonly routine: Routine,
@@ -20,6 +20,7 @@ pub type Verdict =
   | answer(Phrase)
   | blank
   | not_a_letter(Group)
+  | over_the_limit(Phrase)
   | same_letters
   | too_many_words
   | unknown_word(Text)
@@ -39,20 +40,24 @@ pub fn Board.reading(self) -> Reading {
   Reading { steps: @routine.word.steps, pauses: @pauses }
 }
 
-pub fn Board.answer(self) -> Phrase? {
+pub fn Board.answer(self, limit: Limit = :three_words) -> Phrase? {
   claim if result is some(phrase) {
     steps_of(phrase) == @routine.word.steps
       and letters_of(phrase) != @routine.word.letters
       and pauses_of(phrase) == @pauses
       and @routine.answers.has(phrase)
+      and limit.allows(phrase)
   }
 
-  claim (result is not none) == any phrase in @routine.answers { pauses_of(phrase) == @pauses }
+  claim (result is not none)
+    == any phrase in @routine.answers { limit.allows(phrase) and pauses_of(phrase) == @pauses }
 
   // It's the answer that the player sees, and any answer that the player sees is accepted.
   claim if result is some(phrase) { @reading().text() == text_of(phrase) }
   claim every phrase in @routine.answers {
-    if decoded(@routine.word.steps, @pauses) == written(phrase) { result is not none }
+    if limit.allows(phrase) and decoded(@routine.word.steps, @pauses) == written(phrase) {
+      result is not none
+    }
   }
 
   prove every phrase in @routine.answers {
@@ -61,19 +66,28 @@ pub fn Board.answer(self) -> Phrase? {
     only_its_own_breaks_spell(phrase, @routine.word.steps, @pauses)
   }
 
-  @routine.answers.first_where(phrase => pauses_of(phrase) == @pauses)
+  @routine.answers.first_where(phrase => limit.allows(phrase) and pauses_of(phrase) == @pauses)
 }
 
 // The first rule from end to end, in terms of the letters that the player sees.
-pub proof fn is_judged_by_what_it_shows(board: Board, word: Word, vocabulary: [Word]) {
+pub proof fn is_judged_by_what_it_shows(
+  board: Board,
+  word: Word,
+  vocabulary: [Word],
+  limit: Limit,
+) {
   require Routine.set(word, vocabulary) == some(board.routine)
-  claim if board.answer() is some(phrase) {
-    is_answer(phrase, word, vocabulary) and board.reading().text() == text_of(phrase)
+  claim if board.answer(limit: limit) is some(phrase) {
+    is_answer(phrase, word, vocabulary)
+      and limit.allows(phrase)
+      and board.reading().text() == text_of(phrase)
   }
 
-  claim if board.answer() returns accepted {
+  claim if board.answer(limit: limit) returns accepted {
     every phrase: Phrase {
-      if is_answer(phrase, word, vocabulary) and board.reading().text().bytes == written(phrase) {
+      if is_answer(phrase, word, vocabulary)
+          and limit.allows(phrase)
+          and board.reading().text().bytes == written(phrase) {
         accepted is not none
       }
     }
@@ -81,10 +95,15 @@ pub proof fn is_judged_by_what_it_shows(board: Board, word: Word, vocabulary: [W
 }
 
 // Says whether the breaks make an answer, and if they don't, the first thing that's wrong.
-pub fn Board.judge(self, vocabulary: [Word]) -> Verdict {
-  claim (if result is :answer(phrase) { some(phrase) } else { none }) == @answer()
+pub fn Board.judge(self, vocabulary: [Word], limit: Limit = :three_words) -> Verdict {
+  claim (if result is :answer(phrase) { some(phrase) } else { none }) == @answer(limit: limit)
 
-  if @answer() is some(phrase) { return :answer(phrase) }
+  // The limit is blamed just when the breaks would otherwise do.
+  claim (result is :over_the_limit(_)) == (@answer(limit: limit) is none and @answer() is not none)
+  claim if result is :over_the_limit(phrase) { limit == :two_words and phrase.size == 3 }
+
+  if @answer(limit: limit) is some(phrase) { return :answer(phrase) }
+  if @answer() is some(phrase) { return :over_the_limit(phrase) }
   if @is_blank() { return :blank }
   reading = @reading()
   if reading.groups().first_where(group => group.letter() is none) is some(group) {

@@ -37,6 +37,24 @@ test "of all the ways to break STEP, just those that spell known words are answe
   expect answers == 5
 }
 
+test "of all the ways to break HAT, a limit of two words changes only the three-word answers" {
+  known = words("a at eat hem i me sea seat sew u")
+  var board = Board(routine_for("hat", known)), barred = List<Text>()
+  for number in 0..3.pow(board.gap_count()) {
+    for gap in 0..board.gap_count() { board.set_pause(gap, Pause.all[number / 3.pow(gap) % 3]) }
+    text = board.reading().text()
+    (usual, limited) = (board.judge(known), board.judge(known, limit: :two_words))
+    if usual is :answer(phrase) and text.words().list().size == 3 {
+      expect limited == :over_the_limit(phrase)
+      barred.push(text)
+    } else {
+      expect limited == usual
+    }
+  }
+
+  expect barred == ["I I AT"]
+}
+
 test "of all the ways to break STEP, each that's no answer is given the first reason why" {
   known = few_words()
   for number in 0..board_count {

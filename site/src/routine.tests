@@ -1,4 +1,4 @@
-import ./helpers { word, words }
+import ./helpers { routine_for, word, words }
 import ./vocabulary
 
 fn answers_to(text: Str, known: [Word]) -> List<Text>? {
@@ -32,4 +32,12 @@ test "a misspelling isn't an answer" {
 test "CAKE has these answers in the real vocabulary" {
   expect answers_to("cake", vocabulary.load())
     == ["KIT TEN", "KITTEN", "TEN A TEN", "TEN ANTE", "TENET TEN"]
+}
+
+test "a limit of two words leaves out the answers that have three, which may be all of them" {
+  cake = routine_for("cake", vocabulary.load())
+  expect cake.answers_within(:two_words).map(answer => phrases.text_of(answer))
+    == ["KIT TEN", "KITTEN", "TEN ANTE", "TENET TEN"]
+  expect cake.answers_within(:three_words) == cake.answers
+  expect routine_for("rk", words("a")).answers_within(:two_words).is_empty()
 }

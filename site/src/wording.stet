@@ -8,6 +8,8 @@ import ./routine
 import ./scrapbook { Record }
 import ./trading { Refusal }
 
+pub const limit_label = "Two words at most"
+
 pub table pause_name(pause: Pause) -> Str {
   :no_break     => "no break"
   :letter_break => "letter break"
@@ -20,6 +22,7 @@ pub fn verdict_line(verdict: Verdict, clued: Text?) -> Text {
     :answer(phrase) => answer_line(phrases.text_of(phrase), clued)
     :blank => "Tap between two steps to end a letter. Tap there again to end a word."
     :not_a_letter(group) => "Steps {group.start + 1} to {group.end()} aren’t a letter yet."
+    :over_the_limit(phrase) => "{phrases.text_of(phrase)} would work, but “{limit_label}” is on."
     :same_letters => "Those are Ruby’s own letters. Move a break to spell something else."
     :too_many_words => "All real words, but the marquee holds only {routine.max_words}."
     :unknown_word(word) => unknown_line(word)
