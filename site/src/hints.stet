@@ -2,6 +2,7 @@
 import ./board { Board }
 import ./morse { Pause }
 import ./phrases { Phrase, breaks_of, pauses_of, text_of }
+import ./routine { Limit }
 
 part proofs/hints
 
@@ -16,8 +17,13 @@ pub spec fn keeps(later: [Pause], earlier: [Pause]) -> Bool {
   }
 }
 
-spec fn can_be_finished(board: Board) -> Bool {
-  any answer in board.routine.answers { keeps(breaks_of(answer), board.pauses) }
+// The answers that hints may head for.
+spec fn goals(board: Board, limit: Limit) -> [Phrase] {
+  board.routine.answers.filter(answer => limit.allows(answer))
+}
+
+spec fn can_be_finished(board: Board, limit: Limit) -> Bool {
+  any answer in goals(board, limit) { keeps(breaks_of(answer), board.pauses) }
 }
 
 // Whether each place that had a break still has one, of either kind.
@@ -27,8 +33,8 @@ spec fn keeps_places(later: [Pause], earlier: [Pause]) -> Bool {
   }
 }
 
-spec fn can_keep_places(board: Board) -> Bool {
-  any answer in board.routine.answers { keeps_places(breaks_of(answer), board.pauses) }
+spec fn can_keep_places(board: Board, limit: Limit) -> Bool {
+  any answer in goals(board, limit) { keeps_places(breaks_of(answer), board.pauses) }
 }
 
 spec fn loses(later: Pause, earlier: Pause) -> Bool {
@@ -69,38 +75,58 @@ spec fn least_cost(answers: [Phrase], pauses: [Pause]) -> (Int, Int) {
   if own <= others { own } else { others }
 }
 
-spec fn breaks_to_remove(board: Board) -> Int { least_cost(board.routine.answers, board.pauses).0 }
+spec fn breaks_to_remove(board: Board, limit: Limit) -> Int {
+  least_cost(goals(board, limit), board.pauses).0
+}
 
 // This counts those that only have to shrink too.
-spec fn breaks_in_the_way(board: Board) -> Int { least_cost(board.routine.answers, board.pauses).1 }
+spec fn breaks_in_the_way(board: Board, limit: Limit) -> Int {
+  least_cost(goals(board, limit), board.pauses).1
+}
 
 // `clued` is the answer that the clue describes, and `found` has those that the player has given.
 // They only choose among the answers that suit the player's breaks equally well.
-pub fn take_hint(edit board: Board, clued: Str, found: [Text]) -> Hint? {
+pub fn take_hint(
+  edit board: Board,
+  clued: Str,
+  found: [Text],
+  limit: Limit = :three_words,
+) -> Hint? {
+  // If the limit leaves no answer, there's nothing to hint at.
+  spec has_goal = not goals(old board, limit).is_empty()
+  claim has_goal or (limit == :two_words and result is none)
+
   // Hints keep the player's breaks whenever a solution can, and never lead to a dead end.
-  claim if can_be_finished(old board) {
-    keeps(board.pauses, old board.pauses) and can_be_finished(board)
+  claim if can_be_finished(old board, limit) {
+    keeps(board.pauses, old board.pauses) and can_be_finished(board, limit)
   }
 
   // Even if a space has to go, no letters are run together while an answer has them apart.
-  claim if can_keep_places(old board) {
-    keeps_places(board.pauses, old board.pauses) and can_keep_places(board)
+  claim if can_keep_places(old board, limit) {
+    keeps_places(board.pauses, old board.pauses) and can_keep_places(board, limit)
   }
 
   // If no answer has every break as it is, a hint adds nothing. It removes or shrinks one of those
   // that are in the way of the least costly answer.
-  claim if not can_be_finished(old board) { result is some(hint) and loses(hint.now, hint.was) }
-  claim breaks_in_the_way(board) == max(breaks_in_the_way(old board) - 1, 0)
+  claim if has_goal and not can_be_finished(old board, limit) {
+    result is some(hint) and loses(hint.now, hint.was)
+  }
+
+  claim breaks_in_the_way(board, limit) == max(breaks_in_the_way(old board, limit) - 1, 0)
   claim if result is some(hint) {
-    loses(hint.now, hint.was) == (breaks_in_the_way(old board) > 0)
-      and breaks_to_remove(board) == breaks_to_remove(old board) - Int(removes(hint.now, hint.was))
+    loses(hint.now, hint.was) == (breaks_in_the_way(old board, limit) > 0)
+      and breaks_to_remove(board, limit)
+        == breaks_to_remove(old board, limit) - Int(removes(hint.now, hint.was))
   }
 
   // The Hint button is on just when pressing it does something.
-  claim (result is not none) == has_hint(old board, clued, found)
+  claim (result is not none) == has_hint(old board, clued, found, limit: limit)
 
   // There's a hint unless the board is an answer, and it changes just the gap that it names.
-  claim result is not none or (old board).answer() is not none
+  claim if has_goal {
+    result is not none or (old board).answer(limit: limit) is not none
+  }
+
   claim if result is some(hint) {
     hint.was != hint.now
       and (old board).pauses.get(hint.gap) == hint.was
@@ -114,13 +140,13 @@ pub fn take_hint(edit board: Board, clued: Str, found: [Text]) -> Hint? {
   claim board.routine == old board.routine
   claim never panics
 
-  nearest = nearest_answer(board, clued, found)
+  nearest = try nearest_answer(board, clued, found, limit)
   goal = pauses_of(nearest)
   proof no_losses(goal, board.pauses)
-  prove cost(goal, board.pauses) == least_cost(board.routine.answers, board.pauses)
+  prove cost(goal, board.pauses) == least_cost(goals(board, limit), board.pauses)
   if goal == board.pauses { return none }
   gap = gap_to_change(board.pauses, goal)
-  proof one_step_nearer(board.routine.answers, nearest, board.pauses, gap)
+  proof one_step_nearer(goals(board, limit), nearest, board.pauses, gap)
   hint = Hint { gap, was: board.pauses[gap], now: goal[gap] }
   board.set_pause(gap, hint.now)
   hint
@@ -128,28 +154,39 @@ pub fn take_hint(edit board: Board, clued: Str, found: [Text]) -> Hint? {
 
 // What comes of pressing Hint until it's off. The page never calls this, but it says what a whole
 // run of hints does, where the claims above are about one.
-pub fn after_every_hint(start: Board, clued: Str, found: [Text]) -> Board {
+pub fn after_every_hint(
+  start: Board,
+  clued: Str,
+  found: [Text],
+  limit: Limit = :three_words,
+) -> Board {
   claim terminates
   claim never panics
-  claim result.routine == start.routine and result.answer() is not none
-  claim any answer in start.routine.answers { result.pauses == breaks_of(answer) }
-  claim if can_be_finished(start) { keeps(result.pauses, start.pauses) }
-  claim if can_keep_places(start) { keeps_places(result.pauses, start.pauses) }
-  claim every answer in start.routine.answers {
+  claim result.routine == start.routine
+  claim if goals(start, limit).is_empty() {
+    limit == :two_words and result.pauses == start.pauses
+  } else {
+    result.answer(limit: limit) is not none
+      and any answer in goals(start, limit) { result.pauses == breaks_of(answer) }
+  }
+
+  claim if can_be_finished(start, limit) { keeps(result.pauses, start.pauses) }
+  claim if can_keep_places(start, limit) { keeps_places(result.pauses, start.pauses) }
+  claim every answer in goals(start, limit) {
     cost(result.pauses, start.pauses) <= cost(breaks_of(answer), start.pauses)
   }
 
   var board = copy start
   loop {
     // A break is lost only as one goes from those that were in the way.
-    invariant losses(board.pauses, start.pauses) + breaks_in_the_way(board)
-      <= breaks_in_the_way(start)
-    invariant removals(board.pauses, start.pauses) + breaks_to_remove(board)
-      <= breaks_to_remove(start)
-    decreases (breaks_in_the_way(board), room_to_grow(board.pauses))
+    invariant losses(board.pauses, start.pauses) + breaks_in_the_way(board, limit)
+      <= breaks_in_the_way(start, limit)
+    invariant removals(board.pauses, start.pauses) + breaks_to_remove(board, limit)
+      <= breaks_to_remove(start, limit)
+    decreases (breaks_in_the_way(board, limit), room_to_grow(board.pauses))
 
     spec before = board.pauses
-    hint = take_hint(edit board, clued, found) else break
+    hint = take_hint(edit board, clued, found, limit: limit) else break
     proof change_later(before, start.pauses, hint.gap, hint.now)
   }
 
@@ -157,21 +194,25 @@ pub fn after_every_hint(start: Board, clued: Str, found: [Text]) -> Board {
 }
 
 // One answer can lie on the way to a better one, as SEW does to SEAT, so hints may go on past it.
-pub fn has_hint(board: Board, clued: Str, found: [Text]) -> Bool {
-  claim result or board.answer() is not none
+pub fn has_hint(board: Board, clued: Str, found: [Text], limit: Limit = :three_words) -> Bool {
+  claim result or board.answer(limit: limit) is not none or goals(board, limit).is_empty()
 
-  pauses_of(nearest_answer(board, clued, found)) != board.pauses
+  nearest = nearest_answer(board, clued, found, limit) else return false
+  pauses_of(nearest) != board.pauses
 }
 
-fn nearest_answer(board: Board, clued: Str, found: [Text]) -> Phrase {
-  claim board.routine.answers.has(result)
-  claim every answer in board.routine.answers {
-    lost_breaks(board.pauses, pauses_of(result)) <= lost_breaks(board.pauses, pauses_of(answer))
+fn nearest_answer(board: Board, clued: Str, found: [Text], limit: Limit) -> Phrase? {
+  claim (result is none) == goals(board, limit).is_empty()
+  claim if result is some(nearest) {
+    goals(board, limit).has(nearest)
+      and cost(breaks_of(nearest), board.pauses) == least_cost(goals(board, limit), board.pauses)
+      and every answer in goals(board, limit) {
+        lost_breaks(board.pauses, pauses_of(nearest))
+          <= lost_breaks(board.pauses, pauses_of(answer))
+      }
   }
 
-  claim cost(breaks_of(result), board.pauses) == least_cost(board.routine.answers, board.pauses)
-
-  nearest: read Phrase? = board.routine.answers.min_by(answer => {
+  board.routine.answers_within(limit).min_by(answer => {
     (goal, text) = (pauses_of(answer), text_of(answer))
     (
       lost_breaks(board.pauses, goal),
@@ -181,8 +222,6 @@ fn nearest_answer(board: Board, clued: Str, found: [Text]) -> Phrase {
       goal != board.pauses,
     )
   })
-
-  nearest else panic("a routine has an answer")
 }
 
 // How many breaks have to be removed, and how many have to be either removed or shrunk.

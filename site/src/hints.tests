@@ -1,4 +1,4 @@
-import ./helpers { board_count, numbered_board, routine_for, sketch_of, step_board }
+import ./helpers { board_count, numbered_board, routine_for, sketch_of, step_board, words }
 import ./playbill
 import ./vocabulary
 
@@ -76,4 +76,41 @@ test "on every number, hints leave an answer alone if all the others have been f
       expect not has_hint(board, number.answer, others)
     }
   }
+}
+
+// Only I I AT has a word break after step 2.
+test "with a limit of two words, hints take away a break that only three words have" {
+  var board = Board(routine_for("hat", vocabulary.load()))
+  for word in words("i i at") { board.place_word(word) }
+  expect not has_hint(board, "SEAT", []) and has_hint(board, "SEAT", [], limit: :two_words)
+  expect after_every_hint(board, "SEAT", [], limit: :two_words).reading().text() == "SEAT"
+}
+
+// Without the word A, TANGO loses its three-word answers, and no others.
+test "with a limit of two words, hints are as if the routine had no longer answers" {
+  (limited, short) = (
+    routine_for("tango", words("a ego no tam tat tempo yet")),
+    routine_for("tango", words("ego no tam tat tempo yet")),
+  )
+
+  expect limited.answers.size == 6 and short.answers.size == 4
+  var one = Board(limited), other = Board(short)
+  for number in 0..3.pow(one.gap_count()) by 7 {
+    for gap in 0..one.gap_count() {
+      pause = Pause.all[number / 3.pow(gap) % 3]
+      one.set_pause(gap, pause)
+      other.set_pause(gap, pause)
+    }
+
+    expect take_hint(edit one, "TEMPO", ["YET NO"], limit: :two_words)
+      == take_hint(edit other, "TEMPO", ["YET NO"])
+  }
+}
+
+test "there's no hint if the limit leaves no answer" {
+  var board = Board(routine_for("rk", words("a")))
+  board.cycle(0)
+  before = copy board
+  expect not has_hint(board, "", [], limit: :two_words)
+  expect take_hint(edit board, "", [], limit: :two_words) is none and board == before
 }
