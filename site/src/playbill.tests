@@ -12,6 +12,10 @@ test "every number can be set, and its clue is to one of its answers" {
   }
 }
 
+test "every clue is to one or two words, so gold can be earned under either limit" {
+  for number in numbers { expect number.answer.words().list().size <= 2 }
+}
+
 test "a clue gives the length of each word" {
   expect find("CAKE")?.lengths() == "6"
   expect find("SING")?.lengths() == "3, 2"

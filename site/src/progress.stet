@@ -4,7 +4,7 @@ import json { Json }
 import ./morse { Word, capital }
 import ./phrases { Phrase, written }
 import ./playbill { Number }
-import ./routine { is_answer }
+import ./routine { Limit, is_answer }
 
 // Each routine's word leads to its answers, in the order in which they were found. This is what's
 // saved, so it may have been written by hand, or with another vocabulary.
@@ -91,6 +91,20 @@ fn is_real(word: Str, answer: Str, vocabulary: [Word]) -> Bool {
 pub fn Credits.is_empty(self) -> Bool { @found.is_empty() }
 
 pub fn Credits.answers_to(self, word: Str) -> List<Text> { @found.get(word) else [] }
+
+// The answers to show. Stars go by all of them.
+pub fn Credits.answers_within(self, word: Str, limit: Limit) -> List<Text> {
+  claim every text in result { is_listed(@found, word, text) }
+  claim every text in @answers_to(word) {
+    every phrase: Phrase {
+      if phrase.size > 0 and written(phrase) == text.bytes {
+        result.has(text) == limit.allows(phrase)
+      }
+    }
+  }
+
+  @answers_to(word).filter(text => phrases.parse(text) is some(phrase) and limit.allows(phrase))
+}
 
 // The clued answer earns gold, and any other earns silver.
 pub fn Credits.star(self, number: Number) -> Star {

@@ -13,6 +13,16 @@ test "the clued answer earns gold in either order, and nothing is recorded twice
   expect progress.credits(known).answers_to("HAT") == ["HEM", "SEAT", "SEW"]
 }
 
+test "a limit of two words hides the longer answers, and leaves the rest in order" {
+  var progress = Progress {}
+  found: List<Text> = ["TENET TEN", "TEN A TEN", "KITTEN"]
+  for answer in found { progress.record("CAKE", answer) }
+  credits = progress.credits(vocabulary.load())
+  expect credits.answers_within("CAKE", :two_words) == ["TENET TEN", "KITTEN"]
+  expect credits.answers_within("CAKE", :three_words) == found
+  expect credits.answers_within("HAT", :two_words).is_empty()
+}
+
 test "the show is taken up at an unanswered number before a silver one" {
   var progress = Progress {}
   known = vocabulary.load()
