@@ -3,11 +3,11 @@ import ./board { Board }
 import ./hints { Hint }
 import ./morse { Letter, Word }
 import ./reading { Reading }
-import ./routine { Routine }
+import ./routine { Limit, Routine }
 import ./score { Score }
 import ./show
 
-pub helper attempt(first: Routine, known_words: [Word]) {
+pub helper attempt(first: Routine, known_words: [Word], limit: Limit = :three_words) {
   pub var board = Board(first)
 
   // Whether the answer on the board has been danced as a duet.
@@ -25,8 +25,9 @@ pub helper attempt(first: Routine, known_words: [Word]) {
   pub live word = @board.routine.word
   pub live lead_reading = Reading.of([@word])
   pub live reading = @board.reading()
-  pub live verdict = @board.judge(known_words)
+  pub live verdict = @board.judge(known_words, limit: limit)
   pub live is_answer = @verdict is :answer(_)
+  pub live is_over_the_limit = @verdict is :over_the_limit(_)
 
   pub fn take_up(next: Board) {
     @board = next
@@ -83,13 +84,23 @@ pub helper attempt(first: Routine, known_words: [Word]) {
     if taken.now != :no_break { dance_letter_ending(taken.gap + 1) }
   }
 
+  // The board is judged afresh, and isn't touched.
+  pub fn follow_limit() {
+    if not @is_answer { @is_in_lights = false }
+    forget_latest_move()
+  }
+
   // Whatever was being danced or shown was for the breaks as they were.
   fn after_move() {
     @is_in_lights = false
+    forget_latest_move()
+    show.stop()
+  }
+
+  fn forget_latest_move() {
     @hint = none
     @misfit = none
     @taken_back = none
-    show.stop()
   }
 
   fn dance_letter_ending(end: Int) {

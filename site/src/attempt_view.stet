@@ -29,7 +29,8 @@ pub view Floor(current: attempt, verdict: Str, on.enter) {
 fn status_line(current: attempt, verdict: Str) -> Text {
   if current.misfit is some(letter) { return wording.misfit_line(letter) }
   if current.taken_back is some(letter) { return wording.taken_back_line(letter) }
-  if current.hint is some(hint) and not current.is_answer { return wording.hint_line(hint) }
+  if current.is_answer or current.is_over_the_limit { return verdict }
+  if current.hint is some(hint) { return wording.hint_line(hint) }
   verdict
 }
 

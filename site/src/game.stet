@@ -8,7 +8,7 @@ import ./links
 import ./morse { Word }
 import ./playbill { Number }
 import ./progress { Credits, Progress }
-import ./routine { Routine }
+import ./routine { Limit, Routine }
 import ./show
 import ./vocabulary
 
@@ -21,8 +21,11 @@ pub var known_words = vocabulary.load()
 live saved = storage.slot("progress", Progress {})
 pub live credits = @saved.value.credits(@known_words)
 
+live limiting = storage.slot("two-words-at-most", false, on.outside_change: follow_limit())
+pub live limit: Limit = if @limiting.value { :two_words } else { :three_words }
+
 var opening = first_routine(@credits, @known_words)
-pub live current = attempt(@opening, @known_words)
+pub live current = attempt(@opening, @known_words, limit: @limit)
 
 // The boards that the player has walked away from, each under its routine's word.
 var set_aside = Map<Text, Board>()
@@ -30,11 +33,17 @@ var set_aside = Map<Text, Board>()
 pub live word = @current.word
 pub live number = playbill.find(@word.text())
 pub live clued = @number?.answer
-pub live found = @credits.answers_to(@word.text())
-pub live has_hint = hints.has_hint(@current.board, @clued else "", @found)
+pub live found = @credits.answers_within(@word.text(), @limit)
+pub live answer_count = @current.board.routine.answers_within(@limit).size
+pub live has_hint = hints.has_hint(@current.board, @clued else "", @found, limit: @limit)
 
 // Only an answer is ever in lights.
 tested claim if @current.is_in_lights { @current.is_answer }
+
+// While the switch is on, the marquee never has three words in lights.
+tested claim if @limiting.value and @current.is_in_lights {
+  @current.reading.text().words().list().size <= 2
+}
 
 fn first_routine(so_far: Credits, known_words: [Word]) -> Routine {
   if links.linked_word() is some(linked) and Routine.set(linked, known_words) is some(routine) {
@@ -80,9 +89,21 @@ fn start_next() {
   }
 }
 
+pub fn limit_to_two_words(is_on: Bool) {
+  @limiting.set(is_on)
+  follow_limit()
+}
+
+// Another tab may turn the switch while this one is dancing something else, which goes on.
+fn follow_limit() {
+  @current.follow_limit()
+  is_dancing_board = @screen == :routine and show.performed_by(:partner) is not none
+  if is_dancing_board and @current.is_over_the_limit { show.stop() }
+}
+
 pub fn take_hint() {
   var hinted = copy @current.board
-  taken = hints.take_hint(edit hinted, @clued else "", @found) else return
+  taken = hints.take_hint(edit hinted, @clued else "", @found, limit: @limit) else return
   @current.follow_hint(hinted, taken)
 }
 

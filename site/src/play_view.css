@@ -7,6 +7,18 @@ hgroup { margin: 0; }
 .found { flex: none; text-align: right; }
 .found .eyebrow { white-space: nowrap; }
 
+
+.found label {
+  width: fit-content;
+  margin-left: auto;
+  padding-block: 3px;
+  gap: 6px;
+  color: var(--faint);
+  font-size: 0.85rem;
+  font-weight: 400;
+  white-space: nowrap;
+}
+
 .found ul {
   display: flex;
   flex-wrap: wrap;
@@ -37,7 +49,15 @@ h2 button {
   vertical-align: middle;
 }
 
+/* The switch goes beside the count, so that the panel stays within the window. */
+@media (min-width: 1200px) {
+  .found { display: grid; grid-template-columns: auto auto; align-content: start; gap: 1px 14px; }
+  .found label { padding-block: 0; }
+  .found ul { grid-column: span 2; margin-left: auto; }
+}
+
 @media (max-width: 700px) {
   .play { gap: 6px; }
+  header { gap: 8px; }
   .found ul { width: 9.5em; margin-left: auto; }
 }

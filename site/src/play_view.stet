@@ -20,7 +20,7 @@ pub view Play() {
       <Onward/>
     </Controls>
   </section>
-  <Aids current={game.current} how_many="one to three"/>
+  <Aids current={game.current} how_many={wording.how_many_words(game.limit)}/>
 }
 
 view Heading() {
@@ -43,13 +43,20 @@ view Heading() {
 }
 
 view Found() {
-  live total = game.current.board.routine.answers.size
-
   <div class="found">
     <p class="eyebrow">
       if game.number is some(number) { <StarMark star={game.credits.star(number)}/> }
-      "Found {game.found.size} of {@total.with_commas()}"
+      "Found {game.found.size} of {game.answer_count.with_commas()}"
     </p>
+    <label>
+      <input
+        type="checkbox"
+        role="switch"
+        checked={game.limit == :two_words}
+        on.change={game.limit_to_two_words(checked)}
+      />
+      {wording.limit_label}
+    </label>
     <ul aria-label="Answers found">
       for answer in game.found.reversed() { <li>{answer}</li> }
     </ul>

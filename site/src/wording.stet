@@ -4,11 +4,16 @@ import ./contest { Outcome, Pair }
 import ./hints { Hint }
 import ./morse { Letter, Pause, Word }
 import ./phrases
-import ./routine
+import ./routine { Limit }
 import ./scrapbook { Record }
 import ./trading { Refusal }
 
 pub const limit_label = "Two words at most"
+
+pub table how_many_words(limit: Limit) -> Str {
+  :three_words => "one to three"
+  :two_words => "one or two"
+}
 
 pub table pause_name(pause: Pause) -> Str {
   :no_break     => "no break"

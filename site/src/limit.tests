@@ -1,0 +1,189 @@
+// The switch for answers of two words at most.
+import test_tabs { BrowserTab, css, open_tab, wait }
+
+import ./player {
+  Ears, breaks_shown, choose_number, give_answer, go_to_dance_off, heading, marquee, play, tap_gaps,
+  type_keys, verdict,
+}
+import ./speakers { Speakers }
+
+with test_tabs, Speakers = Ears {}
+
+const switch = "Two words at most"
+const barred_line = "I I AT would work, but “Two words at most” is on."
+
+fn open_number(word: Str) -> BrowserTab {
+  tab = open_tab("/")
+  choose_number(tab, word)
+  tab
+}
+
+// The count, and then the list.
+fn found(tab: BrowserTab) -> List<Text> { tab.texts(css(".found .eyebrow, .found li")) }
+
+fn star(tab: BrowserTab) -> Text { tab.name_of(css(".found .star")) }
+
+fn is_in_lights(tab: BrowserTab) -> Bool { tab.is_visible("Encore") }
+
+fn is_dancing(tab: BrowserTab) -> Bool { tab.count(css(".resting")) == 0 }
+
+fn set_own_word(tab: BrowserTab, word: Str) {
+  tab.click("Your own word")
+  type_keys(tab, word)
+  tab.click("Set the routine")
+}
+
+test "the switch is off at first, is for every routine, and outlasts a reload" {
+  tab = open_number("SPLASH")
+  expect found(tab) == ["Found 0 of 244"] and not tab.is_checked(switch)
+  tab.click(switch)
+  expect found(tab) == ["Found 0 of 32"]
+  choose_number(tab, "BALLET")
+  expect found(tab) == ["Found 0 of 30"]
+  tab.reload()
+  choose_number(tab, "BALLET")
+  expect found(tab) == ["Found 0 of 30"] and tab.is_checked(switch)
+  tab.click(switch)
+  expect found(tab) == ["Found 0 of 134"]
+}
+
+test "three words go in lights only once the switch is off" {
+  tab = open_number("HAT")
+  tab.click(switch)
+  type_keys(tab, "i i at")
+  tab.press("enter")
+  expect tab.is_disabled("Put it in lights") and not is_in_lights(tab)
+  expect verdict(tab) == barred_line and tab.stored(:local, "progress") is none
+  tab.click(switch)
+  expect breaks_shown(tab) == "../../.-|-"
+  tab.click("Put it in lights")
+  expect found(tab) == ["Found 1 of 5", "I I AT"] and star(tab) == "Silver star"
+}
+
+test "turning it on takes three words out of lights, and hides them, but keeps their star" {
+  tab = open_number("HAT")
+  give_answer(tab, "I I AT")
+  wait(1s)
+  expect is_dancing(tab) and is_in_lights(tab)
+  hushes = Speakers.hush.calls.size
+  tab.click(switch)
+  expect not is_dancing(tab) and Speakers.hush.calls.size > hushes
+  expect not is_in_lights(tab) and tab.count(css(".celebrating")) == 0
+  expect (marquee(tab, "partner", "lit"), marquee(tab, "partner", "dim")) == ("", "I I AT")
+  expect breaks_shown(tab) == "../../.-|-" and verdict(tab) == barred_line
+  expect found(tab) == ["Found 0 of 4"] and star(tab) == "Silver star"
+  tab.reload()
+  choose_number(tab, "HAT")
+  expect found(tab) == ["Found 0 of 4"] and star(tab) == "Silver star"
+  tab.click(switch)
+  expect found(tab) == ["Found 1 of 5", "I I AT"]
+}
+
+test "a shorter answer stays in lights, and dances on" {
+  tab = open_number("CAKE")
+  give_answer(tab, "KIT TEN")
+  wait(1s)
+  for count in ["Found 1 of 5", "Found 1 of 4", "Found 1 of 5"] {
+    expect found(tab) == [count, "KIT TEN"] and is_in_lights(tab) and is_dancing(tab)
+    tab.click(switch)
+  }
+}
+
+test "a routine that was left half done keeps its breaks, and its hints follow the switch" {
+  tab = open_number("TANGO")
+  tap_gaps(tab, [4, 4])
+  choose_number(tab, "STEP")
+  tab.click(switch)
+  choose_number(tab, "TANGO")
+  expect breaks_shown(tab) == "-.--/.--.---" and found(tab) == ["Found 0 of 4"]
+  while tab.is_enabled("Hint") {
+    tab.click("Hint")
+    expect breaks_shown(tab).replace("|", "") == "-.--/.--.---"
+  }
+
+  expect verdict(tab) == "TAT EGO works! The clue is to a different answer."
+}
+
+test "the switch goes for one's own word, and for a link" {
+  tab = open_number("TEA")
+  tab.click(switch)
+  set_own_word(tab, "rain")
+  expect found(tab) == ["Found 0 of 2"]
+  give_answer(tab, "A FETE")
+  expect is_in_lights(tab)
+  tab.click("Clear")
+  play(tab, "a i tin")
+  expect tab.is_disabled("Put it in lights") and found(tab) == ["Found 1 of 2", "A FETE"]
+  tab.visit("/?word=WEIRD")
+  tab.click("Answer WEIRD")
+  expect found(tab) == ["Found 0 of 16"]
+}
+
+test "a dance-off has no switch, and isn't changed by it" {
+  tab = open_number("TEA")
+  tab.click(switch)
+  go_to_dance_off(tab)
+  expect not tab.is_visible(switch)
+  play(tab, "tap")
+  expect heading(tab) == "Ruby answers KEG for 2."
+  tab.press("enter")
+  expect heading(tab) == "Ruby leads GEM. Answer with one word." and not tab.is_visible(switch)
+  expect tab.texts(css(".invitation"))[0].starts_with("An answer is just one of these")
+  type_keys(tab, "meat")
+  expect verdict(tab) == "MEAT would score 3."
+}
+
+test "the word book says how many words an answer has" {
+  tab = open_number("HAT")
+  for how_many in ["one to three", "one or two", "one to three"] {
+    expect tab.texts(css(".invitation"))[0].starts_with("An answer is {how_many} of these")
+    tab.click(switch)
+  }
+}
+
+test "the status line names the switch, whatever move made the three words" {
+  tab = open_number("HAT")
+  match each("hint", "stray key", "take back") {
+    "hint" => {
+      type_keys(tab, "i i ")
+      tab.click("Hint")
+    }
+    "stray key" => type_keys(tab, "i i atq")
+    else => {
+      type_keys(tab, "i i at")
+      tab.press("backspace")
+    }
+  }
+
+  tab.click(switch)
+  expect verdict(tab) == barred_line
+}
+
+test "the status line names the switch when a hint passes through three words" {
+  tab = open_number("HAT")
+  tab.click(switch)
+  type_keys(tab, "ee i at")
+  tab.click("Hint")
+  expect verdict(tab) == barred_line and tab.is_enabled("Hint")
+}
+
+test "Backspace still takes back the last letter, after the switch has been turned" {
+  tab = open_number("HAT")
+  type_keys(tab, "i i at")
+  tab.click(switch)
+  tab.click("Take back")
+  expect verdict(tab) == "Took back T." and breaks_shown(tab) == "../../.-|-"
+}
+
+test "the switch fits a phone, beside the longest heading and the longest counts" {
+  set_time_limit(120s)
+  tab = open_number("SPLASH")
+  tab.set_frame_rate(2)
+  tab.resize(360, 740)
+  for own_word in ["", "joyful"] {
+    if own_word != "" { set_own_word(tab, own_word) }
+    (words, label) = (tab.bounding_box(css(".play hgroup")), tab.bounding_box(css(".found label")))
+    expect words.x + words.width <= label.x and label.x + label.width <= 360.0
+    expect label.height >= 24.0 and not tab.overflows_horizontally(css("html, .play hgroup"))
+  }
+}
