@@ -7,7 +7,7 @@ pub fn is_shortcut(event: KeyEvent) -> Bool { event.alt or event.ctrl or event.m
 // A click leaves the focus on what was clicked, which Space and Enter would press again. So it goes
 // to the steps, unless it's in the top bar, the playbill, the search box or its switch.
 pub fn follow_click() {
-  if document.active_element?.closest(".bar, .playbill, input") is none { focus_steps() }
+  if document.active_element?.closest(".bar, .playbill, .book input") is none { focus_steps() }
 }
 
 // Unlike Window.focus, this doesn't scroll, so the chart stays under a thumb on a phone.

@@ -230,6 +230,39 @@ test "the search box, its switch, the top bar and the playbill keep their keys a
   expect own_letters(tab) == "NET" and not tab.is_visible("Encore")
 }
 
+test "Space and Enter go to the steps after Two words at most, or its label, is clicked or tapped" {
+  set_time_limit(120s)
+  (target, is_tap) = (each("Two words at most", css(".found label")), each(false, true))
+  tab = open_tab("/")
+  tab.set_frame_rate(2)
+  choose_number(tab, "SING")
+  type_keys(tab, "sue")
+  tab.focus("Look up a word")
+
+  // Asking for a box moves the test to Chromium, where a label hands the focus to its switch.
+  expect tab.bounding_box(target).width > 0.0
+  for (key, is_on) in [("space", true), ("enter", false)] {
+    if is_tap { tab.tap(target) } else { tab.click(target) }
+    tab.press(key)
+    expect tab.is_checked("Two words at most") == is_on
+    if key == "space" { type_keys(tab, "me") }
+  }
+
+  expect tab.texts(css(".found li")) == ["SUE ME"] and tab.is_visible("Encore")
+}
+
+test "Space turns Two words at most again and again, if it's reached by Tab" {
+  tab = open_first_routine()
+  for _ in 0..30 {
+    if not tab.is_focused("Two words at most") { tab.press("shift+tab") }
+  }
+
+  for is_on in [true, false] {
+    tab.press("space")
+    expect tab.is_checked("Two words at most") == is_on
+  }
+}
+
 test "the chart stays under a thumb, though the steps are off the top of a phone" {
   set_time_limit(120s)
   tab = open_first_routine()

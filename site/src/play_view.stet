@@ -3,6 +3,7 @@ import icons { Icon }
 
 import ./attempt_view { Aids, Controls, Floor }
 import ./game
+import ./keyboard
 import ./links
 import ./playbill
 import ./star_view { StarMark }
@@ -48,19 +49,31 @@ view Found() {
       if game.number is some(number) { <StarMark star={game.credits.star(number)}/> }
       "Found {game.found.size} of {game.answer_count.with_commas()}"
     </p>
-    <label>
-      <input
-        type="checkbox"
-        role="switch"
-        checked={game.limit == :two_words}
-        on.change={game.limit_to_two_words(checked)}
-      />
-      {wording.limit_label}
-    </label>
+    <LimitSwitch/>
     <ul aria-label="Answers found">
       for answer in game.found.reversed() { <li>{answer}</li> }
     </ul>
   </div>
+}
+
+// A label gives its switch the focus after the page has followed the click, so that's done again
+// here. It waits for the change, which is lost if the focus moves during the click.
+view LimitSwitch() {
+  var was_clicked = false
+
+  <label>
+    <input
+      type="checkbox"
+      role="switch"
+      checked={game.limit == :two_words}
+      on.click={@was_clicked = event.click_count > 0}
+      on.change={
+        game.limit_to_two_words(checked)
+        if @was_clicked { keyboard.focus_steps() }
+      }
+    />
+    {wording.limit_label}
+  </label>
 }
 
 view Onward() {
