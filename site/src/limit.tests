@@ -175,7 +175,72 @@ test "Backspace still takes back the last letter, after the switch has been turn
   expect verdict(tab) == "Took back T." and breaks_shown(tab) == "../../.-|-"
 }
 
-test "the switch fits a phone, beside the longest heading and the longest counts" {
+test "a routine whose answers all have three words says so, and keeps its breaks" {
+  no_answer_line =
+    "Every answer to RHYTHM has three words. Turn off “Two words at most” to find one."
+  tab = open_number("TEA")
+  way = each("own word", "link", "turned on later")
+  if way != "turned on later" { tab.click(switch) }
+  if way == "link" {
+    tab.visit("/?word=RHYTHM")
+    tab.click("Answer RHYTHM")
+  } else {
+    set_own_word(tab, "rhythm")
+  }
+
+  type_keys(tab, "as")
+  breaks = breaks_shown(tab)
+  if way == "turned on later" { tab.click(switch) }
+  expect found(tab) == ["Found 0 of 0"] and tab.is_disabled("Hint")
+  expect verdict(tab) == no_answer_line
+  tab.click(switch)
+  expect found(tab) == ["Found 0 of 32"] and breaks_shown(tab) == breaks
+  while tab.is_enabled("Hint") { tab.click("Hint") }
+  expect tab.is_enabled("Put it in lights")
+  tab.click(switch)
+  expect tab.is_disabled("Put it in lights") and verdict(tab) == no_answer_line
+}
+
+test "Your own word says how many of a word's readings the switch allows" {
+  (word, line) = each(
+    ("rain", "RAIN has 5 other readings. “Two words at most” allows 2."),
+    ("rhythm", "RHYTHM has 32 other readings. “Two words at most” allows none."),
+    ("tea", "TEA has 1 other reading."),
+  )
+
+  tab = open_number("TEA")
+  for target in [switch, "Your own word"] { tab.click(target) }
+  type_keys(tab, word)
+  expect verdict(tab) == line
+}
+
+test "the switch isn't blamed for words that wouldn't do anyway" {
+  (keys, line) = each(
+    ("i a i me", "All real words, but the marquee holds only 2."),
+    ("s t ep", "Those are Ruby’s own letters. Move a break to spell something else."),
+    ("i a ig", "IG isn’t in the word book."),
+  )
+
+  tab = open_number("STEP")
+  tab.click(switch)
+  type_keys(tab, keys)
+  expect verdict(tab) == line
+}
+
+test "the playbill and How to play follow the switch, and the stars don't" {
+  tab = open_number("HAT")
+  tab.store(:local, "progress", `{"found":{"HAT":["I I AT"],"CAKE":["TEN A TEN","KIT TEN"]}}`)
+  for (hat, cake, ending) in [("?", "KIT TEN", "two."), ("I I AT", "TEN A TEN", "up to three.")] {
+    for target in [switch, "How to play"] { tab.click(target) }
+    expect tab.texts(css(".lobby li"))[1].ends_with("make another word, or {ending}")
+    tab.click("Playbill")
+    expect tab.texts(css(".billing .best")).first_items(5) == ["?", hat, "?", "?", cake]
+    expect tab.count(css(".billing .silver")) == 2
+    tab.click(css(".billing b", text: "HAT"))
+  }
+}
+
+test "the switch fits a phone, beside a clue or one's own word" {
   set_time_limit(120s)
   tab = open_number("SPLASH")
   tab.set_frame_rate(2)

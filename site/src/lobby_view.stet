@@ -31,7 +31,8 @@ pub view Lobby() {
         </li>
         <li>
           <b class="partner">"You"</b>
-          " keep every step, and put in new breaks to make another word, or up to three."
+          " keep every step, and put in new breaks to make another word, "
+          if game.limit == :two_words { "or two." } else { "or up to three." }
         </li>
         <li>"Both readings go up in lights, and you dance them together."</li>
       </ol>

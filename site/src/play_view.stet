@@ -14,7 +14,7 @@ pub view Play() {
     <header><Heading/><Found/></header>
     <Floor
       current={game.current}
-      verdict={wording.verdict_line(game.current.verdict, game.clued)}
+      verdict={verdict_line()}
       on.enter={game.go_on()}
     />
     <Controls current={game.current} has_hint={game.has_hint} on.hint={game.take_hint()}>
@@ -22,6 +22,11 @@ pub view Play() {
     </Controls>
   </section>
   <Aids current={game.current} how_many={wording.how_many_words(game.limit)}/>
+}
+
+fn verdict_line() -> Text {
+  if game.answer_count == 0 { return wording.no_short_answer_line(game.word) }
+  wording.verdict_line(game.current.verdict, game.clued, limit: game.limit)
 }
 
 view Heading() {

@@ -40,7 +40,7 @@ view Billing(number: Number, on.pick) {
   live best = if @star == :gold {
     some(number.answer)
   } else {
-    game.credits.answers_to(number.word).first()
+    game.credits.answers_within(number.word, game.limit).first()
   }
 
   <button class="billing plain" aria-current={game.number == number} on.click={on.pick()}>

@@ -3,6 +3,7 @@ import ./draft { max_letters }
 import ./game
 import ./rehearsal
 import ./tapping_view { Alphabet, Pads, TakeBack }
+import ./wording
 
 pub view Rehearsal() {
   <section class="rehearsal panel" aria-label="Your own word">
@@ -34,5 +35,8 @@ fn status_line() -> Text {
     rehearsal.current.word else return "Tap toes and heels, and end each letter before the next."
   routine =
     rehearsal.proposal else return "{word.text()} has no other reading, so Ruby won’t dance it."
-  "{word.text()} has {routine.answers.size.with_noun("other reading", "other readings")}."
+  line = "{word.text()} has {routine.answers.size.with_noun("other reading", "other readings")}."
+  allowed = routine.answers_within(game.limit).size
+  if allowed == routine.answers.size { return line }
+  "{line} “{wording.limit_label}” allows {if allowed == 0 { "none" } else { "{allowed}" }}."
 }

@@ -22,16 +22,20 @@ pub table pause_name(pause: Pause) -> Str {
 }
 
 // `clued` is the answer that the clue describes, if there's a clue.
-pub fn verdict_line(verdict: Verdict, clued: Text?) -> Text {
+pub fn verdict_line(verdict: Verdict, clued: Text?, limit: Limit = :three_words) -> Text {
   match verdict {
     :answer(phrase) => answer_line(phrases.text_of(phrase), clued)
     :blank => "Tap between two steps to end a letter. Tap there again to end a word."
     :not_a_letter(group) => "Steps {group.start + 1} to {group.end()} aren’t a letter yet."
     :over_the_limit(phrase) => "{phrases.text_of(phrase)} would work, but “{limit_label}” is on."
     :same_letters => "Those are Ruby’s own letters. Move a break to spell something else."
-    :too_many_words => "All real words, but the marquee holds only {routine.max_words}."
+    :too_many_words => "All real words, but the marquee holds only {limit.words}."
     :unknown_word(word) => unknown_line(word)
   }
+}
+
+pub fn no_short_answer_line(lead: Word) -> Text {
+  "Every answer to {lead.text()} has three words. Turn off “{limit_label}” to find one."
 }
 
 fn answer_line(answer: Str, clued: Text?) -> Text {
