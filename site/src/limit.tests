@@ -1,4 +1,5 @@
 // The switch for answers of two words at most.
+import random
 import test_tabs { BrowserTab, css, open_tab, wait }
 
 import ./player {
@@ -25,7 +26,7 @@ fn star(tab: BrowserTab) -> Text { tab.name_of(css(".found .star")) }
 
 fn is_in_lights(tab: BrowserTab) -> Bool { tab.is_visible("Encore") }
 
-fn is_dancing(tab: BrowserTab) -> Bool { tab.count(css(".resting")) == 0 }
+fn is_dancing(tab: BrowserTab) -> Bool { tab.count(css(".resting")) < 2 }
 
 fn set_own_word(tab: BrowserTab, word: Str) {
   tab.click("Your own word")
@@ -250,5 +251,89 @@ test "the switch fits a phone, beside a clue or one's own word" {
     (words, label) = (tab.bounding_box(css(".play hgroup")), tab.bounding_box(css(".found label")))
     expect words.x + words.width <= label.x and label.x + label.width <= 360.0
     expect label.height >= 24.0 and not tab.overflows_horizontally(css("html, .play hgroup"))
+  }
+}
+
+test "another tab's switch takes three words out of lights, and stops only their dance" {
+  (tab, other) = (open_number("HAT"), open_number("TEA"))
+  give_answer(tab, "I I AT")
+  is_away = each(false, true)
+  if is_away {
+    go_to_dance_off(tab)
+    play(tab, "tap")
+  }
+
+  wait(1s)
+  other.click(switch)
+  expect is_dancing(tab) == is_away
+  if is_away {
+    for target in ["How to play", "On with the show"] { tab.click(target) }
+  }
+
+  expect tab.is_checked(switch) and not is_in_lights(tab) and verdict(tab) == barred_line
+  other.click(switch)
+  expect found(tab) == ["Found 1 of 5", "I I AT"] and not is_in_lights(tab)
+}
+
+test "the switch works until a reload, even if it can't be saved" {
+  tab = open_number("HAT")
+  give_answer(tab, "I I AT")
+  tab.set_storage_full(true)
+  tab.click(switch)
+  expect tab.is_checked(switch) and not is_in_lights(tab) and found(tab) == ["Found 0 of 4"]
+}
+
+table Attempt | text: Str   | is_long: Bool {
+  kitten      | "KITTEN"    | false
+  kit_ten     | "KIT TEN"   | false
+  ten_a_ten   | "TEN A TEN" | true
+}
+
+type Move = spell(Attempt) | light | turn | turn_in_other_tab | leave_and_return
+
+const moves: List<Move> = [
+  :spell(:kitten), :spell(:kit_ten), :spell(:ten_a_ten), :spell(:ten_a_ten), :light, :light, :light,
+  :turn, :turn_in_other_tab, :leave_and_return,
+]
+
+test "through random moves on CAKE, the page agrees with a plain list of answers" {
+  set_time_limit(120s)
+  (tab, other) = (open_number("CAKE"), open_number("TEA"))
+  var is_on = false, is_lit = false, saved = List<Attempt>()
+  var spelled: Attempt? = none
+  var rng = random.new(each(1, 2, 3))
+  for _ in 0..80 {
+    move = moves[rng.below(moves.size)]
+    breaks = breaks_shown(tab)
+    match move {
+      :spell(attempt) => {
+        if spelled is not none { tab.click("Clear") }
+        type_keys(tab, attempt.text.lower_ascii())
+        (spelled, is_lit) = (some(attempt), false)
+      }
+      :light => if not is_lit {
+        tab.press("enter")
+        if spelled is some(attempt) and not (is_on and attempt.is_long) {
+          is_lit = true
+          if not saved.has(attempt) { saved.insert(0, attempt) }
+        }
+      }
+      :turn | :turn_in_other_tab => {
+        if move == :turn { tab.click(switch) } else { other.click(switch) }
+        is_on = not is_on
+        if spelled?.is_long == true { is_lit = false }
+      }
+      :leave_and_return => {
+        for word in ["HAT", "CAKE"] { choose_number(tab, word) }
+        if is_lit { (spelled, is_lit) = (none, false) }
+      }
+    }
+
+    if move is not :spell(_) and spelled is not none { expect breaks_shown(tab) == breaks }
+    shown = saved.filter(it => not (is_on and it.is_long)).map(it => "{it.text}")
+    expect found(tab) == ["Found {shown.size} of {if is_on { 4 } else { 5 }}"] + shown
+    expect is_in_lights(tab) == is_lit
+    expect (star(tab) == "No star yet") == saved.is_empty()
+    expect (star(tab) == "Gold star") == saved.has(:kitten)
   }
 }
