@@ -19,6 +19,8 @@ pub spec fn keeps(later: [Pause], earlier: [Pause]) -> Bool {
 
 // The answers that hints may head for.
 spec fn goals(board: Board, limit: Limit) -> [Phrase] {
+  claim if limit == :three_words { result == board.routine.answers }
+
   board.routine.answers.filter(answer => limit.allows(answer))
 }
 
@@ -127,6 +129,10 @@ pub fn take_hint(
     result is not none or (old board).answer(limit: limit) is not none
   }
 
+  claim if has_goal and result is none {
+    any answer in goals(board, limit) { board.pauses == breaks_of(answer) }
+  }
+
   claim if result is some(hint) {
     hint.was != hint.now
       and (old board).pauses.get(hint.gap) == hint.was
@@ -163,11 +169,11 @@ pub fn after_every_hint(
   claim terminates
   claim never panics
   claim result.routine == start.routine
-  claim if goals(start, limit).is_empty() {
-    limit == :two_words and result.pauses == start.pauses
-  } else {
-    result.answer(limit: limit) is not none
-      and any answer in goals(start, limit) { result.pauses == breaks_of(answer) }
+  spec has_goal = not goals(start, limit).is_empty()
+  claim has_goal or (limit == :two_words and result.pauses == start.pauses)
+  claim if has_goal { result.answer(limit: limit) is not none }
+  claim if has_goal {
+    any answer in goals(start, limit) { result.pauses == breaks_of(answer) }
   }
 
   claim if can_be_finished(start, limit) { keeps(result.pauses, start.pauses) }

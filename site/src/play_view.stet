@@ -12,11 +12,7 @@ import ./wording
 pub view Play() {
   <section class="play panel" aria-label="Your answer">
     <header><Heading/><Found/></header>
-    <Floor
-      current={game.current}
-      verdict={verdict_line()}
-      on.enter={game.go_on()}
-    />
+    <Floor current={game.current} verdict={verdict_line()} on.enter={game.go_on()}/>
     <Controls current={game.current} has_hint={game.has_hint} on.hint={game.take_hint()}>
       <Onward/>
     </Controls>

@@ -12,7 +12,7 @@ pub const limit_label = "Two words at most"
 
 pub table how_many_words(limit: Limit) -> Str {
   :three_words => "one to three"
-  :two_words => "one or two"
+  :two_words   => "one or two"
 }
 
 pub table pause_name(pause: Pause) -> Str {
