@@ -24,8 +24,8 @@ It's written in Stet. Stet's pages are experimental, and this one has been tried
 3. **Hints keep your breaks whenever a solution can.** A hint may turn a letter break into a word break, which counts as keeping it. Your breaks come before the clue, so a hint may lead to another answer, even one that you've found. If no answer has all of them as they are, hints head for one that removes the fewest, and of those, one that shrinks the fewest word breaks to letter breaks. They do that before they add any. Hints may go on past an answer to the clued one, as from SEW to SEAT.
 4. **A dance has the routine's steps in order, and rests only at breaks.** In a duet, both dancers rest wherever either has a break.
 5. **Only a real answer earns a star.** Saved answers are judged again as they're read, and each counts once. One that fails isn't shown, but stays saved, in case a later word book has its words.
-6. **Space and Enter never press again what was clicked.** After a click, tap or drag in a routine or in Your own word, they do what they do after typing, and the page doesn't scroll. So Enter never changes your breaks, but puts an answer in lights, or goes on from one that's there. They do press a gap or a button that you've reached by Tab or the arrow keys, which go on from the gap that was last clicked. The search box, its switch, the top bar and the playbill keep their keys.
-7. **Backspace and Take back take back one thing.** First is the routine's last letter, if it was spelled or placed from the word book in your latest move. It has no break, so none changes, and the status line says "Took back W." until the next move or dance. Otherwise the last break becomes a letter break if it's a word break, and goes if it isn't. So a letter that fits, or a Space that ends a word, followed by Backspace, leaves your breaks as they were. Like any move, it takes an answer out of lights.
+6. **Space and Enter never press again what was clicked.** After a click, tap or drag in a routine or in Your own word, they do what they do after typing, and the page doesn't scroll. So Enter never changes your breaks, but puts an answer in lights, or goes on from one that's there. They do press a gap or a button that you've reached by Tab or the arrow keys, which go on from the gap that was last clicked. The search box, the word book's switch, the top bar and the playbill keep their keys.
+7. **Backspace and Take back take back one thing.** First is the routine's last letter, if it was spelled or placed from the word book in your latest move. It has no break, so none changes, and the status line says "Took back W." until the next move or dance, or until Two words at most is turned. Otherwise the last break becomes a letter break if it's a word break, and goes if it isn't. So a letter that fits, or a Space that ends a word, followed by Backspace, leaves your breaks as they were. Like any move, it takes an answer out of lights.
 8. **Unfinished work lasts until a reload.** Each routine keeps its half-placed breaks while you try others, and Your own word keeps a half-tapped word. Neither is saved.
 9. **The word book is the game's own, and lacks some real words.** It's site/src/vocabulary.txt, and has about 9,000 words of up to eight letters.
 
@@ -61,6 +61,7 @@ These hold for any word and any vocabulary. They're about calls that return, and
 - **Backspace** after a letter that fits, or a Space that ends a word, leaves the breaks exactly as they were. If the board holds a last letter, it takes that and changes no break. Otherwise it changes just the last break, from a word break to a letter break, or from a letter break to none (board.stet).
 - **One hint** changes just the gap that it names. If some answer has all your breaks, they're all still there afterward, and some answer still has them all. If none has, the hint takes a break away or shrinks it, and leaves one fewer in the way. It never takes one away while some answer has a break in each of your places. There's always a hint unless the board is an answer, and the rule that turns on the Hint button is true just when there's one to take (hints.stet).
 - **A run of hints** always ends, at an answer that removes as few of your breaks as any would, and then shrinks as few (hints.stet).
+- **Two words at most.** With that limit, a board is accepted just when it spells an answer of one or two words, and the limit is blamed just when the board spells one of three. All that's said above of hints holds with either limit, counting only the answers within it. If there are none, there's no hint. The answers that are counted, and the found ones that are listed, are just those within the limit. With the usual limit of three, no answer is left out of the count or the hints (routine.stet, board.stet, hints.stet, progress.stet).
 - **A score** has its dancers' steps in order, with one beat for a dot and two for a dash. It rests for four beats where a dancer has a word break, otherwise for two where one has a letter break, and nowhere else (score.stet).
 - **Its soundtrack** has a toe for each dot and a heel for each dash, in order and on their beats, from the side of each dancer who's in the score. It has no other toes or heels (soundtrack.stet).
 - **Stars.** A saved answer counts just when it's an answer to the word that it's saved under, and never twice. A routine has gold just when its clued answer counts, and no star just when no answer does. Recording an answer loses no other (progress.stet).
@@ -70,7 +71,7 @@ These hold for any word and any vocabulary. They're about calls that return, and
 - **Help.** A dance-off's board has just the allowed words for answers. There's a hint unless the board is one. A hint keeps your breaks whenever an allowed answer can, and a run of hints ends at an allowed answer. Suggest gives the first allowed lead that begins with your letters, or else the first of all, and nothing if your word is allowed (contest.stet).
 - **A saved dance-off** is taken up only if its words keep the rules, and one that was played by them reads back unchanged, with the same word book (contest.stet, scrapbook.stet).
 
-The proofs stop at these plain functions. That the page gives them the right board, clue, readings and saved data, and shows what they return, is only tested.
+The proofs stop at these plain functions. That the page gives them the right board, limit, clue, readings and saved data, and shows what they return, is only tested.
 
 ## What's only tested
 
@@ -85,6 +86,7 @@ The proofs stop at these plain functions. That the page gives them the right boa
 - That each clue on the playbill is to a real answer, and that a link is held to the limits of a tapped word.
 - Which side each dancer is heard from. The notes that ring for letters, and the dancers' poses, on generated duets.
 - All that's drawn, said and saved, the count of stars, and which routine comes next. Page tests play the whole show, and read back the steps, brackets, marquee, chart, word book, playbill and stars. After each event, they also check that only an answer stays in lights.
+- That the switch is saved, takes three words out of lights and stops their dance, and leaves breaks, stars, saved answers and a dance-off alone. Random moves on CAKE, with a second tab turning the switch too, are compared with a plain list. After each event in any page test, no three words may be in lights while it's on.
 - In a dance-off, which reason a refused word is given, and that hints head for Ruby's choice among answers that suit your breaks equally well. That's tried from every set of letter breaks on four of her leads. Generated dance-offs are compared with a slow referee that shares no rule with the game.
 - That the record counts a dance-off once, that two tabs play the same one, that stars and other breaks are left alone, and that each stage fits 360 pixels. A browser can't lock its storage, so two tabs that move within a few milliseconds could still lose a move or count a finish twice.
 - That cues become sound. test/sound.py renders Ruby's first solo from the built page in Chromium, and finds each toe and heel on its beat and on her side. It renders the first duet too, and finds the steps on both sides, the bass and the fanfare, and no clipping. Of the other instruments, a test checks only that Chromium accepts them. No test judges whether they sound good.
