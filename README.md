@@ -53,25 +53,33 @@ It's written in Stet. Stet's pages are experimental, and this one has been tried
 
 ## What's proved
 
-These hold for any word and any vocabulary. They're about calls that return, and rule out a panic only in taking a hint.
+The proofs cover the game's rules, for any word and any word book. That the page gives those rules the right board, switch setting, clue and saved data, and shows what they say, is only tested. Nor do the proofs rule out a panic, except in working out a routine's hint.
 
-- **Routines.** The search finds every phrase of up to three known words that has the routine's steps and different letters, and nothing else. A word is refused only if there's no such phrase, and no routine can exist without one (phrases.stet, routine.stet).
-- **Letters.** No two letters have the same steps. The text of any breaks is what the chart gives for the steps between them, with a question mark for what isn't a letter and a space at each word break. A phrase's own breaks spell it, and no others do (morse.stet, reading.stet).
-- **The board.** No move changes its steps. A board that's judged an answer spells that answer, and every board that spells an answer is accepted (board.stet).
-- **Backspace** after a letter that fits, or a Space that ends a word, leaves the breaks exactly as they were. If the board holds a last letter, it takes that and changes no break. Otherwise it changes just the last break, from a word break to a letter break, or from a letter break to none (board.stet).
-- **One hint** changes just the gap that it names. If some answer has all your breaks, they're all still there afterward, and some answer still has them all. If none has, the hint takes a break away or shrinks it, and leaves one fewer in the way. It never takes one away while some answer has a break in each of your places. There's always a hint unless the board is an answer, and the rule that turns on the Hint button is true just when there's one to take (hints.stet).
-- **A run of hints** always ends, at an answer that removes as few of your breaks as any would, and then shrinks as few (hints.stet).
-- **Two words at most.** With that limit, a board is accepted just when it spells an answer of one or two words, and the limit is blamed just when the board spells one of three. All that's said above of hints holds with either limit, counting only the answers within it. If there are none, there's no hint. The answers that are counted, and the found ones that are listed, are just those within the limit. With the usual limit of three, no answer is left out of the count or the hints (routine.stet, board.stet, hints.stet, progress.stet).
-- **A score** has its dancers' steps in order, with one beat for a dot and two for a dash. It rests for four beats where a dancer has a word break, otherwise for two where one has a letter break, and nowhere else (score.stet).
-- **Its soundtrack** has a toe for each dot and a heel for each dash, in order and on their beats, from the side of each dancer who's in the score. It has no other toes or heels (soundtrack.stet).
-- **Stars.** A saved answer counts just when it's an answer to the word that it's saved under, and never twice. A routine has gold just when its clued answer counts, and no star just when no answer does. Recording an answer loses no other (progress.stet).
-- **A dance-off** has only allowed words, with none twice, and Ruby's are the ones that her rules choose. A lead or an answer of yours is accepted just when it's allowed and it's your turn. No move changes a word that has been played (trading.stet, contest.stet).
-- **Whoever's turn it is has an allowed move,** if the word book has two words for each of six runs of steps. That this book has them is tested (proofs/contest.stet).
-- **The totals** are the points of each dancer's answers, plus one to Ruby for each hint or suggestion that was given. An answer's points are the gaps where just one word has a break, and the higher total wins once six rounds are settled (contest.stet).
-- **Help.** A dance-off's board has just the allowed words for answers. There's a hint unless the board is one. A hint keeps your breaks whenever an allowed answer can, and a run of hints ends at an allowed answer. Suggest gives the first allowed lead that begins with your letters, or else the first of all, and nothing if your word is allowed (contest.stet).
-- **A saved dance-off** is taken up only if its words keep the rules, and one that was played by them reads back unchanged, with the same word book (contest.stet, scrapbook.stet).
+**In a routine**
 
-The proofs stop at these plain functions. That the page gives them the right board, limit, clue, readings and saved data, and shows what they return, is only tested.
+- **Answers.** The search finds every phrase of one to three words from the book that has the routine's steps and different letters, and nothing else. A word can be a routine just when it has such an answer (phrases.stet, routine.stet).
+- **Letters.** No two letters have the same steps. The board reads as the chart says, with a space at each word break and a question mark for steps that aren't a letter. There's just one way to place the breaks for a given phrase (morse.stet, reading.stet).
+- **The board.** No move changes its steps. It's accepted just when it spells an answer (board.stet).
+- **Backspace** after a letter that fits, or a Space that ends a word, leaves your breaks exactly as they were. Taking back the routine's last letter changes no break. Otherwise only the last break changes: a word break shrinks to a letter break, and a letter break goes (board.stet).
+- **A hint** changes just the gap that it names. There's always one unless the board is an answer, and Hint is on just when there's one to take (hints.stet).
+- **Hints keep your breaks.** If some answer has them all, a hint keeps them all, and leaves such an answer within reach. If none has, a hint removes or shrinks a break that's in the way. It never removes one while some answer has a break, of either kind, wherever you have one (hints.stet).
+- **Pressing Hint until it's off** always ends at an answer. That answer removes as few of your breaks as any would, and then shrinks as few (hints.stet).
+- **Two words at most.** While it's on, just the answers of one or two words are accepted, counted, listed and hinted at. If there are none, there's no hint. The switch is given as the reason for a refusal just when the board spells a three-word answer. While it's off, no answer is left out (routine.stet, board.stet, hints.stet, progress.stet).
+- **Stars.** A saved answer counts just when it really answers its routine, and never twice. A routine has gold just when its clued answer counts, and no star just when no answer does. Saving an answer loses no other (progress.stet).
+
+**In a dance**
+
+- **The timing.** The steps come in order, with one beat for a dot and two for a dash. The dancers rest for four beats where either has a word break, otherwise for two where either has a letter break, and nowhere else (score.stet).
+- **The sounds that are cued** have a toe for each dot and a heel for each dash, in order and on their beats, for each dancer who's dancing. There are no other toes or heels (soundtrack.stet).
+
+**In a dance-off**
+
+- **The words.** Only allowed words are played, none twice, and Ruby's are the ones that her rules choose. Yours is accepted just when it's allowed and it's your turn. No move changes a word that has been played (trading.stet, contest.stet).
+- **Whoever's turn it is has an allowed move,** if the word book has six different runs of steps that each spell two words. That this book has them is tested (proofs/contest.stet).
+- **The totals.** An answer scores one for each gap where just one word has a break. Each total is that dancer's answers, plus one to Ruby for each hint or suggestion. After six rounds, the higher total wins (contest.stet).
+- **Hints.** The board accepts just the allowed answers, and there's a hint unless it spells one. If an allowed answer has all your breaks, a hint keeps them, and leaves such an answer within reach (contest.stet). That the hint you pay for brings you nearer to an answer, and gives up as few breaks as it can, is only tested.
+- **Suggest** gives the first allowed lead that begins with your letters, or else the first of all. If your word is already allowed, it gives nothing and costs nothing (contest.stet).
+- **A saved dance-off** is taken up only if its words keep the rules. One that was played by the rules comes back unchanged, as long as the word book is the same (contest.stet, scrapbook.stet).
 
 ## What's only tested
 
@@ -87,7 +95,7 @@ The proofs stop at these plain functions. That the page gives them the right boa
 - Which side each dancer is heard from. The notes that ring for letters, and the dancers' poses, on generated duets.
 - All that's drawn, said and saved, the count of stars, and which routine comes next. Page tests play the whole show, and read back the steps, brackets, marquee, chart, word book, playbill and stars. After each event, they also check that only an answer stays in lights.
 - That the switch is saved, takes three words out of lights and stops their dance, and leaves breaks, stars, saved answers and a dance-off alone. Random moves on CAKE, with a second tab turning the switch too, are compared with a plain list. After each event in any page test, no three words may be in lights while it's on.
-- In a dance-off, which reason a refused word is given, and that hints head for Ruby's choice among answers that suit your breaks equally well. That's tried from every set of letter breaks on four of her leads. Generated dance-offs are compared with a slow referee that shares no rule with the game.
+- In a dance-off, which reason a refused word is given, and that hints reach an allowed answer, give up the fewest breaks, and head for Ruby's choice among answers that suit your breaks equally well. The hints are tried from every set of letter breaks on four of her leads. Generated dance-offs are compared with a slow referee that shares no rule with the game.
 - That the record counts a dance-off once, that two tabs play the same one, that stars and other breaks are left alone, and that each stage fits 360 pixels. A browser can't lock its storage, so two tabs that move within a few milliseconds could still lose a move or count a finish twice.
 - That cues become sound. test/sound.py renders Ruby's first solo from the built page in Chromium, and finds each toe and heel on its beat and on her side. It renders the first duet too, and finds the steps on both sides, the bass and the fanfare, and no clipping. Of the other instruments, a test checks only that Chromium accepts them. No test judges whether they sound good.
 
