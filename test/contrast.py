@@ -15,6 +15,8 @@ MORSE = dict(zip(
     "-..- -.-- --..".split(),
 ))
 
+THEMES = ["dark", "light"]
+
 # The least contrast that WCAG allows for a shape.
 CLEAR_CONTRAST = 3
 
@@ -35,6 +37,42 @@ CUT_OUT = """async (png, selector, margin) => {
   });
 }"""
 
+# Marks each element in view that has no words, or that has a ::before. It leaves out the stage's
+# picture, which keeps its colors, and the fields, which the browser draws in the theme's own way.
+MARK_SHAPES = """async pseudo => {
+  const all = [...(document.querySelector("dialog") ?? document).querySelectorAll("*")];
+  const views = await new Promise(resolve => {
+    const observer = new IntersectionObserver(views => { resolve(views); observer.disconnect(); });
+    all.forEach(it => observer.observe(it));
+  });
+  const isShape = it => pseudo
+    ? getComputedStyle(it, pseudo).content !== "none"
+    : it.matches("svg, :empty:not(svg *)");
+  const shapes = views
+    .filter(view => view.intersectionRatio > .99 && view.boundingClientRect.height >= 1)
+    .map(view => view.target)
+    .filter(it => isShape(it) && !it.closest(".stage, input"));
+  for (const it of document.querySelectorAll("*")) it.toggleAttribute("data-shape", shapes.includes(it));
+  return [...document.querySelectorAll("[data-shape]")].map(it => it.cloneNode().outerHTML);
+}"""
+
+SET_STYLE = """text => {
+  document.adoptedStyleSheets = [new CSSStyleSheet()];
+  document.adoptedStyleSheets[0].replaceSync(text);
+}"""
+
+# Dances go by the frames' times, so this has each of them over at once.
+HURRY = """{
+  const nextFrame = requestAnimationFrame;
+  requestAnimationFrame = draw => nextFrame(time => draw(time * 1000));
+}"""
+
+
+def open_page(tab):
+    tab.call("Page.addScriptToEvaluateOnNewDocument", source=HURRY)
+    tab.visit()
+    tab.click("Mute")
+
 
 def set_theme(tab, theme):
     features = {"forced-colors": "active", "prefers-color-scheme": theme} if theme else {}
@@ -49,6 +87,8 @@ def pictures(tab, selector, margin=0):
     tab.wait_for(".dancer.partner.resting")
     tab.hover_nothing()
     tab.run("() => document.getAnimations().forEach(it => it.cancel())")
+    if not tab.run("selector => !!document.querySelector(selector)", selector):
+        return []
     return tab.run(CUT_OUT, base64.b64encode(tab.screenshot()).decode(), selector, margin)
 
 
@@ -130,8 +170,96 @@ def check_stars_and_pads(tab):
     assert (seen := steps_seen(tab, ".pads i")) == ".-", f"Toe and Heel show {seen}"
 
 
-for theme, check in itertools.product(["dark", "light"], [check_board, check_stars_and_pads]):
+def shapes_drawn(tab, selector, hiding):
+    """For each match, the contrast of each pixel with what's there when `hiding` is hidden."""
+    shown = pictures(tab, selector)
+    tab.run(SET_STYLE, f"{hiding} {{ visibility: hidden }}")
+    hidden = pictures(tab, selector)
+    tab.run(SET_STYLE, "")
+    return [
+        list(map(contrast, itertools.chain(*with_it), itertools.chain(*without_it)))
+        for with_it, without_it in zip(shown, hidden)
+    ]
+
+
+def check_shapes(tab, place):
+    """Whatever is drawn without words in the ordinary look stands out in both themes too."""
+    for pseudo in ["", "::before"]:
+        set_theme(tab, None)
+        names = tab.run(MARK_SHAPES, pseudo)
+        drawn = {}
+        for theme in [None, *THEMES]:
+            set_theme(tab, theme)
+            drawn[theme] = shapes_drawn(tab, "[data-shape]", f"[data-shape]{pseudo}")
+        for theme in THEMES:
+            for name, ordinary, themed in zip(names, drawn[None], drawn[theme], strict=True):
+                usual, seen = (sum(it >= CLEAR_CONTRAST for it in each) for each in (ordinary, themed))
+
+                # An outline will do in place of a filled shape, and has about a third of its ink.
+                is_lost = max(ordinary, default=1) > 1.2 and seen <= usual / 4
+                assert not is_lost, f"{name}{pseudo} is lost in {place}, in a {theme} theme"
+
+
+def check_kinds(tab):
+    """No two kinds of gap, or of star, that show together have the same shape."""
+    kinds = """selector => [...document.querySelectorAll(selector)]
+      .map(it => `${it.className} ${it.dataset.pause ?? ""}`)"""
+    stars = ".billing .star, .stars .star"
+    for theme in THEMES:
+        set_theme(tab, theme)
+        assert_told_apart(tab.run(kinds, stars), list(map(ink, pictures(tab, stars))))
+        if not tab.run(kinds, "dialog"):
+            assert_told_apart(tab.run(kinds, ".gap"), gaps_seen(tab))
+
+
+def tour(tab):
+    """Goes to each screen, with everything on it that it can show, and yields its name."""
+    yield "the lobby"
+    tab.click("Start the show")
+    tab.press(*"net", "Enter")
+    yield "an answer in lights"
+    tab.press("Enter", *"sew", "Enter")
+    tab.click("Playbill", "HAT")
+    tab.run("() => document.querySelector('.book label').click()")
+    tab.press(*"i ")
+    tab.click("After step 5: no break", "Hint")
+    yield "a board with a hint"
+    tab.click("After step 1: no break", "After step 1: letter break", "Playbill")
+    yield "the playbill"
+    tab.click("HAT")
+    yield "a board with each kind of gap"
+    tab.click("Playbill", "SPLASH")
+    tab.press(*"sad dash", "Enter", "Enter")
+    yield "the curtain call"
+    tab.click("Your own word")
+    tab.press(*"ra")
+    tab.click("Toe", "Toe", "Heel", "Toe")
+    yield "Your own word, with dim pads"
+    tab.click("Dance-off")
+    tab.press(*"tap")
+    yield "a lead"
+    tab.press("Enter")
+    yield "a settled round"
+    tab.press("Enter", *"me")
+    yield "an answer to Ruby"
+    tab.press(*"at", "Enter", "Enter")
+    for help_button in ["Suggest", "Hint"] * 2:
+        while tab.run("() => document.querySelector('.onward .primary').disabled"):
+            tab.click(help_button)
+        tab.press("Enter", "Enter")
+    tab.wait_for(".finish")
+    yield "the finish"
+
+
+for theme, check in itertools.product(THEMES, [check_board, check_stars_and_pads]):
     with blank_tab() as tab:
         set_theme(tab, theme)
-        tab.visit()
+        open_page(tab)
         check(tab)
+
+with blank_tab() as tab:
+    tab.resize(1280, 1100)
+    open_page(tab)
+    for place in tour(tab):
+        check_shapes(tab, place)
+        check_kinds(tab)
