@@ -28,6 +28,7 @@ It's written in Stet. Stet's pages are experimental, and this one has been tried
 7. **Backspace and Take back take back one thing.** First is the routine's last letter, if it was spelled or placed from the word book in your latest move. It has no break, so none changes, and the status line says "Took back W." until the next move or dance, or until Two words at most is turned. Otherwise the last break becomes a letter break if it's a word break, and goes if it isn't. So a letter that fits, or a Space that ends a word, followed by Backspace, leaves your breaks as they were. Like any move, it takes an answer out of lights.
 8. **Unfinished work lasts until a reload.** Each routine keeps its half-placed breaks while you try others, and Your own word keeps a half-tapped word. Neither is saved.
 9. **The word book is the game's own, and lacks some real words.** It's site/src/vocabulary.txt, and has about 9,000 words of up to eight letters.
+10. **A high-contrast theme shows all that's needed to play,** in the theme's own colors. The letters that fit are filled in, a hint's gap is ringed, and a dim button has a dashed edge. A gold star is filled, a silver one is half filled, and one that's unearned is empty. The stage keeps its colors.
 
 ## The rules of Two words at most
 
@@ -97,6 +98,7 @@ The proofs cover the game's rules, for any word and any word book. That the page
 - That the switch is saved, takes three words out of lights and stops their dance, and leaves breaks, stars, saved answers and a dance-off alone. Random moves on CAKE, with a second tab turning the switch too, are compared with a plain list. After each event in any page test, no three words may be in lights while it's on.
 - In a dance-off, which reason a refused word is given, and that hints reach an allowed answer, give up the fewest breaks, and head for Ruby's choice among answers that suit your breaks equally well. The hints are tried from every set of letter breaks on four of her leads. Generated dance-offs are compared with a slow referee that shares no rule with the game.
 - That the record counts a dance-off once, that two tabs play the same one, that stars and other breaks are left alone, and that each stage fits 360 pixels. A browser can't lock its storage, so two tabs that move within a few milliseconds could still lose a move or count a finish twice.
+- What shows in a high-contrast theme. test/contrast.py reads the steps, gaps, chart and stars from Chromium's pixels, in its emulated dark and light themes. On each screen, it checks that every shape of the ordinary look still stands out.
 - That cues become sound. test/sound.py renders Ruby's first solo from the built page in Chromium, and finds each toe and heel on its beat and on her side. It renders the first duet too, and finds the steps on both sides, the bass and the fanfare, and no clipping. Of the other instruments, a test checks only that Chromium accepts them. No test judges whether they sound good.
 
 ## What's checked at run time
@@ -106,7 +108,7 @@ The proofs cover the game's rules, for any word and any word book. That the page
 
 ## The code
 
-It's all in site/src, and the longer lemmas are in site/src/proofs. `stet prove --thorough` and `stet test --thorough --scripts` check it. The script needs Python 3 and Chromium.
+It's all in site/src, and the longer lemmas are in site/src/proofs. `stet prove --thorough` and `stet test --thorough --scripts` check it. The scripts need Python 3 and Chromium.
 
 | Part | Files |
 |-|-|

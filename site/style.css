@@ -122,7 +122,7 @@ kbd {
 .star:not(.unearned) svg { fill: currentColor; }
 
 .steps { display: inline-flex; align-items: center; gap: 2px; }
-.steps i { height: 4px; border-radius: 2px; background: currentColor; }
+.steps i { height: 4px; border-radius: 2px; background: var(--ink, currentColor); }
 .steps .dot { width: 4px; }
 .steps .dash { width: 9px; }
 
@@ -151,4 +151,24 @@ kbd {
   .verdict { display: grid; place-content: center; min-height: 3em; }
   .controls > *, .onward > * { flex: 1 1 auto; }
   .onward { flex-basis: 100%; }
+}
+
+/* A high-contrast theme drops shadows, and wipes any background that isn't one of its own colors.
+   So a shape is filled with --ink, which is set only here, and no two kinds differ just by color. */
+@media (forced-colors: active) {
+  :root { --ink: CanvasText; }
+  button { --ink: ButtonText; }
+  button:disabled { --ink: GrayText; border-style: dashed; opacity: 1; }
+
+  /* A silver star is half filled. */
+  .star.star { position: relative; color: var(--ink); }
+  .star.silver svg { fill: none; }
+
+  .star.silver::before {
+    content: "";
+    position: absolute;
+    inset: 0;
+    background: var(--ink);
+    clip-path: polygon(50% 8%, 37% 34%, 8% 39%, 29% 59%, 24% 88%, 50% 74%);
+  }
 }

@@ -24,3 +24,16 @@ button:disabled {
 }
 
 b { font: 700 1rem/1 var(--font-heading); }
+
+@media (forced-colors: active) {
+  button:disabled { --ink: CanvasText; border-color: Canvas; color: var(--ink); }
+
+  button:enabled, button:enabled:hover {
+    --ink: HighlightText;
+    forced-color-adjust: none;
+    border-color: Highlight;
+    outline-color: CanvasText;
+    background: Highlight;
+    color: var(--ink);
+  }
+}

@@ -28,7 +28,7 @@ header h2 { grid-column: 1 / -1; }
   flex: 1;
   width: 3px;
   border-radius: 3px;
-  background: currentColor;
+  background: var(--ink, currentColor);
   box-shadow: 0 0 10px;
 }
 

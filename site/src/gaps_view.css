@@ -17,20 +17,23 @@
   position: absolute;
   inset: 20px calc(50% - 1px);
   border-radius: 3px;
-  background: var(--faint);
+  background: var(--ink, var(--faint));
   opacity: 0.5;
   transition: inset 120ms, opacity 120ms;
 }
 
 @media (hover: hover) {
-  .gap[data-pause="no_break"]:hover::before { inset-block: 8px; background: var(--partner); }
+  .gap[data-pause="no_break"]:hover::before {
+    inset-block: 8px;
+    background: var(--ink, var(--partner));
+  }
 }
 
 .gap:not([data-pause="no_break"]) { cursor: ew-resize; touch-action: pan-y; }
 
 .gap:not([data-pause="no_break"])::before {
   inset: 6px calc(50% - 1.5px);
-  background: var(--partner);
+  background: var(--ink, var(--partner));
   box-shadow: 0 0 10px var(--partner);
   opacity: 1;
 }
@@ -46,3 +49,17 @@
 }
 
 .gap.hinted { background: radial-gradient(closest-side, #f5c15a55, transparent); }
+
+/* The theme gives each button a border, which here would run through the steps. */
+@media (forced-colors: active) {
+  .gap { border: 0; }
+  .gap.gap[data-pause="word_break"]::before { filter: none; }
+
+  .gap.hinted::after {
+    content: "";
+    position: absolute;
+    inset: 0 30%;
+    border: 2px dotted;
+    border-radius: 50%;
+  }
+}

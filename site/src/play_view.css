@@ -61,3 +61,8 @@ h2 button {
   header { gap: 8px; }
   .found ul { width: 9.5em; margin-left: auto; }
 }
+
+/* Without an edge, two answers would read as one phrase. */
+@media (forced-colors: active) {
+  .found li { border: 1px solid; }
+}

@@ -35,3 +35,13 @@ hgroup p { color: var(--faint); }
 .billing:hover, .billing[aria-current="true"] { background: #262150; }
 b { color: var(--lead); }
 .best { margin-left: auto; color: var(--partner); font-weight: 700; }
+
+@media (forced-colors: active) {
+  .billing[aria-current="true"] {
+    --ink: HighlightText;
+    outline-color: CanvasText;
+    background: Highlight;
+  }
+
+  b, .best { color: var(--ink); }
+}

@@ -54,7 +54,7 @@
 .step i {
   height: min(13px, 29cqw);
   border-radius: 7px;
-  background: currentColor;
+  background: var(--ink, currentColor);
   transition: scale 200ms, box-shadow 200ms;
 }
 
@@ -63,7 +63,7 @@
 
 .step.landing i {
   scale: 1.35;
-  background: var(--gold);
+  background: var(--ink, var(--gold));
   box-shadow: 0 0 14px var(--gold);
   transition-duration: 30ms;
 }

@@ -16,6 +16,6 @@
 
 .pads { display: flex; justify-content: center; gap: 8px; }
 .pads button { flex: 0 1 150px; height: 52px; font-size: 1rem; touch-action: manipulation; }
-i { height: 12px; border-radius: 6px; background: var(--gold); }
+i { height: 12px; border-radius: 6px; background: var(--ink, var(--gold)); }
 .dot { width: 12px; }
 .dash { width: 28px; }
