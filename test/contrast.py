@@ -148,7 +148,7 @@ def check_board(tab):
     lit = [letter for letter, key in keys if contrast(key[6][6], ground) >= CLEAR_CONTRAST]
     assert lit == ["A", "E", "W"], f"the letters that stand out are {lit}"
 
-    words = tab.run("() => [...document.querySelectorAll('.entry b')].map(it => it.textContent)")
+    words = tab.texts(".entry b")
     seat = f".entries li:nth-child({words.index('SEAT') + 1})"
     tab.run("seat => document.querySelector(seat).scrollIntoView({ block: 'nearest' })", seat)
     assert steps_seen(tab, f"{seat} i") == ".....--", "SEAT has no steps in the word book"

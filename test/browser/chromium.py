@@ -14,8 +14,6 @@ import tempfile
 import threading
 import time
 
-KEY_CODES = {"Enter": 13, "Escape": 27, "Tab": 9}
-
 
 class Tab:
     """Speaks the DevTools protocol, whose messages are JSON with a zero byte after each."""
@@ -78,17 +76,25 @@ class Tab:
             label,
         )
 
+    def texts(self, selector):
+        find = "selector => [...document.querySelectorAll(selector)].map(it => it.textContent)"
+        return self.run(find, selector)
+
+    def mouse(self, kind, point):
+        self.call("Input.dispatchMouseEvent", type=kind, button="left", clickCount=1, **point)
+
     def click(self, *labels):
         for label in labels:
             point = self.middle_of(label)
-            for kind in ["mousePressed", "mouseReleased"]:
-                self.call("Input.dispatchMouseEvent", type=kind, button="left", clickCount=1, **point)
+            self.mouse("mousePressed", point)
+            self.mouse("mouseReleased", point)
 
     def press(self, *keys):
         for key in keys:
-            code = KEY_CODES.get(key) or ord(key.upper())
-            for kind in ["keyDown", "keyUp"]:
-                self.call("Input.dispatchKeyEvent", type=kind, key=key, windowsVirtualKeyCode=code)
+            text = {"Enter": "\r", "Tab": "\t"}.get(key, key)
+            event = {"key": key, "text": text, "windowsVirtualKeyCode": ord(text.upper())}
+            self.call("Input.dispatchKeyEvent", type="keyDown", **event)
+            self.call("Input.dispatchKeyEvent", type="keyUp", **event)
 
     def hover_nothing(self):
         self.call("Input.dispatchMouseEvent", type="mouseMoved", x=0, y=0)
