@@ -19,11 +19,11 @@ import ./tapping_view
 with Speakers = WebAudio {}
 
 view Page() {
-  // A tap ends in a mouseup too, and a key never does. A right click's menu may swallow it.
+  // A tap has a mousedown too, and a key never does. A long touch brings up a menu without one.
   <div
     class="theater dark"
     on.keydown={press_key(event)}
-    on.mouseup={keyboard.follow_click()}
+    on.mousedown={keyboard.follow_press()}
     on.contextmenu={keyboard.follow_click()}
   >
     <Bar/>

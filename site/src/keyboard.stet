@@ -4,6 +4,15 @@ import browser
 // A key that's held with Alt, Ctrl or Meta belongs to the browser, as Alt+Left does for Back.
 pub fn is_shortcut(event: KeyEvent) -> Bool { event.alt or event.ctrl or event.meta }
 
+// The mouse may be let go outside the window, where no element hears it. Or it may never be heard,
+// if a menu or another window takes over, or a key may come first.
+pub action follow_press() {
+  restart if running
+
+  await Window.wait_for(["mouseup", "contextmenu", "blur", "keydown"])
+  follow_click()
+}
+
 // A click leaves the focus on what was clicked, which Space and Enter would press again. So it goes
 // to the steps, unless it's in the top bar, the playbill, the search box or its switch.
 pub fn follow_click() {
