@@ -230,6 +230,17 @@ test "holding Enter down plays one move" {
   expect heading(tab) == "Ruby answers KEG for 2."
 }
 
+test "holding Enter on Suggest fills in a lead, and only a fresh press plays it" {
+  tab = open_dance_off()
+  tab.focus("Suggest")
+  tab.key_down("enter")
+  for _ in 0..10 { tab.key_repeat("enter") }
+  tab.key_up("enter")
+  expect (own_letters(tab), standing(tab)) == ("ABATE", "Round 1 of 6, You 0 · Ruby 1")
+  tab.press("enter")
+  expect heading(tab) == "Ruby answers PEEP for 5." and standing(tab).ends_with("You 0 · Ruby 6")
+}
+
 // CLASHING is the longest lead in the book, with 24 steps.
 test "each stage of a dance-off fits a phone" {
   set_time_limit(180s)
