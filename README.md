@@ -24,7 +24,7 @@ It's written in Stet. Stet's pages are experimental, and this one has been tried
 3. **Hints keep your breaks whenever a solution can.** A hint may turn a letter break into a word break, which counts as keeping it. Your breaks come before the clue, so a hint may lead to another answer, even one that you've found. If no answer has all of them as they are, hints head for one that removes the fewest, and of those, one that shrinks the fewest word breaks to letter breaks. They do that before they add any. Hints may go on past an answer to the clued one, as from SEW to SEAT.
 4. **A dance has the routine's steps in order, and rests only at breaks.** In a duet, both dancers rest wherever either has a break.
 5. **Only a real answer earns a star.** Saved answers are judged again as they're read, and each counts once. One that fails isn't shown, but stays saved, in case a later word book has its words.
-6. **Space and Enter never press again what was clicked.** After a click, tap or drag in a routine or in Your own word, they do what they do after typing, and the page doesn't scroll. That goes for a button that you press and back out of too, wherever you let go. So Enter never changes your breaks, but puts an answer in lights, or goes on from one that's there. They do press a gap or a button that you've reached by Tab or the arrow keys, which go on from the gap that was last clicked. The search box, the word book's switch, the top bar and the playbill keep their keys.
+6. **Space and Enter never press again what was clicked.** After a click, tap or drag in a routine or in Your own word, they do what they do after typing, and the page doesn't scroll. That goes for a button that you press and back out of too, wherever you let go. So Enter never changes your breaks, but puts an answer in lights, or goes on from one that's there. They do press a gap or a button that you've reached by Tab or the arrow keys, which go on from the gap that was last clicked. The search box, the word book's switch, the top bar and the playbill keep their keys. Only a fresh press of Enter plays a lead, sets a routine, puts an answer in lights or goes on, so holding it down does no more than pressing it once.
 7. **Backspace and Take back take back one thing.** First is the routine's last letter, if it was spelled or placed from the word book in your latest move. It has no break, so none changes, and the status line says "Took back W." until the next move or dance, or until Two words at most is turned. Otherwise the last break becomes a letter break if it's a word break, and goes if it isn't. So a letter that fits, or a Space that ends a word, followed by Backspace, leaves your breaks as they were. Like any move, it takes an answer out of lights.
 8. **Unfinished work lasts until a reload.** Each routine keeps its half-placed breaks while you try others, and Your own word keeps a half-tapped word. Neither is saved.
 9. **The word book is the game's own, and lacks some real words.** It's site/src/vocabulary.txt, and has about 9,000 words of up to eight letters.
@@ -90,6 +90,7 @@ The proofs cover the game's rules, for any word and any word book. That the page
 - That the search lists no answer twice, which the total in "Found 1 of 5" relies on.
 - That a routine keeps its breaks while you're elsewhere on the page, and that keys held with Alt, Ctrl or Meta are left to the browser.
 - What Space and Enter do after a click. That's tried on every button of HAT, from three boards, and in Your own word. Taps, drags, dim buttons and scrolling are tried in Chromium. test/backing_out.py backs out of the controls on each screen that has steps, inside the window and outside it.
+- That a held Enter plays nothing. It's held on the steps and the main buttons of eight scenes, each with words ready to play.
 - The reason that's given for a board that isn't an answer, on all 6,561 ways to break STEP.
 - Which answer hints prefer, of those that suit your breaks equally well. That's tried on every routine of the playbill. That a run of hints changes no gap twice is tried on STEP alone.
 - That each clue on the playbill is to a real answer, and that a link is held to the limits of a tapped word.

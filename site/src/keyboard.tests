@@ -2,7 +2,7 @@ import test_tabs { BrowserTab, css, open_tab }
 
 import ./player {
   Ears, chart_key, choose_number, gap, gap_labels, go_to_dance_off, lead_letters,
-  open_first_routine, own_letters, play, play_rounds, standing, tap_gaps, type_keys, verdict,
+  open_first_routine, own_letters, tap_gaps, type_keys, verdict,
 }
 import ./speakers { Speakers }
 

@@ -12,7 +12,7 @@ pub view Pads(current: tapping, on.enter) {
     if keyboard.is_shortcut(event) { return }
     match event.key {
       " " => current.pause()
-      "Enter" => on.enter()
+      "Enter" => if not event.repeat { on.enter() }
       else => return
     }
 
