@@ -22,7 +22,7 @@ It's written in Stet. Stet's pages are experimental, and this one has been tried
 1. **An answer has exactly the routine's dots and dashes, in the same order.** It's one to three words from the word book, or one or two while Two words at most is on, and it has to spell different letters, so AT ONE is no answer to ATONE. Answers that differ only by a space are distinct, so KIT TEN and KITTEN are two answers to CAKE.
 2. **A routine is set only if it has another reading.** That goes for the playbill, a tapped word and a link alike. The routine's own word needn't be in the book, so a name will do.
 3. **Hints keep your breaks whenever a solution can.** A hint may turn a letter break into a word break, which counts as keeping it. Your breaks come before the clue, so a hint may lead to another answer, even one that you've found. If no answer has all of them as they are, hints head for one that removes the fewest, and of those, one that shrinks the fewest word breaks to letter breaks. They do that before they add any. Hints may go on past an answer to the clued one, as from SEW to SEAT.
-4. **A dance has the routine's steps in order, and rests only at breaks.** In a duet, both dancers rest wherever either has a break.
+4. **A dance has the routine's steps in order, and rests only at breaks.** In a duet, both dancers rest wherever either has a break. A new dance replaces the one before, and is heard in step with its dancers, however many it has replaced.
 5. **Only a real answer earns a star.** Saved answers are judged again as they're read, and each counts once. One that fails isn't shown, but stays saved, in case a later word book has its words.
 6. **Space and Enter never press again what was clicked.** After a click, tap or drag in a routine or in Your own word, they do what they do after typing, and the page doesn't scroll. That goes for a button that you press and back out of too, wherever you let go. So Enter never changes your breaks, but puts an answer in lights, or goes on from one that's there. They do press a gap or a button that you've reached by Tab or the arrow keys, which go on from the gap that was last clicked. The search box, the word book's switch, the top bar and the playbill keep their keys. Only a fresh press of Enter plays a lead, sets a routine, puts an answer in lights or goes on, so holding it down does no more than pressing it once.
 7. **Backspace and Take back take back one thing.** First is the routine's last letter, if it was spelled or placed from the word book in your latest move. It has no break, so none changes, and the status line says "Took back W." until the next move or dance, or until Two words at most is turned. Otherwise the last break becomes a letter break if it's a word break, and goes if it isn't. So a letter that fits, or a Space that ends a word, followed by Backspace, leaves your breaks as they were. Like any move, it takes an answer out of lights.
@@ -101,6 +101,7 @@ The proofs cover the game's rules, for any word and any word book. That the page
 - That the record counts a dance-off once, that two tabs play the same one, that stars and other breaks are left alone, and that each stage fits 360 pixels. A browser can't lock its storage, so two tabs that move within a few milliseconds could still lose a move or count a finish twice.
 - What shows in a high-contrast theme. test/contrast.py reads the steps, gaps, chart and stars from Chromium's pixels, in its emulated dark and light themes. On each screen, it checks that every shape of the ordinary look still stands out.
 - That cues become sound. test/sound.py renders Ruby's first solo from the built page in Chromium, and finds each toe and heel on its beat and on her side. It renders the first duet too, and finds the steps on both sides, the bass and the fanfare, and no clipping. Of the other instruments, a test checks only that Chromium accepts them. No test judges whether they sound good.
+- That a replaced or stopped dance doesn't hold up the next. test/replaced_dances.py checks, through Encores and random presses, that its sources are stopped and that at most one such dance is left connected. slow/encores.py times the last of up to 300 Encores by the audio clock.
 
 ## What's checked at run time
 
@@ -109,7 +110,7 @@ The proofs cover the game's rules, for any word and any word book. That the page
 
 ## The code
 
-It's all in site/src, and the longer lemmas are in site/src/proofs. `stet prove --thorough` and `stet test --thorough --scripts` check it. The scripts need Python 3 and Chromium.
+It's all in site/src, and the longer lemmas are in site/src/proofs. `stet prove --thorough` and `stet test --thorough --scripts` check it. The scripts need Python 3 and Chromium. slow/encores.py takes two minutes of real time, so it's run by hand: `stet build && SITE=site/tmp/site slow/encores.py`.
 
 | Part | Files |
 |-|-|

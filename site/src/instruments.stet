@@ -107,7 +107,7 @@ fn Voice.tone(self, wave: OscillatorType, frequency: F64, envelope: Envelope) ->
   source = OscillatorNode(@context, type: wave)
   source.connect(envelope.input)
   source.start(@start)
-  source.stop(envelope.end)
+  book(source, @start, envelope.end)
   source.frequency.set_value_at_time(frequency, @start)
 }
 
@@ -119,6 +119,25 @@ fn Voice.hiss(self, frequency: F64, sharpness: F64, envelope: Envelope) -> Audio
 
   // Each burst starts somewhere else in the noise, so that no two steps sound quite alike.
   source.start(@start, F64(Random.below(1000)) / 1000.0)
-  source.stop(envelope.end)
+  book(source, @start, envelope.end)
   filter.frequency.set_value_at_time(frequency, @start)
+}
+
+data Booking { source: AudioScheduledSourceNode, start: F64, end: F64 }
+
+// Every source that has been started since the last `stop_all`.
+var bookings: List<Booking> = []
+
+fn book(source: AudioScheduledSourceNode, start: F64, end: F64) {
+  source.stop(end)
+  @bookings.push(Booking { source, start, end })
+}
+
+// A sound that has begun may go on until `faded`, and the rest never begin.
+pub fn stop_all(now: F64, faded: F64) {
+  for booking in @bookings {
+    booking.source.stop(if booking.start > now { now } else { min(booking.end, faded) })
+  }
+
+  @bookings.clear()
 }

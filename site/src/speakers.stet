@@ -15,6 +15,9 @@ pub port Speakers {
 // The picture starts on the next frame, which is about this many seconds away.
 const head_start = 0.02
 
+// A dance that's cut short has faded to nothing by then.
+const fade_time = 150ms
+
 // `hall` mixes in the echo from the buildings, and keeps loud moments from clipping.
 data Studio { context: AudioContext, noise: AudioBuffer, hall: AudioNode }
 
@@ -51,9 +54,22 @@ fn schedule(cues: [Cue]) {
   @last_fader = fader
 }
 
+// Silence isn't enough. The browser keeps working on a dance for as long as it's connected or has
+// sources that are due to play, and a few of those are more than it can keep up with.
 fn fade_out() {
-  fader = @last_fader else return
-  fader.gain.set_target_at_time(0.0, fader.context.current_time, 0.02)
+  fader = @last_fader.take() else return
+  now = fader.context.current_time
+  fader.gain.set_target_at_time(0.0, now, 0.02)
+  instruments.stop_all(now, now + F64(fade_time.ms()) / 1000.0)
+  disconnect_when_faded(fader)
+}
+
+// If another dance is replaced meanwhile, this one goes at once, so they can't pile up.
+action disconnect_when_faded(fader: GainNode) {
+  restart if running
+
+  on_exit(() => fader.disconnect())
+  await sleep(fade_time)
 }
 
 // A phone suspends its audio for a call. If it won't resume, the dance goes on in silence.
