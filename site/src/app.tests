@@ -1,4 +1,4 @@
-import test_tabs { css }
+import test_tabs { BrowserTab, css, open_blank_tab }
 
 import ./player {
   Ears, breaks_shown, chart_key, choose_number, gap, gap_labels, give_answer, lead_letters,
@@ -177,6 +177,33 @@ test "the longest routine on the playbill fits a phone, and so does every screen
   for screen in ["Your own word", "How to play", "Playbill"] {
     tab.click(screen)
     expect not tab.overflows_horizontally(css("html"))
+  }
+}
+
+fn open_on_device(has_touch: Bool) -> BrowserTab {
+  tab = open_blank_tab()
+  if has_touch { tab.add_touch_screen() }
+  tab.visit("/")
+  tab.set_frame_rate(2)
+  tab
+}
+
+fn check_bar(tab: BrowserTab, width: Int, least_button: F64) {
+  expect (width, tab.overflows_horizontally(css("html, .bar h1"))) == (width, false)
+  (title, buttons) = (tab.bounding_box(css(".bar h1")), tab.bounding_boxes(css(".bar button")))
+  expect buttons.size == 5 and not buttons.any(box => box.overlaps(title))
+  for box in buttons + [title] { expect 0.0 <= box.x and box.x + box.width <= F64(width) }
+  for box in buttons { expect min(box.width, box.height) >= least_button }
+}
+
+test "on a narrow touch screen, the whole top bar is in view, with buttons for a finger" {
+  set_time_limit(120s)
+  width = each(320, 360)
+  tab = open_on_device(true)
+  tab.resize(width, 740)
+  for screen in ["How to play", "SPLASH", "Your own word", "Dance-off"] {
+    if screen == "SPLASH" { choose_number(tab, screen) } else { tab.click(screen) }
+    check_bar(tab, width, 44.0)
   }
 }
 
