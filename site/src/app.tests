@@ -207,6 +207,45 @@ test "on a narrow touch screen, the whole top bar is in view, with buttons for a
   }
 }
 
+test "from 320 pixels up, the top bar is in view and the page doesn't slide sideways" {
+  set_time_limit(180s)
+  (has_touch, least_button) = each((true, 44.0), (false, 32.0))
+  tab = open_on_device(has_touch)
+  choose_number(tab, "SPLASH")
+
+  // The steps grow with the width, since a narrow window has the least to spare.
+  var width = 320
+  while width < 1400 {
+    tab.resize(width, 740)
+    check_bar(tab, width, least_button)
+    width += 4 + (width - 320) / 8
+  }
+}
+
+test "no screen slides sideways on the narrowest touch screen" {
+  set_time_limit(180s)
+  tab = open_on_device(true)
+  tab.resize(320, 740)
+  choose_number(tab, "SPLASH")
+  give_answer(tab, "SAD DASH")
+  for button in ["Encore", "Next routine", "Your own word"] {
+    tab.click(button)
+    check_bar(tab, 320, 44.0)
+  }
+
+  tab.click("Dance-off")
+  for word in "clashing mast trapping masts spelling gone".words() {
+    type_keys(tab, word)
+    for _ in 0..2 {
+      check_bar(tab, 320, 44.0)
+      tab.press("enter")
+    }
+  }
+
+  expect tab.is_visible("Dance again")
+  check_bar(tab, 320, 44.0)
+}
+
 test "random clicks and keys never make the page panic" {
   set_time_limit(180s)
   tab = open_first_routine()
