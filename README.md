@@ -29,6 +29,7 @@ It's written in Stet. Stet's pages are experimental, and this one has been tried
 8. **Unfinished work lasts until a reload.** Each routine keeps its half-placed breaks while you try others, and Your own word keeps a half-tapped word. Neither is saved.
 9. **The word book is the game's own, and lacks some real words.** It's site/src/vocabulary.txt, and has about 9,000 words of up to eight letters.
 10. **A high-contrast theme shows all that's needed to play,** in the theme's own colors. The letters that fit are filled in, a hint's gap is ringed, and a dim button has a dashed edge. A gold star is filled, a silver one is half filled, and one that's unearned is empty. The stage keeps its colors.
+11. **The top bar is wholly in view from 320 pixels up.** Its buttons go under the title if they don't fit beside it, and on a touch screen each is at least 44 pixels each way.
 
 ## The rules of Two words at most
 
@@ -99,6 +100,7 @@ The proofs cover the game's rules, for any word and any word book. That the page
 - That the switch is saved, takes three words out of lights and stops their dance, and leaves breaks, stars, saved answers and a dance-off alone. Random moves on CAKE, with a second tab turning the switch too, are compared with a plain list. After each event in any page test, no three words may be in lights while it's on.
 - In a dance-off, which reason a refused word is given, and that hints reach an allowed answer, give up the fewest breaks, and head for Ruby's choice among answers that suit your breaks equally well. The hints are tried from every set of letter breaks on four of her leads. Generated dance-offs are compared with a slow referee that shares no rule with the game.
 - That the record counts a dance-off once, that two tabs play the same one, that stars and other breaks are left alone, and that each stage fits 360 pixels. A browser can't lock its storage, so two tabs that move within a few milliseconds could still lose a move or count a finish twice.
+- That the top bar fits, at widths from 320 to about 1,400 pixels, with a finger and with a mouse, and that no screen slides sideways at 320.
 - What shows in a high-contrast theme. test/contrast.py reads the steps, gaps, chart and stars from Chromium's pixels, in its emulated dark and light themes. On each screen, it checks that every shape of the ordinary look still stands out.
 - That cues become sound. test/sound.py renders Ruby's first solo from the built page in Chromium, and finds each toe and heel on its beat and on her side. It renders the first duet too, and finds the steps on both sides, the bass and the fanfare, and no clipping. Of the other instruments, a test checks only that Chromium accepts them. No test judges whether they sound good.
 - That a replaced or stopped dance doesn't hold up the next. test/replaced_dances.py checks, through Encores and random presses, that its sources are stopped and that at most one such dance is left connected. slow/encores.py times the last of up to 300 Encores by the audio clock.

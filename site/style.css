@@ -36,6 +36,7 @@ body, .theater { background: var(--night); color: var(--cream); }
 
 .bar h1 span { white-space: nowrap; }
 .bar nav { display: flex; gap: 6px; }
+.bar button { min-width: var(--control-height); }
 
 .house {
   flex: 1;
@@ -143,8 +144,9 @@ kbd {
 }
 
 @media (max-width: 700px) {
-  .bar { padding-inline: 12px; }
-  .bar h1 { font-size: 1rem; }
+  /* The buttons go under the title only if they don't fit beside it, even with it on two lines. */
+  .bar { flex-wrap: wrap; gap: 6px; padding-inline: 12px; }
+  .bar h1 { flex: 1 1 min-content; font-size: 1rem; }
   .house { align-content: start; gap: 8px; padding: 8px; }
   .panel { padding: 12px 10px; }
   .panel h2 { font-size: 1.15rem; }
