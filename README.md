@@ -28,7 +28,7 @@ It's written in Stet. Stet's pages are experimental, and this one has been tried
 7. **Backspace and Take back take back one thing.** First is the routine's last letter, if it was spelled or placed from the word book in your latest move. It has no break, so none changes, and the status line says "Took back W." until the next move or dance, or until Two words at most is turned. Otherwise the last break becomes a letter break if it's a word break, and goes if it isn't. So a letter that fits, or a Space that ends a word, followed by Backspace, leaves your breaks as they were. Like any move, it takes an answer out of lights.
 8. **Unfinished work lasts until a reload.** Each routine keeps its half-placed breaks while you try others, and Your own word keeps a half-tapped word. Neither is saved.
 9. **The word book is the game's own, and lacks some real words.** It's site/src/vocabulary.txt, and has about 9,000 words of up to eight letters.
-10. **A high-contrast theme shows all that's needed to play,** in the theme's own colors. The letters that fit are filled in, a hint's gap is ringed, and a dim button has a dashed edge. A gold star is filled, a silver one is half filled, and one that's unearned is empty. The stage keeps its colors.
+10. **A high-contrast theme shows all that's needed to play,** in the theme's own colors. The letters that fit are filled in, a hint's gap has a line above and below, and a dim button has a dashed edge. A gold star is filled, a silver one is half filled, and one that's unearned is empty. The stage keeps its colors.
 11. **The top bar is wholly in view from 320 pixels up.** Its buttons go under the title if they don't fit beside it, and on a touch screen each is at least 44 pixels each way.
 
 ## The rules of Two words at most

@@ -120,7 +120,7 @@ def assert_told_apart(kinds, shapes):
 def gaps_seen(tab):
     """Just the middle of each gap, since it reaches halfway over the steps on either side."""
     return [
-        ink([row[len(row) // 2 - 8:len(row) // 2 + 8] for row in picture[2:-2]])
+        ink([row[len(row) // 2 - 10:len(row) // 2 + 10] for row in picture])
         for picture in pictures(tab, ".gap")
     ]
 

@@ -23,10 +23,7 @@
 }
 
 @media (hover: hover) {
-  .gap[data-pause="no_break"]:hover::before {
-    inset-block: 8px;
-    background: var(--ink, var(--partner));
-  }
+  .gap[data-pause="no_break"]:hover::before { inset-block: 8px; background: var(--partner); }
 }
 
 .gap:not([data-pause="no_break"]) { cursor: ew-resize; touch-action: pan-y; }
@@ -50,16 +47,18 @@
 
 .gap.hinted { background: radial-gradient(closest-side, #f5c15a55, transparent); }
 
-/* The theme gives each button a border, which here would run through the steps. */
 @media (forced-colors: active) {
+  /* The theme gives each button a border, which here would run through the steps. */
   .gap { border: 0; }
+
+  /* Under the mouse, an empty gap stays short, or it would pass for a letter break. */
+  .gap[data-pause="no_break"]:hover::before { inset-block: 20px; background: var(--ink); opacity: 1; }
   .gap.gap[data-pause="word_break"]::before { filter: none; }
 
   .gap.hinted::after {
     content: "";
     position: absolute;
-    inset: 0 30%;
-    border: 2px dotted;
-    border-radius: 50%;
+    inset: 0 calc(50% - 8px);
+    border-block: 2px solid;
   }
 }
