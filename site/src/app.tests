@@ -1,8 +1,9 @@
 import test_tabs { BrowserTab, css, open_blank_tab }
 
 import ./player {
-  Ears, breaks_shown, chart_key, choose_number, gap, gap_labels, give_answer, lead_letters,
-  open_first_routine, own_letters, steps_shown, tap_gaps, type_keys, verdict,
+  Ears, are_both_dancing, breaks_shown, chart_key, choose_number, gap, gap_labels, give_answer,
+  is_in_lights, key_target, lead_letters, open_first_routine, own_letters, steps_shown, tap_gaps,
+  type_keys, verdict,
 }
 
 with test_tabs, Speakers = Ears {}
@@ -139,7 +140,7 @@ test "a space after the last word doesn't split it, or stop its duet" {
   expect verdict(tab) == "NET! Same steps, different word."
   tab.press("enter")
   tab.press("space")
-  expect tab.is_visible("Encore") and tab.count(css(".resting")) == 0
+  expect is_in_lights(tab) and are_both_dancing(tab)
 }
 
 test "a stray key isn't complained of after Space, or while the answer is danced" {
@@ -163,7 +164,7 @@ test "on each screen, a key with Alt, Ctrl or Meta is left to the browser" {
   for modifier in ["alt", "ctrl", "meta"] {
     for key in ["left", "right", "home", "end", "space", "enter", "backspace", "e", "."] {
       tab.press("{modifier}+{key}")
-      expect tab.is_focused(css("#rhythm")) and tab.screen() == before
+      expect tab.is_focused(key_target()) and tab.screen() == before
     }
   }
 }

@@ -1,8 +1,9 @@
 import test_tabs { BrowserTab, css, open_tab, role, wait }
 
 import ./player {
-  Ears, breaks_shown, marquee, choose_number, go_to_dance_off, heading, lead_letters,
-  open_dance_off, open_first_routine, own_letters, play, play_rounds, standing, type_keys, verdict,
+  Ears, breaks_shown, choose_number, found, go_to_dance_off, heading, is_dancing, lead_letters,
+  lights, open_dance_off, open_first_routine, own_letters, play, play_rounds, standing, star,
+  type_keys, verdict,
 }
 import ./speakers { Speakers }
 
@@ -60,7 +61,7 @@ test "Start over begins afresh" {
   expect lead_letters(tab) == "EACH"
   tab.click("Hint")
   tab.click("Start over")
-  expect standing(tab) == "Round 1 of 6, You 0 · Ruby 0" and tab.count(css(".resting")) == 2
+  expect standing(tab) == "Round 1 of 6, You 0 · Ruby 0" and not is_dancing(tab)
   type_keys(tab, "ha")
   tab.click("Start over")
   play_rounds(tab, "hats")
@@ -87,7 +88,7 @@ test "a dance-off and the show each keep their own unfinished work, even in the 
   expect lead_letters(tab) == "RU"
   for _ in 0..2 { tab.press("backspace") }
   play(tab, "gem")
-  expect breaks_shown(tab) == "-|-..--" and tab.texts(css(".found li")).is_empty()
+  expect breaks_shown(tab) == "-|-..--" and found(tab) == ["Found 0 of 3"]
   expect tab.stored(:local, "progress") is none
 }
 
@@ -194,15 +195,15 @@ test "a win is recorded once, and earns no star" {
   }
 
   choose_number(tab, "TEA")
-  expect tab.texts(css(".found .eyebrow")) == ["Found 0 of 1"]
-  expect tab.name_of(css(".found .star")) == "No star yet"
+  expect found(tab) == ["Found 0 of 1"]
+  expect star(tab) == "No star yet"
 }
 
 test "each outcome has a finish to see and hear" {
-  (hint_count, result, lights, sides, counted) = each(
-    (2, "You win by 11 to 10!", "BRAVO / YOU WIN", "you", "1 win, 0 losses, 0 ties"),
-    (3, "It’s a tie, at 11 all!", "IT IS / A TIE", "Ruby you", "0 wins, 0 losses, 1 tie"),
-    (4, "Ruby wins by 12 to 11.", "RUBY WINS / GOOD SHOW", "Ruby", "0 wins, 1 loss, 0 ties"),
+  (hint_count, result, lit, sides, counted) = each(
+    (2, "You win by 11 to 10!", ("BRAVO", "YOU WIN"), "you", "1 win, 0 losses, 0 ties"),
+    (3, "It’s a tie, at 11 all!", ("IT IS", "A TIE"), "Ruby you", "0 wins, 0 losses, 1 tie"),
+    (4, "Ruby wins by 12 to 11.", ("RUBY WINS", "GOOD SHOW"), "Ruby", "0 wins, 1 loss, 0 ties"),
   )
 
   tab = open_dance_off()
@@ -210,12 +211,12 @@ test "each outcome has a finish to see and hear" {
   tab.press("enter")
   tab.click("Take a bow")
   cues = Speakers.play.calls.last()?.args.cues else []
-  expect cues.any(cue => cue.sound == :applause) and tab.count(css(".resting")) < 2
+  expect cues.any(cue => cue.sound == :applause) and is_dancing(tab)
   expect cues.any(cue => cue.sound == :toe and cue.pan < 0.0) == sides.contains("Ruby")
   expect cues.any(cue => cue.sound == :toe and cue.pan > 0.0) == sides.contains("you")
   tab.set_frame_rate(2)
   wait(30s)
-  expect "{marquee(tab, "lead", "lit")} / {marquee(tab, "partner", "lit")}" == lights
+  expect lights(tab) == lit
   expect tab.texts(css(".finish p")) == [result, "Your record: {counted}"]
   tab.click("Dance again")
   expect standing(tab) == "Round 1 of 6, You 0 · Ruby 0"

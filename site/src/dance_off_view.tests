@@ -1,16 +1,13 @@
-import test_tabs { BrowserTab, css, open_tab, role, wait }
+import test_tabs { css, open_tab, role, wait }
 
 import ./player {
-  Ears, breaks_shown, chart_key, gap, play_rounds, tap_gaps, heading, lead_letters, marquee,
-  open_dance_off, own_letters, play, standing, type_keys, verdict,
+  Ears, are_both_dancing, breaks_shown, chart_key, gap, heading, is_dancing, is_resting, key_target,
+  lead_letters, lights, marquee, open_dance_off, own_letters, play, play_rounds, standing, tap_gaps,
+  type_keys, verdict,
 }
 import ./speakers { Speakers }
 
 with test_tabs, Speakers = Ears {}
-
-fn lights(tab: BrowserTab) -> (Text, Text) {
-  (marquee(tab, "lead", "lit"), marquee(tab, "partner", "lit"))
-}
 
 // The sides from which feet were heard in each dance so far. Ruby is on the left.
 fn sides_heard() -> List<Text> {
@@ -45,13 +42,13 @@ test "the player dances the lead, Ruby her answer, and then both dance together"
   play(tab, "tap")
   expect lights(tab) == ("", "") and marquee(tab, "partner", "dark") == "TAP"
   wait(4s)
-  expect lights(tab) == ("", "TAP") and tab.count(css(".dancer.lead.resting")) == 1
+  expect lights(tab) == ("", "TAP") and is_resting(tab, "lead")
   wait(4500ms)
-  expect lights(tab) == ("KEG", "TAP") and tab.count(css(".dancer.partner.resting")) == 1
+  expect lights(tab) == ("KEG", "TAP") and is_resting(tab, "partner")
   wait(2s)
-  expect tab.count(css(".resting")) == 0
+  expect are_both_dancing(tab)
   wait(10s)
-  expect lights(tab) == ("KEG", "TAP") and tab.count(css(".resting")) == 2
+  expect lights(tab) == ("KEG", "TAP") and not is_dancing(tab)
   expect sides_heard()[3..] == ["you", "Ruby", "both"]
 }
 
@@ -206,7 +203,7 @@ test "Space and Enter never press again what was clicked" {
   for target in ["Start over", "Heel", "Suggest"] {
     tab.click(target)
     tab.press("space")
-    expect tab.is_focused(css("#rhythm"))
+    expect tab.is_focused(key_target())
   }
 
   tab.press("enter")

@@ -2,7 +2,7 @@ import test_tabs { BrowserTab, css, open_tab }
 
 import ./player {
   Ears, choose_number, gap_labels, give_answer, lead_letters, open_first_routine, own_letters,
-  tap_gaps, type_keys, verdict,
+  set_own_word, tap_gaps, type_keys, verdict,
 }
 import ./speakers { Speakers }
 
@@ -23,16 +23,10 @@ const errands: List<Errand> = [
   :visit_rehearsal,
 ]
 
-fn tap_out(tab: BrowserTab, lead: Lead) {
-  tab.click("Your own word")
-  type_keys(tab, lead.name)
-  tab.click("Set the routine")
-}
-
 fn go(tab: BrowserTab, errand: Errand) {
   match errand {
     :choose(lead) => choose_number(tab, lead.name.upper_ascii())
-    :tap_out(lead) => tap_out(tab, lead)
+    :tap_out(lead) => set_own_word(tab, lead.name)
     :read_instructions => {
       tab.click("How to play")
       tab.click(css(".lobby .primary"))

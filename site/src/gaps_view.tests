@@ -1,6 +1,6 @@
 import test_tabs { css }
 
-import ./player { Ears, choose_number, gap, open_first_routine, own_letters, tap_gaps }
+import ./player { Ears, choose_number, gap, key_target, open_first_routine, own_letters, tap_gaps }
 import ./speakers { Speakers }
 
 with test_tabs, Speakers = Ears {}
@@ -18,7 +18,7 @@ test "the arrow keys reach each gap, and start over in a shorter routine" {
 test "Alt and Left is the browser's Back, and doesn't go to a gap" {
   tab = open_first_routine()
   tab.press("alt+left")
-  expect tab.is_focused(css("#rhythm"))
+  expect tab.is_focused(key_target())
 }
 
 test "a break is dragged to another gap, and an interrupted drag puts it back" {

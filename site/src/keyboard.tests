@@ -1,8 +1,8 @@
 import test_tabs { BrowserTab, css, open_tab }
 
 import ./player {
-  Ears, chart_key, choose_number, gap, gap_labels, go_to_dance_off, lead_letters,
-  open_first_routine, own_letters, tap_gaps, type_keys, verdict,
+  Ears, chart_key, choose_number, found, gap, gap_labels, go_to_dance_off, is_in_lights, key_target,
+  lead_letters, open_first_routine, open_number, own_letters, star, tap_gaps, type_keys, verdict,
 }
 import ./speakers { Speakers }
 
@@ -15,8 +15,8 @@ test "Enter puts an answer in lights that was made by clicks, and then goes on" 
   }
 
   tab.press("enter")
-  expect tab.texts(css(".found .eyebrow, .found li")) == ["Found 1 of 1", "NET"]
-  expect tab.name_of(css(".found .star")) == "Gold star" and tab.is_visible("Encore")
+  expect found(tab) == ["Found 1 of 1", "NET"]
+  expect star(tab) == "Gold star" and is_in_lights(tab)
   tab.press("enter")
   expect lead_letters(tab) == "HAT"
 }
@@ -28,7 +28,7 @@ test "Space ends a word that was clicked in the chart" {
   tab.press("space")
   for letter in ["m", "e"] { tab.click(chart_key(letter)) }
   tab.press("enter")
-  expect tab.texts(css(".found li")) == ["SUE ME"] and tab.is_visible("Encore")
+  expect found(tab) == ["Found 1 of 23", "SUE ME"] and is_in_lights(tab)
 }
 
 test "Space ends a letter that was clicked on the pads, and Enter sets the word" {
@@ -50,7 +50,7 @@ test "the arrow keys go on from the gap that was clicked, and the next is presse
   expect tab.name_of(gap(3)) == "After step 3: letter break"
   tab.press("space")
   expect tab.name_of(gap(3)) == "After step 3: word break"
-  expect tab.texts(css(".found .eyebrow")) == ["Found 0 of 1"]
+  expect found(tab) == ["Found 0 of 1"]
 }
 
 // Each start ends by going to a gap, which a key would press if a click left the focus there.
@@ -68,7 +68,7 @@ fn open_with_fitting_words(browser: Str) -> BrowserTab {
 }
 
 // Typing leaves the focus on the steps.
-fn press_as_after_typing(tab: BrowserTab, key: Str) { tab.press_in(css("#rhythm"), key) }
+fn press_as_after_typing(tab: BrowserTab, key: Str) { tab.press_in(key_target(), key) }
 
 fn start_hat(tab: BrowserTab, keys: [Text]) {
   if lead_letters(tab) != "HAT" { choose_number(tab, "HAT") }
@@ -100,13 +100,13 @@ test "whatever was clicked in a routine, Enter leaves the breaks, and puts an an
     start_hat(tab, keys)
     tab.click(target)
     (lead, breaks) = (lead_letters(tab), gap_labels(tab))
-    (was_lit, was_answer) = (tab.is_visible("Encore"), tab.is_enabled(css(".onward .primary")))
+    (was_lit, was_answer) = (is_in_lights(tab), tab.is_enabled(css(".onward .primary")))
     tab.press("enter")
     if was_lit {
       expect lead_letters(tab) == "STEP"
     } else {
       expect (lead_letters(tab), gap_labels(tab)) == (lead, breaks)
-      expect tab.is_visible("Encore") == was_answer
+      expect is_in_lights(tab) == was_answer
     }
   }
 }
@@ -186,7 +186,7 @@ test "Enter puts an answer in lights after a tap, a drag, a right click or a dim
     }
 
     tab.press("enter")
-    expect (way, own_letters(tab), tab.is_visible("Encore")) == (way, "NET", true)
+    expect (way, own_letters(tab), is_in_lights(tab)) == (way, "NET", true)
   }
 }
 
@@ -204,7 +204,7 @@ test "a button that's reached by Tab is pressed by Space or Enter, again and aga
     expect own_letters(tab) == expected
   }
 
-  expect not tab.is_visible("Encore")
+  expect not is_in_lights(tab)
 }
 
 test "the search box, its switch, the top bar and the playbill keep their keys after a click" {
@@ -227,15 +227,14 @@ test "the search box, its switch, the top bar and the playbill keep their keys a
   tab.click(css(".playbill h2"))
   for key in ["space", "escape"] { tab.press(key) }
   expect tab.is_focused("Playbill")
-  expect own_letters(tab) == "NET" and not tab.is_visible("Encore")
+  expect own_letters(tab) == "NET" and not is_in_lights(tab)
 }
 
 test "Space and Enter go to the steps after Two words at most, or its label, is clicked or tapped" {
   set_time_limit(120s)
   (target, is_tap) = (each("Two words at most", css(".found label")), each(false, true))
-  tab = open_tab("/")
+  tab = open_number("SING")
   tab.set_frame_rate(2)
-  choose_number(tab, "SING")
   type_keys(tab, "sue")
   tab.focus("Look up a word")
 
@@ -248,7 +247,7 @@ test "Space and Enter go to the steps after Two words at most, or its label, is 
     if key == "space" { type_keys(tab, "me") }
   }
 
-  expect tab.texts(css(".found li")) == ["SUE ME"] and tab.is_visible("Encore")
+  expect found(tab) == ["Found 1 of 23", "SUE ME"] and is_in_lights(tab)
 }
 
 test "Space turns Two words at most again and again, if it's reached by Tab" {
@@ -271,7 +270,7 @@ test "the chart stays under a thumb, though the steps are off the top of a phone
   if each(false, true) { tab.click("Your own word") }
   tab.focus(chart_key("x"))
   before = tab.bounding_box(css(".chart"))
-  expect tab.bounding_box(css("#rhythm")).y < 0.0
+  expect tab.bounding_box(key_target()).y < 0.0
   tab.tap(chart_key("t"))
   tab.click(chart_key("e"))
   expect tab.bounding_box(css(".chart")) == before
@@ -283,7 +282,7 @@ test "Enter puts an answer to one's own word in lights, after Copy link was clic
   type_keys(tab, "keg")
   tab.click("Copy link")
   tab.press("enter")
-  expect tab.texts(css(".found li")) == ["KEG"] and tab.is_visible("Encore")
+  expect found(tab) == ["Found 1 of 2", "KEG"] and is_in_lights(tab)
 }
 
 type Scene = lobby | answer | in_lights | own_word | no_lead | lead | settled | reply
@@ -327,7 +326,7 @@ test "wherever Enter is held, its repeats never play a word or go on" {
   first = open_scene(scene, "first")
   buttons = first.texts(css("main :is(.controls, .pads) button:enabled"))
   others = ["Playbill", "Your own word", "Dance-off"].map(name => css(".bar [aria-label='{name}']"))
-  steps: List<Text> = if scene == :lobby { [] } else { [css("#rhythm")] }
+  steps: List<Text> = if scene == :lobby { [] } else { [key_target()] }
   for target in buttons.map(label => css("main button", text: label)) + others + steps {
     tab = open_scene(scene, target)
     tab.focus(target)

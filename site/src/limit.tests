@@ -1,10 +1,10 @@
 // The switch for answers of two words at most.
 import random
-import test_tabs { BrowserTab, css, open_tab, wait }
+import test_tabs { css, wait }
 
 import ./player {
-  Ears, breaks_shown, choose_number, give_answer, go_to_dance_off, heading, marquee, play, tap_gaps,
-  type_keys, verdict,
+  Ears, breaks_shown, choose_number, found, give_answer, go_to_dance_off, heading, is_dancing,
+  is_in_lights, marquee, open_number, play, set_own_word, star, tap_gaps, type_keys, verdict,
 }
 import ./speakers { Speakers }
 
@@ -12,27 +12,6 @@ with test_tabs, Speakers = Ears {}
 
 const switch = "Two words at most"
 const barred_line = "I I AT would work, but “Two words at most” is on."
-
-fn open_number(word: Str) -> BrowserTab {
-  tab = open_tab("/")
-  choose_number(tab, word)
-  tab
-}
-
-// The count, and then the list.
-fn found(tab: BrowserTab) -> List<Text> { tab.texts(css(".found .eyebrow, .found li")) }
-
-fn star(tab: BrowserTab) -> Text { tab.name_of(css(".found .star")) }
-
-fn is_in_lights(tab: BrowserTab) -> Bool { tab.is_visible("Encore") }
-
-fn is_dancing(tab: BrowserTab) -> Bool { tab.count(css(".resting")) < 2 }
-
-fn set_own_word(tab: BrowserTab, word: Str) {
-  tab.click("Your own word")
-  type_keys(tab, word)
-  tab.click("Set the routine")
-}
 
 test "the switch is off at first, is for every routine, and outlasts a reload" {
   tab = open_number("SPLASH")

@@ -1,15 +1,13 @@
 import test_tabs { open_tab, role }
 
-import ./player { Ears, choose_number, lead_letters, type_keys }
+import ./player { Ears, choose_number, lead_letters, set_own_word }
 import ./speakers { Speakers }
 
 with test_tabs, Speakers = Ears {}
 
 test "a word of one's own can be sent to a friend" {
   tab = open_tab("/")
-  tab.click("Your own word")
-  type_keys(tab, "fred")
-  tab.click("Set the routine")
+  set_own_word(tab, "fred")
   tab.click("Copy link")
   expect tab.copied() is some(link) and link.starts_with("http") and link.ends_with("/?word=FRED")
 

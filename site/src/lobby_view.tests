@@ -1,7 +1,7 @@
 import test_tabs { css, open_tab, wait }
 
 import ./player {
-  Ears, choose_number, give_answer, lead_letters, marquee, open_first_routine, own_letters,
+  Ears, choose_number, give_answer, lead_letters, lights, marquee, open_first_routine, own_letters,
   steps_shown, type_keys,
 }
 import ./speakers { Speakers }
@@ -14,7 +14,7 @@ test "the first screen is silent, and its example can be watched" {
   expect (lead_letters(tab), steps_shown(tab), own_letters(tab)) == ("TAP", "-.-.--.", "KEG")
   tab.click("Watch TAP become KEG")
   wait(5s)
-  expect (marquee(tab, "lead", "lit"), marquee(tab, "partner", "lit")) == ("TAP", "KEG")
+  expect lights(tab) == ("TAP", "KEG")
 }
 
 test "the first screen says what Space, Backspace and Enter do" {

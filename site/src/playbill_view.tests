@@ -1,8 +1,8 @@
 import test_tabs { css }
 
 import ./player {
-  Ears, choose_number, give_answer, lead_letters, open_first_routine, own_letters, type_keys,
-  verdict,
+  Ears, choose_number, found, give_answer, is_in_lights, lead_letters, open_first_routine,
+  own_letters, star, type_keys, verdict,
 }
 import ./speakers { Speakers }
 
@@ -14,18 +14,18 @@ test "any answer earns silver, the clued one earns gold, and each is counted onc
   expect tab.texts(css(".play .eyebrow")) == ["Act I · No. 5 of 18", "Found 0 of 5"]
   give_answer(tab, "TEN A TEN")
   expect verdict(tab) == "TEN A TEN works! The clue is to a different answer."
-  expect tab.name_of(css(".found .star")) == "Silver star"
+  expect star(tab) == "Silver star"
   give_answer(tab, "KITTEN")
   tab.click("Encore")
-  expect tab.name_of(css(".found .star")) == "Gold star"
-  expect tab.texts(css(".found .eyebrow, .found li")) == ["Found 2 of 5", "KITTEN", "TEN A TEN"]
+  expect star(tab) == "Gold star"
+  expect found(tab) == ["Found 2 of 5", "KITTEN", "TEN A TEN"]
 }
 
 test "an answer counts only once it's in lights" {
   tab = open_first_routine()
   type_keys(tab, "net")
   tab.click("Dance your breaks")
-  expect tab.texts(css(".found .eyebrow")) == ["Found 0 of 1"]
+  expect found(tab) == ["Found 0 of 1"]
 }
 
 test "the playbill shows each number's best answer, and a later visit takes up the show" {
@@ -61,8 +61,8 @@ test "hints lead to a new answer once the clued one has been found" {
 test "a saved answer that isn't one is left out" {
   tab = open_first_routine()
   tab.store(:local, "progress", `{"found":{"TEA":["COFFEE"]}}`)
-  expect tab.texts(css(".found .eyebrow, .found li")) == ["Found 0 of 1"]
-  expect tab.name_of(css(".found .star")) == "No star yet"
+  expect found(tab) == ["Found 0 of 1"]
+  expect star(tab) == "No star yet"
   tab.click("Playbill")
   expect tab.texts(css(".billing .best")).first() == "?"
   expect tab.count(css(".billing .unearned")) == 18
@@ -81,7 +81,7 @@ test "a saved answer that isn't one is left out" {
 test "real answers still count among false ones, and one that's saved twice counts once" {
   tab = open_first_routine()
   tab.store(:local, "progress", `{"found":{"TEA":["NET","NET"],"HAT":["CAP","SEW","HEM"]}}`)
-  expect tab.texts(css(".found .eyebrow, .found li")) == ["Found 1 of 1", "NET"]
+  expect found(tab) == ["Found 1 of 1", "NET"]
   tab.click("Playbill")
   expect tab.texts(css(".billing .best")).first_items(3) == ["NET", "SEW", "?"]
 }
@@ -93,7 +93,7 @@ test "two tabs keep each other's answers, and leave saved what they can't use" {
   type_keys(one, "sew")
   type_keys(other, "hem")
   for tab in [one, other] { tab.click("Put it in lights") }
-  for tab in [one, other] { expect tab.texts(css(".found li")) == ["HEM", "SEW"] }
+  for tab in [one, other] { expect found(tab) == ["Found 2 of 5", "HEM", "SEW"] }
   expect one.stored(:local, "progress") == `{"found":{"HAT":["CAP","SEW","HEM"]}}`
 }
 
@@ -111,6 +111,6 @@ test "NUKED has DANCE's steps, and earns a silver star" {
   type_keys(tab, "nuked")
   expect verdict(tab) == "NUKED works! The clue is to a different answer."
   tab.press("enter")
-  expect tab.texts(css(".found li")) == ["NUKED"] and tab.is_visible("Encore")
-  expect tab.name_of(css(".found .star")) == "Silver star"
+  expect found(tab) == ["Found 1 of 34", "NUKED"] and is_in_lights(tab)
+  expect star(tab) == "Silver star"
 }

@@ -23,6 +23,15 @@ pub fn open_first_routine() -> BrowserTab {
   tab
 }
 
+pub fn open_number(word: Str) -> BrowserTab {
+  tab = open_tab("/")
+  choose_number(tab, word)
+  tab
+}
+
+// What has the focus while Space and Enter play the game.
+pub fn key_target() -> Text { css("#rhythm") }
+
 // Gaps are counted from 1 here, as their labels count them.
 pub fn gap(after_step: Int) -> Text { css(".gap[aria-label^='After step {after_step}:']") }
 
@@ -78,6 +87,31 @@ pub fn marquee(tab: BrowserTab, line: Str, glow: Str) -> Text {
   text
 }
 
+// What's lit on Ruby's line of the marquee, and on the player's.
+pub fn lights(tab: BrowserTab) -> (Text, Text) {
+  (marquee(tab, "lead", "lit"), marquee(tab, "partner", "lit"))
+}
+
+pub fn is_in_lights(tab: BrowserTab) -> Bool { tab.is_visible("Encore") }
+
+pub fn is_resting(tab: BrowserTab, dancer: Str) -> Bool {
+  tab.count(css(".dancer.{dancer}.resting")) == 1
+}
+
+// Whether either dancer is.
+pub fn is_dancing(tab: BrowserTab) -> Bool {
+  not is_resting(tab, "lead") or not is_resting(tab, "partner")
+}
+
+pub fn are_both_dancing(tab: BrowserTab) -> Bool {
+  not is_resting(tab, "lead") and not is_resting(tab, "partner")
+}
+
+// The count of found answers, and then their list.
+pub fn found(tab: BrowserTab) -> List<Text> { tab.texts(css(".found .eyebrow, .found li")) }
+
+pub fn star(tab: BrowserTab) -> Text { tab.name_of(css(".found .star")) }
+
 pub fn type_keys(tab: BrowserTab, text: Str) {
   for char in text.chars {
     tab.press(if char == ' ' { "space" } else { "{char}" })
@@ -89,6 +123,12 @@ pub fn chart_key(letter: Str) -> Text { css(".chart [data-letter={letter}]") }
 pub fn choose_number(tab: BrowserTab, word: Str) {
   tab.click("Playbill")
   tab.click(css(".billing b", text: word))
+}
+
+pub fn set_own_word(tab: BrowserTab, word: Str) {
+  tab.click("Your own word")
+  type_keys(tab, word)
+  tab.click("Set the routine")
 }
 
 pub fn give_answer(tab: BrowserTab, answer: Str) {

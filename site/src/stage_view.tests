@@ -1,7 +1,9 @@
 import test_tabs { css, wait }
 
 import ./bulbs
-import ./player { Ears, choose_number, give_answer, marquee, open_first_routine, tap_gaps }
+import ./player {
+  Ears, choose_number, give_answer, is_dancing, lights, marquee, open_first_routine, tap_gaps,
+}
 import ./speakers { Speakers }
 
 with test_tabs, Speakers = Ears {}
@@ -28,7 +30,7 @@ test "Ruby's letters light up as she finishes each, and her steps splash and cli
   expect tab.count(css(".step.landing")) == 1
     and tab.count(css(".step:nth-of-type(3).landing")) == 1
   wait(2s)
-  expect marquee(tab, "lead", "lit") == "TEA" and tab.count(css(".resting")) == 2
+  expect marquee(tab, "lead", "lit") == "TEA" and not is_dancing(tab)
 }
 
 // The duet's steps land at 0.8, 1.6, 2.2 and 2.8 seconds.
@@ -38,12 +40,12 @@ test "both readings go up in lights as the dancers perform together" {
   expect marquee(tab, "partner", "dim") == "NET"
   tab.click("Put it in lights")
   wait(900ms)
-  expect (marquee(tab, "lead", "lit"), marquee(tab, "partner", "lit")) == ("T", "")
+  expect lights(tab) == ("T", "")
   expect (tab.count(css(".lead .splash")), tab.count(css(".partner .splash"))) == (1, 1)
   wait(1400ms)
-  expect (marquee(tab, "lead", "lit"), marquee(tab, "partner", "lit")) == ("TE", "NE")
+  expect lights(tab) == ("TE", "NE")
   wait(5s)
-  expect (marquee(tab, "lead", "lit"), marquee(tab, "partner", "lit")) == ("TEA", "NET")
+  expect lights(tab) == ("TEA", "NET")
 }
 
 // The ninth step of this duet lands at 4.8 seconds, and the tenth at 5.6.
@@ -63,7 +65,7 @@ test "a move during the duet stops it, and takes the answer out of lights" {
   tab.click("Put it in lights")
   wait(2s)
   tab.click("Take back")
-  expect tab.count(css(".resting")) == 2 and tab.is_disabled("Put it in lights")
+  expect not is_dancing(tab) and tab.is_disabled("Put it in lights")
   wait(5s)
   expect marquee(tab, "lead", "lit") == "TEA" and marquee(tab, "partner", "dim") == "NA"
 }
