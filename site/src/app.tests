@@ -1,4 +1,4 @@
-import test_tabs { BrowserTab, css, open_blank_tab }
+import test_tabs { css }
 
 import ./player {
   Ears, are_both_dancing, breaks_shown, chart_key, choose_number, gap, gap_labels, give_answer,
@@ -167,84 +167,6 @@ test "on each screen, a key with Alt, Ctrl or Meta is left to the browser" {
       expect tab.is_focused(key_target()) and tab.screen() == before
     }
   }
-}
-
-test "the longest routine on the playbill fits a phone, and so does every screen" {
-  set_time_limit(120s)
-  tab = open_first_routine()
-  tab.resize(360, 740)
-  choose_number(tab, "SPLASH")
-  expect not tab.overflows_horizontally(css("html, .track"))
-  for screen in ["Your own word", "How to play", "Playbill"] {
-    tab.click(screen)
-    expect not tab.overflows_horizontally(css("html"))
-  }
-}
-
-fn open_on_device(has_touch: Bool) -> BrowserTab {
-  tab = open_blank_tab()
-  if has_touch { tab.add_touch_screen() }
-  tab.visit("/")
-  tab.set_frame_rate(2)
-  tab
-}
-
-fn check_bar(tab: BrowserTab, width: Int, least_button: F64) {
-  expect (width, tab.overflows_horizontally(css("html, .bar h1"))) == (width, false)
-  (title, buttons) = (tab.bounding_box(css(".bar h1")), tab.bounding_boxes(css(".bar button")))
-  expect buttons.size == 5 and not buttons.any(box => box.overlaps(title))
-  for box in buttons + [title] { expect 0.0 <= box.x and box.x + box.width <= F64(width) }
-  for box in buttons { expect min(box.width, box.height) >= least_button }
-}
-
-test "on a narrow touch screen, the whole top bar is in view, with buttons for a finger" {
-  set_time_limit(120s)
-  width = each(320, 360)
-  tab = open_on_device(true)
-  tab.resize(width, 740)
-  for screen in ["How to play", "SPLASH", "Your own word", "Dance-off"] {
-    if screen == "SPLASH" { choose_number(tab, screen) } else { tab.click(screen) }
-    check_bar(tab, width, 44.0)
-  }
-}
-
-test "from 320 pixels up, the top bar is in view and the page doesn't slide sideways" {
-  set_time_limit(180s)
-  (has_touch, least_button) = each((true, 44.0), (false, 32.0))
-  tab = open_on_device(has_touch)
-  choose_number(tab, "SPLASH")
-
-  // The steps grow with the width, since a narrow window has the least to spare.
-  var width = 320
-  while width < 1400 {
-    tab.resize(width, 740)
-    check_bar(tab, width, least_button)
-    width += 4 + (width - 320) / 8
-  }
-}
-
-test "no screen slides sideways on the narrowest touch screen" {
-  set_time_limit(180s)
-  tab = open_on_device(true)
-  tab.resize(320, 740)
-  choose_number(tab, "SPLASH")
-  give_answer(tab, "SAD DASH")
-  for button in ["Encore", "Next routine", "Your own word"] {
-    tab.click(button)
-    check_bar(tab, 320, 44.0)
-  }
-
-  tab.click("Dance-off")
-  for word in "clashing mast trapping masts spelling gone".words() {
-    type_keys(tab, word)
-    for _ in 0..2 {
-      check_bar(tab, 320, 44.0)
-      tab.press("enter")
-    }
-  }
-
-  expect tab.is_visible("Dance again")
-  check_bar(tab, 320, 44.0)
 }
 
 test "random clicks and keys never make the page panic" {

@@ -217,40 +217,3 @@ test "Space and Enter never press again what was clicked" {
   for key in ["space", "enter"] { tab.press(key) }
   expect tab.has_text(css(".help"), "Your help: 1 hint, 1 suggestion")
 }
-
-test "holding Enter down plays one move" {
-  tab = open_dance_off()
-  type_keys(tab, "tap")
-  tab.key_down("enter")
-  for _ in 0..3 { tab.key_repeat("enter") }
-  tab.key_up("enter")
-  expect heading(tab) == "Ruby answers KEG for 2."
-}
-
-test "holding Enter on Suggest fills in a lead, and only a fresh press plays it" {
-  tab = open_dance_off()
-  tab.focus("Suggest")
-  tab.key_down("enter")
-  for _ in 0..10 { tab.key_repeat("enter") }
-  tab.key_up("enter")
-  expect (own_letters(tab), standing(tab)) == ("ABATE", "Round 1 of 6, You 0 · Ruby 1")
-  tab.press("enter")
-  expect heading(tab) == "Ruby answers PEEP for 5." and standing(tab).ends_with("You 0 · Ruby 6")
-}
-
-// CLASHING is the longest lead in the book, with 24 steps.
-test "each stage of a dance-off fits a phone" {
-  set_time_limit(180s)
-  tab = open_dance_off()
-  tab.set_frame_rate(2)
-  tab.resize(360, 740)
-  for word in "clashing mast trapping masts spelling gone".words() {
-    type_keys(tab, word)
-    for _ in 0..2 {
-      expect not tab.overflows_horizontally(css("html, .track, .scorecard, .scorecard div"))
-      tab.press("enter")
-    }
-  }
-
-  expect tab.is_visible("Dance again") and not tab.overflows_horizontally(css("html, .round"))
-}

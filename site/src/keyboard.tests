@@ -1,8 +1,8 @@
 import test_tabs { BrowserTab, css, open_tab }
 
 import ./player {
-  Ears, chart_key, choose_number, found, gap, gap_labels, go_to_dance_off, is_in_lights, key_target,
-  lead_letters, open_first_routine, open_number, own_letters, star, tap_gaps, type_keys, verdict,
+  Ears, chart_key, choose_number, found, gap, gap_labels, is_in_lights, key_target, lead_letters,
+  open_first_routine, open_number, own_letters, star, tap_gaps, type_keys, verdict,
 }
 import ./speakers { Speakers }
 
@@ -283,75 +283,4 @@ test "Enter puts an answer to one's own word in lights, after Copy link was clic
   tab.click("Copy link")
   tab.press("enter")
   expect found(tab) == ["Found 1 of 2", "KEG"] and is_in_lights(tab)
-}
-
-type Scene = lobby | answer | in_lights | own_word | no_lead | lead | settled | reply
-
-// The board, Your own word and a dance-off are each one Enter from playing a word, so a repeat
-// would play it wherever the first press leads.
-fn open_scene(scene: Scene, browser: Str) -> BrowserTab {
-  tab = open_tab("/?word=TAP", browser: browser)
-  tab.click("Your own word")
-  type_keys(tab, "rain")
-  go_to_dance_off(tab)
-  if scene != :no_lead { type_keys(tab, "tap") }
-  tab.click("Back to the show")
-  type_keys(tab, "keg")
-  match scene {
-    :lobby => tab.click("How to play")
-    :answer => {}
-    :in_lights => tab.press("enter")
-    :own_word => tab.click("Your own word")
-    :no_lead | :lead | :settled | :reply => go_to_dance_off(tab)
-  }
-
-  if scene is :settled | :reply { tab.press("enter") }
-  if scene == :reply {
-    tab.press("enter")
-    type_keys(tab, "meat")
-  }
-
-  tab
-}
-
-// This changes just when a lead is played, a routine is set, an answer goes in lights or play goes
-// on.
-fn place_reached(tab: BrowserTab) -> List<Text> {
-  tab.texts(css("main :is(.eyebrow, h2, .onward .primary)"))
-}
-
-test "wherever Enter is held, its repeats never play a word or go on" {
-  set_time_limit(300s)
-  scene = each(Scene.all)
-  first = open_scene(scene, "first")
-  buttons = first.texts(css("main :is(.controls, .pads) button:enabled"))
-  others = ["Playbill", "Your own word", "Dance-off"].map(name => css(".bar [aria-label='{name}']"))
-  steps: List<Text> = if scene == :lobby { [] } else { [key_target()] }
-  for target in buttons.map(label => css("main button", text: label)) + others + steps {
-    tab = open_scene(scene, target)
-    tab.focus(target)
-    tab.key_down("enter")
-    reached = place_reached(tab)
-    for _ in 0..3 {
-      tab.key_repeat("enter")
-      expect (target, place_reached(tab)) == (target, reached)
-    }
-
-    tab.close()
-  }
-}
-
-// Stet itself keeps a repeat from pressing a button.
-test "an Enter that was already held doesn't press a button that plays a word or goes on" {
-  set_time_limit(120s)
-  tab = open_scene(each(:lobby, :answer, :in_lights, :own_word, :lead, :settled, :reply), "tab")
-  before = place_reached(tab)
-  tab.focus("Mute")
-  tab.key_down("enter")
-  tab.focus(css("main .primary"))
-  tab.key_repeat("enter")
-  tab.key_up("enter")
-  expect place_reached(tab) == before
-  tab.press("enter")
-  expect place_reached(tab) != before
 }

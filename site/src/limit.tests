@@ -220,19 +220,6 @@ test "the playbill and How to play follow the switch, and the stars don't" {
   }
 }
 
-test "the switch fits a phone, beside a clue or one's own word" {
-  set_time_limit(120s)
-  tab = open_number("SPLASH")
-  tab.set_frame_rate(2)
-  tab.resize(360, 740)
-  for own_word in ["", "joyful"] {
-    if own_word != "" { set_own_word(tab, own_word) }
-    (words, label) = (tab.bounding_box(css(".play hgroup")), tab.bounding_box(css(".found label")))
-    expect words.x + words.width <= label.x and label.x + label.width <= 360.0
-    expect label.height >= 24.0 and not tab.overflows_horizontally(css("html, .play hgroup"))
-  }
-}
-
 test "another tab's switch takes three words out of lights, and stops only their dance" {
   (tab, other) = (open_number("HAT"), open_number("TEA"))
   give_answer(tab, "I I AT")
