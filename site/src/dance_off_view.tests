@@ -1,7 +1,7 @@
 import test_tabs { css, open_tab, role, wait }
 
 import ./player {
-  Ears, are_both_dancing, breaks_shown, chart_key, gap, heading, is_dancing, is_resting, key_target,
+  Ears, are_both_dancing, breaks_shown, chart_key, gap, heading, is_dancing, is_resting,
   lead_letters, lights, marquee, open_dance_off, own_letters, play, play_rounds, standing, tap_gaps,
   type_keys, verdict,
 }
@@ -196,24 +196,4 @@ test "after a round with no lead left for its last letter, the player is told th
   expect heading(tab) == "Your lead. None with X is left, so any letter will do."
   play(tab, "hats")
   expect heading(tab) == "Ruby answers SIZE for 6."
-}
-
-test "Space and Enter never press again what was clicked" {
-  tab = open_dance_off()
-  for target in ["Start over", "Heel", "Suggest"] {
-    tab.click(target)
-    tab.press("space")
-    expect tab.is_focused(key_target())
-  }
-
-  tab.press("enter")
-  tab.click("Encore")
-  dances = Speakers.play.calls.size
-  for key in ["space", "ctrl+enter", "alt+enter"] { tab.press(key) }
-  expect Speakers.play.calls.size == dances and standing(tab).starts_with("Round 1")
-  tab.click(css(".scorecard td b.lead"))
-  tab.press("enter")
-  tab.click("Hint")
-  for key in ["space", "enter"] { tab.press(key) }
-  expect tab.has_text(css(".help"), "Your help: 1 hint, 1 suggestion")
 }

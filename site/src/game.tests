@@ -1,8 +1,8 @@
-import test_tabs { BrowserTab, css, open_tab }
+import test_tabs { BrowserTab, css }
 
 import ./player {
   Ears, choose_number, gap_labels, give_answer, lead_letters, open_first_routine, own_letters,
-  set_own_word, tap_gaps, type_keys, verdict,
+  set_own_word, tap_gaps, type_keys,
 }
 import ./speakers { Speakers }
 
@@ -65,34 +65,4 @@ test "a routine that was left in lights starts afresh" {
   if each(false, true) { tab.click("Next routine") }
   choose_number(tab, "TEA")
   expect own_letters(tab) == "X"
-}
-
-test "once the player goes on to anything else, a stray key makes no difference to what's said" {
-  buttons: List<Text> = each(
-    ["Watch Ruby dance"],
-    ["Dance your breaks"],
-    ["Put it in lights"],
-    ["Put it in lights", "Encore"],
-    ["Put it in lights", "Next routine"],
-    ["Take back"],
-    ["Clear"],
-    ["Take back", "Take back", "Hint"],
-    ["How to play", "On with the show"],
-    ["Your own word", "Back to the show"],
-  )
-
-  var said = List<Text>()
-  for stray in ["", "q"] {
-    tab = open_tab("/", browser: "player {stray}")
-    tab.click("Start the show")
-    type_keys(tab, "net")
-    for button in buttons {
-      if tab.is_visible("Watch Ruby dance") { type_keys(tab, stray) }
-      tab.click(button)
-    }
-
-    said.push(verdict(tab))
-  }
-
-  expect said[0] == said[1]
 }

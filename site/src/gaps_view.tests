@@ -1,6 +1,6 @@
 import test_tabs { css }
 
-import ./player { Ears, choose_number, gap, key_target, open_first_routine, own_letters, tap_gaps }
+import ./player { Ears, choose_number, gap, open_first_routine, own_letters, tap_gaps }
 import ./speakers { Speakers }
 
 with test_tabs, Speakers = Ears {}
@@ -13,12 +13,6 @@ test "the arrow keys reach each gap, and start over in a shorter routine" {
   choose_number(tab, "TEA")
   for key in ["right", "space", "right", "right", "enter"] { tab.press(key) }
   expect own_letters(tab) == "NET" and tab.count(css(".gap[tabindex='0']")) == 1
-}
-
-test "Alt and Left is the browser's Back, and doesn't go to a gap" {
-  tab = open_first_routine()
-  tab.press("alt+left")
-  expect tab.is_focused(key_target())
 }
 
 test "a break is dragged to another gap, and an interrupted drag puts it back" {

@@ -1,8 +1,10 @@
+// Who has the keys after a click, a tap or Tab.
 import test_tabs { BrowserTab, css, open_tab }
 
 import ./player {
   Ears, chart_key, choose_number, found, gap, gap_labels, is_in_lights, key_target, lead_letters,
-  open_first_routine, open_number, own_letters, star, tap_gaps, type_keys, verdict,
+  open_dance_off, open_first_routine, open_number, own_letters, standing, star, tap_gaps, type_keys,
+  verdict,
 }
 import ./speakers { Speakers }
 
@@ -283,4 +285,24 @@ test "Enter puts an answer to one's own word in lights, after Copy link was clic
   tab.click("Copy link")
   tab.press("enter")
   expect found(tab) == ["Found 1 of 2", "KEG"] and is_in_lights(tab)
+}
+
+test "in a dance-off, Space and Enter never press again what was clicked" {
+  tab = open_dance_off()
+  for target in ["Start over", "Heel", "Suggest"] {
+    tab.click(target)
+    tab.press("space")
+    expect tab.is_focused(key_target())
+  }
+
+  tab.press("enter")
+  tab.click("Encore")
+  dances = Speakers.play.calls.size
+  for key in ["space", "ctrl+enter", "alt+enter"] { tab.press(key) }
+  expect Speakers.play.calls.size == dances and standing(tab).starts_with("Round 1")
+  tab.click(css(".scorecard td b.lead"))
+  tab.press("enter")
+  tab.click("Hint")
+  for key in ["space", "enter"] { tab.press(key) }
+  expect tab.has_text(css(".help"), "Your help: 1 hint, 1 suggestion")
 }

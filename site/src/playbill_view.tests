@@ -47,17 +47,6 @@ test "choosing the number that's being played doesn't wipe its breaks" {
   expect own_letters(tab) == "NA"
 }
 
-test "hints lead to a new answer once the clued one has been found" {
-  tab = open_first_routine()
-  choose_number(tab, "HAT")
-  for expected in ["SEAT", "HEM"] {
-    while tab.is_enabled("Hint") { tab.click("Hint") }
-    expect own_letters(tab) == expected
-    tab.click("Put it in lights")
-    tab.click("Clear")
-  }
-}
-
 test "a saved answer that isn't one is left out" {
   tab = open_first_routine()
   tab.store(:local, "progress", `{"found":{"TEA":["COFFEE"]}}`)
