@@ -1,8 +1,32 @@
-import test_tabs
+import test_tabs { open_blank_tab }
 
-import ./player { Ears, open_first_routine }
+import ./player {
+  Ears, choose_number, found, go_to_dance_off, heading, open_first_routine, record_shown, standing,
+}
 
 with test_tabs, Speakers = Ears {}
+
+test "everything that's saved is taken up as the page loads" {
+  tab = open_blank_tab()
+  for (key, text) in [
+    ("progress", `{"found":{"HAT":["I I AT","SEW"]}}`),
+    ("two-words-at-most", "true"),
+    ("muted", "true"),
+    ("dance-off", `{"played":["TAP","KEG","GEM"],"is_settled":false,"hints":1,"suggestions":0}`),
+    ("dance-off-record", `{"wins":2,"losses":1,"ties":0}`),
+  ] {
+    tab.store(:local, key, text)
+  }
+
+  tab.visit("/")
+  expect tab.attribute("Mute", "aria-pressed") == "true"
+  choose_number(tab, "HAT")
+  expect found(tab) == ["Found 1 of 4", "SEW"]
+  go_to_dance_off(tab)
+  expect standing(tab) == "Round 2 of 6, You 0 · Ruby 3"
+  expect heading(tab) == "Ruby leads GEM. Answer with one word."
+  expect record_shown(tab) == "Your record: 2 wins, 1 loss, 0 ties"
+}
 
 test "random clicks and keys never make the page panic" {
   set_time_limit(180s)

@@ -1,6 +1,8 @@
 import test_tabs { css }
 
-import ./player { Ears, choose_number, open_first_routine, own_letters, tap_gaps, type_keys }
+import ./player {
+  Ears, choose_number, open_first_routine, open_number, own_letters, tap_gaps, type_keys,
+}
 import ./speakers { Speakers }
 
 with test_tabs, Speakers = Ears {}
@@ -12,6 +14,14 @@ test "the book opens at the word that's being spelled, shortest first" {
   expect tab.texts(css(".entry")).first_items(3) == ["NEE", "NET", "NEW"]
   tab.press("space")
   expect tab.count(css(".entry")) == 0
+}
+
+test "the book lists just the 60 shortest words, and says so" {
+  tab = open_number("HAT")
+  type_keys(tab, "se")
+  expect tab.texts(css(".tally")) == ["132 words beginning with SE (the 60 shortest)"]
+  entries = tab.texts(css(".entry"))
+  expect entries.size == 60 and entries.first_items(4) == ["SEA", "SEE", "SET", "SEW"]
 }
 
 test "looking up a word shows its steps, and doesn't touch the board" {

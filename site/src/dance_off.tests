@@ -2,8 +2,8 @@ import test_tabs { BrowserTab, css, open_tab, role, wait }
 
 import ./player {
   Ears, breaks_shown, choose_number, found, go_to_dance_off, heading, is_dancing, lead_letters,
-  lights, open_dance_off, open_first_routine, own_letters, play, play_rounds, standing, star,
-  type_keys, verdict,
+  lights, open_dance_off, open_first_routine, own_letters, play, play_rounds, record_shown,
+  standing, star, type_keys, verdict,
 }
 import ./speakers { Speakers }
 
@@ -14,8 +14,6 @@ fn pairs(tab: BrowserTab) -> List<Text> {
 }
 
 fn help(tab: BrowserTab) -> List<Text> { tab.texts(css(".help span")) }
-
-fn record_shown(tab: BrowserTab) -> Text { tab.texts(css(".record")).join("") }
 
 fn reload(tab: BrowserTab) {
   tab.reload()

@@ -112,6 +112,14 @@ test "a phrase can't go in lights, a word scores once, and no move changes it af
   expect lights(tab) == ("GEM", "MEAT") and sides_heard().last() == "both"
 }
 
+test "steps that aren't a letter yet are pointed out, at no cost" {
+  tab = open_dance_off()
+  play_rounds(tab, "tap")
+  tap_gaps(tab, [1])
+  expect verdict(tab) == "Steps 2 to 6 aren’t a letter yet."
+  expect standing(tab) == "Round 2 of 6, You 0 · Ruby 2"
+}
+
 test "a lead that isn't allowed can't be played, and the first reason is given" {
   tab = open_dance_off()
   play_rounds(tab, "tap meat")

@@ -1,10 +1,10 @@
 // Who has the keys after a click, a tap or Tab.
-import test_tabs { BrowserTab, css, open_tab }
+import test_tabs { BrowserTab, css, open_tab, wait }
 
 import ./player {
-  Ears, chart_key, choose_number, found, gap, gap_labels, is_in_lights, key_target, lead_letters,
-  open_dance_off, open_first_routine, open_number, own_letters, standing, star, tap_gaps, type_keys,
-  verdict,
+  Ears, chart_key, choose_number, found, gap, gap_labels, heading, is_in_lights, key_target,
+  lead_letters, open_dance_off, open_first_routine, open_number, own_letters, play, play_rounds,
+  standing, star, tap_gaps, type_keys, verdict,
 }
 import ./speakers { Speakers }
 
@@ -305,4 +305,27 @@ test "in a dance-off, Space and Enter never press again what was clicked" {
   tab.click("Hint")
   for key in ["space", "enter"] { tab.press(key) }
   expect tab.has_text(css(".help"), "Your help: 1 hint, 1 suggestion")
+}
+
+// The top bar moves if the page scrolls, which a key may take a moment to do.
+fn expect_no_change(tab: BrowserTab, key: Str) {
+  before = (tab.screen(), tab.bounding_box(css(".bar")))
+  tab.press(key)
+  wait(1s)
+  expect (tab.screen(), tab.bounding_box(css(".bar"))) == before
+}
+
+test "Space doesn't scroll or go on from a settled round, and nor does either key at the finish" {
+  set_time_limit(120s)
+  tab = open_dance_off()
+  tab.set_frame_rate(2)
+  tab.resize(360, 400)
+  play(tab, "ate")
+  expect heading(tab) == "Ruby answers AN for 1."
+  expect verdict(tab) == "AN scores 1, as just one word has a break after step 3."
+  expect_no_change(tab, "space")
+  tab.click("Start over")
+  play_rounds(tab, "tap meat tweet tempt tea kept")
+  expect tab.texts(css(".finish .result")) == ["You win by 11 to 8!"]
+  for key in ["space", "enter"] { expect_no_change(tab, key) }
 }

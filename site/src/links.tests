@@ -1,6 +1,6 @@
-import test_tabs { open_tab, role }
+import test_tabs { css, open_tab, role }
 
-import ./player { Ears, choose_number, lead_letters, set_own_word }
+import ./player { Ears, choose_number, found, lead_letters, set_own_word }
 import ./speakers { Speakers }
 
 with test_tabs, Speakers = Ears {}
@@ -17,6 +17,15 @@ test "a word of one's own can be sent to a friend" {
   expect lead_letters(friend) == "FRED"
   choose_number(friend, "HAT")
   expect friend.address() == "/"
+}
+
+test "a link may be in small letters, and Copy link says that it has worked" {
+  tab = open_tab("/?word=weird")
+  expect tab.count(role(:alert)) == 0 and tab.texts(css(".lobby .primary")) == ["Answer WEIRD"]
+  tab.click("Answer WEIRD")
+  expect found(tab) == ["Found 0 of 44"]
+  tab.click("Copy link")
+  expect tab.is_visible("The link is copied. Send it to a friend.")
 }
 
 test "a link can't set a routine that the page itself would refuse" {

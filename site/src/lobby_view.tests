@@ -1,8 +1,8 @@
-import test_tabs { css, open_tab, wait }
+import test_tabs { css, open_blank_tab, open_tab, wait }
 
 import ./player {
-  Ears, choose_number, give_answer, lead_letters, lights, marquee, open_first_routine, own_letters,
-  steps_shown, type_keys,
+  Ears, breaks_shown, choose_number, found, give_answer, lead_letters, lights, marquee,
+  open_first_routine, own_letters, star, steps_shown, type_keys,
 }
 import ./speakers { Speakers }
 
@@ -63,4 +63,18 @@ test "the whole show can be played by typing the clued answers" {
   expect tab.texts(css(".takings")) == ["18 gold and 0 silver, from 18 routines"]
   tab.click(css(".curtain-call button", text: "Dance-off"))
   expect tab.is_visible("Play my lead")
+}
+
+test "with every gold star, the curtain call offers the show from the top" {
+  tab = open_blank_tab()
+  golds = playbill.numbers.map(number => "\"{number.word}\":[\"{number.answer}\"]")
+  tab.store(:local, "progress", `{"found":{` + golds.join(",") + `}}`)
+  tab.visit("/")
+  choose_number(tab, "SPLASH")
+  give_answer(tab, "SAD DASH")
+  tab.click("Next routine")
+  expect tab.texts(css(".curtain-call .primary")) == ["From the top"]
+  tab.click("From the top")
+  expect (lead_letters(tab), breaks_shown(tab)) == ("TEA", "-..-")
+  expect star(tab) == "Gold star" and found(tab) == ["Found 1 of 1", "NET"]
 }

@@ -162,3 +162,5 @@ pub fn play_rounds(tab: BrowserTab, words: Str) {
 pub fn heading(tab: BrowserTab) -> Text { tab.texts(css(".round h2")).join("") }
 
 pub fn standing(tab: BrowserTab) -> Text { tab.texts(css(".round header p")).join(", ") }
+
+pub fn record_shown(tab: BrowserTab) -> Text { tab.texts(css(".record")).join("") }

@@ -1,6 +1,9 @@
 import test_tabs { wait }
 
-import ./player { Ears, choose_number, open_first_routine, tap_gaps, type_keys }
+import ./player {
+  Ears, are_both_dancing, choose_number, give_answer, open_first_routine, open_number, tap_gaps,
+  type_keys,
+}
 
 with test_tabs, Speakers = Ears {}
 
@@ -62,6 +65,22 @@ test "muting stops the sound at once, and lasts after a reload" {
   tab.click("Mute")
   tab.click("Watch Ruby dance")
   expect Speakers.play.calls.size == plays + 1
+}
+
+test "a duet goes on through Mute, and isn't heard again until Encore" {
+  tab = open_number("SPLASH")
+  give_answer(tab, "SAD DASH")
+  wait(1s)
+  plays = Speakers.play.calls.size
+  for _ in 0..2 {
+    tab.click("Mute")
+    wait(1s)
+    expect are_both_dancing(tab) and Speakers.play.calls.size == plays
+  }
+
+  tab.click("Encore")
+  expect Speakers.play.calls.size == plays + 1
+  expect Speakers.play.calls[plays].args.cues == Speakers.play.calls[plays - 1].args.cues
 }
 
 fn heard_a_horn() -> Bool {

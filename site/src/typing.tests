@@ -1,9 +1,9 @@
 // Spelling an answer by its letters, and the keys that are left to the browser.
-import test_tabs { open_tab }
+import test_tabs { css, open_tab }
 
 import ./player {
-  Ears, are_both_dancing, is_in_lights, key_target, lead_letters, open_first_routine, own_letters,
-  type_keys, verdict,
+  Ears, are_both_dancing, choose_number, is_in_lights, key_target, lead_letters, open_first_routine,
+  own_letters, type_keys, verdict,
 }
 import ./speakers { Speakers }
 
@@ -88,4 +88,22 @@ test "on each screen, a key with Alt, Ctrl or Meta is left to the browser" {
       expect tab.is_focused(key_target()) and tab.screen() == before
     }
   }
+}
+
+test "typing brings the steps back into view, and gives them the keys" {
+  set_time_limit(120s)
+  tab = open_tab("/")
+  tab.set_frame_rate(2)
+  tab.resize(360, 400)
+  choose_number(tab, "HAT")
+  for _ in 0..30 {
+    if not tab.is_focused(css(".entries")) { tab.press("tab") }
+  }
+
+  before = tab.bounding_box(key_target())
+  expect tab.is_focused(css(".entries")) and before.y + before.height <= 0.0
+  type_keys(tab, "s")
+  after = tab.bounding_box(key_target())
+  expect 0.0 <= after.y and after.y + after.height <= 400.0
+  expect tab.is_focused(key_target()) and own_letters(tab) == "S?"
 }

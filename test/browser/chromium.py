@@ -59,8 +59,8 @@ class Tab:
         size = {"width": width, "height": height, "deviceScaleFactor": 1, "mobile": False}
         self.call("Emulation.setDeviceMetricsOverride", **size)
 
-    def visit(self):
-        self.call("Page.navigate", url=self.address)
+    def visit(self, query=""):
+        self.call("Page.navigate", url=self.address + query)
         self.wait_for(".lobby")
 
     def middle_of(self, label):
