@@ -91,7 +91,7 @@ def check_every_target(tab, place):
             slide_off(tab, start, end)
             end_press(tab, end)
             how = f"backing out of {name} to {end}, in {place}"
-            assert tab.texts("#rhythm:focus"), f"the steps haven't got the keys after {how}"
+            assert tab.texts("#key-target:focus"), f"the steps haven't got the keys after {how}"
             let_go(tab, end)
             assert tab.texts("main") == before, f"the page has changed after {how}"
 
@@ -121,7 +121,7 @@ def check_enter_before_letting_go(tab):
 def check_every_screen(tab):
     tab.resize(1280, 1100)
     for place in tour(tab):
-        if tab.texts("#rhythm") and not tab.texts("dialog"):
+        if tab.texts("#key-target") and not tab.texts("dialog"):
             check_every_target(tab, place)
 
 

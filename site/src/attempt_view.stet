@@ -5,6 +5,7 @@ import ./attempt { attempt }
 import ./book_view { Book }
 import ./chart_view { Chart }
 import ./gaps_view { Gaps }
+import ./keyboard
 import ./morse { Letter }
 import ./wording
 
@@ -74,5 +75,5 @@ pub fn press_key(current: attempt, event: KeyEvent) {
   }
 
   event.prevent_default()
-  Window.focus("rhythm")
+  keyboard.focus_target()
 }

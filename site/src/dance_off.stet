@@ -5,6 +5,7 @@ import ./attempt { attempt }
 import ./board { Board }
 import ./contest { Contest }
 import ./game
+import ./keyboard
 import ./morse { Word }
 import ./reading { Reading }
 import ./score { Score }
@@ -43,7 +44,7 @@ pub fn begin() {
   set_board()
   if @stage == :answering { @answer.dance_lead() }
   if @stage == :finished { dance_finish() }
-  Window.focus("rhythm")
+  keyboard.focus_target()
 }
 
 // The breaks are left as they are if they're for this same routine.
@@ -75,7 +76,7 @@ pub fn suggest() {
   @lead.fill(word)
 
   // Suggest is off now, so it can't keep the focus.
-  Window.focus("rhythm")
+  keyboard.focus_target()
 }
 
 pub fn play_lead() {
@@ -88,7 +89,7 @@ pub fn play_lead() {
     Score.alone(:solo, :lead, ruby),
     Score.duet(ruby, player),
   ])
-  Window.focus("rhythm")
+  keyboard.focus_target()
 }
 
 pub fn take_hint() {
@@ -105,7 +106,7 @@ pub fn put_in_lights() {
   // Only one tab can save the last answer, so only one counts it.
   if next.outcome() is some(result) { @saved_record.change(it => it.add(result)) }
   dance_duet()
-  Window.focus("rhythm")
+  keyboard.focus_target()
 }
 
 pub fn go_on() {

@@ -97,22 +97,16 @@ view Answering() {
 view Settled(pair: Pair) {
   live moved = trading.moved_gaps(pair.lead, pair.answer)
 
-  fn press_key_in_rhythm(event: KeyEvent) {
-    if keyboard.is_shortcut(event) or event.key is not " " | "Enter" { return }
-    if event.key == "Enter" and not event.repeat { dance_off.go_on() }
-    event.prevent_default()
-  }
-
   <Round heading={wording.settled_heading(pair)}>
     if dance_off.readings() is some((ruby, player)) {
       <div class="track">
         <Rhythm
           lead={copy ruby}
           partner={copy player}
-          id="rhythm"
+          id={keyboard.target_id}
           aria-label="Both words"
           tabindex="-1"
-          on.keydown={press_key_in_rhythm(event)}
+          on.keydown={keyboard.press_on_steps(event, () => {}, () => dance_off.go_on())}
         >
           for gap in @moved {
             <span
@@ -149,10 +143,15 @@ view Result(outcome: Outcome) {
   </p>
 }
 
-// It has no steps, so it takes the focus in their place, and a spare Enter can't start over.
+// The result is the key target, so that a spare Enter can't start over, and Space doesn't scroll.
 view Finish(outcome: Outcome) {
   <Round heading="That’s the dance-off.">
-    <div class="finish {outcome.name}" id="rhythm" tabindex="-1" on.keydown.space.prevent={}>
+    <div
+      class="finish {outcome.name}"
+      id={keyboard.target_id}
+      tabindex="-1"
+      on.keydown.space.prevent={}
+    >
       <Icon name={if outcome == :tie { icons.handshake } else { icons.trophy }}/>
       <Result outcome={outcome}/>
       <p>{wording.record_line(dance_off.record)}</p>

@@ -4,6 +4,7 @@ import storage
 import ./attempt { attempt }
 import ./board { Board }
 import ./hints
+import ./keyboard
 import ./links
 import ./morse { Word }
 import ./playbill { Number }
@@ -72,7 +73,7 @@ pub fn start_number(number: Number) { start(routine_for(number, @known_words)) }
 pub fn resume() {
   @screen = :routine
   @current.dance_lead()
-  Window.focus("rhythm")
+  keyboard.focus_target()
 }
 
 pub fn visit(place: Screen) {

@@ -21,7 +21,7 @@ pub view Gaps(current: attempt, on.enter) {
     @was_dragged = false
 
     // A finger's drag ends in no mouseup, so the page wouldn't take it for a click.
-    keyboard.focus_steps()
+    keyboard.focus_target_in_place()
     if current.board.pauses[gap] != :no_break {
       @drag = Drag { pointer: event.id, from: gap, at: gap }
     }
@@ -47,29 +47,24 @@ pub view Gaps(current: attempt, on.enter) {
     if not @was_dragged or event.click_count == 0 { current.cycle(gap) }
   }
 
-  fn press_key(event: KeyEvent) {
+  fn move_among_gaps(event: KeyEvent) {
     if keyboard.is_shortcut(event) { return }
-    if list_keys.move_for(event.key, :row) is some(move) {
-      next = list_keys.item_after(move, @tab_stop, current.board.gap_count(), :stop, _ => true)
-      Window.focus("gap-{next else @tab_stop}")
-    } else if event.target_is_self and event.key == " " {
-      current.end_word()
-    } else if event.target_is_self and event.key == "Enter" and not event.repeat {
-      on.enter()
-    } else {
-      return
-    }
-
+    move = list_keys.move_for(event.key, :row) else return
+    next = list_keys.item_after(move, @tab_stop, current.board.gap_count(), :stop, _ => true)
+    Window.focus("gap-{next else @tab_stop}")
     event.prevent_default()
   }
 
   <Rhythm
     lead={current.lead_reading}
     partner={current.reading}
-    id="rhythm"
+    id={keyboard.target_id}
     aria-label="The routine"
     tabindex="-1"
-    on.keydown={press_key(event)}
+    on.keydown={
+      keyboard.press_on_steps(event, () => current.end_word(), () => on.enter())
+      move_among_gaps(event)
+    }
   >
     for gap in 0..current.board.gap_count() {
       pause = current.board.pauses[gap]

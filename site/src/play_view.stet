@@ -70,7 +70,7 @@ view LimitSwitch() {
       on.click={@was_clicked = event.click_count > 0}
       on.change={
         game.limit_to_two_words(checked)
-        if @was_clicked { keyboard.focus_steps() }
+        if @was_clicked { keyboard.focus_target_in_place() }
       }
     />
     {wording.limit_label}

@@ -1,6 +1,7 @@
 // What the page's tests do and look at.
 import test_tabs { BrowserTab, css, open_tab, wait }
 
+import ./keyboard
 import ./soundtrack { Cue }
 import ./speakers { Speakers }
 
@@ -30,7 +31,7 @@ pub fn open_number(word: Str) -> BrowserTab {
 }
 
 // What has the focus while Space and Enter play the game.
-pub fn key_target() -> Text { css("#rhythm") }
+pub fn key_target() -> Text { css("#{keyboard.target_id}") }
 
 // Gaps are counted from 1 here, as their labels count them.
 pub fn gap(after_step: Int) -> Text { css(".gap[aria-label^='After step {after_step}:']") }

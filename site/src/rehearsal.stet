@@ -1,5 +1,6 @@
 // The player's own word, before it's set as a routine. Ruby dances each step as it's given.
 import ./game
+import ./keyboard
 import ./morse { Word }
 import ./routine { Routine }
 import ./tapping { tapping }
@@ -13,7 +14,7 @@ fn routine_for(tapped: Word?) -> Routine? { Routine.set(try tapped, game.known_w
 
 pub fn begin() {
   game.visit(:rehearsal)
-  Window.focus("rhythm")
+  keyboard.focus_target()
 }
 
 pub fn set_routine() {

@@ -8,25 +8,14 @@ import ./rhythm_view { Rhythm }
 import ./tapping { tapping }
 
 pub view Pads(current: tapping, on.enter) {
-  fn press_key_in_rhythm(event: KeyEvent) {
-    if keyboard.is_shortcut(event) { return }
-    match event.key {
-      " " => current.pause()
-      "Enter" => if not event.repeat { on.enter() }
-      else => return
-    }
-
-    event.prevent_default()
-  }
-
   <div class="track for-{current.dancer.name}" class.open={current.draft.is_open}>
     <Rhythm
       lead={if current.dancer == :lead { current.reading } else { none }}
       partner={if current.dancer == :partner { current.reading } else { none }}
-      id="rhythm"
+      id={keyboard.target_id}
       aria-label="Your word"
       tabindex="-1"
-      on.keydown={if event.target_is_self { press_key_in_rhythm(event) }}
+      on.keydown={keyboard.press_on_steps(event, () => current.pause(), () => on.enter())}
     ></Rhythm>
   </div>
   <div class="pads">
@@ -77,5 +66,5 @@ pub fn press_key(current: tapping, event: KeyEvent) {
   }
 
   event.prevent_default()
-  Window.focus("rhythm")
+  keyboard.focus_target()
 }
