@@ -152,6 +152,28 @@ test "a tab that has an answer ready follows another into a later round" {
   expect standing(tab) == "Round 4 of 6, You 7 · Ruby 6"
 }
 
+test "a tab that's still in round 1 gets a board for a lead that Ruby made in another" {
+  tab = open_dance_off()
+  type_keys(tab, "hat")
+  way = each("heard", "away", "missed until Suggest", "missed until a lead")
+  if way == "away" { tab.click("How to play") }
+  notes = `{"played":["TAP","KEG","GEM"],"is_settled":false,"hints":0,"suggestions":0}`
+  tab.store(:local, "dance-off", notes, is_heard: not way.starts_with("missed"))
+  match way {
+    "away" => go_to_dance_off(tab)
+    "missed until Suggest" => {
+      type_keys(tab, "q")
+      tab.click("Suggest")
+    }
+    "missed until a lead" => tab.press("enter")
+    else => {}
+  }
+
+  expect (lead_letters(tab), breaks_shown(tab)) == ("GEM", "--..--")
+  play(tab, "meat")
+  expect standing(tab) == "Round 2 of 6, You 3 · Ruby 2"
+}
+
 test "a dance-off goes on when the browser can't save it" {
   tab = open_dance_off()
   tab.set_storage_full(true)
