@@ -63,7 +63,7 @@ view Bar() {
       <button aria-label="Your own word" on.click={rehearsal.begin()}>
         <Icon name={icons.footprints}/><span class="wide-only">"Your own word"</span>
       </button>
-      <button aria-label="Dance-off" on.click={dance_off.begin()}>
+      <button aria-label="Dance-off" on.click={dance_off.resume()}>
         <Icon name={icons.trophy}/><span class="wide-only">"Dance-off"</span>
       </button>
       <button

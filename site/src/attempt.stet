@@ -7,8 +7,11 @@ import ./routine { Limit, Routine }
 import ./score { Score }
 import ./show
 
-pub helper attempt(first: Routine, known_words: [Word], limit: Limit = :three_words) {
-  pub var board = Board(first)
+const no_board = "an attempt is only shown and played while it has a board"
+
+// With no `first` routine, it has no board until one is taken up.
+pub helper attempt(first: Routine?, known_words: [Word], limit: Limit = :three_words) {
+  var held = first.map(routine => Board(routine))
 
   // Whether the answer on the board has been danced as a duet.
   pub var is_in_lights = false
@@ -22,6 +25,7 @@ pub helper attempt(first: Routine, known_words: [Word], limit: Limit = :three_wo
   // The routine's last letter, if it has just been taken back. No break shows that it has gone.
   pub var taken_back: Letter? = none
 
+  pub live board = @held else panic(no_board)
   pub live word = @board.routine.word
   pub live lead_reading = Reading.of([@word])
   pub live reading = @board.reading()
@@ -29,26 +33,28 @@ pub helper attempt(first: Routine, known_words: [Word], limit: Limit = :three_wo
   pub live is_answer = @verdict is :answer(_)
   pub live is_over_the_limit = @verdict is :over_the_limit(_)
 
-  pub fn take_up(next: Board) {
-    @board = next
+  pub fn take_up(take next: Board?) {
+    @held = next
     after_move()
   }
 
+  pub fn is_on(routine: Routine) -> Bool { @held?.routine == routine }
+
   pub fn cycle(gap: Int) {
-    @board.cycle(gap)
+    change_board(it => it.cycle(gap))
     after_move()
     if @board.pauses[gap] == :letter_break { dance_letter_ending(gap + 1) }
   }
 
   // Returns the gap in which the break ends up.
   pub fn slide(from: Int, to: Int) -> Int {
-    reached = @board.slide(from, to)
+    reached = change_board(it => it.slide(from, to))
     if reached != from { after_move() }
     reached
   }
 
   pub fn spell(letter: Letter) {
-    if not @board.spell(letter) {
+    if not change_board(it => it.spell(letter)) {
       @misfit = letter
       return
     }
@@ -58,27 +64,27 @@ pub helper attempt(first: Routine, known_words: [Word], limit: Limit = :three_wo
   }
 
   pub fn place_word(placed: Word) {
-    @board.place_word(placed)
+    change_board(it => it.place_word(placed))
     after_move()
   }
 
   pub fn end_word() {
-    if @board.end_word() { after_move() } else { @misfit = none }
+    if change_board(it => it.end_word()) { after_move() } else { @misfit = none }
   }
 
   pub fn take_back() {
-    letter = @board.take_back()
+    letter = change_board(it => it.take_back())
     after_move()
     @taken_back = letter
   }
 
   pub fn clear() {
-    @board.clear()
+    change_board(it => it.clear())
     after_move()
   }
 
   // `hinted` is the board as the hint has left it.
-  pub fn follow_hint(hinted: Board, taken: Hint) {
+  pub fn follow_hint(take hinted: Board, taken: Hint) {
     take_up(hinted)
     @hint = taken
     if taken.now != :no_break { dance_letter_ending(taken.gap + 1) }
@@ -88,6 +94,11 @@ pub helper attempt(first: Routine, known_words: [Word], limit: Limit = :three_wo
   pub fn follow_limit() {
     if not @is_answer { @is_in_lights = false }
     forget_latest_move()
+  }
+
+  fn change_board<R>(change: fn(edit Board) -> R) -> R {
+    edit changing = @held else panic(no_board)
+    change(edit changing)
   }
 
   // Whatever was being danced or shown was for the breaks as they were.

@@ -36,27 +36,38 @@ pub live needed_letter = trading.needed_letter(@current.played, @book)
 pub live refusal = trading.refusal(try @lead.word, @current.played, @book)
 pub live can_lead = @lead.word is not none and @refusal is none
 
-// Until Ruby has led, its board is only a stand-in, and isn't shown.
-pub live answer = attempt(game.current.board.routine, game.known_words)
+// The player's answer to Ruby's lead. It has no board until she has led.
+pub live answer = attempt(none, game.known_words)
 
-pub fn begin() {
+// Shows the dance-off as it was left.
+pub fn resume() {
   game.visit(:dance_off)
-  set_board()
-  if @stage == :answering { @answer.dance_lead() }
-  if @stage == :finished { dance_finish() }
-  keyboard.focus_target()
-}
-
-// The breaks are left as they are if they're for this same routine.
-fn set_board() {
-  routine = @current.routine() else return
-  if routine != @answer.board.routine { @answer.take_up(Board(routine)) }
+  catch_up()
+  begin_stage()
 }
 
 fn follow_other_tab() {
   if game.screen != :dance_off { return }
   show.stop()
-  set_board()
+  catch_up()
+}
+
+// Ruby may have led in another tab, or before a reload. Breaks that are for her lead are kept.
+fn catch_up() {
+  routine = @current.routine() else return
+  if not @answer.is_on(routine) { @answer.take_up(Board(routine)) }
+}
+
+// The stage gets the keys, and its own dance if it has one.
+fn begin_stage() {
+  show.stop()
+  match @stage {
+    :answering => @answer.dance_lead()
+    :finished => dance_finish()
+    :leading | :settled => {}
+  }
+
+  keyboard.focus_target()
 }
 
 // Returns false if another tab has moved first, in which case its move stands.
@@ -109,13 +120,12 @@ pub fn put_in_lights() {
   keyboard.focus_target()
 }
 
+// The next round has a new board if Ruby leads it, and otherwise none.
 pub fn go_on() {
   var next = copy @current
   if not next.go_on() or not save(next) { return }
-
-  // An earlier dance-off may have left breaks in the same routine.
-  @answer.clear()
-  begin()
+  @answer.take_up(next.routine().map(routine => Board(routine)))
+  begin_stage()
 }
 
 // Ruby's reading of the latest pair, and the player's.
@@ -147,5 +157,5 @@ fn reading_of(text: Str) -> Reading {
 pub fn start_over() {
   @saved.set(blank_notes)
   @lead.clear()
-  begin()
+  begin_stage()
 }

@@ -46,7 +46,7 @@ pub view Lobby() {
           <Icon name={icons.play}/>{invitation()}
         </button>
         <button on.click={rehearsal.begin()}>"Tap out your own word"</button>
-        <button on.click={dance_off.begin()}><Icon name={icons.trophy}/>"Dance-off"</button>
+        <button on.click={dance_off.resume()}><Icon name={icons.trophy}/>"Dance-off"</button>
       </div>
     </div>
     <figure>
@@ -100,7 +100,7 @@ pub view CurtainCall() {
         if @is_complete { "From the top" } else { "Go back for gold" }
       </button>
       <button on.click={rehearsal.begin()}>"Tap out your own word"</button>
-      <button on.click={dance_off.begin()}><Icon name={icons.trophy}/>"Dance-off"</button>
+      <button on.click={dance_off.resume()}><Icon name={icons.trophy}/>"Dance-off"</button>
     </div>
   </section>
 }
