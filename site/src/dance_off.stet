@@ -6,7 +6,6 @@ import ./board { Board }
 import ./contest { Contest }
 import ./game
 import ./keyboard
-import ./morse { Word }
 import ./reading { Reading }
 import ./score { Score }
 import ./scrapbook { Notes, Record, blank_notes }
@@ -141,17 +140,13 @@ pub fn dance_duet() {
 // The winner dances WIN. A tie is danced together.
 pub fn dance_finish() {
   match (@outcome else return) {
-    :win => show.perform(Score.alone(:triumph, :partner, reading_of("WIN")))
-    :tie => show.perform(Score.duet(reading_of("TIE"), reading_of("TIE")))
+    :win => show.perform(Score.alone(:triumph, :partner, Reading.of_text("WIN")))
+    :tie => show.perform(Score.duet(Reading.of_text("TIE"), Reading.of_text("TIE")))
     :loss => show.perform_in_turn([
-      Score.alone(:triumph, :lead, reading_of("WIN")),
-      Score.alone(:flop, :partner, reading_of("OH")),
+      Score.alone(:triumph, :lead, Reading.of_text("WIN")),
+      Score.alone(:flop, :partner, Reading.of_text("OH")),
     ])
   }
-}
-
-fn reading_of(text: Str) -> Reading {
-  Reading.of([Word.parse(text) else panic("it has only letters")])
 }
 
 pub fn start_over() {

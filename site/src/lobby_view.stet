@@ -4,7 +4,6 @@ import icons { Icon }
 import ./dance_off
 import ./game
 import ./links
-import ./morse { Word }
 import ./playbill
 import ./reading { Reading }
 import ./rehearsal
@@ -13,12 +12,8 @@ import ./score { Score }
 import ./show
 import ./star_view { StarMark }
 
-const example_lead = example("TAP")
-const example_partner = example("KEG")
-
-fn example(text: Str) -> Reading {
-  Reading.of([Word.parse(text) else panic("it has only letters")])
-}
+const example_lead = Reading.of_text("TAP")
+const example_partner = Reading.of_text("KEG")
 
 pub view Lobby() {
   <section class="lobby panel">

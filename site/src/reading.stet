@@ -18,6 +18,11 @@ pub fn Reading.of(phrase: [Word]) -> Reading {
   Reading { steps: phrase.flat_map(word => word.steps), pauses: phrases.pauses_of(phrase) }
 }
 
+// For a word that's written out in the program.
+pub fn Reading.of_text(text: Str) -> Reading {
+  Reading.of([Word.parse(text) else panic("it has only letters")])
+}
+
 // The last step ends a word.
 pub spec fn is_closed(pauses: [Pause]) -> Bool {
   pauses.size == 0 or pauses[pauses.size - 1] == :word_break

@@ -90,7 +90,11 @@ pub fn reply_line(verdict: Verdict, text: Str, played: [Word]) -> Text {
     _ if text.has(' ') =>
       "{text} is {text.words().list().size} words, and an answer here is just one."
     :unknown_word(_) => unknown_line(text)
-    else => played_line(text)
+
+    // This is one word from the book, with the lead's steps, so it would be an answer if it hadn't
+    // been played. The board says :same_letters of the lead, and :too_many_words of any other.
+    :same_letters | :too_many_words => played_line(text)
+    :answer(_) | :over_the_limit(_) => panic("a phrase of several words has a space in it")
   }
 }
 

@@ -63,7 +63,9 @@ proof fn a_round_spends_one(spares: [Word], played: [Word], book: [Word]) {
   }
 }
 
-// Hints end at a word that can be played, and keep the breaks whenever such a word has them.
+// On a dance-off's board, `hints.after_every_hint` ends at a word that can be played, and keeps the
+// breaks whenever such a word has them. The page never calls that. A hint that the player pays for
+// comes from `Contest.take_hint`, and that those reach an answer is only tested, in referee.tests.
 pub proof fn hints_lead_to_an_allowed_word(dance_off: Contest, board: Board) {
   require dance_off.routine() == some(board.routine)
   claim if hints.after_every_hint(board, "", []) returns end {
