@@ -7,69 +7,69 @@ import ./soundtrack { Sound }
 // What an instrument needs to make one sound, and where and when to make it.
 pub data Voice { context: BaseAudioContext, noise: AudioBuffer, output: AudioNode, start: F64 }
 
-pub fn Voice.play(self, sound: Sound) {
+// An oscillator or a burst of noise that's due to play. `frequency` is its own, or its filter's.
+pub data Source { node: AudioScheduledSourceNode, frequency: AudioParam, start: F64, end: F64 }
+
+// Returns the sound's sources, so that the caller can cut it short.
+pub fn Voice.play(self, sound: Sound) -> List<Source> {
   match sound {
     :toe => @toe()
     :heel => @heel()
     :piano(pitch) => @struck(pitch, [(1.0, 0.2), (2.0, 0.1), (3.0, 0.05), (4.0, 0.02)], 0.9)
     :vibes(pitch) => @struck(pitch, [(1.0, 0.2), (4.0, 0.04)], 1.2)
     :bass(pitch) => @struck(pitch, [(1.0, 0.24), (2.0, 0.13), (3.0, 0.06)], 0.7)
-    :horn(pitch, beats) => @horn(pitch, F64(beats) * seconds_per_beat)
-    :brush => _ = @hiss(7500.0, 0.7, @fade(0.1, 0.01, 0.16))
+    :horn(pitch, beats) => [@horn(pitch, F64(beats) * seconds_per_beat)]
+    :brush => [@hiss(7500.0, 0.7, @fade(0.1, 0.01, 0.16))]
     :applause => @applause()
-    :rain(beats) => _ = @hiss(3200.0, 0.4, @swell(0.018, 0.4, F64(beats) * seconds_per_beat))
+    :rain(beats) => [@hiss(3200.0, 0.4, @swell(0.018, 0.4, F64(beats) * seconds_per_beat))]
   }
 }
 
 // A metal tap is a snap of bright noise, with a little ring to it.
-fn Voice.toe(self) {
-  _ = @hiss(4200.0, 1.5, @fade(1.3, 0.001, 0.05))
-  _ = @tone(:sine, 2350.0, @fade(0.22, 0.001, 0.06))
-  _ = @tone(:triangle, 880.0, @fade(0.2, 0.001, 0.035))
+fn Voice.toe(self) -> List<Source> {
+  [
+    @hiss(4200.0, 1.5, @fade(1.3, 0.001, 0.05)),
+    @tone(:sine, 2350.0, @fade(0.22, 0.001, 0.06)),
+    @tone(:triangle, 880.0, @fade(0.2, 0.001, 0.035)),
+  ]
 }
 
 // A heel is a thump, then a wash of water that thins as it spreads, and then a few drops.
-fn Voice.heel(self) {
-  @tone(:triangle, 230.0, @fade(0.6, 0.002, 0.2))
-    .exponential_ramp_to_value_at_time(65.0, @start + 0.1)
-  @hiss(700.0, 0.8, @fade(0.75, 0.012, 0.6)).exponential_ramp_to_value_at_time(4200.0, @start + 0.3)
-  for drop in 0..3 {
+fn Voice.heel(self) -> List<Source> {
+  thump = @tone(:triangle, 230.0, @fade(0.6, 0.002, 0.2)).bend(65.0, 0.1)
+  wash = @hiss(700.0, 0.8, @fade(0.75, 0.012, 0.6)).bend(4200.0, 0.3)
+  [thump, wash] + List.filled_by(3, drop => {
     voice = @later(0.12 + 0.06 * F64(drop))
     frequency = F64(900 + Random.below(900))
-    voice.tone(:sine, frequency, voice.fade(0.04, 0.003, 0.07))
-      .exponential_ramp_to_value_at_time(frequency * 1.8, voice.start + 0.06)
-  }
+    voice.tone(:sine, frequency, voice.fade(0.04, 0.003, 0.07)).bend(frequency * 1.8, 0.06)
+  })
 }
 
 // Each partial is a multiple of the pitch and a volume. The higher ones die away sooner.
-fn Voice.struck(self, pitch: Int, partials: [(F64, F64)], seconds: F64) {
-  for (multiple, volume) in partials {
-    _ = @tone(
-      :sine,
-      frequency_of(pitch) * multiple,
-      @fade(volume, 0.005, seconds / multiple.sqrt()),
-    )
-  }
+fn Voice.struck(self, pitch: Int, partials: [(F64, F64)], seconds: F64) -> List<Source> {
+  partials.map(((multiple, volume)) => {
+    @tone(:sine, frequency_of(pitch) * multiple, @fade(volume, 0.005, seconds / multiple.sqrt()))
+  })
 }
 
 // Brass is a sawtooth behind a filter that opens as the note is blown.
-fn Voice.horn(self, pitch: Int, seconds: F64) {
+fn Voice.horn(self, pitch: Int, seconds: F64) -> Source {
   envelope = @swell(0.07, 0.03, seconds)
   bell = BiquadFilterNode(@context, type: :lowpass, q: 2.0)
   bell.frequency.set_value_at_time(500.0, @start)
   bell.frequency.exponential_ramp_to_value_at_time(frequency_of(pitch) * 7.0, @start + 0.08)
   bell.connect(envelope.input)
-  _ = @tone(:sawtooth, frequency_of(pitch), Envelope { ..envelope, input: bell })
+  @tone(:sawtooth, frequency_of(pitch), Envelope { ..envelope, input: bell })
 }
 
 // The claps come thick at first, and then thin out.
-fn Voice.applause(self) {
+fn Voice.applause(self) -> List<Source> {
   claps = 90
-  for clap in 0..claps {
+  List.filled_by(claps, clap => {
     share = F64(clap) / F64(claps)
     voice = @later(share * (0.8 + 1.4 * share) + F64(Random.below(60)) / 1000.0)
-    _ = voice.hiss(F64(900 + Random.below(1700)), 1.6, voice.fade(0.5 - 0.4 * share, 0.002, 0.09))
-  }
+    voice.hiss(F64(900 + Random.below(1700)), 1.6, voice.fade(0.5 - 0.4 * share, 0.002, 0.09))
+  })
 }
 
 fn frequency_of(pitch: Int) -> F64 { 440.0 * (F64(pitch - 69) / 12.0).exp2() }
@@ -102,42 +102,30 @@ fn Voice.rise(self, volume: F64, seconds: F64) -> GainNode {
   node
 }
 
-// These two return their frequency, so that the caller can bend it.
-fn Voice.tone(self, wave: OscillatorType, frequency: F64, envelope: Envelope) -> AudioParam {
-  source = OscillatorNode(@context, type: wave)
-  source.connect(envelope.input)
-  source.start(@start)
-  book(source, @start, envelope.end)
-  source.frequency.set_value_at_time(frequency, @start)
+fn Voice.tone(self, wave: OscillatorType, frequency: F64, envelope: Envelope) -> Source {
+  node = OscillatorNode(@context, type: wave)
+  node.connect(envelope.input)
+  node.start(@start)
+  node.stop(envelope.end)
+  node.frequency.set_value_at_time(frequency, @start)
+  Source { node, frequency: node.frequency, start: @start, end: envelope.end }
 }
 
-fn Voice.hiss(self, frequency: F64, sharpness: F64, envelope: Envelope) -> AudioParam {
-  source = AudioBufferSourceNode(@context, buffer: @noise, loop_value: true)
+fn Voice.hiss(self, frequency: F64, sharpness: F64, envelope: Envelope) -> Source {
+  node = AudioBufferSourceNode(@context, buffer: @noise, loop_value: true)
   filter = BiquadFilterNode(@context, type: :bandpass, q: sharpness)
-  source.connect(filter)
+  node.connect(filter)
   filter.connect(envelope.input)
 
   // Each burst starts somewhere else in the noise, so that no two steps sound quite alike.
-  source.start(@start, F64(Random.below(1000)) / 1000.0)
-  book(source, @start, envelope.end)
+  node.start(@start, F64(Random.below(1000)) / 1000.0)
+  node.stop(envelope.end)
   filter.frequency.set_value_at_time(frequency, @start)
+  Source { node, frequency: filter.frequency, start: @start, end: envelope.end }
 }
 
-data Booking { source: AudioScheduledSourceNode, start: F64, end: F64 }
-
-// Every source that has been started since the last `stop_all`.
-var bookings: List<Booking> = []
-
-fn book(source: AudioScheduledSourceNode, start: F64, end: F64) {
-  source.stop(end)
-  @bookings.push(Booking { source, start, end })
-}
-
-// A sound that has begun may go on until `faded`, and the rest never begin.
-pub fn stop_all(now: F64, faded: F64) {
-  for booking in @bookings {
-    booking.source.stop(if booking.start > now { now } else { min(booking.end, faded) })
-  }
-
-  @bookings.clear()
+// Slides to another frequency in the source's first `seconds`.
+fn Source.bend(take self, frequency: F64, seconds: F64) -> Source {
+  @frequency.exponential_ramp_to_value_at_time(frequency, @start + seconds)
+  self
 }

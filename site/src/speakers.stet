@@ -2,7 +2,7 @@
 import browser
 import random
 
-import ./instruments { Voice }
+import ./instruments { Source, Voice }
 import ./score { seconds_per_beat }
 import ./soundtrack { Cue }
 
@@ -15,8 +15,13 @@ pub port Speakers {
 // The picture starts on the next frame, which is about this many seconds away.
 const head_start = 0.02
 
-// A dance that's cut short has faded to nothing by then.
+// A dance that's cut short fades for this long, and is then stopped and disconnected.
 const fade_time = 150ms
+const fade_seconds = F64(fade_time.ms()) / 1000.0
+
+// A fade never quite reaches silence, but divides the volume by e in each time constant. After 7.5
+// of them, under a thousandth is left, which is too little to click as it's stopped.
+const fade_time_constant = fade_seconds / 7.5
 
 // `hall` mixes in the echo from the buildings, and keeps loud moments from clipping.
 data Studio { context: AudioContext, noise: AudioBuffer, hall: AudioNode }
@@ -24,8 +29,10 @@ data Studio { context: AudioContext, noise: AudioBuffer, hall: AudioNode }
 // A browser allows sound only after a press, so the studio is built for the first cue.
 var opened: Studio? = none
 
-// All the cues of one dance go through this, so that they can be cut off together.
-var last_fader: GainNode? = none
+// The sound of one dance. All of its sources go through its fader, so they can fade together.
+data Mix { fader: GainNode, sources: List<Source> }
+
+var latest_mix: Mix? = none
 
 pub data WebAudio {}
 
@@ -44,23 +51,29 @@ fn schedule(cues: [Cue]) {
   fader = GainNode(context)
   fader.connect(studio.hall)
   now = context.current_time + head_start
+  var sources = List<Source>()
   for cue in cues {
     output = StereoPannerNode(context, pan: cue.pan)
     output.connect(fader)
     start = now + F64(cue.beat) * seconds_per_beat
-    Voice { context, noise: studio.noise, output, start }.play(cue.sound)
+    sources.append(Voice { context, noise: studio.noise, output, start }.play(cue.sound))
   }
 
-  @last_fader = fader
+  @latest_mix = Mix { fader, sources }
 }
 
 // Silence isn't enough. The browser keeps working on a dance for as long as it's connected or has
 // sources that are due to play, and a few of those are more than it can keep up with.
 fn fade_out() {
-  fader = @last_fader.take() else return
+  Mix { fader, sources } = @latest_mix.take() else return
   now = fader.context.current_time
-  fader.gain.set_target_at_time(0.0, now, 0.02)
-  instruments.stop_all(now, now + F64(fade_time.ms()) / 1000.0)
+  fader.gain.set_target_at_time(0.0, now, fade_time_constant)
+
+  // A sound that has begun may go on through the fade, and the rest never begin.
+  for source in sources {
+    source.node.stop(if source.start > now { now } else { min(source.end, now + fade_seconds) })
+  }
+
   disconnect_when_faded(fader)
 }
 
