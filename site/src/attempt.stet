@@ -10,7 +10,7 @@ import ./show
 const no_board = "an attempt is only shown and played while it has a board"
 
 // With no `first` routine, it has no board until one is taken up.
-pub helper attempt(first: Routine?, known_words: [Word], limit: Limit = :three_words) {
+pub helper attempt(first: Routine?, book: [Word], limit: Limit = :three_words) {
   var held = first.map(routine => Board(routine))
 
   // Whether the answer on the board has been danced as a duet.
@@ -29,7 +29,7 @@ pub helper attempt(first: Routine?, known_words: [Word], limit: Limit = :three_w
   pub live word = @board.routine.word
   pub live lead_reading = Reading.of([@word])
   pub live reading = @board.reading()
-  pub live verdict = @board.judge(known_words, limit: limit)
+  pub live verdict = @board.judge(book, limit: limit)
   pub live is_answer = @verdict is :answer(_)
   pub live is_over_the_limit = @verdict is :over_the_limit(_)
 

@@ -70,22 +70,17 @@ pub fn Board.answer(self, limit: Limit = :three_words) -> Phrase? {
 }
 
 // The first rule from end to end, in terms of the letters that the player sees.
-pub proof fn is_judged_by_what_it_shows(
-  board: Board,
-  word: Word,
-  vocabulary: [Word],
-  limit: Limit,
-) {
-  require Routine.set(word, vocabulary) == some(board.routine)
+pub proof fn is_judged_by_what_it_shows(board: Board, word: Word, book: [Word], limit: Limit) {
+  require Routine.set(word, book) == some(board.routine)
   claim if board.answer(limit: limit) is some(phrase) {
-    is_answer(phrase, word, vocabulary)
+    is_answer(phrase, word, book)
       and limit.allows(phrase)
       and board.reading().text() == text_of(phrase)
   }
 
   claim if board.answer(limit: limit) returns accepted {
     every phrase: Phrase {
-      if is_answer(phrase, word, vocabulary)
+      if is_answer(phrase, word, book)
           and limit.allows(phrase)
           and board.reading().text().bytes == written(phrase) {
         accepted is not none
@@ -95,7 +90,7 @@ pub proof fn is_judged_by_what_it_shows(
 }
 
 // Says whether the breaks make an answer, and if they don't, the first thing that's wrong.
-pub fn Board.judge(self, vocabulary: [Word], limit: Limit = :three_words) -> Verdict {
+pub fn Board.judge(self, book: [Word], limit: Limit = :three_words) -> Verdict {
   claim (if result is :answer(phrase) { some(phrase) } else { none }) == @answer(limit: limit)
 
   // The limit is blamed just when the breaks would otherwise do.
@@ -114,7 +109,7 @@ pub fn Board.judge(self, vocabulary: [Word], limit: Limit = :three_words) -> Ver
   if text.replace(" ", "") == @routine.word.text() { return :same_letters }
   for part in text.words() {
     word = Word.parse(part)
-    if not vocabulary.any(known => known == word) { return :unknown_word(part) }
+    if not book.any(entry => entry == word) { return :unknown_word(part) }
   }
 
   :too_many_words

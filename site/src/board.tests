@@ -1,8 +1,8 @@
+import ./book { load_book }
 import ./helpers {
   board_count, few_words, numbered_board, routine_for, sketch_of, step_board, words,
 }
 import ./playbill
-import ./vocabulary
 
 fn judged(sketch: Str) -> Verdict { step_board(sketch).judge(few_words()) }
 
@@ -22,13 +22,13 @@ test "the verdict says what's wrong" {
 
 // This goes by the letters that the player sees, and knows nothing of the search.
 test "of all the ways to break STEP, just those that spell known words are answers" {
-  known = few_words().map(word => word.text())
+  texts = few_words().map(word => word.text())
   var answers = 0
   for number in 0..board_count {
     board = numbered_board(number)
     text = board.reading().text()
     parts = text.words().list()
-    is_answer = text != "STEP" and parts.size <= 3 and parts.all(part => known.has(part))
+    is_answer = text != "STEP" and parts.size <= 3 and parts.all(part => texts.has(part))
     expect board.answer().map(phrase => phrases.text_of(phrase))
       == if is_answer { some(text) } else { none }
     if is_answer { answers += 1 }
@@ -38,12 +38,12 @@ test "of all the ways to break STEP, just those that spell known words are answe
 }
 
 test "of all the ways to break HAT, a limit of two words changes only the three-word answers" {
-  known = words("a at eat hem i me sea seat sew u")
-  var board = Board(routine_for("hat", known)), barred = List<Text>()
+  book = words("a at eat hem i me sea seat sew u")
+  var board = Board(routine_for("hat", book)), barred = List<Text>()
   for number in 0..3.pow(board.gap_count()) {
     for gap in 0..board.gap_count() { board.set_pause(gap, Pause.all[number / 3.pow(gap) % 3]) }
     text = board.reading().text()
-    (usual, limited) = (board.judge(known), board.judge(known, limit: :two_words))
+    (usual, limited) = (board.judge(book), board.judge(book, limit: :two_words))
     if usual is :answer(phrase) and text.words().list().size == 3 {
       expect limited == :over_the_limit(phrase)
       barred.push(text)
@@ -56,13 +56,13 @@ test "of all the ways to break HAT, a limit of two words changes only the three-
 }
 
 test "of all the ways to break STEP, each that's no answer is given the first reason why" {
-  known = few_words()
+  book = few_words()
   for number in 0..board_count {
     board = numbered_board(number)
     text = board.reading().text()
     parts = text.words().list()
-    unknown = parts.first_where(part => not known.any(word => word.text() == part))
-    verdict = board.judge(known)
+    unknown = parts.first_where(part => not book.any(word => word.text() == part))
+    verdict = board.judge(book)
     if number == 0 {
       expect verdict == :blank
     } else if text.has('?') {
@@ -80,9 +80,9 @@ test "of all the ways to break STEP, each that's no answer is given the first re
 }
 
 test "every answer on the playbill can be spelled, and placed a word at a time" {
-  known = vocabulary.load()
+  book = load_book()
   for number in playbill.numbers {
-    blank = Board(routine_for(number.word, known))
+    blank = Board(routine_for(number.word, book))
     for answer in blank.routine.answers {
       var spelled = copy blank, placed = copy blank
       for word in answer {
@@ -91,7 +91,7 @@ test "every answer on the playbill can be spelled, and placed a word at a time" 
         placed.place_word(word)
       }
 
-      expect spelled.judge(known) == :answer(answer) and placed.judge(known) == :answer(answer)
+      expect spelled.judge(book) == :answer(answer) and placed.judge(book) == :answer(answer)
     }
   }
 }

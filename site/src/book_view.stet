@@ -1,9 +1,9 @@
 // The word book follows the word that's being spelled, unless something else is looked up.
 import ./attempt { attempt }
+import ./book
 import ./game
 import ./morse { Word }
 import ./steps_view { Steps }
-import ./vocabulary
 
 const most_shown = 60
 
@@ -17,7 +17,7 @@ pub view Book(current: attempt, how_many: Str) {
     @search.trim().upper_ascii()
   }
 
-  live matches = vocabulary.starting_with(game.known_words, @prefix)
+  live matches = book.starting_with(game.book, @prefix)
     .filter(word => not @only_fitting or current.board.fits_word(word))
 
   task forget_search {
@@ -48,7 +48,7 @@ pub view Book(current: attempt, how_many: Str) {
     <div class="entries" tabindex="0" role="group" aria-label="Words">
       if @prefix.is_empty() and not @only_fitting {
         <p class="invitation">
-          "An answer is {how_many} of these {game.known_words.size.with_commas()} words. "
+          "An answer is {how_many} of these {game.book.size.with_commas()} words. "
           "Spell a letter, and the book opens at the words that begin with it."
         </p>
       } else {

@@ -1,7 +1,7 @@
+import ./book { load_book }
 import ./helpers { word, words }
-import ./vocabulary
 
-fn new_contest() -> Contest { Contest(Frozen.of(vocabulary.load())) }
+fn new_contest() -> Contest { Contest(Frozen.of(load_book())) }
 
 // Plays the player's words, and goes on after each.
 fn after(moves: Str) -> Contest {
@@ -59,7 +59,7 @@ test "hints pass over a played word, and each gives Ruby a point" {
 
 // That there's always a move is proved for any book that has such words.
 test "the word book has leads with six different runs of steps" {
-  (book, spares) = (vocabulary.load(), words("tap gem tweet yak tea tenant"))
+  (book, spares) = (load_book(), words("tap gem tweet yak tea tenant"))
   expect spares.all(spare => trading.refusal(spare, [], book) is none)
   expect Set.of(spares.map(spare => spare.steps)).size == 6
 }

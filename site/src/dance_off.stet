@@ -13,13 +13,11 @@ import ./show
 import ./tapping { tapping }
 import ./trading
 
-live book = Frozen.of(game.known_words)
-
 // A slot doesn't save a value that it already has. With blank notes for a default, Start over
 // wouldn't replace a text that can't be read.
 live saved = storage.slot<Notes?>("dance-off", none, on.outside_change: follow_other_tab())
-live resumed = (@saved.value else blank_notes).resume(@book)
-pub live current = @resumed else Contest(@book)
+live resumed = (@saved.value else blank_notes).resume(game.book)
+pub live current = @resumed else Contest(game.book)
 pub live was_dropped = @saved.is_unreadable or @resumed is none
 
 // This has a slot of its own, so that it isn't dropped along with a dance-off.
@@ -31,12 +29,12 @@ pub live stage = @current.stage()
 pub live latest = @current.pairs().last()
 
 pub live lead = tapping(:partner)
-pub live needed_letter = trading.needed_letter(@current.played, @book)
-pub live refusal = trading.refusal(try @lead.word, @current.played, @book)
+pub live needed_letter = trading.needed_letter(@current.played, game.book)
+pub live refusal = trading.refusal(try @lead.word, @current.played, game.book)
 pub live can_lead = @lead.word is not none and @refusal is none
 
 // The player's answer to Ruby's lead. It has no board until she has led.
-pub live answer = attempt(none, game.known_words)
+pub live answer = attempt(none, game.book)
 
 // Shows the dance-off as it was left.
 pub fn resume() {

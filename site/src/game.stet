@@ -3,6 +3,7 @@ import storage
 
 import ./attempt { attempt }
 import ./board { Board }
+import ./book { load_book }
 import ./hints
 import ./keyboard
 import ./links
@@ -11,22 +12,21 @@ import ./playbill { Number }
 import ./progress { Credits, Progress }
 import ./routine { Limit, Routine }
 import ./show
-import ./vocabulary
 
 pub type Screen = lobby | routine | rehearsal | dance_off | curtain_call
 
 pub var screen = Screen.lobby
 
-pub var known_words = vocabulary.load()
+pub var book = Frozen.of(load_book())
 
 live saved = storage.slot("progress", Progress {})
-pub live credits = @saved.value.credits(@known_words)
+pub live credits = @saved.value.credits(@book)
 
 live limiting = storage.slot("two-words-at-most", false, on.outside_change: follow_limit())
 pub live limit: Limit = if @limiting.value { :two_words } else { :three_words }
 
-var opening = first_routine(@credits, @known_words)
-pub live current = attempt(@opening, @known_words, limit: @limit)
+var opening = first_routine(@credits, @book)
+pub live current = attempt(@opening, @book, limit: @limit)
 
 // The boards that the player has walked away from, each under its routine's word.
 var set_aside = Map<Text, Board>()
@@ -46,17 +46,17 @@ tested claim if @limiting.value and @current.is_in_lights {
   @current.reading.text().words().list().size <= 2
 }
 
-fn first_routine(so_far: Credits, known_words: [Word]) -> Routine {
-  if links.linked_word() is some(linked) and Routine.set(linked, known_words) is some(routine) {
+fn first_routine(so_far: Credits, book: [Word]) -> Routine {
+  if links.linked_word() is some(linked) and Routine.set(linked, book) is some(routine) {
     return routine
   }
 
-  routine_for(so_far.next_number(), known_words)
+  routine_for(so_far.next_number(), book)
 }
 
-fn routine_for(number: Number, known_words: [Word]) -> Routine {
+fn routine_for(number: Number, book: [Word]) -> Routine {
   lead = Word.parse(number.word) else panic("a number's word has only letters")
-  Routine.set(lead, known_words) else panic("every number has an answer")
+  Routine.set(lead, book) else panic("every number has an answer")
 }
 
 // A routine is taken up where it was left, unless its answer was in lights, and so is saved.
@@ -67,7 +67,7 @@ pub fn start(routine: Routine) {
   resume()
 }
 
-pub fn start_number(number: Number) { start(routine_for(number, @known_words)) }
+pub fn start_number(number: Number) { start(routine_for(number, @book)) }
 
 // Goes back to the board as it was left.
 pub fn resume() {

@@ -7,8 +7,8 @@ pub fn word(text: Str) -> Word { Word.parse(text) else panic("{text} isn't a wor
 
 pub fn words(text: Str) -> List<Word> { text.words().list().map(part => word(part)) }
 
-pub fn routine_for(text: Str, known: [Word]) -> Routine {
-  Routine.set(word(text), known) else panic("{text} has no answer")
+pub fn routine_for(text: Str, book: [Word]) -> Routine {
+  Routine.set(word(text), book) else panic("{text} has no answer")
 }
 
 // STEP is ...-..--. and has five answers in these: EEL ME, I RAN, IRE ME, IRATE and STUN.

@@ -1,6 +1,6 @@
+import ./book { load_book }
 import ./helpers { board_count, numbered_board, routine_for, sketch_of, step_board, words }
 import ./playbill
-import ./vocabulary
 
 // Takes hints until there are no more, and returns the board after each.
 fn hints_from(sketch: Str, clued: Str = "STUN", found: List<Text> = []) -> List<Text> {
@@ -55,9 +55,9 @@ test "from any board, hints reach an answer without going round in circles" {
 }
 
 test "on every number, hints spell the clued answer, and go to a new one once that's found" {
-  known = vocabulary.load()
+  book = load_book()
   for number in playbill.numbers {
-    blank = Board(routine_for(number.word, known))
+    blank = Board(routine_for(number.word, book))
     expect after_every_hint(blank, number.answer, []).reading().text() == number.answer
     second = after_every_hint(blank, number.answer, [number.answer]).reading().text()
     expect (second == number.answer) == (blank.routine.answers.size == 1)
@@ -65,9 +65,9 @@ test "on every number, hints spell the clued answer, and go to a new one once th
 }
 
 test "on every number, hints leave an answer alone if all the others have been found" {
-  known = vocabulary.load()
+  book = load_book()
   for number in playbill.numbers {
-    var board = Board(routine_for(number.word, known))
+    var board = Board(routine_for(number.word, book))
     answers = copy board.routine.answers
     for answer in answers.first_items(30) {
       board.clear()
@@ -80,7 +80,7 @@ test "on every number, hints leave an answer alone if all the others have been f
 
 // Only I I AT has a word break after step 2.
 test "with a limit of two words, hints take away a break that only three words have" {
-  var board = Board(routine_for("hat", vocabulary.load()))
+  var board = Board(routine_for("hat", load_book()))
   for word in words("i i at") { board.place_word(word) }
   expect not has_hint(board, "SEAT", []) and has_hint(board, "SEAT", [], limit: :two_words)
   expect after_every_hint(board, "SEAT", [], limit: :two_words).reading().text() == "SEAT"

@@ -7,26 +7,26 @@ pub spec fn steps_of(phrase: [Word]) -> [Step] { phrase.flat_map(word => word.st
 
 // Whether the phrase is short enough, uses only these words, and is danced with exactly these
 // steps.
-pub spec fn is_reading(phrase: [Word], steps: [Step], vocabulary: [Word], max_words: Int) -> Bool {
+pub spec fn is_reading(phrase: [Word], steps: [Step], book: [Word], max_words: Int) -> Bool {
   phrase.size <= max_words
-    and (every word in phrase { vocabulary.has(word) })
+    and (every word in phrase { book.has(word) })
     and steps_of(phrase) == steps
 }
 
-pub fn readings(steps: [Step], vocabulary: [Word], max_words: Size) -> List<Phrase> {
-  claim every phrase in result { is_reading(phrase, steps, vocabulary, max_words) }
+pub fn readings(steps: [Step], book: [Word], max_words: Size) -> List<Phrase> {
+  claim every phrase in result { is_reading(phrase, steps, book, max_words) }
   claim every phrase: Phrase {
-    if is_reading(phrase, steps, vocabulary, max_words) { result.has(phrase) }
+    if is_reading(phrase, steps, book, max_words) { result.has(phrase) }
   }
 
   if steps.is_empty() { return [[]] }
   if max_words == 0 { return [] }
 
   var found = List<Phrase>()
-  for at, first in vocabulary {
+  for at, first in book {
     // Every reading that begins with an earlier word has been found.
     invariant every phrase: Phrase {
-      if is_reading(phrase, steps, vocabulary, max_words) and vocabulary[..at].has(phrase[0]) {
+      if is_reading(phrase, steps, book, max_words) and book[..at].has(phrase[0]) {
         found.has(phrase)
       }
     }
@@ -36,12 +36,12 @@ pub fn readings(steps: [Step], vocabulary: [Word], max_words: Size) -> List<Phra
     }
 
     if not steps.starts_with(first.steps) { continue }
-    endings = readings(steps[first.steps.size..], vocabulary, max_words - 1)
+    endings = readings(steps[first.steps.size..], book, max_words - 1)
 
     // A reading that begins with this word goes on with one of these endings.
     prove every phrase: Phrase {
-      if is_reading(phrase, steps, vocabulary, max_words) and phrase[0] == first {
-        is_reading(phrase[1..], steps[first.steps.size..], vocabulary, max_words - 1)
+      if is_reading(phrase, steps, book, max_words) and phrase[0] == first {
+        is_reading(phrase[1..], steps[first.steps.size..], book, max_words - 1)
           and endings.has(phrase[1..])
           and phrase == [first] + phrase[1..]
       }

@@ -1,8 +1,8 @@
 import ./helpers { word, words }
 
 fn readings_of(text: Str, max_words: Size) -> List<Text> {
-  vocabulary = words("a at i ire me net ran stay stem step stun tea")
-  readings(word(text).steps, vocabulary, max_words).map(phrase => text_of(phrase))
+  book = words("a at i ire me net ran stay stem step stun tea")
+  readings(word(text).steps, book, max_words).map(phrase => text_of(phrase))
 }
 
 test "a rhythm is read as single words, and then as phrases" {

@@ -1,12 +1,12 @@
+import ./book { load_book }
 import ./helpers { word }
 import ./phrases
 import ./routine { Routine }
-import ./vocabulary
 
 test "every number can be set, and its clue is to one of its answers" {
-  known = vocabulary.load()
+  book = load_book()
   for number in numbers {
-    routine = Routine.set(word(number.word), known) else panic("{number.word} has no answer")
+    routine = Routine.set(word(number.word), book) else panic("{number.word} has no answer")
     expect routine.answers.any(answer => phrases.text_of(answer) == number.answer)
     expect find(number.word) == number
   }

@@ -7,7 +7,7 @@ import ./playbill { Number }
 import ./routine { Limit, is_answer }
 
 // Each routine's word leads to its answers, in the order in which they were found. This is what's
-// saved, so it may have been written by hand, or with another vocabulary.
+// saved, so it may have been written by hand, or with another word book.
 pub data Progress { found: Map<Text, List<Text>> = Map() }
 Progress is Json
 
@@ -22,10 +22,10 @@ spec fn is_listed(found: Map<Text, List<Text>>, word: Str, answer: Str) -> Bool 
 }
 
 // Whether these are the texts of a word, and of an answer to it.
-spec fn is_genuine(word: Str, answer: Str, vocabulary: [Word]) -> Bool {
+spec fn is_genuine(word: Str, answer: Str, book: [Word]) -> Bool {
   any lead: Word {
     lead.letters.map(capital) == word.bytes and any phrase: Phrase {
-      written(phrase) == answer.bytes and is_answer(phrase, lead, vocabulary)
+      written(phrase) == answer.bytes and is_answer(phrase, lead, book)
     }
   }
 }
@@ -48,44 +48,44 @@ pub fn Progress.record(edit self, word: Str, answer: Str) {
   if not answers.has(answer) { answers.push(answer) }
 }
 
-// What's left out stays saved, in case a later vocabulary has its words.
-pub fn Progress.credits(self, vocabulary: [Word]) -> Credits {
+// What's left out stays saved, in case a later word book has its words.
+pub fn Progress.credits(self, book: [Word]) -> Credits {
   claim every word: Text {
     every answer: Text {
       is_listed(result.found, word, answer)
-        == (is_listed(@found, word, answer) and is_genuine(word, answer, vocabulary))
+        == (is_listed(@found, word, answer) and is_genuine(word, answer, book))
     }
   }
 
   var found = Map<Text, List<Text>>()
   for word, saved in @found {
-    answers = real_answers(word, saved, vocabulary)
+    answers = real_answers(word, saved, book)
     if not answers.is_empty() { found[word] = answers }
   }
 
   Credits { found }
 }
 
-fn real_answers(word: Str, saved: [Text], vocabulary: [Word]) -> List<Text> {
+fn real_answers(word: Str, saved: [Text], book: [Word]) -> List<Text> {
   claim has_no_repeats(result)
   claim every text: Text {
-    result.has(text) == (saved.has(text) and is_genuine(word, text, vocabulary))
+    result.has(text) == (saved.has(text) and is_genuine(word, text, book))
   }
 
   var answers = List<Text>()
   for text in saved {
-    if not answers.has(text) and is_real(word, text, vocabulary) { answers.push(text) }
+    if not answers.has(text) and is_real(word, text, book) { answers.push(text) }
   }
 
   answers
 }
 
-fn is_real(word: Str, answer: Str, vocabulary: [Word]) -> Bool {
-  claim result == is_genuine(word, answer, vocabulary)
+fn is_real(word: Str, answer: Str, book: [Word]) -> Bool {
+  claim result == is_genuine(word, answer, book)
 
   lead = Word.parse(word) else return false
   phrase = phrases.parse(answer) else return false
-  lead.text() == word and routine.accepts(phrase, lead, vocabulary)
+  lead.text() == word and routine.accepts(phrase, lead, book)
 }
 
 pub fn Credits.is_empty(self) -> Bool { @found.is_empty() }

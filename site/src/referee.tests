@@ -1,10 +1,10 @@
 // A slow referee, written from the ticket alone. It works on text, and shares no rule.
 import ./board { Board }
+import ./book { load_book }
 import ./contest { Contest }
 import ./helpers { word }
 import ./morse { Letter }
 import ./trading
-import ./vocabulary
 
 const chart: Str = """
   .- -... -.-. -.. . ..-. --. .... .. .--- -.- .-.. -- -. --- .--. --.- .-. ... - ..- ...- .-- -..-
@@ -29,8 +29,8 @@ data Referee { by_steps: Map<Text, List<Text>>, played: List<Text> = [] }
 
 fn new_referee() -> Referee {
   var by_steps = Map<Text, List<Text>>()
-  for known in vocabulary.load() {
-    by_steps.get_or_insert(steps(known.text()), []).push(known.text())
+  for entry in load_book() {
+    by_steps.get_or_insert(steps(entry.text()), []).push(entry.text())
   }
 
   Referee { by_steps }
@@ -62,12 +62,12 @@ data Turn { lead: u16, answer: u8, suggest_from: Letter? }
 
 test "a dance-off goes as the referee says" (first: Turn, second: Turn, third: Turn) {
   set_time_limit(120s)
-  book = vocabulary.load()
+  book = load_book()
   var referee = new_referee(), dance_off = Contest(Frozen.of(book)), player = 0, ruby = 0
   for turn in [first, second, third] {
     leads = referee.leads()
-    for known in book[turn.lead % 400..].chunks(400).map(chunk => chunk[0]) {
-      expect (trading.refusal(known, dance_off.played, book) is none) == leads.has(known.text())
+    for entry in book[turn.lead % 400..].chunks(400).map(chunk => chunk[0]) {
+      expect (trading.refusal(entry, dance_off.played, book) is none) == leads.has(entry.text())
     }
 
     var lead = leads[turn.lead % leads.size]
@@ -102,7 +102,7 @@ test "a dance-off goes as the referee says" (first: Turn, second: Turn, third: T
 // Ruby's leads after these have ties among their answers, or a rhythm with played words in it.
 test "from any letter breaks, hints end at the answer that the referee would choose" {
   set_time_limit(120s)
-  var referee = new_referee(), dance_off = Contest(Frozen.of(vocabulary.load()))
+  var referee = new_referee(), dance_off = Contest(Frozen.of(load_book()))
   expect dance_off.lead(word(each("see", "tap", "bland", "oath"))) and dance_off.go_on()
   referee.played = dance_off.played.map(played => played.text())
   lead = referee.played[2]

@@ -10,7 +10,7 @@ pub live current = tapping(:lead)
 // This is none unless the word has another reading.
 pub live proposal = routine_for(@current.word)
 
-fn routine_for(tapped: Word?) -> Routine? { Routine.set(try tapped, game.known_words) }
+fn routine_for(tapped: Word?) -> Routine? { Routine.set(try tapped, game.book) }
 
 pub fn begin() {
   game.visit(:rehearsal)

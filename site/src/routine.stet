@@ -26,23 +26,21 @@ pub type Routine { pub readonly word: Word, pub readonly answers: List<Phrase> }
   claim every answer in @answers { answer.size <= 3 }
 
 // Spaces alone don't make an answer, so AT ONE isn't one for ATONE.
-pub spec fn is_answer(phrase: [Word], word: Word, vocabulary: [Word]) -> Bool {
-  is_reading(phrase, word.steps, vocabulary, 3) and letters_of(phrase) != word.letters
+pub spec fn is_answer(phrase: [Word], word: Word, book: [Word]) -> Bool {
+  is_reading(phrase, word.steps, book, 3) and letters_of(phrase) != word.letters
 }
 
-pub fn Routine.set(word: Word, vocabulary: [Word]) -> Routine? {
+pub fn Routine.set(word: Word, book: [Word]) -> Routine? {
   claim if result is some(routine) {
-    routine.word == word and every answer in routine.answers { is_answer(answer, word, vocabulary) }
+    routine.word == word and every answer in routine.answers { is_answer(answer, word, book) }
   }
 
   // No answer is left out, and no word is refused if it has one.
   claim every phrase: Phrase {
-    if is_answer(phrase, word, vocabulary) {
-      result is some(routine) and routine.answers.has(phrase)
-    }
+    if is_answer(phrase, word, book) { result is some(routine) and routine.answers.has(phrase) }
   }
 
-  answers = phrases.readings(word.steps, vocabulary, max_words)
+  answers = phrases.readings(word.steps, book, max_words)
     .filter(phrase => letters_of(phrase) != word.letters)
   if answers.is_empty() { return none }
   Routine { word, answers }
@@ -60,11 +58,11 @@ pub fn Routine.answers_within(self, limit: Limit) -> List<Phrase> {
 }
 
 // Judges a single phrase, which is far quicker than searching for them all.
-pub fn accepts(phrase: [Word], word: Word, vocabulary: [Word]) -> Bool {
-  claim result == is_answer(phrase, word, vocabulary)
+pub fn accepts(phrase: [Word], word: Word, book: [Word]) -> Bool {
+  claim result == is_answer(phrase, word, book)
 
   phrase.size <= max_words
     and phrase.flat_map(part => part.steps) == word.steps
     and letters_of(phrase) != word.letters
-    and phrase.all(part => vocabulary.has(part))
+    and phrase.all(part => book.has(part))
 }

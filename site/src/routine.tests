@@ -1,17 +1,17 @@
+import ./book { load_book }
 import ./helpers { routine_for, word, words }
-import ./vocabulary
 
-fn answers_to(text: Str, known: [Word]) -> List<Text>? {
-  (try Routine.set(word(text), known)).answers.map(answer => phrases.text_of(answer))
+fn answers_to(text: Str, book: [Word]) -> List<Text>? {
+  (try Routine.set(word(text), book)).answers.map(answer => phrases.text_of(answer))
 }
 
 test "a word with no other reading isn't set" {
   expect answers_to("tea", words("tea")) is none
   expect answers_to("tea", []) is none
-  expect answers_to("zero", vocabulary.load()) is none
+  expect answers_to("zero", load_book()) is none
 }
 
-test "a routine needn't be in the vocabulary itself" {
+test "a routine needn't be in the word book itself" {
   expect answers_to("tea", words("net")) == ["NET"]
 }
 
@@ -25,17 +25,17 @@ test "an answer has at most three words" {
 }
 
 test "a misspelling isn't an answer" {
-  answers = answers_to("weird", vocabulary.load()) else panic("WEIRD has answers")
+  answers = answers_to("weird", load_book()) else panic("WEIRD has answers")
   expect answers.has("PIECE") and not answers.has("ABETED")
 }
 
-test "CAKE has these answers in the real vocabulary" {
-  expect answers_to("cake", vocabulary.load())
+test "CAKE has these answers in the real word book" {
+  expect answers_to("cake", load_book())
     == ["KIT TEN", "KITTEN", "TEN A TEN", "TEN ANTE", "TENET TEN"]
 }
 
 test "a limit of two words leaves out the answers that have three, which may be all of them" {
-  cake = routine_for("cake", vocabulary.load())
+  cake = routine_for("cake", load_book())
   expect cake.answers_within(:two_words).map(answer => phrases.text_of(answer))
     == ["KIT TEN", "KITTEN", "TEN ANTE", "TENET TEN"]
   expect cake.answers_within(:three_words) == cake.answers

@@ -1,5 +1,5 @@
+import ./book { load_book }
 import ./helpers { words }
-import ./vocabulary
 
 const whole_game = "TAP KEG GEM MEAT TWEET TAX YAK TEMPT TEA NET TENANT KEPT"
 
@@ -8,7 +8,7 @@ fn notes(played: Str, is_settled: Bool, hints: Size = 0) -> Notes {
 }
 
 test "a dance-off reads back as it was, at every stage" {
-  book = Frozen.of(vocabulary.load())
+  book = Frozen.of(load_book())
   var dance_off = Contest(book)
   expect blank_notes.resume(book) == dance_off and dance_off.suggest([]) is not none
   for move in words("tap meat tweet tempt tea kept") {
@@ -22,7 +22,7 @@ test "a dance-off reads back as it was, at every stage" {
 }
 
 test "notes that break a rule aren't taken up" {
-  book = Frozen.of(vocabulary.load())
+  book = Frozen.of(load_book())
   expect notes("TAP KEG GEM", false, hints: 2).resume(book)?.ruby_total() == 4
   for (fault, broken) in [
     ("not a word", notes("TAP K3G", true)),

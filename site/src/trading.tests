@@ -1,5 +1,5 @@
+import ./book { load_book }
 import ./helpers { word, words }
-import ./vocabulary
 
 fn scored_answers(lead: Str, played: Str, book: [Word]) -> List<Text> {
   answers(word(lead), words(played), book)
@@ -17,7 +17,7 @@ test "an answer scores for each gap where just one word has a break" {
 }
 
 test "Ruby ranks answers by their points, and then alphabetically" {
-  book = vocabulary.load()
+  book = load_book()
   for order in [book, book.reversed()] {
     expect scored_answers("tweet", "", order) == ["TAX 4", "YEA 2", "TWIT 1"]
     expect scored_answers("tweet", "tax", order) == ["YEA 2", "TWIT 1"]
@@ -26,7 +26,7 @@ test "Ruby ranks answers by their points, and then alphabetically" {
 }
 
 test "a lead is refused for the first reason that applies" {
-  (played, book) = (words("tap keg gem meat"), vocabulary.load())
+  (played, book) = (words("tap keg gem meat"), load_book())
   for text in ["hat", "hq", "gem", "zero"] {
     expect refusal(word(text), played, book) == :wrong_letter(:t)
   }
@@ -48,11 +48,11 @@ test "any letter will do in round 1, and once no lead with the last letter is le
   expect needed_letter([], book) is none
   expect needed_letter(words("see eh"), book) == :h
   expect needed_letter(words("tea net"), book) is none
-  expect needed_letter(words("tweet tax"), vocabulary.load()) is none
+  expect needed_letter(words("tweet tax"), load_book()) is none
 }
 
 test "the first lead that meets a wish is picked, or else the first of all" {
-  book = vocabulary.load()
+  book = load_book()
   for order in [book, words("yak tempt tea net tenant kept gem meat each eats").reversed()] {
     expect lead_for(:at_or_after([:g, :e, :k]), "tap keg", order) == "GEM"
     expect lead_for(:at_or_after([:g, :e, :m]), "tap keg", order) == "GEM"
