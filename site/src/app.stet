@@ -44,8 +44,8 @@ view Page() {
 fn press_key(event: KeyEvent) {
   if event.in_text_field or keyboard.is_shortcut(event) { return }
   match game.screen {
-    :routine => attempt_view.press_key(game.current, event)
-    :rehearsal => tapping_view.press_key(rehearsal.current, event)
+    :routine => attempt_view.press_key(game.attempt, event)
+    :rehearsal => tapping_view.press_key(rehearsal.tapping, event)
     :dance_off => dance_off_view.press_key(event)
     :lobby | :curtain_call => {}
   }

@@ -7,27 +7,27 @@ import ./steps_view { Steps }
 
 const most_shown = 60
 
-pub view Book(current: attempt, how_many: Str) {
+pub view Book(attempt: attempt, how_many: Str) {
   var search = ""
   var only_fitting = false
 
   live prefix = if @search.is_blank() {
-    current.board.word_so_far()
+    attempt.board.word_so_far()
   } else {
     @search.trim().upper_ascii()
   }
 
   live matches = book.starting_with(game.book, @prefix)
-    .filter(word => not @only_fitting or current.board.fits_word(word))
+    .filter(word => not @only_fitting or attempt.board.fits_word(word))
 
   task forget_search {
-    restart on current.word
+    restart on attempt.word
 
     @search = ""
   }
 
   fn place(word: Word) {
-    current.place_word(word)
+    attempt.place_word(word)
     @search = ""
   }
 

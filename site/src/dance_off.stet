@@ -17,20 +17,20 @@ import ./trading
 // wouldn't replace a text that can't be read.
 live saved = storage.slot<Notes?>("dance-off", none, on.outside_change: follow_other_tab())
 live resumed = (@saved.value else blank_notes).resume(game.book)
-pub live current = @resumed else Contest(game.book)
+pub live contest = @resumed else Contest(game.book)
 pub live was_dropped = @saved.is_unreadable or @resumed is none
 
 // This has a slot of its own, so that it isn't dropped along with a dance-off.
 live saved_record = storage.slot("dance-off-record", Record {})
 pub live record = @saved_record.value
 
-pub live outcome = @current.outcome()
-pub live stage = @current.stage()
-pub live latest = @current.pairs().last()
+pub live outcome = @contest.outcome()
+pub live stage = @contest.stage()
+pub live latest = @contest.pairs().last()
 
 pub live lead = tapping(:partner)
-pub live needed_letter = trading.needed_letter(@current.played, game.book)
-pub live refusal = trading.refusal(try @lead.word, @current.played, game.book)
+pub live needed_letter = trading.needed_letter(@contest.played, game.book)
+pub live refusal = trading.refusal(try @lead.word, @contest.played, game.book)
 pub live can_lead = @lead.word is not none and @refusal is none
 
 // The player's answer to Ruby's lead. It has no board until she has led.
@@ -51,7 +51,7 @@ fn follow_other_tab() {
 
 // Ruby may have led in another tab, or before a reload. Breaks that are for her lead are kept.
 fn catch_up() {
-  routine = @current.routine() else return
+  routine = @contest.routine() else return
   if not @answer.is_on(routine) { @answer.take_up(Board(routine)) }
 }
 
@@ -78,7 +78,7 @@ fn save(next: Contest) -> Bool {
 }
 
 pub fn suggest() {
-  var next = copy @current
+  var next = copy @contest
   word = next.suggest(@lead.draft.letters) else return
   if not save(next) { return }
   @lead.fill(word)
@@ -88,7 +88,7 @@ pub fn suggest() {
 }
 
 pub fn play_lead() {
-  var next = copy @current
+  var next = copy @contest
   if not next.lead(@lead.word else return) or not save(next) { return }
   @lead.clear()
   (ruby, player) = readings() else return
@@ -101,14 +101,14 @@ pub fn play_lead() {
 }
 
 pub fn take_hint() {
-  var next = copy @current, hinted = copy @answer.board
+  var next = copy @contest, hinted = copy @answer.board
   taken = next.take_hint(edit hinted) else return
   if save(next) { @answer.follow_hint(hinted, taken) }
 }
 
 pub fn put_in_lights() {
   :answer([word]) = @answer.verdict else return
-  var next = copy @current
+  var next = copy @contest
   if not next.answer(word) or not save(next) { return }
 
   // Only one tab can save the last answer, so only one counts it.
@@ -119,7 +119,7 @@ pub fn put_in_lights() {
 
 // The next round has a new board if Ruby leads it, and otherwise none.
 pub fn go_on() {
-  var next = copy @current
+  var next = copy @contest
   if not next.go_on() or not save(next) { return }
   @answer.take_up(next.routine().map(routine => Board(routine)))
   begin_stage()

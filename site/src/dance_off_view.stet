@@ -47,7 +47,7 @@ view Round(heading: Str, children: view()) {
 
 view Leading() {
   <Round heading={wording.lead_heading(dance_off.latest?.answer, dance_off.needed_letter)}>
-    <Pads current={dance_off.lead} on.enter={dance_off.play_lead()}/>
+    <Pads tapping={dance_off.lead} on.enter={dance_off.play_lead()}/>
     <p class="verdict" class.is-answer={dance_off.can_lead} role="status">
       {wording.lead_line(dance_off.lead.word, dance_off.refusal)}
     </p>
@@ -55,7 +55,7 @@ view Leading() {
       <button disabled={dance_off.can_lead} on.click={dance_off.suggest()}>
         <Icon name={icons.lightbulb}/>"Suggest"
       </button>
-      <TakeBack current={dance_off.lead}/>
+      <TakeBack tapping={dance_off.lead}/>
       <div class="onward">
         <button class="primary" disabled={not dance_off.can_lead} on.click={dance_off.play_lead()}>
           <Icon name={icons.footprints}/>"Play my lead"
@@ -63,22 +63,22 @@ view Leading() {
       </div>
     </div>
   </Round>
-  <Alphabet current={dance_off.lead}/>
+  <Alphabet tapping={dance_off.lead}/>
 }
 
 view Answering() {
   <Round heading="Ruby leads {dance_off.answer.word.text()}. Answer with one word.">
     <Floor
-      current={dance_off.answer}
+      attempt={dance_off.answer}
       verdict={wording.reply_line(
         dance_off.answer.verdict,
         dance_off.answer.reading.text(),
-        dance_off.current.played,
+        dance_off.contest.played,
       )}
       on.enter={dance_off.put_in_lights()}
     />
     <Controls
-      current={dance_off.answer}
+      attempt={dance_off.answer}
       has_hint={not dance_off.answer.is_answer}
       on.hint={dance_off.take_hint()}
     >
@@ -91,7 +91,7 @@ view Answering() {
       </button>
     </Controls>
   </Round>
-  <Aids current={dance_off.answer} how_many="just one"/>
+  <Aids attempt={dance_off.answer} how_many="just one"/>
 }
 
 view Settled(pair: Pair) {
@@ -139,7 +139,7 @@ view Settled(pair: Pair) {
 
 view Result(outcome: Outcome) {
   <p class="result {outcome.name}" role="status">
-    {wording.result_line(outcome, dance_off.current.player_total(), dance_off.current.ruby_total())}
+    {wording.result_line(outcome, dance_off.contest.player_total(), dance_off.contest.ruby_total())}
   </p>
 }
 

@@ -1,7 +1,7 @@
 // The screen that's showing, and the show's routine that's being played.
 import storage
 
-import ./attempt { attempt }
+import ./attempt
 import ./board { Board }
 import ./book { load_book }
 import ./hints
@@ -26,24 +26,24 @@ live limiting = storage.slot("two-words-at-most", false, on.outside_change: foll
 pub live limit: Limit = if @limiting.value { :two_words } else { :three_words }
 
 var opening = first_routine(@credits, @book)
-pub live current = attempt(@opening, @book, limit: @limit)
+pub live attempt = attempt.attempt(@opening, @book, limit: @limit)
 
 // The boards that the player has walked away from, each under its routine's word.
 var set_aside = Map<Text, Board>()
 
-pub live word = @current.word
+pub live word = @attempt.word
 pub live number = playbill.find(@word.text())
 pub live clued = @number?.answer
 pub live found = @credits.answers_within(@word.text(), @limit)
-pub live answer_count = @current.board.routine.answers_within(@limit).size
-pub live has_hint = hints.has_hint(@current.board, @clued else "", @found, limit: @limit)
+pub live answer_count = @attempt.board.routine.answers_within(@limit).size
+pub live has_hint = hints.has_hint(@attempt.board, @clued else "", @found, limit: @limit)
 
 // Only an answer is ever in lights.
-tested claim if @current.is_in_lights { @current.is_answer }
+tested claim if @attempt.is_in_lights { @attempt.is_answer }
 
 // While the switch is on, the marquee never has three words in lights.
-tested claim if @limiting.value and @current.is_in_lights {
-  @current.reading.text().words().list().size <= 2
+tested claim if @limiting.value and @attempt.is_in_lights {
+  @attempt.reading.text().words().list().size <= 2
 }
 
 fn first_routine(so_far: Credits, book: [Word]) -> Routine {
@@ -61,8 +61,8 @@ fn routine_for(number: Number, book: [Word]) -> Routine {
 
 // A routine is taken up where it was left, unless its answer was in lights, and so is saved.
 pub fn start(routine: Routine) {
-  if not @current.is_in_lights { @set_aside[@word.text()] = @current.board }
-  @current.take_up(@set_aside.swap_remove(routine.word.text()) else Board(routine))
+  if not @attempt.is_in_lights { @set_aside[@word.text()] = @attempt.board }
+  @attempt.take_up(@set_aside.swap_remove(routine.word.text()) else Board(routine))
   if @number is none { links.link_to(@word) } else { links.unlink() }
   resume()
 }
@@ -72,7 +72,7 @@ pub fn start_number(number: Number) { start(routine_for(number, @book)) }
 // Goes back to the board as it was left.
 pub fn resume() {
   @screen = :routine
-  @current.dance_lead()
+  @attempt.dance_lead()
   keyboard.focus_target()
 }
 
@@ -97,24 +97,24 @@ pub fn limit_to_two_words(is_on: Bool) {
 
 // Another tab may turn the switch while this one is dancing something else, which goes on.
 fn follow_limit() {
-  @current.follow_limit()
+  @attempt.follow_limit()
   is_dancing_board = @screen == :routine and show.performed_by(:partner) is not none
-  if is_dancing_board and @current.is_over_the_limit { show.stop() }
+  if is_dancing_board and @attempt.is_over_the_limit { show.stop() }
 }
 
 pub fn take_hint() {
-  var hinted = copy @current.board
+  var hinted = copy @attempt.board
   taken = hints.take_hint(edit hinted, @clued else "", @found, limit: @limit) else return
-  @current.follow_hint(hinted, taken)
+  @attempt.follow_hint(hinted, taken)
 }
 
 pub fn put_in_lights() {
-  if not @current.is_answer { return }
-  (lead, answer) = (@word.text(), @current.reading.text())
+  if not @attempt.is_answer { return }
+  (lead, answer) = (@word.text(), @attempt.reading.text())
   @saved.change(it => it.record(lead, answer))
-  @current.put_in_lights()
+  @attempt.put_in_lights()
 }
 
 pub fn go_on() {
-  if @current.is_in_lights { start_next() } else { put_in_lights() }
+  if @attempt.is_in_lights { start_next() } else { put_in_lights() }
 }

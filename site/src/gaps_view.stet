@@ -9,7 +9,7 @@ import ./wording
 // A break that's being dragged has come from one gap, and is now at another.
 data Drag { pointer: Int, from: Int, at: Int }
 
-pub view Gaps(current: attempt, on.enter) {
+pub view Gaps(attempt: attempt, on.enter) {
   var drag: Drag? = none
   var was_dragged = false
 
@@ -22,7 +22,7 @@ pub view Gaps(current: attempt, on.enter) {
 
     // A finger's drag ends in no mouseup, so the page wouldn't take it for a click.
     keyboard.focus_target_in_place()
-    if current.board.pauses[gap] != :no_break {
+    if attempt.board.pauses[gap] != :no_break {
       @drag = Drag { pointer: event.id, from: gap, at: gap }
     }
   }
@@ -33,45 +33,45 @@ pub view Gaps(current: attempt, on.enter) {
     offset = (event.x / event.width).floor().to_int() else return
     if event.id != held.pointer or held.from + offset == held.at { return }
     @was_dragged = true
-    @drag = Drag { ..held, at: current.slide(held.at, held.from + offset) }
+    @drag = Drag { ..held, at: attempt.slide(held.at, held.from + offset) }
   }
 
   fn put_back() {
-    if @drag is some(held) { _ = current.slide(held.at, held.from) }
+    if @drag is some(held) { _ = attempt.slide(held.at, held.from) }
     @drag = none
   }
 
   // A drag ends in a click, which mustn't change the gap that it began in. A key's click has no
   // count.
   fn click(gap: Int, event: PointerEvent) {
-    if not @was_dragged or event.click_count == 0 { current.cycle(gap) }
+    if not @was_dragged or event.click_count == 0 { attempt.cycle(gap) }
   }
 
   fn move_among_gaps(event: KeyEvent) {
     if keyboard.is_shortcut(event) { return }
     move = list_keys.move_for(event.key, :row) else return
-    next = list_keys.item_after(move, @tab_stop, current.board.gap_count(), :stop, _ => true)
+    next = list_keys.item_after(move, @tab_stop, attempt.board.gap_count(), :stop, _ => true)
     Window.focus("gap-{next else @tab_stop}")
     event.prevent_default()
   }
 
   <Rhythm
-    lead={current.lead_reading}
-    partner={current.reading}
+    lead={attempt.lead_reading}
+    partner={attempt.reading}
     id={keyboard.target_id}
     aria-label="The routine"
     tabindex="-1"
     on.keydown={
-      keyboard.press_on_steps(event, () => current.end_word(), () => on.enter())
+      keyboard.press_on_steps(event, () => attempt.end_word(), () => on.enter())
       move_among_gaps(event)
     }
   >
-    for gap in 0..current.board.gap_count() {
-      pause = current.board.pauses[gap]
+    for gap in 0..attempt.board.gap_count() {
+      pause = attempt.board.pauses[gap]
       <button
         id="gap-{gap}"
         class="gap plain"
-        class.hinted={current.hint?.gap == gap}
+        class.hinted={attempt.hint?.gap == gap}
         data-pause={pause.name}
         style.grid-column-start={2 * gap + 2}
         aria-label="After step {gap + 1}: {wording.pause_name(pause)}"

@@ -249,13 +249,13 @@ test "the switch works until a reload, even if it can't be saved" {
   expect tab.is_checked(switch) and not is_in_lights(tab) and found(tab) == ["Found 0 of 4"]
 }
 
-table Attempt | text: Str   | is_long: Bool {
-  kitten      | "KITTEN"    | false
-  kit_ten     | "KIT TEN"   | false
-  ten_a_ten   | "TEN A TEN" | true
+table Answer | text: Str   | is_long: Bool {
+  kitten     | "KITTEN"    | false
+  kit_ten    | "KIT TEN"   | false
+  ten_a_ten  | "TEN A TEN" | true
 }
 
-type Move = spell(Attempt) | light | turn | turn_in_other_tab | leave_and_return
+type Move = spell(Answer) | light | turn | turn_in_other_tab | leave_and_return
 
 const moves: List<Move> = [
   :spell(:kitten), :spell(:kit_ten), :spell(:ten_a_ten), :spell(:ten_a_ten), :light, :light, :light,
@@ -265,23 +265,23 @@ const moves: List<Move> = [
 test "through random moves on CAKE, the page agrees with a plain list of answers" {
   set_time_limit(120s)
   (tab, other) = (open_number("CAKE"), open_number("TEA"))
-  var is_on = false, is_lit = false, saved = List<Attempt>()
-  var spelled: Attempt? = none
+  var is_on = false, is_lit = false, saved = List<Answer>()
+  var spelled: Answer? = none
   var rng = random.new(each(1, 2, 3))
   for _ in 0..80 {
     move = moves[rng.below(moves.size)]
     breaks = breaks_shown(tab)
     match move {
-      :spell(attempt) => {
+      :spell(answer) => {
         if spelled is not none { tab.click("Clear") }
-        type_keys(tab, attempt.text.lower_ascii())
-        (spelled, is_lit) = (some(attempt), false)
+        type_keys(tab, answer.text.lower_ascii())
+        (spelled, is_lit) = (some(answer), false)
       }
       :light => if not is_lit {
         tab.press("enter")
-        if spelled is some(attempt) and not (is_on and attempt.is_long) {
+        if spelled is some(answer) and not (is_on and answer.is_long) {
           is_lit = true
-          if not saved.has(attempt) { saved.insert(0, attempt) }
+          if not saved.has(answer) { saved.insert(0, answer) }
         }
       }
       :turn | :turn_in_other_tab => {

@@ -64,7 +64,7 @@ pub view Lobby() {
 
 fn invitation() -> Text {
   if links.linked_word() == game.word { return "Answer {game.word.text()}" }
-  if game.credits.is_empty() and game.current.board.is_blank() {
+  if game.credits.is_empty() and game.attempt.board.is_blank() {
     "Start the show"
   } else {
     "On with the show"

@@ -12,17 +12,17 @@ import ./wording
 pub view Play() {
   <section class="play panel" aria-label="Your answer">
     <header><Heading/><Found/></header>
-    <Floor current={game.current} verdict={verdict_line()} on.enter={game.go_on()}/>
-    <Controls current={game.current} has_hint={game.has_hint} on.hint={game.take_hint()}>
+    <Floor attempt={game.attempt} verdict={verdict_line()} on.enter={game.go_on()}/>
+    <Controls attempt={game.attempt} has_hint={game.has_hint} on.hint={game.take_hint()}>
       <Onward/>
     </Controls>
   </section>
-  <Aids current={game.current} how_many={wording.how_many_words(game.limit)}/>
+  <Aids attempt={game.attempt} how_many={wording.how_many_words(game.limit)}/>
 }
 
 fn verdict_line() -> Text {
   if game.answer_count == 0 { return wording.no_short_answer_line(game.word) }
-  wording.verdict_line(game.current.verdict, game.clued, limit: game.limit)
+  wording.verdict_line(game.attempt.verdict, game.clued, limit: game.limit)
 }
 
 view Heading() {
@@ -78,17 +78,17 @@ view LimitSwitch() {
 }
 
 view Onward() {
-  if game.current.is_in_lights {
+  if game.attempt.is_in_lights {
     <button on.click={game.put_in_lights()}><Icon name={icons.repeat}/>"Encore"</button>
   }
 
   // The second half of a double click would skip the duet that the first half began.
   <button
     class="primary"
-    disabled={not game.current.is_answer}
+    disabled={not game.attempt.is_answer}
     on.click={if event.click_count < 2 { game.go_on() }}
   >
-    if game.current.is_in_lights {
+    if game.attempt.is_in_lights {
       "Next routine"<Icon name={icons.arrow_right}/>
     } else {
       <Icon name={icons.sparkles}/>"Put it in lights"

@@ -63,17 +63,17 @@ data Turn { lead: u16, answer: u8, suggest_from: Letter? }
 test "a dance-off goes as the referee says" (first: Turn, second: Turn, third: Turn) {
   set_time_limit(120s)
   book = load_book()
-  var referee = new_referee(), dance_off = Contest(Frozen.of(book)), player = 0, ruby = 0
+  var referee = new_referee(), contest = Contest(Frozen.of(book)), player = 0, ruby = 0
   for turn in [first, second, third] {
     leads = referee.leads()
     for entry in book[turn.lead % 400..].chunks(400).map(chunk => chunk[0]) {
-      expect (trading.refusal(entry, dance_off.played, book) is none) == leads.has(entry.text())
+      expect (trading.refusal(entry, contest.played, book) is none) == leads.has(entry.text())
     }
 
     var lead = leads[turn.lead % leads.size]
     if turn.suggest_from is some(letter) and not leads.has(letter.text()) {
       lead = leads.first_where(text => text.starts_with(letter.text())) else leads[0]
-      expect dance_off.suggest([letter]) == word(lead)
+      expect contest.suggest([letter]) == word(lead)
       ruby += 1
     }
 
@@ -89,25 +89,25 @@ test "a dance-off goes as the referee says" (first: Turn, second: Turn, third: T
     referee.played.extend([her_lead, answer])
     player += score(her_lead, answer)
 
-    expect dance_off.lead(word(lead)) and dance_off.go_on()
-    expect dance_off.answer(word(answer)) and dance_off.go_on()
-    expect dance_off.played.map(played => played.text()) == referee.played
-    expect (dance_off.player_total(), dance_off.ruby_total()) == (player, ruby)
+    expect contest.lead(word(lead)) and contest.go_on()
+    expect contest.answer(word(answer)) and contest.go_on()
+    expect contest.played.map(played => played.text()) == referee.played
+    expect (contest.player_total(), contest.ruby_total()) == (player, ruby)
   }
 
-  expect dance_off.outcome()
+  expect contest.outcome()
     == if player == ruby { :tie } else if player > ruby { :win } else { :loss }
 }
 
 // Ruby's leads after these have ties among their answers, or a rhythm with played words in it.
 test "from any letter breaks, hints end at the answer that the referee would choose" {
   set_time_limit(120s)
-  var referee = new_referee(), dance_off = Contest(Frozen.of(load_book()))
-  expect dance_off.lead(word(each("see", "tap", "bland", "oath"))) and dance_off.go_on()
-  referee.played = dance_off.played.map(played => played.text())
+  var referee = new_referee(), contest = Contest(Frozen.of(load_book()))
+  expect contest.lead(word(each("see", "tap", "bland", "oath"))) and contest.go_on()
+  referee.played = contest.played.map(played => played.text())
   lead = referee.played[2]
   answers = referee.answers(lead)
-  blank = Board(dance_off.routine() else panic("Ruby has led"))
+  blank = Board(contest.routine() else panic("Ruby has led"))
   for number in 0..2.pow(blank.gap_count()) {
     var board = copy blank, placed = List<Int>()
     for gap in 0..board.gap_count() {
@@ -121,10 +121,10 @@ test "from any letter breaks, hints end at the answer that the referee would cho
       answers.filter(answer => placed.count(gap => not breaks(answer).has(gap)) == lost.min())
     goal = best(lead, suited)
     while board.answer() is none {
-      hint = dance_off.take_hint(edit board) else panic("the board isn't an answer")
+      hint = contest.take_hint(edit board) else panic("the board isn't an answer")
       expect (hint.now != :no_break) == breaks(goal).has(hint.gap + 1)
     }
 
-    expect suited.has(board.reading().text()) and dance_off.take_hint(edit board) is none
+    expect suited.has(board.reading().text()) and contest.take_hint(edit board) is none
   }
 }

@@ -3,12 +3,12 @@ import ./game
 import ./keyboard
 import ./morse { Word }
 import ./routine { Routine }
-import ./tapping { tapping }
+import ./tapping
 
-pub live current = tapping(:lead)
+pub live tapping = tapping.tapping(:lead)
 
 // This is none unless the word has another reading.
-pub live proposal = routine_for(@current.word)
+pub live proposal = routine_for(@tapping.word)
 
 fn routine_for(tapped: Word?) -> Routine? { Routine.set(try tapped, game.book) }
 
@@ -19,5 +19,5 @@ pub fn begin() {
 
 pub fn set_routine() {
   game.start(@proposal else return)
-  @current.clear()
+  @tapping.clear()
 }

@@ -11,10 +11,10 @@ pub view Rehearsal() {
       <p class="eyebrow">"Your own word"</p>
       <h2>"Teach Ruby a word of up to {max_letters} letters. Try your name."</h2>
     </hgroup>
-    <Pads current={rehearsal.current} on.enter={rehearsal.set_routine()}/>
+    <Pads tapping={rehearsal.tapping} on.enter={rehearsal.set_routine()}/>
     <p class="verdict" role="status">{status_line()}</p>
     <div class="controls">
-      <TakeBack current={rehearsal.current}/>
+      <TakeBack tapping={rehearsal.tapping}/>
       <div class="onward">
         <button on.click={game.resume()}>"Back to the show"</button>
         <button
@@ -27,12 +27,12 @@ pub view Rehearsal() {
       </div>
     </div>
   </section>
-  <Alphabet current={rehearsal.current}/>
+  <Alphabet tapping={rehearsal.tapping}/>
 }
 
 fn status_line() -> Text {
   word =
-    rehearsal.current.word else return "Tap toes and heels, and end each letter before the next."
+    rehearsal.tapping.word else return "Tap toes and heels, and end each letter before the next."
   routine =
     rehearsal.proposal else return "{word.text()} has no other reading, so Ruby won’t dance it."
   line = "{word.text()} has {routine.answers.size.with_noun("other reading", "other readings")}."

@@ -22,11 +22,11 @@ fn row_for(pair: Pair) -> Row {
 }
 
 pub view Standing() {
-  <p class="eyebrow">"Round {dance_off.current.round()} of {round_count}"</p>
+  <p class="eyebrow">"Round {dance_off.contest.round()} of {round_count}"</p>
   <p class="totals">
-    <b class="partner">"You {dance_off.current.player_total()}"</b>
+    <b class="partner">"You {dance_off.contest.player_total()}"</b>
     " · "
-    <b class="lead">"Ruby {dance_off.current.ruby_total()}"</b>
+    <b class="lead">"Ruby {dance_off.contest.ruby_total()}"</b>
   </p>
 }
 
@@ -39,7 +39,7 @@ pub view Scorecard() {
   ]
 
   live table =
-    data_table.table(dance_off.current.pairs().map(row_for), row => "{row.round}", @columns)
+    data_table.table(dance_off.contest.pairs().map(row_for), row => "{row.round}", @columns)
 
   <section class="scorecard panel" aria-label="Scorecard">
     <header><h2 class="eyebrow">"Scorecard"</h2><Standing/></header>
@@ -63,10 +63,10 @@ pub view Scorecard() {
     }
     <p class="help">
       <span>
-        "Your help: {dance_off.current.hints.with_noun("hint", "hints")}, "
-        {dance_off.current.suggestions.with_noun("suggestion", "suggestions")}
+        "Your help: {dance_off.contest.hints.with_noun("hint", "hints")}, "
+        {dance_off.contest.suggestions.with_noun("suggestion", "suggestions")}
       </span>
-      <span class="lead">"Ruby {dance_off.current.help()}"</span>
+      <span class="lead">"Ruby {dance_off.contest.help()}"</span>
     </p>
     <p class="record">{wording.record_line(dance_off.record)}</p>
     <div class="controls">

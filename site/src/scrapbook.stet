@@ -11,12 +11,12 @@ Notes is Json
 
 pub const blank_notes = Notes { played: [], is_settled: false, hints: 0, suggestions: 0 }
 
-pub fn Notes.of(dance_off: Contest) -> Notes {
+pub fn Notes.of(contest: Contest) -> Notes {
   Notes {
-    played: dance_off.played.map(word => word.text()),
-    is_settled: dance_off.is_settled,
-    hints: dance_off.hints,
-    suggestions: dance_off.suggestions,
+    played: contest.played.map(word => word.text()),
+    is_settled: contest.is_settled,
+    hints: contest.hints,
+    suggestions: contest.suggestions,
   }
 }
 
@@ -42,8 +42,8 @@ spec fn are_texts_of(texts: [Text], words: [Word]) -> Bool {
 }
 
 // A dance-off that has been played by the rules is never dropped or changed.
-pub proof fn reads_back(dance_off: Contest) {
-  claim if Notes.of(dance_off).resume(dance_off.book) returns resumed { resumed == dance_off }
+pub proof fn reads_back(contest: Contest) {
+  claim if Notes.of(contest).resume(contest.book) returns resumed { resumed == contest }
 }
 
 pub data Record { wins: Size = 0, losses: Size = 0, ties: Size = 0 }

@@ -9,16 +9,16 @@ fn notes(played: Str, is_settled: Bool, hints: Size = 0) -> Notes {
 
 test "a dance-off reads back as it was, at every stage" {
   book = Frozen.of(load_book())
-  var dance_off = Contest(book)
-  expect blank_notes.resume(book) == dance_off and dance_off.suggest([]) is not none
+  var contest = Contest(book)
+  expect blank_notes.resume(book) == contest and contest.suggest([]) is not none
   for move in words("tap meat tweet tempt tea kept") {
-    expect dance_off.lead(move) or dance_off.answer(move)
-    expect Notes.of(dance_off).resume(book) == dance_off
-    expect dance_off.go_on()
-    expect Notes.of(dance_off).resume(book) == dance_off
+    expect contest.lead(move) or contest.answer(move)
+    expect Notes.of(contest).resume(book) == contest
+    expect contest.go_on()
+    expect Notes.of(contest).resume(book) == contest
   }
 
-  expect Notes.of(dance_off) == Notes { ..notes(whole_game, false), suggestions: 1 }
+  expect Notes.of(contest) == Notes { ..notes(whole_game, false), suggestions: 1 }
 }
 
 test "notes that break a rule aren't taken up" {

@@ -19,7 +19,11 @@ pub view Stage() {
   >
     <Layer><Street/></Layer>
     <Layer>
-      <Marquee top={line(:lead)} bottom={line(:partner)} is_celebrating={is_celebrating()}/>
+      <Marquee
+        top={signs_for(:lead)}
+        bottom={signs_for(:partner)}
+        is_celebrating={is_celebrating()}
+      />
     </Layer>
     <div class="rain far"></div>
     <Layer><Dancers/></Layer>
@@ -33,43 +37,43 @@ view Layer(children: view()) {
 }
 
 // While a dancer performs, each of their letters lights up as its last step lands.
-fn line(dancer: Dancer) -> List<Sign> {
-  reading = show.performed_by(dancer) else return line_at_rest(game.screen, dancer)
-  var line_so_far = List<Sign>()
+fn signs_for(dancer: Dancer) -> List<Sign> {
+  reading = show.performed_by(dancer) else return signs_at_rest(game.screen, dancer)
+  var so_far = List<Sign>()
   for group in reading.groups() {
     space = if group.ends_word and group.end() < reading.steps.size { " " } else { "" }
-    line_so_far.append(
+    so_far.append(
       signs(group.text() + space, if group.end() <= show.landed { :lit } else { :dark })
     )
   }
 
-  line_so_far
+  so_far
 }
 
-table line_at_rest(screen: Screen, dancer: Dancer) -> List<Sign> {
+table signs_at_rest(screen: Screen, dancer: Dancer) -> List<Sign> {
   :lobby        | :lead    => signs("SAME STEPS", :lit)
   :lobby        | :partner => signs("DIFFERENT WORD", :lit)
   :routine      | :lead    => signs(game.word.text(), :lit)
-  :routine      | :partner => own_line(game.current)
-  :rehearsal    | :lead    => signs(morse.spell(rehearsal.current.draft.letters), :lit)
+  :routine      | :partner => attempt_signs(game.attempt)
+  :rehearsal    | :lead    => signs(morse.spell(rehearsal.tapping.draft.letters), :lit)
   :rehearsal    | :partner => []
-  :dance_off    | _        => dance_off_line(dancer)
+  :dance_off    | _        => dance_off_signs(dancer)
   :curtain_call | :lead    => signs("THANK YOU", :lit)
   :curtain_call | :partner => signs("GOOD NIGHT", :lit)
 }
 
-fn dance_off_line(dancer: Dancer) -> List<Sign> {
+fn dance_off_signs(dancer: Dancer) -> List<Sign> {
   match (dance_off.stage, dancer) {
     (:leading, :lead) => signs("YOUR LEAD", :lit)
     (:leading, :partner) => signs(morse.spell(dance_off.lead.draft.letters), :dim)
     (:answering, :lead) => signs(dance_off.answer.word.text(), :lit)
-    (:answering, :partner) => own_line(dance_off.answer)
-    (:settled, _) => settled_line(dancer)
-    (:finished, _) => signs(finish_line(dance_off.outcome else return [], dancer), :lit)
+    (:answering, :partner) => attempt_signs(dance_off.answer)
+    (:settled, _) => settled_signs(dancer)
+    (:finished, _) => signs(finish_words(dance_off.outcome else return [], dancer), :lit)
   }
 }
 
-table finish_line(outcome: Outcome, dancer: Dancer) -> Str {
+table finish_words(outcome: Outcome, dancer: Dancer) -> Str {
   :win  | :lead    => "BRAVO"
   :win  | :partner => "YOU WIN"
   :loss | :lead    => "RUBY WINS"
@@ -78,7 +82,7 @@ table finish_line(outcome: Outcome, dancer: Dancer) -> Str {
   :tie  | :partner => "A TIE"
 }
 
-fn settled_line(dancer: Dancer) -> List<Sign> {
+fn settled_signs(dancer: Dancer) -> List<Sign> {
   pair = dance_off.latest else return []
   if dancer == :partner { return signs(pair.players_word().text(), :lit) }
 
@@ -86,9 +90,9 @@ fn settled_line(dancer: Dancer) -> List<Sign> {
   if show.performed_by(:partner) is none { signs(pair.rubys_word().text(), :lit) } else { [] }
 }
 
-fn own_line(current: attempt) -> List<Sign> {
-  if current.board.is_blank() and not current.is_answer { return [] }
-  signs(current.reading.text(), if current.is_in_lights { :lit } else { :dim })
+fn attempt_signs(attempt: attempt) -> List<Sign> {
+  if attempt.board.is_blank() and not attempt.is_answer { return [] }
+  signs(attempt.reading.text(), if attempt.is_in_lights { :lit } else { :dim })
 }
 
 fn signs(text: Str, glow: Glow) -> List<Sign> {
@@ -98,6 +102,6 @@ fn signs(text: Str, glow: Glow) -> List<Sign> {
 fn is_celebrating() -> Bool {
   show.playing?.kind == :duet
     or game.screen == :curtain_call
-    or (game.screen == :routine and game.current.is_in_lights)
+    or (game.screen == :routine and game.attempt.is_in_lights)
     or (game.screen == :dance_off and dance_off.stage is :settled | :finished)
 }

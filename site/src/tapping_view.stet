@@ -7,44 +7,44 @@ import ./morse { Letter, Step }
 import ./rhythm_view { Rhythm }
 import ./tapping { tapping }
 
-pub view Pads(current: tapping, on.enter) {
-  <div class="track for-{current.dancer.name}" class.open={current.draft.is_open}>
+pub view Pads(tapping: tapping, on.enter) {
+  <div class="track for-{tapping.dancer.name}" class.open={tapping.draft.is_open}>
     <Rhythm
-      lead={if current.dancer == :lead { current.reading } else { none }}
-      partner={if current.dancer == :partner { current.reading } else { none }}
+      lead={if tapping.dancer == :lead { tapping.reading } else { none }}
+      partner={if tapping.dancer == :partner { tapping.reading } else { none }}
       id={keyboard.target_id}
       aria-label="Your word"
       tabindex="-1"
-      on.keydown={keyboard.press_on_steps(event, () => current.pause(), () => on.enter())}
+      on.keydown={keyboard.press_on_steps(event, () => tapping.pause(), () => on.enter())}
     ></Rhythm>
   </div>
   <div class="pads">
-    <StepPad current={current} step={:dot} label="Toe"/>
-    <StepPad current={current} step={:dash} label="Heel"/>
-    <button disabled={not current.draft.is_open} on.click={current.pause()}>
+    <StepPad tapping={tapping} step={:dot} label="Toe"/>
+    <StepPad tapping={tapping} step={:dash} label="Heel"/>
+    <button disabled={not tapping.draft.is_open} on.click={tapping.pause()}>
       <Icon name={icons.pause}/>"End letter"
     </button>
   </div>
 }
 
-view StepPad(current: tapping, step: Step, label: Str) {
-  <button disabled={current.draft.letter_after(step) is none} on.click={current.tap(step)}>
+view StepPad(tapping: tapping, step: Step, label: Str) {
+  <button disabled={tapping.draft.letter_after(step) is none} on.click={tapping.tap(step)}>
     <i class="{step.name}"></i>{label}
   </button>
 }
 
-pub view TakeBack(current: tapping) {
-  <button disabled={current.word is none} on.click={current.erase()}>
+pub view TakeBack(tapping: tapping) {
+  <button disabled={tapping.word is none} on.click={tapping.erase()}>
     <Icon name={icons.delete}/>"Take back"
   </button>
 }
 
-pub view Alphabet(current: tapping) {
-  <aside class="aids panel for-{current.dancer.name}">
+pub view Alphabet(tapping: tapping) {
+  <aside class="aids panel for-{tapping.dancer.name}">
     <Chart
-      usable={if current.draft.is_full() { [] } else { Letter.all.list() }}
+      usable={if tapping.draft.is_full() { [] } else { Letter.all.list() }}
       caption="Or pick whole letters"
-      on.pick={current.add(value)}
+      on.pick={tapping.add(value)}
     />
     <p class="keys wide-only">
       "With a keyboard, "
@@ -57,12 +57,12 @@ pub view Alphabet(current: tapping) {
   </aside>
 }
 
-pub fn press_key(current: tapping, event: KeyEvent) {
+pub fn press_key(tapping: tapping, event: KeyEvent) {
   match event.key {
-    "." => current.tap(:dot)
-    "-" => current.tap(:dash)
-    "Backspace" => current.erase()
-    else => current.add(Letter.parse(event.key) else return)
+    "." => tapping.tap(:dot)
+    "-" => tapping.tap(:dash)
+    "Backspace" => tapping.erase()
+    else => tapping.add(Letter.parse(event.key) else return)
   }
 
   event.prevent_default()

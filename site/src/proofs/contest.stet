@@ -10,21 +10,21 @@ spec fn are_spares(spares: [Word], book: [Word]) -> Bool {
 
 // Whoever's turn it is has an allowed move, if the book has a pair of words for each of six runs of
 // steps. After a settled round, that's whoever leads next.
-pub proof fn there_is_always_a_move(dance_off: Contest, spares: [Word]) {
-  require spares.size == 6 and are_spares(spares, dance_off.book)
-  claim if dance_off.stage() == :answering {
-    any word in dance_off.book { dance_off.allows_answer(word) }
+pub proof fn there_is_always_a_move(contest: Contest, spares: [Word]) {
+  require spares.size == 6 and are_spares(spares, contest.book)
+  claim if contest.stage() == :answering {
+    any word in contest.book { contest.allows_answer(word) }
   } else {
-    dance_off.played.size == 12
-      or any word in dance_off.book { may_lead(word, dance_off.played, dance_off.book) }
+    contest.played.size == 12
+      or any word in contest.book { may_lead(word, contest.played, contest.book) }
   }
 
-  played = dance_off.played
+  played = contest.played
   if played.size % 2 == 0 and played.size < 12 {
-    a_round_spends_one(spares, played, dance_off.book)
+    a_round_spends_one(spares, played, contest.book)
 
     // Fewer than six rounds have been played, so some spare's words are all still there.
-    prove any spare in spares { trading.is_fresh(spare, played, dance_off.book) }
+    prove any spare in spares { trading.is_fresh(spare, played, contest.book) }
   }
 }
 
@@ -66,27 +66,27 @@ proof fn a_round_spends_one(spares: [Word], played: [Word], book: [Word]) {
 // On a dance-off's board, `hints.after_every_hint` ends at a word that can be played, and keeps the
 // breaks whenever such a word has them. The page never calls that. A hint that the player pays for
 // comes from `Contest.take_hint`, and that those reach an answer is only tested, in referee.tests.
-pub proof fn hints_lead_to_an_allowed_word(dance_off: Contest, board: Board) {
-  require dance_off.routine() == some(board.routine)
+pub proof fn hints_lead_to_an_allowed_word(contest: Contest, board: Board) {
+  require contest.routine() == some(board.routine)
   claim if hints.after_every_hint(board, "", []) returns end {
-    (any word in dance_off.book {
-      dance_off.allows_answer(word) and end.pauses == word_pauses(word)
-    }) and if dance_off.can_finish(board.pauses) { hints.keeps(end.pauses, board.pauses) }
+    (any word in contest.book {
+      contest.allows_answer(word) and end.pauses == word_pauses(word)
+    }) and if contest.can_finish(board.pauses) { hints.keeps(end.pauses, board.pauses) }
   }
 
-  answers_are_allowed_words(dance_off, board.routine)
+  answers_are_allowed_words(contest, board.routine)
 }
 
-proof fn answers_are_allowed_words(dance_off: Contest, routine: Routine) {
-  require dance_off.routine() == some(routine)
+proof fn answers_are_allowed_words(contest: Contest, routine: Routine) {
+  require contest.routine() == some(routine)
   claim every phrase in routine.answers {
     phrase.size == 1
-      and dance_off.allows_answer(phrase[0])
+      and contest.allows_answer(phrase[0])
       and breaks_of(phrase) == word_pauses(phrase[0])
   }
 
-  claim every word in dance_off.book {
-    if dance_off.allows_answer(word) {
+  claim every word in contest.book {
+    if contest.allows_answer(word) {
       routine.answers.has([word]) and breaks_of([word]) == word_pauses(word)
     }
   }
