@@ -9,8 +9,8 @@
   --faint: #9690bd;
   --cream: #fff4dc;
   --gold: #f5c15a;
-  --lead: #ff8fa3;
-  --partner: #6fe8dc;
+  --ruby: #ff8fa3;
+  --player: #6fe8dc;
   --radius: 8px;
   --font-heading: "Iowan Old Style", "Palatino Linotype", Palatino, Georgia, "Liberation Serif", serif;
 }
@@ -65,7 +65,7 @@ body, .theater { background: var(--night); color: var(--cream); }
   text-transform: uppercase;
 }
 
-.aids { --accent-light: var(--partner); display: flex; flex-direction: column; gap: 12px; }
+.aids { --accent-light: var(--player); display: flex; flex-direction: column; gap: 12px; }
 
 .aids header {
   display: flex;
@@ -79,7 +79,7 @@ body, .theater { background: var(--night); color: var(--cream); }
 .aids small { color: var(--faint); }
 
 .verdict { min-height: 1.5em; color: #d5d0f0; text-align: center; }
-.verdict.is-answer { color: var(--partner); font-weight: 600; }
+.verdict.is-answer { color: var(--player); font-weight: 600; }
 
 .controls { display: flex; flex-wrap: wrap; gap: 8px; }
 .onward { display: flex; gap: 8px; margin-left: auto; }

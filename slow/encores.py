@@ -34,7 +34,7 @@ def time_duet(tab):
         time.sleep(0.1)
         seen, heard = (now - then for now, then in zip(tab.run("() => clocks()"), start))
         apart = max(apart, abs(seen - heard))
-        if tab.texts(".dancer.lead.resting"):
+        if tab.texts(".dancer.ruby.resting"):
             return seen, apart
 
 

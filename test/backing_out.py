@@ -62,7 +62,7 @@ def check_tab_to_clear(tab):
         if tab.texts(":focus") != ["Clear"]:
             tab.press("Tab")
     tab.press("Enter")
-    assert (shown := tab.texts(".rhythm .partner")) == ["?"], shown
+    assert (shown := tab.texts(".rhythm .player")) == ["?"], shown
 
 
 def check_take_back(tab):
@@ -70,7 +70,7 @@ def check_take_back(tab):
     tab.press(*"rain")
     back_out_of(tab, "Take back")
     tab.press("Enter")
-    assert (shown := tab.texts(".found .eyebrow, .rhythm .lead")) == ["Found 0 of 5", "RAIN"], shown
+    assert (shown := tab.texts(".found .eyebrow, .rhythm .ruby")) == ["Found 0 of 5", "RAIN"], shown
 
 
 def let_go(tab, point):
@@ -115,7 +115,7 @@ def check_enter_before_letting_go(tab):
     tab.press(*"sew")
     slide_off(tab, tab.middle_of("Clear"), OUTSIDE)
     tab.press("Enter")
-    assert (shown := tab.texts(".rhythm .partner")) == ["SEW"], shown
+    assert (shown := tab.texts(".rhythm .player")) == ["SEW"], shown
 
 
 def check_every_screen(tab):

@@ -72,8 +72,8 @@ def set_theme(tab, theme):
 
 def pictures(tab, selector, margin=0):
     """Each match as rows of luminance, once the dancers and everything else have come to rest."""
-    tab.wait_for(".dancer.lead.resting")
-    tab.wait_for(".dancer.partner.resting")
+    tab.wait_for(".dancer.ruby.resting")
+    tab.wait_for(".dancer.player.resting")
     tab.hover_nothing()
     tab.run("() => document.getAnimations().forEach(it => it.cancel())")
     if not tab.run("selector => !!document.querySelector(selector)", selector):

@@ -60,7 +60,7 @@ pub helper attempt(first: Routine?, book: [Word], limit: Limit = :three_words) {
     }
 
     after_move()
-    show.perform(Score.aside(:partner, letter.steps))
+    show.perform(Score.aside(:player, letter.steps))
   }
 
   pub fn place_word(placed: Word) {
@@ -116,7 +116,7 @@ pub helper attempt(first: Routine?, book: [Word], limit: Limit = :three_words) {
 
   fn dance_letter_ending(end: Int) {
     group = @reading.groups().first_where(group => group.end() == end) else return
-    if group.letter() is not none { show.perform(Score.aside(:partner, group.steps)) }
+    if group.letter() is not none { show.perform(Score.aside(:player, group.steps)) }
   }
 
   // The player has gone on from any letter that didn't fit or was taken back, so the verdict is
@@ -127,10 +127,10 @@ pub helper attempt(first: Routine?, book: [Word], limit: Limit = :three_words) {
     show.perform(score)
   }
 
-  pub fn dance_lead() { dance(Score.alone(:solo, :lead, @lead_reading)) }
+  pub fn dance_lead() { dance(Score.alone(:solo, :ruby, @lead_reading)) }
 
   pub fn dance_own() {
-    dance(Score.alone(if @is_answer { :solo } else { :flop }, :partner, @reading))
+    dance(Score.alone(if @is_answer { :solo } else { :flop }, :player, @reading))
   }
 
   pub fn put_in_lights() {

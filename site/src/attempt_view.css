@@ -1,7 +1,7 @@
 .floor {
   flex: 1;
   display: grid;
-  grid-template: "lead track" auto "partner track" auto / auto minmax(0, 1fr);
+  grid-template: "ruby track" auto "player track" auto / auto minmax(0, 1fr);
   align-content: center;
   column-gap: 12px;
 }
@@ -17,16 +17,16 @@
     linear-gradient(to left, #f5c15a66, transparent) right 1px top / 20px 100% no-repeat;
 }
 
-.floor .dance.lead { grid-area: lead; align-self: start; color: var(--lead); }
+.floor .dance.ruby { grid-area: ruby; align-self: start; color: var(--ruby); }
 
-.floor .dance.partner {
-  grid-area: partner;
+.floor .dance.player {
+  grid-area: player;
   align-self: end;
   margin-bottom: 4px;
-  color: var(--partner);
+  color: var(--player);
 }
 
 @media (max-width: 700px) {
-  .floor { grid-template: "track track" auto "lead partner" auto / 1fr 1fr; gap: 2px 8px; }
-  .floor .dance.partner { margin-bottom: 0; }
+  .floor { grid-template: "track track" auto "ruby player" auto / 1fr 1fr; gap: 2px 8px; }
+  .floor .dance.player { margin-bottom: 0; }
 }

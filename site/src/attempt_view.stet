@@ -12,13 +12,13 @@ import ./wording
 // The steps, and the status line. That has `verdict`, unless the latest move needs explaining.
 pub view Floor(attempt: attempt, verdict: Str, on.enter) {
   <div class="floor">
-    <button class="dance lead" aria-label="Watch Ruby dance" on.click={attempt.dance_lead()}>
+    <button class="dance ruby" aria-label="Watch Ruby dance" on.click={attempt.dance_lead()}>
       <Icon name={icons.play}/>"Ruby"
     </button>
     <div class="track">
       <Gaps key={attempt.word.text()} attempt={attempt} on.enter={on.enter()}/>
     </div>
-    <button class="dance partner" aria-label="Dance your breaks" on.click={attempt.dance_own()}>
+    <button class="dance player" aria-label="Dance your breaks" on.click={attempt.dance_own()}>
       <Icon name={icons.play}/>"You"
     </button>
   </div>

@@ -38,7 +38,7 @@ li { margin: 0; }
   color: #d5d0f0;
 }
 
-button.entry { color: var(--partner); box-shadow: inset 0 0 0 1px; cursor: pointer; }
+button.entry { color: var(--player); box-shadow: inset 0 0 0 1px; cursor: pointer; }
 b { font: 700 0.85rem/1 var(--font-heading); letter-spacing: 0.04em; }
 
 @media (max-width: 999px) {

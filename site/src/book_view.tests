@@ -1,7 +1,7 @@
 import test_tabs { css }
 
 import ./player {
-  Ears, choose_number, open_first_routine, open_number, own_letters, tap_gaps, type_keys,
+  Ears, choose_number, open_first_routine, open_number, players_letters, tap_gaps, type_keys,
 }
 import ./speakers { Speakers }
 
@@ -31,7 +31,7 @@ test "looking up a word shows its steps, and doesn't touch the board" {
   expect tab.texts(css(".entry")) == ["KITTEN", "KITTENS"]
   expect tab.name_of(css("li:first-child .entry .steps"))
     == "dash dot dash dot dot dash dash dot dash dot"
-  expect own_letters(tab) == "X"
+  expect players_letters(tab) == "X"
   tab.type("Look up a word", "a?")
   expect tab.texts(css(".tally")) == ["No words beginning with A?"]
   choose_number(tab, "HAT")
@@ -47,5 +47,5 @@ test "a word that fits can be placed, over the breaks that were there" {
   expect tab.texts(css(".entry")) == ["TEA", "TEE"]
   tab.type("Look up a word", "n")
   tab.click("Place NET")
-  expect own_letters(tab) == "NET" and tab.value("Look up a word") == ""
+  expect players_letters(tab) == "NET" and tab.value("Look up a word") == ""
 }

@@ -1,6 +1,6 @@
 import test_tabs { css }
 
-import ./player { Ears, chart_key, open_first_routine, own_letters }
+import ./player { Ears, chart_key, open_first_routine, players_letters }
 import ./speakers { Speakers }
 
 with test_tabs, Speakers = Ears {}
@@ -13,5 +13,5 @@ test "the chart gives each letter's steps, and lights those that fit next" {
   tab.click(chart_key("n"))
   expect tab.texts(css(".chart button:enabled")) == ["A", "E"]
   tab.click(chart_key("e"))
-  expect own_letters(tab) == "NET"
+  expect players_letters(tab) == "NET"
 }

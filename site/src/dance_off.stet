@@ -28,7 +28,7 @@ pub live outcome = @contest.outcome()
 pub live stage = @contest.stage()
 pub live latest = @contest.pairs().last()
 
-pub live lead = tapping(:partner)
+pub live lead = tapping(:player)
 pub live needed_letter = trading.needed_letter(@contest.played, game.book)
 pub live refusal = trading.refusal(try @lead.word, @contest.played, game.book)
 pub live can_lead = @lead.word is not none and @refusal is none
@@ -93,8 +93,8 @@ pub fn play_lead() {
   @lead.clear()
   (ruby, player) = readings() else return
   show.perform_in_turn([
-    Score.alone(:solo, :partner, player),
-    Score.alone(:solo, :lead, ruby),
+    Score.alone(:solo, :player, player),
+    Score.alone(:solo, :ruby, ruby),
     Score.duet(ruby, player),
   ])
   keyboard.focus_target()
@@ -138,11 +138,11 @@ pub fn dance_duet() {
 // The winner dances WIN. A tie is danced together.
 pub fn dance_finish() {
   match (@outcome else return) {
-    :win => show.perform(Score.alone(:triumph, :partner, Reading.of_text("WIN")))
+    :win => show.perform(Score.alone(:triumph, :player, Reading.of_text("WIN")))
     :tie => show.perform(Score.duet(Reading.of_text("TIE"), Reading.of_text("TIE")))
     :loss => show.perform_in_turn([
-      Score.alone(:triumph, :lead, Reading.of_text("WIN")),
-      Score.alone(:flop, :partner, Reading.of_text("OH")),
+      Score.alone(:triumph, :ruby, Reading.of_text("WIN")),
+      Score.alone(:flop, :player, Reading.of_text("OH")),
     ])
   }
 }

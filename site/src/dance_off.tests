@@ -1,9 +1,9 @@
 import test_tabs { BrowserTab, css, open_tab, role, wait }
 
 import ./player {
-  Ears, breaks_shown, choose_number, found, go_to_dance_off, heading, is_dancing, lead_letters,
-  lights, open_dance_off, open_first_routine, own_letters, play, play_rounds, record_shown,
-  standing, star, type_keys, verdict,
+  Ears, breaks_shown, choose_number, found, go_to_dance_off, heading, is_dancing, lights,
+  open_dance_off, open_first_routine, play, play_rounds, players_letters, record_shown,
+  rubys_letters, standing, star, type_keys, verdict,
 }
 import ./speakers { Speakers }
 
@@ -28,13 +28,13 @@ test "the scorecard has each pair and the help, and outlasts a reload" {
   expect standing(tab) == "Round 5 of 6, You 7 · Ruby 6"
   type_keys(tab, "te")
   tab.click("Suggest")
-  expect own_letters(tab) == "TEA"
+  expect players_letters(tab) == "TEA"
   reload(tab)
   expect standing(tab) == "Round 5 of 6, You 7 · Ruby 7"
   expect tab.texts(css(".scorecard header p")) == ["Round 5 of 6", "You 7 · Ruby 7"]
   expect pairs(tab)
     == ["1 TAP KEG Ruby 2", "2 GEM MEAT You 3", "3 TWEET TAX Ruby 4", "4 YAK TEMPT You 4"]
-  expect tab.texts(css(".scorecard td b.partner")) == ["TAP", "MEAT", "TWEET", "TEMPT"]
+  expect tab.texts(css(".scorecard td b.player")) == ["TAP", "MEAT", "TWEET", "TEMPT"]
   expect help(tab) == ["Your help: 0 hints, 1 suggestion", "Ruby 1"]
 }
 
@@ -46,7 +46,7 @@ test "a settled round, Ruby's lead and a hint's point each outlast a reload" {
   tab.press("enter")
   tab.click("Hint")
   reload(tab)
-  expect lead_letters(tab) == "GEM" and help(tab) == ["Your help: 1 hint, 0 suggestions", "Ruby 1"]
+  expect rubys_letters(tab) == "GEM" and help(tab) == ["Your help: 1 hint, 0 suggestions", "Ruby 1"]
   play(tab, "meat")
   expect standing(tab) == "Round 2 of 6, You 3 · Ruby 3"
 }
@@ -56,7 +56,7 @@ test "Start over begins afresh" {
   play(tab, "hats")
   expect heading(tab) == "Ruby answers SIZE for 6."
   tab.press("enter")
-  expect lead_letters(tab) == "EACH"
+  expect rubys_letters(tab) == "EACH"
   tab.click("Hint")
   tab.click("Start over")
   expect standing(tab) == "Round 1 of 6, You 0 · Ruby 0" and not is_dancing(tab)
@@ -83,7 +83,7 @@ test "a dance-off and the show each keep their own unfinished work, even in the 
   expect breaks_shown(tab) == "--|.|.--"
   play(tab, "at")
   tab.click("Your own word")
-  expect lead_letters(tab) == "RU"
+  expect rubys_letters(tab) == "RU"
   for _ in 0..2 { tab.press("backspace") }
   play(tab, "gem")
   expect breaks_shown(tab) == "-|-..--" and found(tab) == ["Found 0 of 3"]
@@ -96,7 +96,7 @@ test "an answer that's in lights in the show is still there after a dance-off's 
   go_to_dance_off(tab)
   play_rounds(tab, "tap meat")
   tab.click("Back to the show")
-  expect own_letters(tab) == "NET" and tab.is_visible("Next routine")
+  expect players_letters(tab) == "NET" and tab.is_visible("Next routine")
   expect tab.stored(:local, "progress") == `{"found":{"TEA":["NET"]}}`
 }
 
@@ -147,7 +147,7 @@ test "a tab that has an answer ready follows another into a later round" {
     `{"played":` + played + `,"is_settled":false,"hints":0,"suggestions":0}`,
   )
   if is_away { go_to_dance_off(tab) }
-  expect lead_letters(tab) == "YAK" and tab.is_disabled("Put it in lights")
+  expect rubys_letters(tab) == "YAK" and tab.is_disabled("Put it in lights")
   play(tab, "tempt")
   expect standing(tab) == "Round 4 of 6, You 7 · Ruby 6"
 }
@@ -169,7 +169,7 @@ test "a tab that's still in round 1 gets a board for a lead that Ruby made in an
     else => {}
   }
 
-  expect (lead_letters(tab), breaks_shown(tab)) == ("GEM", "--..--")
+  expect (rubys_letters(tab), breaks_shown(tab)) == ("GEM", "--..--")
   play(tab, "meat")
   expect standing(tab) == "Round 2 of 6, You 3 · Ruby 2"
 }
@@ -202,7 +202,7 @@ test "a win is recorded once, and earns no star" {
   expect heading(tab) == "Ruby answers NET for 2."
   tab.press("enter")
   type_keys(tab, "taunt")
-  expect lead_letters(tab) == "TENANT" and verdict(tab) == "TAUNT would score 3."
+  expect rubys_letters(tab) == "TENANT" and verdict(tab) == "TAUNT would score 3."
   expect record_shown(tab) == "Your record: 0 wins, 0 losses, 0 ties"
   tab.click("Clear")
   play(tab, "kept")

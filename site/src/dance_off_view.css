@@ -2,8 +2,8 @@
 
 header { display: grid; grid-template-columns: 1fr auto; align-items: baseline; gap: 0 16px; }
 header h2 { grid-column: 1 / -1; }
-.lead { color: var(--lead); }
-.partner { color: var(--partner); }
+.ruby { color: var(--ruby); }
+.player { color: var(--player); }
 .dropped { color: var(--gold); }
 
 .track { flex: 1; display: grid; align-content: center; --narrowest: 0px; }
@@ -21,7 +21,7 @@ header h2 { grid-column: 1 / -1; }
   line-height: 1;
 }
 
-.moved.partner { flex-direction: column-reverse; }
+.moved.player { flex-direction: column-reverse; }
 
 .moved::before {
   content: "";
@@ -32,8 +32,8 @@ header h2 { grid-column: 1 / -1; }
   box-shadow: 0 0 10px;
 }
 
-.win { color: var(--partner); }
-.loss { color: var(--lead); }
+.win { color: var(--player); }
+.loss { color: var(--ruby); }
 .tie { color: var(--gold); }
 .result { font: italic 700 1.3rem/1.2 var(--font-heading); text-align: center; }
 

@@ -101,8 +101,8 @@ view Settled(pair: Pair) {
     if dance_off.readings() is some((ruby, player)) {
       <div class="track">
         <Rhythm
-          lead={copy ruby}
-          partner={copy player}
+          ruby={copy ruby}
+          player={copy player}
           id={keyboard.target_id}
           aria-label="Both words"
           tabindex="-1"
@@ -111,8 +111,8 @@ view Settled(pair: Pair) {
           for gap in @moved {
             <span
               class="moved"
-              class.lead={ruby.pauses[gap] != :no_break}
-              class.partner={player.pauses[gap] != :no_break}
+              class.ruby={ruby.pauses[gap] != :no_break}
+              class.player={player.pauses[gap] != :no_break}
               style.grid-column-start={2 * gap + 2}
               role="img"
               aria-label={wording.moved_label(gap, ruby.pauses[gap] != :no_break)}

@@ -1,8 +1,8 @@
 import test_tabs { css, open_tab, role, wait }
 
 import ./player {
-  Ears, are_both_dancing, breaks_shown, chart_key, gap, heading, is_dancing, is_resting,
-  lead_letters, lights, marquee, open_dance_off, own_letters, play, play_rounds, standing, tap_gaps,
+  Ears, are_both_dancing, breaks_shown, chart_key, gap, heading, is_dancing, is_resting, lights,
+  marquee, open_dance_off, play, play_rounds, players_letters, rubys_letters, standing, tap_gaps,
   type_keys, verdict,
 }
 import ./speakers { Speakers }
@@ -28,7 +28,8 @@ test "a lead is tapped out in the player's color, and Ruby's answer is secret un
   tab.click(chart_key("x"))
   tab.press("backspace")
   type_keys(tab, "p")
-  expect (lead_letters(tab), own_letters(tab), marquee(tab, "partner", "dim")) == ("", "TAP", "TAP")
+  expect (rubys_letters(tab), players_letters(tab), marquee(tab, :player, "dim"))
+    == ("", "TAP", "TAP")
   expect verdict(tab) == "TAP can be played. What will Ruby make of it?"
   expect not tab.screen().contains("KEG") and lights(tab) == ("YOUR LEAD", "")
   expect sides_heard().all(side => side == "you")
@@ -40,11 +41,11 @@ test "a lead is tapped out in the player's color, and Ruby's answer is secret un
 test "the player dances the lead, Ruby her answer, and then both dance together" {
   tab = open_dance_off()
   play(tab, "tap")
-  expect lights(tab) == ("", "") and marquee(tab, "partner", "dark") == "TAP"
+  expect lights(tab) == ("", "") and marquee(tab, :player, "dark") == "TAP"
   wait(4s)
-  expect lights(tab) == ("", "TAP") and is_resting(tab, "lead")
+  expect lights(tab) == ("", "TAP") and is_resting(tab, :ruby)
   wait(4500ms)
-  expect lights(tab) == ("KEG", "TAP") and is_resting(tab, "partner")
+  expect lights(tab) == ("KEG", "TAP") and is_resting(tab, :player)
   wait(2s)
   expect are_both_dancing(tab)
   wait(10s)
@@ -55,9 +56,10 @@ test "the player dances the lead, Ruby her answer, and then both dance together"
 test "the breaks that Ruby moved are marked" {
   tab = open_dance_off()
   play(tab, "tap")
-  expect (lead_letters(tab), own_letters(tab)) == ("KEG", "TAP") and tab.count(css(".moved")) == 2
-  expect tab.name_of(css(".moved.partner")) == "After step 1: only you have a break"
-  expect tab.name_of(css(".moved.lead")) == "After step 4: only Ruby has a break"
+  expect (rubys_letters(tab), players_letters(tab)) == ("KEG", "TAP")
+    and tab.count(css(".moved")) == 2
+  expect tab.name_of(css(".moved.player")) == "After step 1: only you have a break"
+  expect tab.name_of(css(".moved.ruby")) == "After step 4: only Ruby has a break"
   expect verdict(tab) == "KEG scores 2, as just one word has a break after steps 1 and 4."
 }
 
@@ -74,7 +76,7 @@ test "Suggest fills in a lead for a point, and is off while the word is allowed"
   tab = open_dance_off()
   type_keys(tab, typed)
   if each(true, false) { tab.click("Suggest") } else { tab.press_in("Suggest", "enter") }
-  expect own_letters(tab) == suggested and standing(tab).ends_with("Ruby 1")
+  expect players_letters(tab) == suggested and standing(tab).ends_with("Ruby 1")
   expect tab.is_disabled("Suggest") and tab.is_disabled("End letter")
   tab.press("enter")
   expect heading(tab).starts_with("Ruby answers")
@@ -89,7 +91,7 @@ test "a dance-off is offered on the opening screen" {
 test "Enter goes on during the dance, and Ruby dances her lead" {
   tab = open_dance_off()
   play_rounds(tab, "tap")
-  expect standing(tab) == "Round 2 of 6, You 0 · Ruby 2" and marquee(tab, "lead", "dark") == "GEM"
+  expect standing(tab) == "Round 2 of 6, You 0 · Ruby 2" and marquee(tab, :ruby, "dark") == "GEM"
   expect verdict(tab).ends_with("The more breaks you move, the more you score.")
   wait(20s)
   expect sides_heard()[3..] == ["you", "Ruby"] and lights(tab) == ("GEM", "")
@@ -102,7 +104,7 @@ test "a phrase can't go in lights, a word scores once, and no move changes it af
   expect verdict(tab) == "ME AT is 2 words, and an answer here is just one."
   expect tab.is_disabled("Put it in lights") and standing(tab) == "Round 2 of 6, You 0 · Ruby 2"
   tap_gaps(tab, [3, 3])
-  expect verdict(tab) == "MEAT would score 3." and marquee(tab, "partner", "dim") == "MEAT"
+  expect verdict(tab) == "MEAT would score 3." and marquee(tab, :player, "dim") == "MEAT"
   tab.click("Put it in lights")
   tab.click("Encore")
   for key in ["backspace", "space", "e", "right"] { tab.press(key) }
@@ -138,7 +140,7 @@ test "a lead that isn't allowed can't be played, and the first reason is given" 
   play(tab, "tweet")
   expect heading(tab) == "Ruby answers TAX for 4."
   tab.press("enter")
-  expect lead_letters(tab) == "YAK"
+  expect rubys_letters(tab) == "YAK"
 }
 
 test "played words are refused, and hints pass them by" {

@@ -6,7 +6,7 @@
 .splash circle { fill: #cdeaff; }
 
 .resting .body { animation: sway 1.6s ease-in-out infinite alternate; }
-.resting.partner .body { animation-duration: 1.9s; }
+.resting.player .body { animation-duration: 1.9s; }
 
 @keyframes sway {
   to { transform: skewX(-1.6deg) scaleY(0.99); }

@@ -12,8 +12,8 @@ import ./show
 const splash_beats = 3.0
 
 pub view Dancers() {
-  <g transform="translate(-128 456)"><OnSidewalk dancer={:lead}/></g>
-  <g transform="translate(128 456) scale(-1 1)"><OnSidewalk dancer={:partner}/></g>
+  <g transform="translate(-128 456)"><OnSidewalk dancer={:ruby}/></g>
+  <g transform="translate(128 456) scale(-1 1)"><OnSidewalk dancer={:player}/></g>
 }
 
 view OnSidewalk(dancer: Dancer) {

@@ -1,6 +1,6 @@
 .figure { stroke-linecap: round; stroke-linejoin: round; }
 
-.lead {
+.ruby {
   --coat: #f0456c;
   --sleeve: #ff6d8c;
   --skin: #f2c09b;
@@ -11,7 +11,7 @@
   --far-sleeve: #c23254;
 }
 
-.partner {
+.player {
   --coat: #22b5ab;
   --sleeve: #46d6cb;
   --skin: #bd7d50;
@@ -24,13 +24,13 @@
 
 .leg { fill: none; stroke: var(--leg); stroke-width: 14; }
 .far .leg { stroke: var(--far-leg); }
-.lead .leg { stroke-width: 9.5; }
+.ruby .leg { stroke-width: 9.5; }
 .shoe { fill: var(--shoe); }
 .taps { stroke: #dfe8ff; stroke-width: 2.5; }
 
 .arm { fill: none; stroke: var(--sleeve); stroke-width: 10; }
 .far .arm { stroke: var(--far-sleeve); }
-.lead .arm { stroke-width: 8; }
+.ruby .arm { stroke-width: 8; }
 .linen { fill: #fffaf0; }
 
 .coat, .skirt { fill: var(--coat); }

@@ -1,4 +1,4 @@
-// Draws a dancer in a pose. Ruby has a skirt and an umbrella, and her partner has a fedora.
+// Draws a dancer in a pose. Ruby has a skirt and an umbrella, and the player has a fedora.
 import ./point { Point, joint, point }
 import ./poses { Foot, Pose }
 import ./score { Dancer }
@@ -15,17 +15,17 @@ pub view Figure(dancer: Dancer, pose: Pose) {
   <g class="figure {dancer.name}">
     <g transform={@upper_body}>
       match dancer {
-        :lead => <Umbrella sway={pose.far_hand.x / 7.0}/>
-        :partner => <Arm hand={pose.far_hand} class="far"/>
+        :ruby => <Umbrella sway={pose.far_hand.x / 7.0}/>
+        :player => <Arm hand={pose.far_hand} class="far"/>
       }
     </g>
     <Leg hip={pose.hip} foot={pose.far_foot} class="far"/>
     <Leg hip={pose.hip} foot={pose.near_foot} class="near"/>
-    if dancer == :lead { <path class="skirt" d={skirt(pose)}/> }
+    if dancer == :ruby { <path class="skirt" d={skirt(pose)}/> }
     <g transform={@upper_body}>
       match dancer {
-        :lead => <Ruby/>
-        :partner => <Partner/>
+        :ruby => <Ruby/>
+        :player => <Player/>
       }
       <Arm hand={pose.near_hand} class="near"/>
     </g>
@@ -93,7 +93,7 @@ view Ruby() {
   <circle class="linen" cx="-7" cy="-88" r="4"/>
 }
 
-view Partner() {
+view Player() {
   <path class="skin" d="M-3 -70 h9 v14 h-9 z"/>
   <path class="coat" d="M-16 10 L-13 -52 Q-12 -61 0 -61 Q13 -61 14 -50 L14 6 Z"/>
   <path class="linen" d="M3 -61 Q13 -60 14 -50 L13 -30 Z"/>

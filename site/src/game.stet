@@ -98,7 +98,7 @@ pub fn limit_to_two_words(is_on: Bool) {
 // Another tab may turn the switch while this one is dancing something else, which goes on.
 fn follow_limit() {
   @attempt.follow_limit()
-  is_dancing_board = @screen == :routine and show.performed_by(:partner) is not none
+  is_dancing_board = @screen == :routine and show.performed_by(:player) is not none
   if is_dancing_board and @attempt.is_over_the_limit { show.stop() }
 }
 

@@ -1,7 +1,7 @@
 import test_tabs { BrowserTab, css }
 
 import ./player {
-  Ears, choose_number, gap_labels, give_answer, lead_letters, open_first_routine, own_letters,
+  Ears, choose_number, gap_labels, give_answer, open_first_routine, players_letters, rubys_letters,
   set_own_word, tap_gaps, type_keys,
 }
 import ./speakers { Speakers }
@@ -45,9 +45,9 @@ test "wherever the player goes, each routine's breaks are as they were left" {
   var left = Map<Text, List<Text>>()
   every_pair = errands.flat_map(first => errands.flat_map(second => [first, second].list()))
   for at, errand in every_pair {
-    left[lead_letters(tab)] = gap_labels(tab)
+    left[rubys_letters(tab)] = gap_labels(tab)
     go(tab, errand)
-    if left.get(lead_letters(tab)) is some(labels) {
+    if left.get(rubys_letters(tab)) is some(labels) {
       expect gap_labels(tab) == labels
     } else {
       expect tab.is_disabled("Clear")
@@ -64,5 +64,5 @@ test "a routine that was left in lights starts afresh" {
   give_answer(tab, "NET")
   if each(false, true) { tab.click("Next routine") }
   choose_number(tab, "TEA")
-  expect own_letters(tab) == "X"
+  expect players_letters(tab) == "X"
 }

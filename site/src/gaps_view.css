@@ -23,15 +23,15 @@
 }
 
 @media (hover: hover) {
-  .gap[data-pause="no_break"]:hover::before { inset-block: 8px; background: var(--partner); }
+  .gap[data-pause="no_break"]:hover::before { inset-block: 8px; background: var(--player); }
 }
 
 .gap:not([data-pause="no_break"]) { cursor: ew-resize; touch-action: pan-y; }
 
 .gap:not([data-pause="no_break"])::before {
   inset: 6px calc(50% - 1.5px);
-  background: var(--ink, var(--partner));
-  box-shadow: 0 0 10px var(--partner);
+  background: var(--ink, var(--player));
+  box-shadow: 0 0 10px var(--player);
   opacity: 1;
 }
 

@@ -56,8 +56,8 @@ pub view Gaps(attempt: attempt, on.enter) {
   }
 
   <Rhythm
-    lead={attempt.lead_reading}
-    partner={attempt.reading}
+    ruby={attempt.lead_reading}
+    player={attempt.reading}
     id={keyboard.target_id}
     aria-label="The routine"
     tabindex="-1"

@@ -1,6 +1,6 @@
 import test_tabs { css }
 
-import ./player { Ears, choose_number, gap, open_first_routine, own_letters, tap_gaps }
+import ./player { Ears, choose_number, gap, open_first_routine, players_letters, tap_gaps }
 import ./speakers { Speakers }
 
 with test_tabs, Speakers = Ears {}
@@ -12,7 +12,7 @@ test "the arrow keys reach each gap, and start over in a shorter routine" {
   expect tab.is_focused(gap(19))
   choose_number(tab, "TEA")
   for key in ["right", "space", "right", "right", "enter"] { tab.press(key) }
-  expect own_letters(tab) == "NET" and tab.count(css(".gap[tabindex='0']")) == 1
+  expect players_letters(tab) == "NET" and tab.count(css(".gap[tabindex='0']")) == 1
 }
 
 test "a break is dragged to another gap, and an interrupted drag puts it back" {
@@ -23,9 +23,9 @@ test "a break is dragged to another gap, and an interrupted drag puts it back" {
   width = tab.bounding_box(gap(1)).width
   tab.finger_down(gap(1), width / 2.0, 30.0)
   tab.finger_move(gap(1), width * 1.5, 30.0)
-  expect own_letters(tab) == "NA"
+  expect players_letters(tab) == "NA"
   tab.cancel_touch()
-  expect own_letters(tab) == "TU"
+  expect players_letters(tab) == "TU"
 
   // It stops short of the break after step 3.
   tap_gaps(tab, [3])
@@ -33,9 +33,9 @@ test "a break is dragged to another gap, and an interrupted drag puts it back" {
   tab.pointer_down()
   tab.point_at(gap(1), width * 2.5, 30.0)
   tab.pointer_up()
-  expect own_letters(tab) == "NET"
+  expect players_letters(tab) == "NET"
   tap_gaps(tab, [1])
-  expect own_letters(tab) == "TEET"
+  expect players_letters(tab) == "TEET"
 }
 
 test "each break is drawn between its steps, and each bracket spans its letter's steps" {
@@ -48,7 +48,7 @@ test "each break is drawn between its steps, and each bracket spans its letter's
   }
 
   middles = steps.map(step => step.x + step.width / 2.0)
-  for (line, expected) in [("lead", [1, 1, 2]), ("partner", [2, 1, 1])] {
+  for (line, expected) in [("ruby", [1, 1, 2]), ("player", [2, 1, 1])] {
     brackets = tab.bounding_boxes(css(".rhythm .{line} .letter"))
     spans = brackets.map(box => middles.count(x => box.x < x < box.x + box.width))
     expect spans == expected.list()

@@ -2,7 +2,7 @@
 import test_tabs { BrowserTab, css, open_tab }
 
 import ./player {
-  Ears, go_to_dance_off, heading, key_target, open_dance_off, own_letters, standing, type_keys,
+  Ears, go_to_dance_off, heading, key_target, open_dance_off, players_letters, standing, type_keys,
 }
 import ./speakers { Speakers }
 
@@ -23,7 +23,7 @@ test "holding Enter on Suggest fills in a lead, and only a fresh press plays it"
   tab.key_down("enter")
   for _ in 0..10 { tab.key_repeat("enter") }
   tab.key_up("enter")
-  expect (own_letters(tab), standing(tab)) == ("ABATE", "Round 1 of 6, You 0 · Ruby 1")
+  expect (players_letters(tab), standing(tab)) == ("ABATE", "Round 1 of 6, You 0 · Ruby 1")
   tab.press("enter")
   expect heading(tab) == "Ruby answers PEEP for 5." and standing(tab).ends_with("You 0 · Ruby 6")
 }

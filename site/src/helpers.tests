@@ -54,13 +54,13 @@ pub fn sketch_of(board: Board) -> Text {
 }
 
 // One step of a duet, and the pause that each dancer makes after it.
-pub data DuetStep { step: Step, lead: Pause, partner: Pause }
+pub data DuetStep { step: Step, ruby: Pause, player: Pause }
 
-// The lead's reading and the partner's.
+// Ruby's reading and the player's.
 pub fn readings_of_duet(duet: [DuetStep]) -> (Reading, Reading) {
   steps = duet.map(it => it.step)
   (
-    Reading { steps, pauses: duet.map(it => it.lead) },
-    Reading { steps, pauses: duet.map(it => it.partner) },
+    Reading { steps, pauses: duet.map(it => it.ruby) },
+    Reading { steps, pauses: duet.map(it => it.player) },
   )
 }

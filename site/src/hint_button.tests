@@ -2,7 +2,7 @@
 import test_tabs { css }
 
 import ./player {
-  Ears, choose_number, gap_labels, give_answer, open_first_routine, own_letters, steps_shown,
+  Ears, choose_number, gap_labels, give_answer, open_first_routine, players_letters, steps_shown,
   tap_gaps, type_keys, verdict,
 }
 import ./speakers { Speakers }
@@ -23,7 +23,7 @@ test "a hint keeps a break that an answer has, and says so when it has to take o
   tap_gaps(tab, [3, 1])
   tab.click("Hint")
   expect verdict(tab) == "No answer has all those breaks, so the one after step 1 is gone."
-  expect own_letters(tab) == "DT"
+  expect players_letters(tab) == "DT"
   tap_gaps(tab, [3])
   tab.click("Hint")
   expect verdict(tab)
@@ -43,12 +43,12 @@ test "Hint stays on past an answer only while it leads to a new one" {
   tab = open_first_routine()
   choose_number(tab, "HAT")
   type_keys(tab, "sew")
-  expect own_letters(tab) == "SEW" and tab.is_enabled("Hint")
+  expect players_letters(tab) == "SEW" and tab.is_enabled("Hint")
   tab.click("Hint")
-  expect own_letters(tab) == "SEAT" and tab.is_disabled("Hint")
+  expect players_letters(tab) == "SEAT" and tab.is_disabled("Hint")
   give_answer(tab, "SEAT")
   for _ in 0..2 { tab.click("Take back") }
-  expect own_letters(tab) == "SEW" and tab.is_disabled("Hint")
+  expect players_letters(tab) == "SEW" and tab.is_disabled("Hint")
 }
 
 test "wherever the breaks are, each press of Hint changes a gap, until there's an answer" {
@@ -72,7 +72,7 @@ test "hints lead to a new answer once the clued one has been found" {
   choose_number(tab, "HAT")
   for expected in ["SEAT", "HEM"] {
     while tab.is_enabled("Hint") { tab.click("Hint") }
-    expect own_letters(tab) == expected
+    expect players_letters(tab) == expected
     tab.click("Put it in lights")
     tab.click("Clear")
   }

@@ -3,8 +3,8 @@ import test_tabs { BrowserTab, css, open_tab, wait }
 
 import ./player {
   Ears, chart_key, choose_number, found, gap, gap_labels, heading, is_in_lights, key_target,
-  lead_letters, open_dance_off, open_first_routine, open_number, own_letters, play, play_rounds,
-  standing, star, tap_gaps, type_keys, verdict,
+  open_dance_off, open_first_routine, open_number, play, play_rounds, players_letters,
+  rubys_letters, standing, star, tap_gaps, type_keys, verdict,
 }
 import ./speakers { Speakers }
 
@@ -20,7 +20,7 @@ test "Enter puts an answer in lights that was made by clicks, and then goes on" 
   expect found(tab) == ["Found 1 of 1", "NET"]
   expect star(tab) == "Gold star" and is_in_lights(tab)
   tab.press("enter")
-  expect lead_letters(tab) == "HAT"
+  expect rubys_letters(tab) == "HAT"
 }
 
 test "Space ends a word that was clicked in the chart" {
@@ -41,7 +41,7 @@ test "Space ends a letter that was clicked on the pads, and Enter sets the word"
   tab.click("Heel")
   expect verdict(tab) == "ET has 1 other reading."
   tab.press("enter")
-  expect tab.is_visible("Watch Ruby dance") and lead_letters(tab) == "ET"
+  expect tab.is_visible("Watch Ruby dance") and rubys_letters(tab) == "ET"
 }
 
 test "the arrow keys go on from the gap that was clicked, and the next is pressed by keys" {
@@ -73,7 +73,7 @@ fn open_with_fitting_words(browser: Str) -> BrowserTab {
 fn press_as_after_typing(tab: BrowserTab, key: Str) { tab.press_in(key_target(), key) }
 
 fn start_hat(tab: BrowserTab, keys: [Text]) {
-  if lead_letters(tab) != "HAT" { choose_number(tab, "HAT") }
+  if rubys_letters(tab) != "HAT" { choose_number(tab, "HAT") }
   if tab.is_enabled("Clear") { tab.click("Clear") }
   for key in keys { press_as_after_typing(tab, key) }
 }
@@ -101,13 +101,13 @@ test "whatever was clicked in a routine, Enter leaves the breaks, and puts an an
   for target in routine_targets(tab) {
     start_hat(tab, keys)
     tab.click(target)
-    (lead, breaks) = (lead_letters(tab), gap_labels(tab))
+    (lead, breaks) = (rubys_letters(tab), gap_labels(tab))
     (was_lit, was_answer) = (is_in_lights(tab), tab.is_enabled(css(".onward .primary")))
     tab.press("enter")
     if was_lit {
-      expect lead_letters(tab) == "STEP"
+      expect rubys_letters(tab) == "STEP"
     } else {
-      expect (lead_letters(tab), gap_labels(tab)) == (lead, breaks)
+      expect (rubys_letters(tab), gap_labels(tab)) == (lead, breaks)
       expect is_in_lights(tab) == was_answer
     }
   }
@@ -147,7 +147,7 @@ test "whatever was clicked in Your own word, Space and Enter do what they do aft
 
     // This shows whether the letter was ended.
     for tab in [clicker, typist] { type_keys(tab, ".") }
-    expect (lead_letters(clicker), verdict(clicker)) == (lead_letters(typist), verdict(typist))
+    expect (rubys_letters(clicker), verdict(clicker)) == (rubys_letters(typist), verdict(typist))
   }
 }
 
@@ -188,7 +188,7 @@ test "Enter puts an answer in lights after a tap, a drag, a right click or a dim
     }
 
     tab.press("enter")
-    expect (way, own_letters(tab), is_in_lights(tab)) == (way, "NET", true)
+    expect (way, players_letters(tab), is_in_lights(tab)) == (way, "NET", true)
   }
 }
 
@@ -203,7 +203,7 @@ test "a button that's reached by Tab is pressed by Space or Enter, again and aga
 
   for expected in ["NA", "NET"] {
     tab.press(key)
-    expect own_letters(tab) == expected
+    expect players_letters(tab) == expected
   }
 
   expect not is_in_lights(tab)
@@ -229,7 +229,7 @@ test "the search box, its switch, the top bar and the playbill keep their keys a
   tab.click(css(".playbill h2"))
   for key in ["space", "escape"] { tab.press(key) }
   expect tab.is_focused("Playbill")
-  expect own_letters(tab) == "NET" and not is_in_lights(tab)
+  expect players_letters(tab) == "NET" and not is_in_lights(tab)
 }
 
 test "Space and Enter go to the steps after Two words at most, or its label, is clicked or tapped" {
@@ -300,7 +300,7 @@ test "in a dance-off, Space and Enter never press again what was clicked" {
   dances = Speakers.play.calls.size
   for key in ["space", "ctrl+enter", "alt+enter"] { tab.press(key) }
   expect Speakers.play.calls.size == dances and standing(tab).starts_with("Round 1")
-  tab.click(css(".scorecard td b.lead"))
+  tab.click(css(".scorecard td b.ruby"))
   tab.press("enter")
   tab.click("Hint")
   for key in ["space", "enter"] { tab.press(key) }

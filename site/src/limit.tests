@@ -49,7 +49,7 @@ test "turning it on takes three words out of lights, and hides them, but keeps t
   tab.click(switch)
   expect not is_dancing(tab) and Speakers.hush.calls.size > hushes
   expect not is_in_lights(tab) and tab.count(css(".celebrating")) == 0
-  expect (marquee(tab, "partner", "lit"), marquee(tab, "partner", "dim")) == ("", "I I AT")
+  expect (marquee(tab, :player, "lit"), marquee(tab, :player, "dim")) == ("", "I I AT")
   expect breaks_shown(tab) == "../../.-|-" and verdict(tab) == barred_line
   expect found(tab) == ["Found 0 of 4"] and star(tab) == "Silver star"
   tab.reload()

@@ -1,6 +1,6 @@
 import test_tabs { css, open_tab, role }
 
-import ./player { Ears, choose_number, found, lead_letters, set_own_word }
+import ./player { Ears, choose_number, found, rubys_letters, set_own_word }
 import ./speakers { Speakers }
 
 with test_tabs, Speakers = Ears {}
@@ -14,7 +14,7 @@ test "a word of one's own can be sent to a friend" {
   friend = open_tab(tab.address(), browser: "friend")
   expect friend.count(role(:alert)) == 0
   friend.click("Answer FRED")
-  expect lead_letters(friend) == "FRED"
+  expect rubys_letters(friend) == "FRED"
   choose_number(friend, "HAT")
   expect friend.address() == "/"
 }
@@ -34,6 +34,6 @@ test "a link can't set a routine that the page itself would refuse" {
     expect tab.texts(role(:alert))
       == ["The word in this link can’t be set as a routine, so here’s tonight’s show."]
     tab.click("Start the show")
-    expect lead_letters(tab) == "TEA"
+    expect rubys_letters(tab) == "TEA"
   }
 }

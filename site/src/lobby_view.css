@@ -12,8 +12,8 @@
 ol { display: grid; gap: 5px; margin: 0; padding-left: 1.3em; color: #d5d0f0; font-size: 1rem; }
 li { margin: 0; }
 li::marker { color: var(--gold); }
-.lead { color: var(--lead); }
-.partner { color: var(--partner); }
+.ruby { color: var(--ruby); }
+.player { color: var(--player); }
 .controls button { height: 44px; padding-inline: 22px; font-size: 1.05rem; }
 
 .refusal { color: var(--gold); }

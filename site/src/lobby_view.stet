@@ -13,7 +13,7 @@ import ./show
 import ./star_view { StarMark }
 
 const example_lead = Reading.of_text("TAP")
-const example_partner = Reading.of_text("KEG")
+const example_answer = Reading.of_text("KEG")
 
 pub view Lobby() {
   <section class="lobby panel">
@@ -21,11 +21,11 @@ pub view Lobby() {
       <h2>"Move the pauses, and the same steps spell something else."</h2>
       <ol>
         <li>
-          <b class="lead">"Ruby"</b>
+          <b class="ruby">"Ruby"</b>
           " dances a word in Morse code: a toe click for a dot, and a heel splash for a dash."
         </li>
         <li>
-          <b class="partner">"You"</b>
+          <b class="player">"You"</b>
           " keep every step, and put in new breaks to make another word, "
           if game.limit == :two_words { "or two." } else { "or up to three." }
         </li>
@@ -45,8 +45,8 @@ pub view Lobby() {
       </div>
     </div>
     <figure>
-      <Rhythm lead={example_lead} partner={example_partner} aria-label="An example"></Rhythm>
-      <button on.click={show.perform(Score.duet(example_lead, example_partner))}>
+      <Rhythm ruby={example_lead} player={example_answer} aria-label="An example"></Rhythm>
+      <button on.click={show.perform(Score.duet(example_lead, example_answer))}>
         <Icon name={icons.sparkles}/>"Watch TAP become KEG"
       </button>
     </figure>

@@ -1,8 +1,8 @@
 import test_tabs { css, open_blank_tab, open_tab, wait }
 
 import ./player {
-  Ears, breaks_shown, choose_number, found, give_answer, lead_letters, lights, marquee,
-  open_first_routine, own_letters, star, steps_shown, type_keys,
+  Ears, breaks_shown, choose_number, found, give_answer, lights, marquee, open_first_routine,
+  players_letters, rubys_letters, star, steps_shown, type_keys,
 }
 import ./speakers { Speakers }
 
@@ -10,8 +10,8 @@ with test_tabs, Speakers = Ears {}
 
 test "the first screen is silent, and its example can be watched" {
   tab = open_tab("/")
-  expect marquee(tab, "lead", "lit") == "SAME STEPS" and Speakers.play.calls.is_empty()
-  expect (lead_letters(tab), steps_shown(tab), own_letters(tab)) == ("TAP", "-.-.--.", "KEG")
+  expect marquee(tab, :ruby, "lit") == "SAME STEPS" and Speakers.play.calls.is_empty()
+  expect (rubys_letters(tab), steps_shown(tab), players_letters(tab)) == ("TAP", "-.-.--.", "KEG")
   tab.click("Watch TAP become KEG")
   wait(5s)
   expect lights(tab) == ("TAP", "KEG")
@@ -28,7 +28,7 @@ test "the show starts with Ruby's dance, and keys pressed before that do nothing
   tab = open_tab("/")
   type_keys(tab, "n")
   tab.click("Start the show")
-  expect marquee(tab, "lead", "dark") == "TEA" and own_letters(tab) == "X"
+  expect marquee(tab, :ruby, "dark") == "TEA" and players_letters(tab) == "X"
 }
 
 test "a look at the instructions doesn't lose the player's breaks" {
@@ -36,7 +36,7 @@ test "a look at the instructions doesn't lose the player's breaks" {
   type_keys(tab, "n")
   tab.click("How to play")
   tab.click("On with the show")
-  expect own_letters(tab) == "NA"
+  expect players_letters(tab) == "NA"
 }
 
 test "the curtain call counts the stars, and offers a number that has none" {
@@ -47,14 +47,14 @@ test "the curtain call counts the stars, and offers a number that has none" {
   tab.click("Next routine")
   expect tab.texts(css(".takings")) == ["1 gold and 1 silver, from 18 routines"]
   tab.click("Go back for gold")
-  expect lead_letters(tab) == "HAT"
+  expect rubys_letters(tab) == "HAT"
 }
 
 test "the whole show can be played by typing the clued answers" {
   set_time_limit(120s)
   tab = open_first_routine()
   for number in playbill.numbers {
-    expect lead_letters(tab) == number.word
+    expect rubys_letters(tab) == number.word
     give_answer(tab, number.answer)
     tab.click("Next routine")
   }
@@ -75,6 +75,6 @@ test "with every gold star, the curtain call offers the show from the top" {
   tab.click("Next routine")
   expect tab.texts(css(".curtain-call .primary")) == ["From the top"]
   tab.click("From the top")
-  expect (lead_letters(tab), breaks_shown(tab)) == ("TEA", "-..-")
+  expect (rubys_letters(tab), breaks_shown(tab)) == ("TEA", "-..-")
   expect star(tab) == "Gold star" and found(tab) == ["Found 1 of 1", "NET"]
 }

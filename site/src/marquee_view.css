@@ -31,8 +31,8 @@
   33.3% { opacity: 0.5; }
 }
 
-.lead { stroke: var(--lead); }
-.partner { stroke: var(--partner); }
+.ruby { stroke: var(--ruby); }
+.player { stroke: var(--player); }
 
 .sign path { fill: none; stroke-linecap: round; transition: opacity 160ms; }
 .halo { stroke-width: 2.1; opacity: 0; }

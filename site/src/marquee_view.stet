@@ -27,8 +27,8 @@ pub view Marquee(top: [Sign], bottom: [Sign], is_celebrating: Bool) {
         pathLength="270"
       />
     }
-    <Line signs={top} y={98.5} class="lead"/>
-    <Line signs={bottom} y={156.0} class="partner"/>
+    <Line signs={top} y={98.5} class="ruby"/>
+    <Line signs={bottom} y={156.0} class="player"/>
   </g>
 }
 

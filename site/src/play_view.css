@@ -37,7 +37,7 @@ hgroup { margin: 0; }
   padding: 1px 7px;
   border-radius: 5px;
   background: #1c3247;
-  color: var(--partner);
+  color: var(--player);
   font: 700 0.8rem/1.4 var(--font-heading);
   white-space: nowrap;
 }

@@ -1,8 +1,8 @@
 import test_tabs { css }
 
 import ./player {
-  Ears, choose_number, gap, lead_letters, open_first_routine, own_letters, steps_shown, tap_gaps,
-  type_keys, verdict,
+  Ears, choose_number, gap, open_first_routine, players_letters, rubys_letters, steps_shown,
+  tap_gaps, type_keys, verdict,
 }
 import ./speakers { Speakers }
 
@@ -11,12 +11,12 @@ with test_tabs, Speakers = Ears {}
 test "new breaks in TEA's steps spell NET" {
   tab = open_first_routine()
   expect tab.texts(css(".play h2")) == ["It catches a falling acrobat (3)"]
-  expect (lead_letters(tab), steps_shown(tab)) == ("TEA", "-..-")
+  expect (rubys_letters(tab), steps_shown(tab)) == ("TEA", "-..-")
   tap_gaps(tab, [2])
-  expect own_letters(tab) == "NA" and verdict(tab) == "NA isn’t in the word book."
+  expect players_letters(tab) == "NA" and verdict(tab) == "NA isn’t in the word book."
   tap_gaps(tab, [3])
-  expect own_letters(tab) == "NET" and verdict(tab) == "NET! Same steps, different word."
-  expect (lead_letters(tab), steps_shown(tab)) == ("TEA", "-..-")
+  expect players_letters(tab) == "NET" and verdict(tab) == "NET! Same steps, different word."
+  expect (rubys_letters(tab), steps_shown(tab)) == ("TEA", "-..-")
 }
 
 test "Ruby's own breaks aren't an answer, even with a space among them" {
@@ -42,7 +42,7 @@ test "a double click on Put it in lights doesn't skip the duet" {
   tab = open_first_routine()
   tap_gaps(tab, [2, 3])
   tab.double_click("Put it in lights")
-  expect lead_letters(tab) == "TEA"
+  expect rubys_letters(tab) == "TEA"
   tab.click("Next routine")
-  expect (lead_letters(tab), steps_shown(tab), own_letters(tab)) == ("HAT", ".....--", "?")
+  expect (rubys_letters(tab), steps_shown(tab), players_letters(tab)) == ("HAT", ".....--", "?")
 }

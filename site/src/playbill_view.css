@@ -33,8 +33,8 @@ hgroup p { color: var(--faint); }
 }
 
 .billing:hover, .billing[aria-current="true"] { background: #262150; }
-b { color: var(--lead); }
-.best { margin-left: auto; color: var(--partner); font-weight: 700; }
+b { color: var(--ruby); }
+.best { margin-left: auto; color: var(--player); font-weight: 700; }
 
 @media (forced-colors: active) {
   .billing[aria-current="true"] {

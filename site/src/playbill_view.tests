@@ -1,8 +1,8 @@
 import test_tabs { css }
 
 import ./player {
-  Ears, choose_number, found, give_answer, is_in_lights, lead_letters, open_first_routine,
-  own_letters, star, type_keys, verdict,
+  Ears, choose_number, found, give_answer, is_in_lights, open_first_routine, players_letters,
+  rubys_letters, star, type_keys, verdict,
 }
 import ./speakers { Speakers }
 
@@ -34,7 +34,7 @@ test "the playbill shows each number's best answer, and a later visit takes up t
   tab.click("Next routine")
   give_answer(tab, "SEW")
   later = open_first_routine()
-  expect lead_letters(later) == "STEP"
+  expect rubys_letters(later) == "STEP"
   later.click("Playbill")
   expect later.texts(css(".billing .best")).first_items(3) == ["NET", "SEW", "?"]
   expect (later.count(css(".billing .gold")), later.count(css(".billing .silver"))) == (1, 1)
@@ -44,7 +44,7 @@ test "choosing the number that's being played doesn't wipe its breaks" {
   tab = open_first_routine()
   type_keys(tab, "n")
   choose_number(tab, "TEA")
-  expect own_letters(tab) == "NA"
+  expect players_letters(tab) == "NA"
 }
 
 test "a saved answer that isn't one is left out" {
@@ -58,13 +58,13 @@ test "a saved answer that isn't one is left out" {
 
   tab.reload()
   tab.click("Start the show")
-  expect lead_letters(tab) == "TEA"
+  expect rubys_letters(tab) == "TEA"
   choose_number(tab, "SPLASH")
   give_answer(tab, "SAD DASH")
   tab.click("Next routine")
   expect tab.texts(css(".takings")) == ["1 gold and 0 silver, from 18 routines"]
   tab.click("Go back for gold")
-  expect lead_letters(tab) == "TEA"
+  expect rubys_letters(tab) == "TEA"
 }
 
 test "real answers still count among false ones, and one that's saved twice counts once" {
@@ -90,7 +90,7 @@ test "breaks that aren't an answer can't be put in lights by Enter" {
   tab = open_first_routine()
   type_keys(tab, each("n", "tea"))
   tab.press("enter")
-  expect tab.stored(:local, "progress") is none and lead_letters(tab) == "TEA"
+  expect tab.stored(:local, "progress") is none and rubys_letters(tab) == "TEA"
   expect tab.is_disabled("Put it in lights")
 }
 

@@ -2,6 +2,7 @@
 import test_tabs { BrowserTab, css, open_tab, wait }
 
 import ./keyboard
+import ./score { Dancer }
 import ./soundtrack { Cue }
 import ./speakers { Speakers }
 
@@ -45,9 +46,11 @@ pub fn gap_labels(tab: BrowserTab) -> List<Text> {
   List.filled_by(tab.count(css(".gap")), at => tab.name_of(gap(at + 1)))
 }
 
-pub fn lead_letters(tab: BrowserTab) -> Text { tab.texts(css(".rhythm .lead .letter")).join("") }
+pub fn rubys_letters(tab: BrowserTab) -> Text { tab.texts(css(".rhythm .ruby .letter")).join("") }
 
-pub fn own_letters(tab: BrowserTab) -> Text { tab.texts(css(".rhythm .partner .letter")).join("") }
+pub fn players_letters(tab: BrowserTab) -> Text {
+  tab.texts(css(".rhythm .player .letter")).join("")
+}
 
 pub fn verdict(tab: BrowserTab) -> Text { tab.texts(css(".verdict")).join("") }
 
@@ -75,11 +78,11 @@ pub fn breaks_shown(tab: BrowserTab) -> Text {
   sketch
 }
 
-// The characters on a line of the marquee that have this glow.
-pub fn marquee(tab: BrowserTab, line: Str, glow: Str) -> Text {
+// The characters on a dancer's line of the marquee that have this glow.
+pub fn marquee(tab: BrowserTab, dancer: Dancer, glow: Str) -> Text {
   var text = ""
-  for at in 0..tab.count(css(".marquee .{line} .sign")) {
-    sign = ".marquee .{line} .sign:nth-child({at + 1})"
+  for at in 0..tab.count(css(".marquee .{dancer.name} .sign")) {
+    sign = ".marquee .{dancer.name} .sign:nth-child({at + 1})"
     if tab.count(css("{sign}.{glow}")) == 1 {
       text.add(tab.attribute(css(sign), "data-char") else "")
     }
@@ -90,22 +93,22 @@ pub fn marquee(tab: BrowserTab, line: Str, glow: Str) -> Text {
 
 // What's lit on Ruby's line of the marquee, and on the player's.
 pub fn lights(tab: BrowserTab) -> (Text, Text) {
-  (marquee(tab, "lead", "lit"), marquee(tab, "partner", "lit"))
+  (marquee(tab, :ruby, "lit"), marquee(tab, :player, "lit"))
 }
 
 pub fn is_in_lights(tab: BrowserTab) -> Bool { tab.is_visible("Encore") }
 
-pub fn is_resting(tab: BrowserTab, dancer: Str) -> Bool {
-  tab.count(css(".dancer.{dancer}.resting")) == 1
+pub fn is_resting(tab: BrowserTab, dancer: Dancer) -> Bool {
+  tab.count(css(".dancer.{dancer.name}.resting")) == 1
 }
 
 // Whether either dancer is.
 pub fn is_dancing(tab: BrowserTab) -> Bool {
-  not is_resting(tab, "lead") or not is_resting(tab, "partner")
+  not is_resting(tab, :ruby) or not is_resting(tab, :player)
 }
 
 pub fn are_both_dancing(tab: BrowserTab) -> Bool {
-  not is_resting(tab, "lead") and not is_resting(tab, "partner")
+  not is_resting(tab, :ruby) and not is_resting(tab, :player)
 }
 
 // The count of found answers, and then their list.

@@ -5,7 +5,7 @@ import ./morse { Word }
 import ./routine { Routine }
 import ./tapping
 
-pub live tapping = tapping.tapping(:lead)
+pub live tapping = tapping.tapping(:ruby)
 
 // This is none unless the word has another reading.
 pub live proposal = routine_for(@tapping.word)

@@ -1,7 +1,7 @@
 import test_tabs { BrowserTab, css, open_tab }
 
 import ./player {
-  Ears, chart_key, give_answer, lead_letters, marquee, steps_shown, type_keys, verdict,
+  Ears, chart_key, give_answer, marquee, rubys_letters, steps_shown, type_keys, verdict,
 }
 import ./speakers { Speakers }
 
@@ -18,7 +18,7 @@ test "a word is tapped out in toes and heels, set, and answered" {
   expect tab.is_disabled("Set the routine") and tab.is_disabled("End letter")
   for pad in ["Heel", "End letter", "Toe", "Heel", "End letter"] { tab.click(pad) }
   tab.click(chart_key("p"))
-  expect (lead_letters(tab), steps_shown(tab), marquee(tab, "lead", "lit"))
+  expect (rubys_letters(tab), steps_shown(tab), marquee(tab, :ruby, "lit"))
     == ("TAP", "-.-.--.", "TAP")
   expect verdict(tab) == "TAP has 2 other readings."
   tab.click("Set the routine")
@@ -26,7 +26,7 @@ test "a word is tapped out in toes and heels, set, and answered" {
   expect verdict(tab) == "KEG! Same steps, different word."
   expect tab.texts(css(".play .eyebrow")) == ["Your own word", "Found 1 of 2"]
   tab.click("Next routine")
-  expect lead_letters(tab) == "TEA"
+  expect rubys_letters(tab) == "TEA"
 }
 
 test "a word with no other reading can't be set, by the button or by Enter" {
@@ -40,10 +40,10 @@ test "a word with no other reading can't be set, by the button or by Enter" {
 test "the keys tap steps, and stop at a step that makes no letter and at eight letters" {
   tab = open_rehearsal()
   type_keys(tab, "..... -")
-  expect lead_letters(tab) == "HT"
+  expect rubys_letters(tab) == "HT"
   tab.press("backspace")
   type_keys(tab, "abcdefgh.")
-  expect lead_letters(tab) == "HABCDEFG"
+  expect rubys_letters(tab) == "HABCDEFG"
     and tab.is_disabled("Toe")
     and tab.is_disabled(chart_key("a"))
 }
@@ -52,7 +52,7 @@ test "a half-tapped word is still there after a look at the show" {
   tab = open_rehearsal()
   type_keys(tab, "ru")
   tab.click("Back to the show")
-  expect lead_letters(tab) == "TEA"
+  expect rubys_letters(tab) == "TEA"
   tab.click("Your own word")
-  expect lead_letters(tab) == "RU"
+  expect rubys_letters(tab) == "RU"
 }

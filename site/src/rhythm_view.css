@@ -7,9 +7,9 @@
   user-select: none;
 }
 
-.lead, .partner { display: contents; }
-.lead { color: var(--lead); }
-.partner { color: var(--partner); }
+.ruby, .player { display: contents; }
+.ruby { color: var(--ruby); }
+.player { color: var(--player); }
 
 /* A letter's bracket spans the steps that spell it. */
 .letter {
@@ -30,10 +30,10 @@
   opacity: 0.75;
 }
 
-.lead .letter { grid-row: 1; padding-bottom: 10px; }
-.lead .letter::before { bottom: 0; border-bottom: 0; border-radius: 6px 6px 0 0; }
-.partner .letter { grid-row: 3; padding-top: 12px; font-size: 1.8rem; }
-.partner .letter::before { top: 0; border-top: 0; border-radius: 0 0 6px 6px; }
+.ruby .letter { grid-row: 1; padding-bottom: 10px; }
+.ruby .letter::before { bottom: 0; border-bottom: 0; border-radius: 6px 6px 0 0; }
+.player .letter { grid-row: 3; padding-top: 12px; font-size: 1.8rem; }
+.player .letter::before { top: 0; border-top: 0; border-radius: 0 0 6px 6px; }
 .letter.unreadable { color: var(--faint); }
 .letter.unreadable::before { border-style: dashed; border-top: 0; }
 .letter.ends-word { margin-right: 6px; }
@@ -71,5 +71,5 @@
 @media (max-width: 700px) {
   .rhythm { grid-template-rows: 34px 52px 42px; }
   .letter { margin-inline: 2px; font-size: 1.15rem; }
-  .partner .letter { font-size: 1.4rem; }
+  .player .letter { font-size: 1.4rem; }
 }

@@ -1,15 +1,15 @@
-// A routine's steps in a row, with Ruby's letters above them and her partner's below.
+// A routine's steps in a row, with Ruby's letters above them and the player's below.
 import ./reading { Reading }
 import ./show
 
 // Each step is two columns of a grid, so that a child can reach from the middle of one step to the
 // middle of the next.
-pub view Rhythm(lead: Reading?, partner: Reading?, children: view(), ...div) {
-  live steps = lead?.steps else partner?.steps else []
+pub view Rhythm(ruby: Reading?, player: Reading?, children: view(), ...div) {
+  live steps = ruby?.steps else player?.steps else []
   live is_performing = show.playing is some(score) and score.kind != :aside
 
   <div ... class="rhythm" role="group" style.--steps={max(@steps.size, 1)}>
-    if lead is some(reading) { <Letters reading={reading} class="lead"/> }
+    if ruby is some(reading) { <Letters reading={reading} class="ruby"/> }
     for at, step in @steps key at {
       <span
         class="step"
@@ -22,7 +22,7 @@ pub view Rhythm(lead: Reading?, partner: Reading?, children: view(), ...div) {
       </span>
     }
     children()
-    if partner is some(reading) { <Letters reading={reading} class="partner"/> }
+    if player is some(reading) { <Letters reading={reading} class="player"/> }
   </div>
 }
 

@@ -1,4 +1,4 @@
-// A routine is a word that the lead dances, together with every answer to it.
+// A routine is a word that Ruby dances, together with every answer to it.
 import ./morse { Word }
 import ./phrases { Phrase, is_reading, letters_of, steps_of }
 

@@ -5,7 +5,7 @@ import ./reading { Reading }
 
 pub const seconds_per_beat = 0.2
 
-pub type Dancer = lead | partner
+pub type Dancer = ruby | player
 
 // An aside is a few steps that answer a press at once. A flop is a solo that spells no answer, and
 // a triumph is a winner's solo, with the band.
@@ -79,16 +79,16 @@ pub fn Score.aside(dancer: Dancer, steps: [Step]) -> Score {
   arrange(:aside, steps, [Part { dancer, pauses: List.filled(steps.size, :no_break) }])
 }
 
-pub fn Score.duet(lead: Reading, partner: Reading) -> Score {
-  require lead.steps == partner.steps
-  claim result.kind == :duet and result.steps == lead.steps
-  claim result.reading_of(:lead) == lead and result.reading_of(:partner) == partner
+pub fn Score.duet(ruby: Reading, player: Reading) -> Score {
+  require ruby.steps == player.steps
+  claim result.kind == :duet and result.steps == ruby.steps
+  claim result.reading_of(:ruby) == ruby and result.reading_of(:player) == player
 
   parts: List<Part> = [
-    Part { dancer: :lead, pauses: lead.pauses },
-    Part { dancer: :partner, pauses: partner.pauses },
+    Part { dancer: :ruby, pauses: ruby.pauses },
+    Part { dancer: :player, pauses: player.pauses },
   ]
-  arrange(:duet, lead.steps, parts)
+  arrange(:duet, ruby.steps, parts)
 }
 
 // Wherever one dancer pauses, the other waits.

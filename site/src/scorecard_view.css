@@ -3,8 +3,8 @@ header { display: grid; grid-template-columns: 1fr auto; align-items: baseline; 
 header h2 { grid-column: 1 / -1; }
 
 .totals { color: var(--faint); font-size: 1.05rem; }
-.lead { color: var(--lead); }
-.partner { color: var(--partner); }
+.ruby { color: var(--ruby); }
+.player { color: var(--player); }
 
 .scorecard :global(:is(th, td, tr)) { height: auto; background: none; }
 .scorecard :global(:is(th, td)) { padding: 2px 3px; border-color: var(--line); font-size: 0.85rem; }
@@ -13,7 +13,7 @@ header h2 { grid-column: 1 / -1; }
 
 .no-pairs, .help, .record { color: var(--faint); font-size: 0.85rem; }
 .help { display: flex; justify-content: space-between; gap: 8px; padding-inline: 3px; }
-.help .lead { white-space: nowrap; }
+.help .ruby { white-space: nowrap; }
 .record { margin-top: auto; }
 .controls button { flex: 1 1 auto; }
 

@@ -24,9 +24,9 @@ fn row_for(pair: Pair) -> Row {
 pub view Standing() {
   <p class="eyebrow">"Round {dance_off.contest.round()} of {round_count}"</p>
   <p class="totals">
-    <b class="partner">"You {dance_off.contest.player_total()}"</b>
+    <b class="player">"You {dance_off.contest.player_total()}"</b>
     " · "
-    <b class="lead">"Ruby {dance_off.contest.ruby_total()}"</b>
+    <b class="ruby">"Ruby {dance_off.contest.ruby_total()}"</b>
   </p>
 }
 
@@ -51,10 +51,10 @@ pub view Scorecard() {
           is_players = row.is_led_by_player == (field == "lead")
           match field {
             "round" => "{row.round}"
-            "points" => <span class.partner={is_players} class.lead={not is_players}>
+            "points" => <span class.player={is_players} class.ruby={not is_players}>
               "{if is_players { "You" } else { "Ruby" }} {row.points}"
             </span>
-            else => <b class.partner={is_players} class.lead={not is_players}>
+            else => <b class.player={is_players} class.ruby={not is_players}>
               {@table.cell_text(row, field)}
             </b>
           }
@@ -66,7 +66,7 @@ pub view Scorecard() {
         "Your help: {dance_off.contest.hints.with_noun("hint", "hints")}, "
         {dance_off.contest.suggestions.with_noun("suggestion", "suggestions")}
       </span>
-      <span class="lead">"Ruby {dance_off.contest.help()}"</span>
+      <span class="ruby">"Ruby {dance_off.contest.help()}"</span>
     </p>
     <p class="record">{wording.record_line(dance_off.record)}</p>
     <div class="controls">

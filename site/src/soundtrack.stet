@@ -48,7 +48,7 @@ pub fn cues(score: Score) -> List<Cue> {
   }
 
   claim every cue in result {
-    if is_footfall(cue) { cue.pan == pan_of(:lead) or cue.pan == pan_of(:partner) }
+    if is_footfall(cue) { cue.pan == pan_of(:ruby) or cue.pan == pan_of(:player) }
   }
 
   var all = List<Cue>()
@@ -72,14 +72,14 @@ pub fn cues(score: Score) -> List<Cue> {
   spec unsorted = all
   proof band_adds_no_feet(danced, unsorted)
   sorted = all.sorted_by(cue => cue.beat)
-  proof sorting_keeps_feet(unsorted, sorted, score, :lead)
-  proof sorting_keeps_feet(unsorted, sorted, score, :partner)
+  proof sorting_keeps_feet(unsorted, sorted, score, :ruby)
+  proof sorting_keeps_feet(unsorted, sorted, score, :player)
   sorted
 }
 
 table pan_of(dancer: Dancer) -> F64 {
-  :lead    => -0.4
-  :partner => 0.4
+  :ruby   => -0.4
+  :player => 0.4
 }
 
 fn footwork(score: Score, dancer: Dancer) -> List<Cue> {
@@ -107,7 +107,7 @@ fn melody(score: Score, dancer: Dancer) -> List<Cue> {
   reading = score.reading_of(dancer) else return []
   reading.groups().filter_map(group => {
     pitch = pitch_of(try group.letter())
-    sound: Sound = if dancer == :lead { :piano(pitch - 12) } else { :vibes(pitch) }
+    sound: Sound = if dancer == :ruby { :piano(pitch - 12) } else { :vibes(pitch) }
     some(Cue { beat: score.beats[group.end() - 1], sound, pan: pan_of(dancer) })
   })
 }

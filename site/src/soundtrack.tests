@@ -36,24 +36,24 @@ fn letter_endings(score: Score, pauses: [morse.Pause]) -> List<Int> {
 test "in any duet, a note rings for each letter, and the band is done in time" (
   duet: List<DuetStep>,
 ) {
-  (lead, partner) = readings_of_duet(duet)
-  score = Score.duet(lead, partner)
+  (ruby, player) = readings_of_duet(duet)
+  score = Score.duet(ruby, player)
   all = cues(score)
   expect all.filter(cue => cue.sound is :piano(_)).map(cue => cue.beat)
-    == letter_endings(score, lead.pauses)
+    == letter_endings(score, ruby.pauses)
   expect all.filter(cue => cue.sound is :vibes(_)).map(cue => cue.beat)
-    == letter_endings(score, partner.pauses)
+    == letter_endings(score, player.pauses)
   expect all.all(cue => 0 <= cue.beat < score.length())
 }
 
 test "only a duet or a triumph is applauded" {
   duet = Score.duet(reading("tea"), reading("net"))
-  alone = Score.alone(each(:solo, :flop), :partner, reading("net"))
+  alone = Score.alone(each(:solo, :flop), :player, reading("net"))
   expect cues(duet).any(cue => cue.sound == :applause)
-  expect cues(Score.alone(:triumph, :lead, reading("win"))).any(cue => cue.sound == :applause)
+  expect cues(Score.alone(:triumph, :ruby, reading("win"))).any(cue => cue.sound == :applause)
   expect not cues(alone).any(cue => cue.sound == :applause)
 }
 
 test "an aside is only its steps, and starts at once" {
-  expect cues(Score.aside(:lead, [:dot])) == [Cue { beat: 0, sound: :toe, pan: -0.4 }]
+  expect cues(Score.aside(:ruby, [:dot])) == [Cue { beat: 0, sound: :toe, pan: -0.4 }]
 }

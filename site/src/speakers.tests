@@ -11,5 +11,5 @@ test "real Web Audio takes every kind of sound" with test_tabs {
   tap_gaps(tab, [2, 3])
   tab.click("Put it in lights")
   wait(4s)
-  expect marquee(tab, "partner", "lit") == "NET"
+  expect marquee(tab, :player, "lit") == "NET"
 }

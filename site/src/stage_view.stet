@@ -20,8 +20,8 @@ pub view Stage() {
     <Layer><Street/></Layer>
     <Layer>
       <Marquee
-        top={signs_for(:lead)}
-        bottom={signs_for(:partner)}
+        top={signs_for(:ruby)}
+        bottom={signs_for(:player)}
         is_celebrating={is_celebrating()}
       />
     </Layer>
@@ -51,43 +51,43 @@ fn signs_for(dancer: Dancer) -> List<Sign> {
 }
 
 table signs_at_rest(screen: Screen, dancer: Dancer) -> List<Sign> {
-  :lobby        | :lead    => signs("SAME STEPS", :lit)
-  :lobby        | :partner => signs("DIFFERENT WORD", :lit)
-  :routine      | :lead    => signs(game.word.text(), :lit)
-  :routine      | :partner => attempt_signs(game.attempt)
-  :rehearsal    | :lead    => signs(morse.spell(rehearsal.tapping.draft.letters), :lit)
-  :rehearsal    | :partner => []
-  :dance_off    | _        => dance_off_signs(dancer)
-  :curtain_call | :lead    => signs("THANK YOU", :lit)
-  :curtain_call | :partner => signs("GOOD NIGHT", :lit)
+  :lobby        | :ruby   => signs("SAME STEPS", :lit)
+  :lobby        | :player => signs("DIFFERENT WORD", :lit)
+  :routine      | :ruby   => signs(game.word.text(), :lit)
+  :routine      | :player => attempt_signs(game.attempt)
+  :rehearsal    | :ruby   => signs(morse.spell(rehearsal.tapping.draft.letters), :lit)
+  :rehearsal    | :player => []
+  :dance_off    | _       => dance_off_signs(dancer)
+  :curtain_call | :ruby   => signs("THANK YOU", :lit)
+  :curtain_call | :player => signs("GOOD NIGHT", :lit)
 }
 
 fn dance_off_signs(dancer: Dancer) -> List<Sign> {
   match (dance_off.stage, dancer) {
-    (:leading, :lead) => signs("YOUR LEAD", :lit)
-    (:leading, :partner) => signs(morse.spell(dance_off.lead.draft.letters), :dim)
-    (:answering, :lead) => signs(dance_off.answer.word.text(), :lit)
-    (:answering, :partner) => attempt_signs(dance_off.answer)
+    (:leading, :ruby) => signs("YOUR LEAD", :lit)
+    (:leading, :player) => signs(morse.spell(dance_off.lead.draft.letters), :dim)
+    (:answering, :ruby) => signs(dance_off.answer.word.text(), :lit)
+    (:answering, :player) => attempt_signs(dance_off.answer)
     (:settled, _) => settled_signs(dancer)
     (:finished, _) => signs(finish_words(dance_off.outcome else return [], dancer), :lit)
   }
 }
 
 table finish_words(outcome: Outcome, dancer: Dancer) -> Str {
-  :win  | :lead    => "BRAVO"
-  :win  | :partner => "YOU WIN"
-  :loss | :lead    => "RUBY WINS"
-  :loss | :partner => "GOOD SHOW"
-  :tie  | :lead    => "IT IS"
-  :tie  | :partner => "A TIE"
+  :win  | :ruby   => "BRAVO"
+  :win  | :player => "YOU WIN"
+  :loss | :ruby   => "RUBY WINS"
+  :loss | :player => "GOOD SHOW"
+  :tie  | :ruby   => "IT IS"
+  :tie  | :player => "A TIE"
 }
 
 fn settled_signs(dancer: Dancer) -> List<Sign> {
   pair = dance_off.latest else return []
-  if dancer == :partner { return signs(pair.players_word().text(), :lit) }
+  if dancer == :player { return signs(pair.players_word().text(), :lit) }
 
   // While the player dances a lead alone, Ruby has yet to answer it.
-  if show.performed_by(:partner) is none { signs(pair.rubys_word().text(), :lit) } else { [] }
+  if show.performed_by(:player) is none { signs(pair.rubys_word().text(), :lit) } else { [] }
 }
 
 fn attempt_signs(attempt: attempt) -> List<Sign> {

@@ -10,38 +10,38 @@ with test_tabs, Speakers = Ears {}
 
 test "the marquee has Ruby's word, and a draft of the player's" {
   tab = open_first_routine()
-  expect marquee(tab, "lead", "lit") == "TEA" and marquee(tab, "partner", "dim") == ""
+  expect marquee(tab, :ruby, "lit") == "TEA" and marquee(tab, :player, "dim") == ""
   tap_gaps(tab, [2, 2])
-  expect marquee(tab, "partner", "dim") == "N A" and marquee(tab, "partner", "lit") == ""
+  expect marquee(tab, :player, "dim") == "N A" and marquee(tab, :player, "lit") == ""
 }
 
 // TEA's steps land at 0.6, 1.4, 2.0 and 2.2 seconds.
 test "Ruby's letters light up as she finishes each, and her steps splash and click" {
   tab = open_first_routine()
   tab.click("Watch Ruby dance")
-  expect marquee(tab, "lead", "dark") == "TEA"
+  expect marquee(tab, :ruby, "dark") == "TEA"
   wait(700ms)
-  expect marquee(tab, "lead", "lit") == "T"
-  expect (tab.count(css(".lead .splash")), tab.count(css(".click"))) == (1, 0)
-  expect tab.count(css(".partner .splash")) == 0
+  expect marquee(tab, :ruby, "lit") == "T"
+  expect (tab.count(css(".ruby .splash")), tab.count(css(".click"))) == (1, 0)
+  expect tab.count(css(".player .splash")) == 0
   wait(1400ms)
-  expect marquee(tab, "lead", "lit") == "TE"
-  expect (tab.count(css(".splash")), tab.count(css(".lead .click"))) == (0, 1)
+  expect marquee(tab, :ruby, "lit") == "TE"
+  expect (tab.count(css(".splash")), tab.count(css(".ruby .click"))) == (0, 1)
   expect tab.count(css(".step.landing")) == 1
     and tab.count(css(".step:nth-of-type(3).landing")) == 1
   wait(2s)
-  expect marquee(tab, "lead", "lit") == "TEA" and not is_dancing(tab)
+  expect marquee(tab, :ruby, "lit") == "TEA" and not is_dancing(tab)
 }
 
 // The duet's steps land at 0.8, 1.6, 2.2 and 2.8 seconds.
 test "both readings go up in lights as the dancers perform together" {
   tab = open_first_routine()
   tap_gaps(tab, [2, 3])
-  expect marquee(tab, "partner", "dim") == "NET"
+  expect marquee(tab, :player, "dim") == "NET"
   tab.click("Put it in lights")
   wait(900ms)
   expect lights(tab) == ("T", "")
-  expect (tab.count(css(".lead .splash")), tab.count(css(".partner .splash"))) == (1, 1)
+  expect (tab.count(css(".ruby .splash")), tab.count(css(".player .splash"))) == (1, 1)
   wait(1400ms)
   expect lights(tab) == ("TE", "NE")
   wait(5s)
@@ -54,8 +54,8 @@ test "a phrase keeps the space between its words as it lights up" {
   choose_number(tab, "SING")
   give_answer(tab, "SUE ME")
   wait(5s)
-  expect (marquee(tab, "lead", "lit"), marquee(tab, "lead", "dark")) == ("SIN", "G")
-  expect (marquee(tab, "partner", "lit"), marquee(tab, "partner", "dark")) == ("SUE M", "E")
+  expect (marquee(tab, :ruby, "lit"), marquee(tab, :ruby, "dark")) == ("SIN", "G")
+  expect (marquee(tab, :player, "lit"), marquee(tab, :player, "dark")) == ("SUE M", "E")
   expect tab.texts(css(".rhythm .ends-word")) == ["E"]
 }
 
@@ -67,7 +67,7 @@ test "a move during the duet stops it, and takes the answer out of lights" {
   tab.click("Take back")
   expect not is_dancing(tab) and tab.is_disabled("Put it in lights")
   wait(5s)
-  expect marquee(tab, "lead", "lit") == "TEA" and marquee(tab, "partner", "dim") == "NA"
+  expect marquee(tab, :ruby, "lit") == "TEA" and marquee(tab, :player, "dim") == "NA"
 }
 
 test "nonsense can be danced, but doesn't stay in lights" {
@@ -75,26 +75,26 @@ test "nonsense can be danced, but doesn't stay in lights" {
   tap_gaps(tab, [1])
   tab.click("Dance your breaks")
   wait(2s)
-  expect marquee(tab, "partner", "lit") == "TU"
+  expect marquee(tab, :player, "lit") == "TU"
   wait(2s)
-  expect marquee(tab, "partner", "dim") == "TU"
+  expect marquee(tab, :player, "dim") == "TU"
 }
 
 test "the bulbs are those of the letter" {
   tab = open_first_routine()
   for at, char in "TEA".bytes {
-    glass = css(".marquee .lead .sign:nth-child({at + 1}) .glass")
+    glass = css(".marquee .ruby .sign:nth-child({at + 1}) .glass")
     expect tab.attribute(glass, "d") == bulbs.path(Char(char))
   }
 }
 
-test "Ruby's foot is drawn on its heel for a dash, while her partner's stays flat" {
+test "Ruby's foot is drawn on its heel for a dash, while the player's stays flat" {
   tab = open_first_routine()
   tab.click("Watch Ruby dance")
   wait(700ms)
   for (dancer, expected) in [
-    ("lead", "translate(58.0 -11.0) rotate(-42.0)"),
-    ("partner", "translate(-9.0 -9.0) rotate(0.0)"),
+    ("ruby", "translate(58.0 -11.0) rotate(-42.0)"),
+    ("player", "translate(-9.0 -9.0) rotate(0.0)"),
   ] {
     expect tab.attribute(css(".dancer.{dancer} .body .near > g"), "transform") == expected
   }

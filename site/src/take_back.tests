@@ -2,7 +2,7 @@
 import test_tabs
 
 import ./player {
-  Ears, breaks_shown, chart_key, choose_number, gap, open_first_routine, own_letters, tap_gaps,
+  Ears, breaks_shown, chart_key, choose_number, gap, open_first_routine, players_letters, tap_gaps,
   type_keys, verdict,
 }
 import ./speakers { Speakers }
@@ -13,11 +13,11 @@ test "breaks can be taken back, or cleared" {
   tab = open_first_routine()
   expect tab.is_disabled("Take back") and tab.is_disabled("Clear")
   tap_gaps(tab, [3, 1, 2])
-  expect own_letters(tab) == "TEET"
+  expect players_letters(tab) == "TEET"
   tab.click("Take back")
-  expect own_letters(tab) == "TEA"
+  expect players_letters(tab) == "TEA"
   tab.click("Clear")
-  expect own_letters(tab) == "X"
+  expect players_letters(tab) == "X"
 }
 
 test "Backspace takes back the last letter, and leaves the one before it" {
@@ -27,7 +27,7 @@ test "Backspace takes back the last letter, and leaves the one before it" {
   tab.press("backspace")
   expect breaks_shown(tab) == "...|.|.--" and verdict(tab) == "Took back W."
   type_keys(tab, "at")
-  expect own_letters(tab) == "SEAT" and verdict(tab) == "SEAT! Same steps, different word."
+  expect players_letters(tab) == "SEAT" and verdict(tab) == "SEAT! Same steps, different word."
 }
 
 test "Take back takes the last letter first, unless it was made by clicking gaps" {
@@ -51,7 +51,7 @@ test "Backspace takes back a space, and then the letter before it" {
   tab.press("backspace")
   expect breaks_shown(tab) == "...|..-|.|--."
   tab.press("backspace")
-  expect breaks_shown(tab) == "...|..-|.--." and own_letters(tab) == "SUP"
+  expect breaks_shown(tab) == "...|..-|.--." and players_letters(tab) == "SUP"
 }
 
 test "a letter that has all the steps can be taken back, though the board has no breaks" {

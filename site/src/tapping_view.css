@@ -1,8 +1,8 @@
-.aids.for-lead { --accent-light: var(--lead); }
+.aids.for-ruby { --accent-light: var(--ruby); }
 
 .track { flex: 1; display: grid; align-content: center; --narrowest: 0px; }
-.for-lead :global(.rhythm) { grid-template-rows: 42px 36px; }
-.for-partner :global(.rhythm) { grid-template-rows: 0 36px 46px; }
+.for-ruby :global(.rhythm) { grid-template-rows: 42px 36px; }
+.for-player :global(.rhythm) { grid-template-rows: 0 36px 46px; }
 
 /* The bracket of the letter that's still being tapped is left open on its right. */
 .open :global(.letter:last-child)::before {
@@ -11,8 +11,8 @@
   border-bottom-right-radius: 0;
 }
 
-.open :global(.lead .letter:last-child)::before { border-top-style: dashed; }
-.open :global(.partner .letter:last-child)::before { border-bottom-style: dashed; }
+.open :global(.ruby .letter:last-child)::before { border-top-style: dashed; }
+.open :global(.player .letter:last-child)::before { border-bottom-style: dashed; }
 
 .pads { display: flex; justify-content: center; gap: 8px; }
 .pads button { flex: 0 1 150px; height: 52px; font-size: 1rem; touch-action: manipulation; }

@@ -10,8 +10,8 @@ import ./tapping { tapping }
 pub view Pads(tapping: tapping, on.enter) {
   <div class="track for-{tapping.dancer.name}" class.open={tapping.draft.is_open}>
     <Rhythm
-      lead={if tapping.dancer == :lead { tapping.reading } else { none }}
-      partner={if tapping.dancer == :partner { tapping.reading } else { none }}
+      ruby={if tapping.dancer == :ruby { tapping.reading } else { none }}
+      player={if tapping.dancer == :player { tapping.reading } else { none }}
       id={keyboard.target_id}
       aria-label="Your word"
       tabindex="-1"

@@ -2,8 +2,8 @@
 import test_tabs { css, open_tab }
 
 import ./player {
-  Ears, are_both_dancing, choose_number, is_in_lights, key_target, lead_letters, open_first_routine,
-  own_letters, type_keys, verdict,
+  Ears, are_both_dancing, choose_number, is_in_lights, key_target, open_first_routine,
+  players_letters, rubys_letters, type_keys, verdict,
 }
 import ./speakers { Speakers }
 
@@ -18,11 +18,11 @@ test "a routine can be played by typing, even after a button has had the focus" 
   expect verdict(tab) == "NE isn’t in the word book."
   for _ in 0..2 { tab.press("backspace") }
   tab.press("ctrl+e")
-  expect own_letters(tab) == "NA"
+  expect players_letters(tab) == "NA"
   type_keys(tab, "et")
   tab.press("enter")
   tab.press("enter")
-  expect lead_letters(tab) == "HAT"
+  expect rubys_letters(tab) == "HAT"
 }
 
 test "a space after the last word doesn't split it, or stop its duet" {
@@ -105,5 +105,5 @@ test "typing brings the steps back into view, and gives them the keys" {
   type_keys(tab, "s")
   after = tab.bounding_box(key_target())
   expect 0.0 <= after.y and after.y + after.height <= 400.0
-  expect tab.is_focused(key_target()) and own_letters(tab) == "S?"
+  expect tab.is_focused(key_target()) and players_letters(tab) == "S?"
 }
