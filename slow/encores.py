@@ -40,7 +40,7 @@ def time_duet(tab):
 
 def check(word, answer, clicks, seconds_between, duet_seconds):
     with blank_tab() as tab:
-        tab.call("Page.addScriptToEvaluateOnNewDocument", source=CLOCKS)
+        tab.run_before_page(CLOCKS)
         tab.visit()
         tab.click("Your own word")
         tab.press(*word, "Enter", *answer, "Enter")

@@ -5,13 +5,11 @@ Silence isn't enough. The browser works out every node that's connected to the s
 track of every source that's still due to play, so either would hold up the next dance. Nothing here
 depends on the machine's speed. slow/encores.py times the sound itself.
 """
-import pathlib
 import random
 import time
 
-from browser.chromium import blank_tab
+from browser.chromium import blank_tab, page_script
 
-WIRING = (pathlib.Path(__file__).with_name("sound") / "wiring.js").read_text()
 FADE_SECONDS = 0.25
 
 # Presses one of the buttons on the screen, or Mute. The whole chart has the chance of one button,
@@ -57,7 +55,7 @@ def check_random_presses(tab, chance):
 
 with blank_tab() as tab:
     chance = random.Random(1)
-    tab.call("Page.addScriptToEvaluateOnNewDocument", source=WIRING)
+    tab.run_before_page(page_script("wiring.js"))
     tab.visit()
     tab.click("Playbill", "SPLASH")
     tab.press(*"sad dash", "Enter")

@@ -49,6 +49,10 @@ class Tab:
         assert "exceptionDetails" not in reply, reply
         return reply["result"].get("value")
 
+    def run_before_page(self, source):
+        """Has this JavaScript run on each visit, ahead of the page's own."""
+        self.call("Page.addScriptToEvaluateOnNewDocument", source=source)
+
     def wait_for(self, selector):
         deadline = time.monotonic() + 60
         while not self.run("selector => !!document.querySelector(selector)", selector):
@@ -101,6 +105,11 @@ class Tab:
 
     def screenshot(self):
         return base64.b64decode(self.call("Page.captureScreenshot", optimizeForSpeed=True)["data"])
+
+
+def page_script(name):
+    """The JavaScript in a file of this folder."""
+    return pathlib.Path(__file__).with_name(name).read_text()
 
 
 class QuietHandler(http.server.SimpleHTTPRequestHandler):

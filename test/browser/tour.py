@@ -8,7 +8,7 @@ HURRY = """{
 
 
 def open_page(tab):
-    tab.call("Page.addScriptToEvaluateOnNewDocument", source=HURRY)
+    tab.run_before_page(HURRY)
     tab.visit()
     tab.click("Mute")
 
