@@ -1,10 +1,26 @@
-import test_tabs { open_blank_tab }
+import test_tabs { css, open_blank_tab, open_tab, wait }
 
 import ./player {
-  Ears, choose_number, found, go_to_dance_off, heading, open_first_routine, record_shown, standing,
+  Ears, are_both_dancing, choose_number, found, go_to_dance_off, heading, is_dancing, lights,
+  open_first_routine, record_shown, rubys_letters, standing, star, steps_shown, tap_gaps, verdict,
 }
 
 with test_tabs, Speakers = Ears {}
+
+test "the first routine plays as README.md shows" {
+  tab = open_tab("/")
+  tab.click("Start the show")
+  expect (rubys_letters(tab), steps_shown(tab)) == ("TEA", "-..-") and is_dancing(tab)
+  expect tab.texts(css(".play h2")) == ["It catches a falling acrobat (3)"]
+  tap_gaps(tab, [2])
+  expect verdict(tab) == "NA isn’t in the word book."
+  tap_gaps(tab, [3])
+  expect verdict(tab) == "NET! Same steps, different word."
+  tab.click("Put it in lights")
+  wait(3s)
+  expect lights(tab) == ("TEA", "NET") and are_both_dancing(tab)
+  expect star(tab) == "Gold star" and found(tab) == ["Found 1 of 1", "NET"]
+}
 
 test "everything that's saved is taken up as the page loads" {
   tab = open_blank_tab()
